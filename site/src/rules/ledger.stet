@@ -1,0 +1,112 @@
+// Who has held one company's shares, and when.
+//
+// A company begins with all of its shares untraced, and each transfer moves some from one holder to
+// another. No share is ever made, so the stakes stay within 100% as long as nobody sells what they
+// don't have on that date. That's the one thing that a Ledger has to keep true.
+import json { Json }
+import time { Date }
+import ./percent { Percent, Share }
+
+pub type CompanyId = Int
+
+// Independent holders are known to have no tie to any company in the register, as with shares that
+// the public holds. Nobody knows who has the untraced shares.
+pub type Holder = company(CompanyId) | independent | untraced
+pub Holder is Json
+
+pub data Transfer { day: Date, seller: Holder, buyer: Holder, share: Share }
+pub Transfer is Json
+
+pub data Stake { holder: Holder, share: Percent }
+
+// The seller wouldn't have the shares for this transfer.
+pub data Oversold { transfer: Transfer }
+
+pub type Ledger { pub readonly transfers: List<Transfer> = [] }
+  // allow(slow-guard): One company has a few dozen transfers at most.
+  claim every sale in @transfers { balance(@transfers, sale.seller, sale.day) >= 0 }
+
+pub Ledger is Json
+
+// What a transfer has done to a holder's stake by the end of a day, in hundredths of a percent.
+fn Transfer.effect(self, holder: Holder, day: Date) -> Int {
+  if @day > day or @buyer == @seller { return 0 }
+  if @buyer == holder { @share.units } else if @seller == holder { -@share.units } else { 0 }
+}
+
+// What a holder has at the end of a day, in hundredths of a percent.
+pub fn balance(transfers: [Transfer], holder: Holder, day: Date) -> Int {
+  opening = if holder == :untraced { 10_000 } else { 0 }
+  opening + transfers.sum(transfer => transfer.effect(holder, day))
+}
+
+pub fn Ledger.new() -> Ledger { Ledger {} }
+
+// The transfers may be in any order. Each is tested on its own date, so a backdated sale is refused
+// if it takes away the shares that a later one needs.
+pub fn Ledger.of(transfers: [Transfer]) -> Ledger fails Oversold {
+  claim succeeds == every sale in transfers { balance(transfers, sale.seller, sale.day) >= 0 }
+  claim if succeeds { result.transfers == transfers }
+
+  for transfer in transfers {
+    if balance(transfers, transfer.seller, transfer.day) < 0 { fail Oversold { transfer } }
+  }
+
+  Ledger { transfers }
+}
+
+// Everyone who has shares at the end of a day, including the untraced remainder.
+pub fn Ledger.stakes_on(self, day: Date) -> List<Stake> {
+  claim result.sum(stake => stake.share) == 100
+  claim every stake in result { stake.share > 0 }
+  claim every stake in result { stake.share.units == balance(@transfers, stake.holder, day) }
+  claim every j in 0..result.size {
+    every i in 0..j { result[i].holder != result[j].holder }
+  }
+
+  var held = Map<Holder, Percent>()
+  held[:untraced] = 100
+  for at, transfer in @transfers {
+    invariant held.values().sum() == 100
+    invariant every holder: Holder {
+      (held.get(holder) else 0).units == balance(@transfers[..at], holder, day)
+    }
+
+    if transfer.day > day { continue }
+    held.get_or_insert(transfer.seller, 0) -= transfer.share
+    held.get_or_insert(transfer.buyer, 0) += transfer.share
+  }
+
+  prove every holder, share in held { share >= 0 } by { never_short(@transfers, holder, day) }
+
+  held.map((holder, share) => Stake { holder, share }).filter(stake => stake.share != 0)
+}
+
+// A stake only falls on the day of a sale, so testing those days covers every other.
+proof fn never_short(transfers: [Transfer], holder: Holder, day: Date) {
+  require every sale in transfers { balance(transfers, sale.seller, sale.day) >= 0 }
+  claim balance(transfers, holder, day) >= 0
+
+  if latest_sale(transfers, holder, day) is some(sale) {
+    sum_le(transfers, it => it.effect(holder, sale.day), it => it.effect(holder, day))
+  } else {
+    sum_le(transfers, _ => 0, it => it.effect(holder, day))
+  }
+}
+
+spec fn latest_sale(transfers: [Transfer], holder: Holder, day: Date) -> Transfer? {
+  claim if result is some(sale) {
+    transfers.has(sale) and sale.seller == holder and sale.day <= day
+  }
+
+  claim every other in transfers {
+    if other.seller == holder and other.day <= day {
+      result is some(sale) and other.day <= sale.day
+    }
+  }
+
+  last = transfers.last() else return none
+  earlier = latest_sale(transfers[..transfers.size - 1], holder, day)
+  if last.seller != holder or last.day > day { return earlier }
+  if earlier is some(sale) and sale.day > last.day { earlier } else { last }
+}
