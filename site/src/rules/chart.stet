@@ -1,0 +1,117 @@
+// Who holds what on one day, and the control that follows from it.
+import ./ledger { CompanyId, Stake }
+import ./percent { Percent }
+
+pub data Chart { stakes: Map<CompanyId, List<Stake>> }
+
+pub fn is_held_by(stake: Stake, members: [CompanyId]) -> Bool {
+  stake.holder is :company(holder) and members.has(holder)
+}
+
+// The combined holding of several companies. The sum goes over the stakes, and not over the routes
+// that lead to them, so a stake counts once and in full however its holder is controlled.
+pub fn combined(stakes: [Stake], members: [CompanyId]) -> Percent {
+  stakes.sum(stake => if is_held_by(stake, members) { stake.share } else { 0 })
+}
+
+// Each member is there once, and is controlled by those before it. So companies that hold each
+// other's shares can't vote each other in.
+pub spec fn Chart.is_built_up(
+  self,
+  head: CompanyId,
+  members: [CompanyId],
+  threshold: Percent,
+) -> Bool {
+  members.size > 0 and members[0] == head and every at in 1..members.size {
+    not members[..at].has(members[at])
+      and @stakes.has(members[at])
+      and combined(@stakes[members[at]], members[..at]) > threshold
+  }
+}
+
+// The members control nothing else.
+pub spec fn Chart.is_closed(self, members: [CompanyId], threshold: Percent) -> Bool {
+  every company, stakes in @stakes {
+    members.has(company) or combined(stakes, members) <= threshold
+  }
+}
+
+// A company, followed by all that it controls. It controls one in which it and those that it
+// already controls together hold more than the threshold.
+pub fn Chart.group_of(self, head: CompanyId, threshold: Percent) -> List<CompanyId> {
+  claim @is_built_up(head, result, threshold)
+  claim @is_closed(result, threshold)
+
+  var members: List<CompanyId> = [head]
+  loop {
+    invariant @is_built_up(head, members, threshold)
+
+    known = members.size
+    for company, stakes in @stakes {
+      invariant @is_built_up(head, members, threshold)
+
+      if combined(stakes, members) > threshold and not members.has(company) {
+        members.push(company)
+      }
+    }
+
+    if members.size == known { return members }
+  }
+}
+
+// A company, its holders, their holders, and so on up.
+pub fn Chart.lineage(self, company: CompanyId) -> List<CompanyId> {
+  claim result.has(company)
+  claim every member in result { @has_every_holder(result, member) }
+
+  var found: List<CompanyId> = [company], done: Size = 0
+  while done < found.size {
+    invariant found.has(company) and done <= found.size
+    invariant every at in 0..done { @has_every_holder(found, found[at]) }
+
+    if @stakes.get(found[done]) is some(stakes) { add_holders(edit found, stakes) }
+    done += 1
+  }
+
+  found
+}
+
+fn add_holders(edit found: List<CompanyId>, stakes: [Stake]) {
+  claim (old found).is_prefix_of(found)
+  claim every company in old found { found.has(company) }
+  claim every stake in stakes {
+    if stake.holder is :company(holder) { found.has(holder) }
+  }
+
+  for stake in stakes {
+    if stake.holder is :company(holder) and not found.has(holder) { found.push(holder) }
+  }
+}
+
+pub spec fn Chart.has_every_holder(self, companies: [CompanyId], company: CompanyId) -> Bool {
+  stakes = @stakes.get(company) else return true
+  every stake in stakes {
+    if stake.holder is :company(holder) { companies.has(holder) }
+  }
+}
+
+// How much of a company has no known holder. That's all of one that isn't on the chart.
+pub fn Chart.untraced(self, company: CompanyId) -> Percent? {
+  claim (result is none)
+    == (@stakes.has(company) and every stake in @stakes[company] { stake.holder != :untraced })
+
+  stakes = @stakes.get(company) else return 100
+  stakes.first_where(stake => stake.holder == :untraced)?.share
+}
+
+// No share is counted twice: two groups that have no member in common can't hold more between them
+// than there is.
+pub proof fn no_share_counts_twice(stakes: [Stake], ours: [CompanyId], theirs: [CompanyId]) {
+  require every stake in stakes { stake.share > 0 }
+  require every member in ours { not theirs.has(member) }
+  claim combined(stakes, ours) + combined(stakes, theirs) <= stakes.sum(stake => stake.share)
+
+  if stakes.size > 0 {
+    no_share_counts_twice(stakes[..stakes.size - 1], ours, theirs)
+  }
+}
