@@ -1,0 +1,115 @@
+// Every company's group on one day, and the ties between two companies that follow from those.
+import ./chart { Chart, combined }
+import ./ledger { CompanyId }
+import ./policy { Policy }
+
+// `minorities` are the companies in which the members together have a significant stake, short of
+// control.
+pub data Group { members: List<CompanyId>, minorities: List<CompanyId> }
+
+pub type Families {
+  pub readonly chart: Chart,
+  pub readonly policy: Policy,
+  pub readonly groups: Map<CompanyId, Group>,
+}
+  claim every company, _ in @chart.stakes { @groups.has(company) }
+  claim every head, group in @groups { is_group(@chart, @policy, head, group) }
+
+pub spec fn is_group(chart: Chart, policy: Policy, head: CompanyId, group: Group) -> Bool {
+  opaque
+
+  chart.is_built_up(head, group.members, policy.control)
+    and chart.is_closed(group.members, policy.control)
+    and every company, stakes in chart.stakes {
+      group.minorities.has(company)
+        == (not group.members.has(company)
+          and combined(stakes, group.members) >= policy.significant)
+    }
+}
+
+fn find_group(chart: Chart, policy: Policy, head: CompanyId) -> Group {
+  claim is_group(chart, policy, head, result)
+
+  members = chart.group_of(head, policy.control)
+  var minorities = List<CompanyId>()
+  for company, stakes in chart.stakes {
+    if combined(stakes, members) >= policy.significant and not members.has(company) {
+      minorities.push(company)
+    }
+  }
+
+  Group { members, minorities }
+}
+
+pub fn Families.new(take chart: Chart, policy: Policy) -> Families {
+  claim identical(result.chart, old chart) and result.policy == policy
+
+  var groups = Map<CompanyId, Group>()
+  for head, _ in chart.stakes { groups[head] = find_group(chart, policy, head) }
+
+  Families { chart, policy, groups }
+}
+
+// A company counts as controlling itself.
+pub fn Families.controls(self, head: CompanyId, company: CompanyId) -> Bool {
+  @groups.get(head) is some(group) and group.members.has(company)
+}
+
+// A company and those that control it. The nearest come first, since they have the smallest groups.
+pub fn Families.heads_over(self, company: CompanyId) -> List<CompanyId> {
+  claim every head: CompanyId { result.has(head) == @controls(head, company) }
+
+  var heads = List<CompanyId>()
+  for head, group in @groups {
+    if group.members.has(company) { heads.push(head) }
+  }
+
+  heads.sorted_by(head => @groups[head].members.size)
+}
+
+// `head` controls one company, and its group has a significant stake in `through`, which controls
+// the other.
+pub data Interest { head: CompanyId, through: CompanyId }
+
+// In `holds`, the first company's family has the stake, and in `held_by` the second's does.
+pub type Tie = same | family(head: CompanyId) | holds(Interest) | held_by(Interest)
+
+pub fn Tie.is_control(self) -> Bool { self is :same | :family(_) }
+
+pub spec fn Families.are_family(self, a: CompanyId, b: CompanyId) -> Bool {
+  a == b or any head: CompanyId { @controls(head, a) and @controls(head, b) }
+}
+
+pub spec fn Families.has_interest(self, from: CompanyId, to: CompanyId) -> Bool {
+  any head, group in @groups {
+    @controls(head, from) and any through in group.minorities { @controls(through, to) }
+  }
+}
+
+pub spec fn Families.are_tied(self, a: CompanyId, b: CompanyId) -> Bool {
+  @are_family(a, b) or @has_interest(a, b) or @has_interest(b, a)
+}
+
+// The closest tie between two companies.
+pub fn Families.tie(self, a: CompanyId, b: CompanyId) -> Tie? {
+  claim (result is not none) == @are_tied(a, b)
+  claim (result is some(tie) and tie.is_control()) == @are_family(a, b)
+  claim if result is some(:family(head)) { @controls(head, a) and @controls(head, b) }
+
+  if a == b { return :same }
+  if @heads_over(a).first_where(head => @controls(head, b)) is some(head) { return :family(head) }
+  if @interest(a, b) is some(interest) { return :holds(interest) }
+  :held_by(try @interest(b, a))
+}
+
+fn Families.interest(self, from: CompanyId, to: CompanyId) -> Interest? {
+  claim (result is not none) == @has_interest(from, to)
+
+  for head in @heads_over(from) {
+    if @groups[head].minorities.first_where(held => @controls(held, to)) is some(through) {
+      return Interest { head, through }
+    }
+  }
+
+  none
+}

@@ -1,0 +1,60 @@
+// The chains of ownership that explain a tie to a lawyer.
+import ./chart { is_held_by }
+import ./families { Families, Interest, Tie }
+import ./ledger { CompanyId, Stake }
+import ./percent { Percent }
+
+// A company on the way down, with the stakes that the head's group has in it, largest first.
+pub data Step { company: CompanyId, stakes: List<Stake>, is_control: Bool }
+
+// From `head`, one leg leads down to each of two companies. The head's own leg is empty.
+pub data OwnershipPath { head: CompanyId, first: List<Step>, second: List<Step> }
+
+pub fn Step.share(self) -> Percent { @stakes.sum(stake => stake.share) }
+
+pub fn explain(families: Families, tie: Tie, a: CompanyId, b: CompanyId) -> OwnershipPath {
+  match tie {
+    :same => OwnershipPath { head: a, first: [], second: [] }
+    :family(head) => OwnershipPath {
+      head,
+      first: leg(families, head, a),
+      second: leg(families, head, b),
+    }
+    :holds(it) => OwnershipPath {
+      head: it.head,
+      first: leg(families, it.head, a),
+      second: minority_leg(families, it, b),
+    }
+    :held_by(it) => OwnershipPath {
+      head: it.head,
+      first: minority_leg(families, it, a),
+      second: leg(families, it.head, b),
+    }
+  }
+}
+
+pub fn step(families: Families, head: CompanyId, company: CompanyId) -> Step {
+  members = families.groups[head].members
+  stakes = families.chart.stakes[company].filter(stake => is_held_by(stake, members))
+  Step {
+    company,
+    stakes: stakes.sorted_by(stake => -stake.share),
+    is_control: members.has(company),
+  }
+}
+
+// Follows the largest stake at each level. It only climbs to a member that joined the group
+// earlier, so it reaches the head even where companies hold each other.
+fn leg(families: Families, head: CompanyId, company: CompanyId) -> List<Step> {
+  if company == head { return [] }
+  members = families.groups[head].members
+  earlier = members[..members.find(company) else panic("the head controls this company")]
+  last = step(families, head, company)
+  some(:company(holder)) = last.stakes.first_where(stake => is_held_by(stake, earlier))?.holder
+    else panic("each member is controlled by earlier ones")
+  leg(families, head, holder) + [last]
+}
+
+fn minority_leg(families: Families, interest: Interest, company: CompanyId) -> List<Step> {
+  [step(families, interest.head, interest.through)] + leg(families, interest.through, company)
+}
