@@ -1,0 +1,88 @@
+// Telling whether two company names are the same, or only look alike.
+import text_search
+import unicode
+
+// Words that say nothing about which company is meant.
+const filler: List<Text> = [
+  "ab", "ag", "and", "bv", "co", "company", "corp", "corporation", "gmbh", "inc", "incorporated",
+  "limited", "llc", "llp", "lp", "ltd", "nv", "oy", "plc", "pte", "pty", "sa", "sarl", "spa", "the",
+]
+
+// Words that people swap for each other, or leave out, when they name a parent company.
+const vague: List<Text> = ["group", "holding", "holdings", "international", "partners"]
+
+// A name that's been taken apart, so that it can be compared with many others.
+pub type Name { identity: Text, words: List<List<Char>>, stem: List<Char> }
+
+pub fn Name.new(text: Str) -> Name {
+  words = without(plain_words(text), filler)
+  Name {
+    identity: identity_of(text),
+    words: words.map(word => letters(word)),
+    stem: letters(without(words, vague).join("")),
+  }
+}
+
+// Only case and spacing are ignored. "Acme Ltd" and "Acme Inc" may well be two companies.
+pub fn identity_of(text: Str) -> Text { unicode.name_key(tidy(text)) }
+
+pub fn tidy(text: Str) -> Text { unicode.trim(text).words().list().join(" ") }
+
+pub fn Name.is_same(self, other: Name) -> Bool { @identity == other.identity }
+
+// One name is a slip away from the other, or has all of its words.
+pub fn Name.resembles(self, other: Name) -> Bool {
+  is_near(@stem, other.stem) or @is_within(other) or other.is_within(self)
+}
+
+fn Name.is_within(self, other: Name) -> Bool {
+  not @words.is_empty() and @words.all(word => other.words.any(theirs => is_near(word, theirs)))
+}
+
+// Dots and apostrophes don't split a word, so "S.A." is "sa".
+fn plain_words(text: Str) -> List<Text> {
+  var plain = ""
+  for letter in text_search.fold(text).chars {
+    match letter {
+      '.' | '\'' | '’' => {}
+      'a'..='z' | '0'..='9' => plain.push_char(letter)
+      '\u{0}'..='\u{bf}' | '\u{2000}'..='\u{206f}' => plain.push(' ')  // Punctuation and spaces.
+      else => plain.push_char(letter)
+    }
+  }
+
+  plain.words().list().map(word => "{word}")
+}
+
+// A name that has no other words keeps them all.
+fn without(words: [Text], dropped: [Text]) -> List<Text> {
+  kept = words.filter(word => not dropped.has(word))
+  if kept.is_empty() { words } else { kept }
+}
+
+fn letters(text: Str) -> List<Char> { text.chars.list() }
+
+table slips_allowed(length: Int) -> Int {
+  0..=3 => 0
+  4..=9 => 1
+  else  => 2
+}
+
+fn is_near(a: [Char], b: [Char]) -> Bool {
+  is_within_slips(a, b, slips_allowed(max(a.size, b.size)))
+}
+
+// A slip is a letter that's added, dropped or changed, or two that are swapped.
+fn is_within_slips(a: [Char], b: [Char], slips: Int) -> Bool {
+  if (a.size - b.size).abs() > slips { return false }
+  var at = 0
+  while at < a.size and at < b.size and a[at] == b[at] { at += 1 }
+  if at == a.size or at == b.size { return true }
+  if slips == 0 { return false }
+
+  is_swap = at + 1 < min(a.size, b.size) and a[at] == b[at + 1] and a[at + 1] == b[at]
+  is_within_slips(a[at + 1..], b[at + 1..], slips - 1)
+    or is_within_slips(a[at + 1..], b[at..], slips - 1)
+    or is_within_slips(a[at..], b[at + 1..], slips - 1)
+    or (is_swap and is_within_slips(a[at + 2..], b[at + 2..], slips - 1))
+}
