@@ -1,6 +1,9 @@
+import time { Date }
 import ./chart { Chart }
-import ./ledger { CompanyId, Stake }
-import ./percent { Percent }
+import ./ledger { CompanyId, Holder, Stake, Transfer }
+import ./matter { Matter }
+import ./percent { Percent, Share }
+import ./register { Deal, Register }
 
 // Each link is a holder, a company and a whole percentage. Independent holders have the rest.
 pub fn chart_of(links: [(Int, Int, Int)]) -> Chart {
@@ -17,4 +20,66 @@ pub fn chart_of(links: [(Int, Int, Int)]) -> Chart {
   }
 
   Chart { stakes }
+}
+
+pub fn date(text: Str) -> Date { Date.parse(text) else panic("that isn't a date") }
+
+pub fn id_of(register: Register, name: Str) -> CompanyId {
+  register.find(name) else panic("there's no such company")
+}
+
+// Independent holders have had all of each company since 2000.
+pub fn register_of(names: [Str]) -> Register {
+  var register = Register()
+  for name in names {
+    _ = register.add_company(name)
+    register.record(sale(register, "2000-01-01", "untraced", "independent", 100, name))
+  }
+
+  register
+}
+
+pub fn sale(
+  register: Register,
+  day: Str,
+  seller: Str,
+  buyer: Str,
+  share: Share,
+  company: Str,
+) -> Deal {
+  transfer = Transfer {
+    day: date(day),
+    seller: holder_named(register, seller),
+    buyer: holder_named(register, buyer),
+    share,
+  }
+
+  Deal { company: id_of(register, company), transfers: [transfer] }
+}
+
+fn holder_named(register: Register, name: Str) -> Holder {
+  match name {
+    "untraced" => :untraced
+    "independent" => :independent
+    else => :company(id_of(register, name))
+  }
+}
+
+pub fn buy(
+  edit register: Register,
+  buyer: Str,
+  share: Share,
+  company: Str,
+  day: Str = "2010-01-01",
+) {
+  register.record(sale(register, day, "independent", buyer, share, company))
+}
+
+pub fn dispute(register: Register, client: Str, opponent: Str) -> Matter {
+  Matter {
+    title: "{client} v {opponent}",
+    clients: [id_of(register, client)],
+    opponents: [id_of(register, opponent)],
+    opened: date("2020-01-01"),
+  }
 }

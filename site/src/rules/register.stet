@@ -1,0 +1,176 @@
+// All that the firm has recorded, and every way to change it. A refused change changes nothing.
+import json { Json }
+import time { Date }
+import ./chart { Chart }
+import ./ledger { CompanyId, Holder, Ledger, Stake, Transfer }
+import ./matter { Matter, MatterId }
+import ./names
+import ./policy { Policy }
+
+pub data FormerName { name: Text, until: Date }
+pub data Company { name: Text, former_names: List<FormerName> = [], ledger: Ledger = Ledger() }
+
+// Transfers of one company's shares that are recorded together, or not at all.
+pub data Deal { company: CompanyId, transfers: List<Transfer> }
+
+pub type Refusal =
+  | blank_name
+  | name_taken
+  | gone
+  | own_shares
+  | same_holder
+  | oversold(Transfer)
+  | in_a_matter(MatterId)
+  | holds_shares(CompanyId)
+  | blank_title
+  | no_client
+  | on_both_sides
+  | closed_before_opened
+
+pub type Register {
+  pub readonly companies: Map<CompanyId, Company> = Map(),
+  pub readonly matters: Map<MatterId, Matter> = Map(),
+  pub policy: Policy = Policy {},
+  next_id: Int = 1,
+}
+  claim every id, _ in @companies { id < @next_id }
+  claim every id, _ in @matters { id < @next_id }
+
+pub Register is Json
+
+pub fn Register.new() -> Register { Register {} }
+
+// Only a file that was edited by hand can refer to a company that isn't there.
+pub fn Register.name_of(self, id: CompanyId) -> Text {
+  @companies.get(id)?.name else "Unlisted company {id}"
+}
+
+pub fn Register.find(self, name: Str) -> CompanyId? {
+  wanted = names.identity_of(name)
+  for id, company in @companies {
+    if names.identity_of(company.name) == wanted { return id }
+  }
+
+  none
+}
+
+pub fn Register.chart_on(self, day: Date) -> Chart {
+  claim every id, company in @companies { result.stakes.get(id) == company.ledger.stakes_on(day) }
+
+  // On any day at all, a company's stakes and its untraced remainder come to exactly 100%.
+  claim every _, stakes in result.stakes {
+    stakes.sum(stake => stake.share) == 100 and every stake in stakes { stake.share > 0 }
+  }
+
+  var stakes = Map<CompanyId, List<Stake>>()
+  for id, company in @companies { stakes[id] = company.ledger.stakes_on(day) }
+
+  Chart { stakes }
+}
+
+pub fn Register.add_company(edit self, name: Str) -> CompanyId {
+  claim every id, company in old @companies { @companies.get(id) == company }
+
+  company = Company { name: @free_name(name, none) }
+  @companies[@next_id] = company
+  @next_id += 1
+  @next_id - 1
+}
+
+pub fn Register.rename(edit self, id: CompanyId, name: Str, former_names: [FormerName]) {
+  new_name = @free_name(name, id)
+  former = former_names.map(it => FormerName { ..it, name: names.tidy(it.name) })
+  if former.any(it => it.name.is_empty()) { fail Refusal.blank_name }
+  edit company = @companies.get(id) else fail Refusal.gone
+  company.name = new_name
+  company.former_names = former.sorted_by(it => it.until)
+}
+
+fn Register.free_name(self, typed: Str, owner: CompanyId?) -> Text {
+  name = names.tidy(typed)
+  if name.is_empty() { fail Refusal.blank_name }
+  if @find(name) is some(other) and other != owner { fail Refusal.name_taken }
+  name
+}
+
+// Removing a party or an owner could hide a conflict, so its matters and deals have to go first.
+pub fn Register.remove_company(edit self, id: CompanyId) {
+  claim if succeeds {
+    every _, matter in @matters { not matter.names(id) }
+  }
+
+  for matter_id, matter in @matters {
+    if matter.names(id) { fail Refusal.in_a_matter(matter_id) }
+  }
+
+  for held, company in @companies {
+    if company.ledger.transfers.any(it => it.buyer == :company(id)) {
+      fail Refusal.holds_shares(held)
+    }
+  }
+
+  @companies.retain((other, _) => other != id)
+}
+
+pub fn Register.record(edit self, deal: Deal) {
+  claim if fails { identical(self, old self) }
+
+  for transfer in deal.transfers {
+    if transfer.buyer == :company(deal.company) { fail Refusal.own_shares }
+    if transfer.buyer == transfer.seller { fail Refusal.same_holder }
+    if transfer.buyer is :company(buyer) and not @companies.has(buyer) { fail Refusal.gone }
+  }
+
+  company = @companies.get(deal.company) else fail Refusal.gone
+  @companies[deal.company].ledger = ledger_of(company.ledger.transfers + deal.transfers)
+}
+
+// Takes back a transfer that was recorded by mistake, unless a later one sells the same shares on.
+pub fn Register.strike(edit self, id: CompanyId, transfer: Transfer) {
+  claim if fails { identical(self, old self) }
+
+  transfers = @companies.get(id)?.ledger.transfers else fail Refusal.gone
+  at = transfers.find(transfer) else fail Refusal.gone
+  @companies[id].ledger = ledger_of(transfers[..at] + transfers[at + 1..])
+}
+
+fn ledger_of(transfers: [Transfer]) -> Ledger {
+  Ledger.of(transfers) catch oversold { fail Refusal.oversold(oversold.transfer) }
+}
+
+// Adds a matter, or replaces the one that has this id.
+pub fn Register.save_matter(edit self, id: MatterId?, matter: Matter) {
+  saved = Matter { ..matter, title: names.tidy(matter.title) }
+  if saved.title.is_empty() { fail Refusal.blank_title }
+  if saved.clients.is_empty() { fail Refusal.no_client }
+  if saved.clients.any(client => saved.opponents.has(client)) { fail Refusal.on_both_sides }
+  if saved.closed is some(closed) and closed < saved.opened { fail Refusal.closed_before_opened }
+  if (saved.clients + saved.opponents).any(party => not @companies.has(party)) { fail Refusal.gone }
+
+  if id is some(existing) {
+    if not @matters.has(existing) { fail Refusal.gone }
+    @matters[existing] = saved
+  } else {
+    @matters[@next_id] = saved
+    @next_id += 1
+  }
+}
+
+pub fn Register.remove_matter(edit self, id: MatterId) {
+  @matters.retain((other, _) => other != id)
+}
+
+// The days of every deal, and those on which a matter opens or closes, in order.
+pub fn Register.eventful_days(self) -> List<Date> {
+  var days = Set<Date>()
+  for _, company in @companies {
+    for transfer in company.ledger.transfers { days.add(transfer.day) }
+  }
+
+  for _, matter in @matters {
+    days.add(matter.opened)
+    if matter.closed is some(closed) { days.add(closed) }
+  }
+
+  days.keys().sorted()
+}
