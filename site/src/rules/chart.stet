@@ -104,6 +104,18 @@ pub fn Chart.untraced(self, company: CompanyId) -> Percent? {
   stakes.first_where(stake => stake.holder == :untraced)?.share
 }
 
+// Those in a company's lineage that have untraced shares, each with how many.
+pub fn Chart.incomplete_lineage(self, company: CompanyId) -> List<(CompanyId, Percent)> {
+  claim result.is_empty() == every member in @lineage(company) { @untraced(member) is none }
+
+  var found = List<(CompanyId, Percent)>()
+  for member in @lineage(company) {
+    if @untraced(member) is some(share) { found.push((member, share)) }
+  }
+
+  found
+}
+
 // No share is counted twice: two groups that have no member in common can't hold more between them
 // than there is.
 pub proof fn no_share_counts_twice(stakes: [Stake], ours: [CompanyId], theirs: [CompanyId]) {

@@ -1,5 +1,6 @@
 import time { Date }
 import ./chart { Chart }
+import ./findings { Finding }
 import ./ledger { CompanyId, Holder, Stake, Transfer }
 import ./matter { Matter }
 import ./percent { Percent, Share }
@@ -81,5 +82,18 @@ pub fn dispute(register: Register, client: Str, opponent: Str) -> Matter {
     clients: [id_of(register, client)],
     opponents: [id_of(register, opponent)],
     opened: date("2020-01-01"),
+  }
+}
+
+pub fn briefly(register: Register, finding: Finding) -> Text {
+  level = if finding.is_conflict() { "conflict" } else { "review" }
+  match finding.issue {
+    :clash(clash) => "{level} {clash.client.name}/{clash.opponent.name}"
+    :gap(gap) => {
+      companies = gap.untraced.map(((company, _)) => register.name_of(company))
+      "{level} {gap.party} untraced in {companies.join("+")}"
+    }
+    :doubtful_name(typed, candidate) => "{level} {typed} as {register.name_of(candidate.company)}"
+    :unlisted(typed) => "{level} {typed} unlisted"
   }
 }

@@ -1,0 +1,82 @@
+// Which companies a name might mean.
+import ./ledger { CompanyId }
+import ./names { Name }
+import ./register { Company, Register }
+
+pub type Likeness = exact | former | similar
+pub data Candidate { key company: CompanyId, likeness: Likeness }
+
+pub fn Candidate.is_sure(self) -> Bool { @likeness != :similar }
+
+pub data Entry { company: CompanyId, current: Name, former: List<Name> }
+
+// Comparing names is slow and doesn't depend on the date, so each party's lookalikes are found
+// once.
+pub type Directory {
+  pub readonly entries: List<Entry>,
+  lookalikes: Map<CompanyId, List<CompanyId>>,
+}
+
+pub fn Directory.new(register: Register) -> Directory {
+  entries = register.companies.map((id, company) => entry_for(id, company))
+  parties = Set.of(register.matters.values().flat_map(matter => matter.clients + matter.opponents))
+
+  var lookalikes = Map<CompanyId, List<CompanyId>>()
+  for entry in entries {
+    if not parties.has(entry.company) { continue }
+    lookalikes[entry.company] =
+      entries.filter(other => entry.looks_like(other)).map(it => it.company)
+  }
+
+  Directory { entries, lookalikes }
+}
+
+fn entry_for(id: CompanyId, company: Company) -> Entry {
+  Entry {
+    company: id,
+    current: Name(company.name),
+    former: company.former_names.map(it => Name(it.name)),
+  }
+}
+
+fn Entry.looks_like(self, other: Entry) -> Bool {
+  @company != other.company
+    and (@resembles(other.current) or other.former.any(name => @resembles(name)))
+}
+
+pub fn Entry.resembles(self, name: Name) -> Bool {
+  @current.resembles(name) or @former.any(former => former.resembles(name))
+}
+
+fn Entry.likeness(self, name: Name) -> Likeness? {
+  if @current.is_same(name) { return :exact }
+  if @former.any(former => former.is_same(name)) { return :former }
+  if @resembles(name) { :similar } else { none }
+}
+
+pub fn Directory.look_up(self, name: Name) -> List<Candidate> {
+  // A company whose name only resembles this one is always offered, and never as an exact match.
+  claim every entry in @entries {
+    if entry.resembles(name) and not entry.current.is_same(name) {
+      any found in result { found.company == entry.company and found.likeness != :exact }
+    }
+  }
+
+  var found = List<Candidate>()
+  for entry in @entries {
+    if entry.likeness(name) is some(likeness) {
+      found.push(Candidate { company: entry.company, likeness })
+    }
+  }
+
+  found
+}
+
+// A party to a matter, and then any company that may be a second record of it.
+pub fn Directory.identities(self, company: CompanyId) -> List<Candidate> {
+  claim result.size > 0 and result[0] == Candidate { company, likeness: :exact }
+
+  others = @lookalikes.get(company) else []
+  [Candidate { company, likeness: :exact }]
+    + others.map(other => Candidate { company: other, likeness: :similar })
+}

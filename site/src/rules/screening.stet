@@ -1,0 +1,103 @@
+// Sets clients against opponents, and looks above both for ownership that's incomplete.
+import ./chart { Chart }
+import ./families { Families }
+import ./findings { Clash, Finding, Gap, Issue }
+import ./ledger { CompanyId }
+import ./paths
+import ./percent { Percent }
+import ./snapshot { Party, Snapshot }
+
+// All that the firm's own matters raise on one day, with the conflicts first.
+pub fn screen(snapshot: Snapshot) -> List<Finding> {
+  issues = clashes(snapshot.families, snapshot.clients, snapshot.opponents)
+    + gaps(snapshot.families.chart, snapshot.clients + snapshot.opponents)
+  issues.map(issue => Finding { day: snapshot.day, issue }).sorted_by(it => not it.is_conflict())
+}
+
+// There's no tie between any two companies that these parties might be.
+pub spec fn are_apart(families: Families, client: Party, opponent: Party) -> Bool {
+  every ours in client.candidates {
+    every theirs in opponent.candidates { not families.are_tied(ours.company, theirs.company) }
+  }
+}
+
+pub spec fn are_in_conflict(families: Families, client: Party, opponent: Party) -> Bool {
+  not client.is_past and any ours in client.candidates {
+    any theirs in opponent.candidates {
+      ours.is_sure() and theirs.is_sure() and families.are_family(ours.company, theirs.company)
+    }
+  }
+}
+
+pub fn clashes(families: Families, clients: [Party], opponents: [Party]) -> List<Issue> {
+  claim result.is_empty() == every client in clients {
+    every opponent in opponents { are_apart(families, client, opponent) }
+  }
+
+  var found = List<Issue>()
+  for client in clients {
+    for opponent in opponents {
+      if worst_clash(families, client, opponent) is some(clash) { found.push(:clash(clash)) }
+    }
+  }
+
+  found
+}
+
+fn worst_clash(families: Families, client: Party, opponent: Party) -> Clash? {
+  claim (result is none) == are_apart(families, client, opponent)
+  claim (result is some(clash) and clash.is_conflict())
+    == are_in_conflict(families, client, opponent)
+
+  found = every_clash(families, client, opponent)
+  if found.first_where(clash => clash.is_conflict()) is some(conflict) { return conflict }
+  found.first()
+}
+
+fn every_clash(families: Families, client: Party, opponent: Party) -> List<Clash> {
+  claim result.is_empty() == are_apart(families, client, opponent)
+  claim result.any(clash => clash.is_conflict()) == are_in_conflict(families, client, opponent)
+
+  var found = List<Clash>()
+  for client_as in client.candidates {
+    for opponent_as in opponent.candidates {
+      tie = families.tie(client_as.company, opponent_as.company) else continue
+      path = paths.explain(families, tie, client_as.company, opponent_as.company)
+      found.push(Clash { client, opponent, client_as, opponent_as, tie, path })
+    }
+  }
+
+  found
+}
+
+// Every share is accounted for, in the party and in each company above it.
+pub spec fn is_traced(chart: Chart, party: Party) -> Bool {
+  every candidate in party.candidates {
+    not candidate.is_sure() or chart.incomplete_lineage(candidate.company).is_empty()
+  }
+}
+
+pub fn gaps(chart: Chart, parties: [Party]) -> List<Issue> {
+  claim result.is_empty() == every party in parties { is_traced(chart, party) }
+
+  var found = List<Issue>()
+  for party in parties {
+    gap = Issue.gap(Gap { party: party.name, untraced: untraced_above(chart, party) else continue })
+
+    // A company may be both a client and an opponent.
+    if not found.has(gap) { found.push(gap) }
+  }
+
+  found
+}
+
+fn untraced_above(chart: Chart, party: Party) -> List<(CompanyId, Percent)>? {
+  claim (result is none) == is_traced(chart, party)
+
+  var found = List<(CompanyId, Percent)>()
+  for candidate in party.candidates {
+    if candidate.is_sure() { found.append(chart.incomplete_lineage(candidate.company)) }
+  }
+
+  if found.is_empty() { none } else { found }
+}

@@ -1,0 +1,66 @@
+import ./directory { Directory }
+import ./helpers { briefly, buy, date, dispute, register_of }
+import ./matter { Matter }
+import ./register { FormerName, Register }
+
+fn screened(register: Register, day: Str = "2025-01-01") -> List<Text> {
+  screen(Snapshot(register, Directory(register), date(day))).map(it => briefly(register, it))
+}
+
+// The firm acts for Alder against Birch, and for Cedar against Damson.
+fn two_disputes() -> Register {
+  var register = register_of(["Alder", "Birch", "Cedar", "Damson", "Parent"])
+  register.save_matter(none, dispute(register, "Alder", "Birch"))
+  register.save_matter(none, dispute(register, "Cedar", "Damson"))
+  register
+}
+
+test "a client and another matter's opponent conflict from the day that they share an owner" {
+  var register = two_disputes()
+  buy(edit register, "Parent", 60, "Alder")
+  buy(edit register, "Parent", 51, "Damson", day: "2024-05-01")
+  expect screened(register, day: "2024-04-30") == []
+  expect screened(register, day: "2024-05-01") == ["conflict Alder/Damson"]
+}
+
+test "two clients in one family don't conflict, and nor do two opponents" {
+  var register = two_disputes()
+  buy(edit register, "Alder", 100, "Cedar")
+  buy(edit register, "Birch", 100, "Damson")
+  expect screened(register) == []
+}
+
+test "a significant stake is for review, and is listed after the conflicts" {
+  var register = two_disputes()
+  buy(edit register, "Alder", 20, "Birch")
+  buy(edit register, "Cedar", 51, "Damson")
+  expect screened(register) == ["conflict Cedar/Damson", "review Alder/Birch"]
+}
+
+test "a past client is for review until the look-back ends, and a past opponent isn't" {
+  var register = two_disputes()
+  buy(edit register, "Alder", 100, "Damson")
+  buy(edit register, "Cedar", 100, "Birch")
+  register.save_matter(6, Matter { ..register.matters[6], closed: date("2024-01-01") })
+  expect screened(register, day: "2023-12-31") == ["conflict Alder/Damson", "conflict Cedar/Birch"]
+  expect screened(register, day: "2025-12-31") == ["review Alder/Damson"]
+  expect screened(register, day: "2026-01-01") == []
+}
+
+test "a client's subsidiary with a name like an opponent's old one is for review" {
+  var register = two_disputes()
+  buy(edit register, "Alder", 100, "Parent")
+  register.rename(4, "Damson", [FormerName { name: "Parrent Ltd", until: date("2015-01-01") }])
+  expect screened(register) == ["review Alder/Damson"]
+}
+
+test "untraced shares are for review if they're above a party, however small the stake between" {
+  var register = two_disputes()
+  _ = register.add_company("Shadow")
+  expect screened(register) == []
+  buy(edit register, "Shadow", 0.01, "Parent")
+  buy(edit register, "Parent", 1, "Alder")
+  buy(edit register, "Parent", 1, "Damson")
+  expect screened(register)
+    == ["review Alder untraced in Shadow", "review Damson untraced in Shadow"]
+}
