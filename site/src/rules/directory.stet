@@ -62,10 +62,13 @@ pub fn Directory.look_up(self, name: Name) -> List<Candidate> {
     }
   }
 
+  named = @entries.find_where(entry => entry.current.is_same(name))
   var found = List<Candidate>()
   for entry in @entries {
     if entry.likeness(name) is some(likeness) {
       found.push(Candidate { company: entry.company, likeness })
+    } else if named is some(at) and @entries[at].looks_like(entry) {
+      found.push(Candidate { company: entry.company, likeness: :similar })
     }
   }
 

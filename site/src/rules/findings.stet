@@ -25,7 +25,7 @@ pub data Gap { party: Text, untraced: List<(CompanyId, Percent)> }
 pub type Issue =
   | clash(Clash)
   | gap(Gap)
-  | doubtful_name(typed: Text, candidate: Candidate)
+  | doubtful_name(typed: Text, candidates: List<Candidate>)
   | unlisted(typed: Text)
 
 pub data Finding { day: Date, issue: Issue }
@@ -42,4 +42,42 @@ pub fn verdict(findings: [Finding]) -> Verdict {
 
   if findings.is_empty() { return :clear }
   if findings.any(finding => finding.is_conflict()) { :conflict } else { :review }
+}
+
+// Whether someone who has heard about this has no need to hear about the other.
+pub fn Finding.covers(self, other: Finding) -> Bool {
+  claim if result and other.is_conflict() { @is_conflict() }
+
+  match (@issue, other.issue) {
+    (:clash(known), :clash(clash)) => known.covers(clash)
+    (:gap(known), :gap(gap)) => known.covers(gap)
+    else => @issue == other.issue
+  }
+}
+
+fn Clash.covers(self, other: Clash) -> Bool {
+  if @client.name != other.client.name or @opponent.name != other.opponent.name { return false }
+  if @is_conflict() or other.is_conflict() { return @is_conflict() }
+  @client_as == other.client_as
+    and @opponent_as == other.opponent_as
+    and (@tie.is_control() or not other.tie.is_control())
+}
+
+fn Gap.covers(self, other: Gap) -> Bool {
+  @party == other.party
+    and other.untraced.all(part => @untraced.any(known => known.0 == part.0 and known.1 >= part.1))
+}
+
+pub fn is_covered(finding: Finding, known: [Finding]) -> Bool {
+  known.any(it => it.covers(finding))
+}
+
+pub fn add_new(edit found: List<Finding>, more: [Finding]) {
+  claim found.is_empty() == ((old found).is_empty() and more.is_empty())
+  claim every it in old found { found.has(it) }
+  claim every it in more { found.has(it) or is_covered(it, found) }
+
+  for finding in more {
+    if not is_covered(finding, found) { found.push(finding) }
+  }
 }

@@ -93,7 +93,8 @@ pub fn briefly(register: Register, finding: Finding) -> Text {
       companies = gap.untraced.map(((company, _)) => register.name_of(company))
       "{level} {gap.party} untraced in {companies.join("+")}"
     }
-    :doubtful_name(typed, candidate) => "{level} {typed} as {register.name_of(candidate.company)}"
+    :doubtful_name(typed, candidates) =>
+      "{level} {typed} as {candidates.map(it => register.name_of(it.company)).join("+")}"
     :unlisted(typed) => "{level} {typed} unlisted"
   }
 }

@@ -174,3 +174,9 @@ pub fn Register.eventful_days(self) -> List<Date> {
 
   days.keys().sorted()
 }
+
+pub fn Register.days_from(self, start: Date) -> List<Date> {
+  claim result.first() == start
+
+  [start] + @eventful_days().filter(day => day > start)
+}

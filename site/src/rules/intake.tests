@@ -1,0 +1,65 @@
+import ./helpers { briefly, buy, date, dispute, register_of, sale }
+import ./register { FormerName }
+
+// The firm acts for Alder against Birch. Alder owns Cedar, which used to be Larch.
+fn firm() -> Register {
+  var register = register_of(["Alder", "Birch", "Cedar", "Damson", "Elm"])
+  register.save_matter(none, dispute(register, "Alder", "Birch"))
+  register.rename(3, "Cedar", [FormerName { name: "Larch", until: date("2015-01-01") }])
+  buy(edit register, "Alder", 100, "Cedar")
+  register
+}
+
+fn checked(register: Register, client: Str, opponent: Str) -> List<Text> {
+  proposal = Proposal { clients: [client], opponents: [opponent] }
+  check_matter(register, Directory(register), proposal, date("2025-01-01"))
+    .map(it => briefly(register, it))
+}
+
+test "strangers whose owners are all known are clear, and so is more of the same work" {
+  expect checked(firm(), "damson", " Elm ") == []
+  expect checked(firm(), "Cedar", "Birch") == []
+}
+
+test "a proposal is set against the clients, the opponents and itself" {
+  expect checked(firm(), "Damson", "Cedar") == ["conflict Alder/Cedar"]
+  expect checked(firm(), "Birch", "Elm") == ["conflict Birch/Birch"]
+  expect checked(firm(), "Elm", "Elm") == ["conflict Elm/Elm"]
+}
+
+test "a former name finds the conflict, and still has to be confirmed" {
+  expect checked(firm(), "Damson", "Larch") == ["conflict Alder/Larch", "review Larch as Cedar"]
+  expect checked(firm(), "Larch", "Elm") == ["review Larch as Cedar"]
+}
+
+test "a similar name is never clear, and never a certain conflict" {
+  expect checked(firm(), "Damsen", "Elm") == ["review Damsen as Damson"]
+  expect checked(firm(), "Damson", "Ceder") == ["review Alder/Ceder", "review Ceder as Cedar"]
+}
+
+test "an exact name isn't clear while another company looks like it" {
+  var register = firm()
+  _ = register.add_company("Damson Inc")
+  _ = register.add_company("Larch Inc")
+  expect checked(register, "Damson", "Elm") == ["review Damson as Damson Inc"]
+  expect checked(register, "Cedar", "Elm") == ["review Cedar as Larch Inc"]
+}
+
+test "a name that nobody has recorded isn't clear" {
+  expect checked(firm(), "Damson", "Walnut") == ["review Walnut unlisted"]
+}
+
+test "untraced shares on either side stop a proposal from being clear" {
+  company = each("Alder", "Birch", "Damson", "Elm")
+  var register = firm()
+  register.record(sale(register, "2020-01-01", "independent", "untraced", 0.01, company))
+  expect checked(register, "Damson", "Elm") == ["review {company} untraced in {company}"]
+}
+
+test "a deal that has yet to complete is reported with its date" {
+  var register = firm()
+  buy(edit register, "Cedar", 51, "Elm", day: "2099-07-01")
+  proposal = Proposal { clients: ["Damson"], opponents: ["Elm"] }
+  found = check_matter(register, Directory(register), proposal, date("2025-01-01"))
+  expect found.map(it => "{it.day} {briefly(register, it)}") == ["2099-07-01 conflict Alder/Elm"]
+}
