@@ -1,0 +1,58 @@
+import ./helpers { briefly, buy, date, dispute, register_of, sale }
+
+// The firm has acted since 2020 for Alder against Birch, and for Cedar against Damson.
+fn firm() -> Register {
+  var register = register_of(["Alder", "Birch", "Cedar", "Damson", "Parent"])
+  register.save_matter(none, dispute(register, "Alder", "Birch"))
+  register.save_matter(none, dispute(register, "Cedar", "Damson"))
+  register
+}
+
+fn changes(before: Register, day: Str, seller: Str, buyer: Str, company: Str) -> List<Text> {
+  var after = copy before
+  after.record(sale(before, day, seller, buyer, 60, company))
+  impact = Impact(before, after, Directory(before), date(day))
+  impact.raised.map(it => "{it.day} {briefly(before, it)}")
+    + impact.ended.map(it => "ends {briefly(before, it)}")
+}
+
+test "a conflict that was there already isn't raised again" {
+  var register = firm()
+  buy(edit register, "Alder", 60, "Birch")
+  expect changes(register, "2025-01-01", "independent", "Parent", "Alder") == []
+  expect changes(register, "2025-01-01", "independent", "Birch", "Damson")
+    == ["2025-01-01 conflict Alder/Damson"]
+}
+
+test "a sale can end one conflict and raise another" {
+  var register = firm()
+  buy(edit register, "Alder", 60, "Birch")
+  expect changes(register, "2025-01-01", "Alder", "Cedar", "Birch")
+    == ["2025-01-01 conflict Cedar/Birch", "ends conflict Alder/Birch"]
+}
+
+test "a point for review that hardens into a conflict is raised" {
+  var register = firm()
+  buy(edit register, "Alder", 25, "Birch")
+  expect changes(register, "2025-01-01", "independent", "Alder", "Birch")
+    == ["2025-01-01 conflict Alder/Birch"]
+}
+
+test "a backdated deal raises its conflict on the day that the matter opened" {
+  expect changes(firm(), "2015-01-01", "independent", "Alder", "Birch")
+    == ["2020-01-01 conflict Alder/Birch"]
+}
+
+test "a deal that's harmless by itself raises a conflict once a later one completes" {
+  var register = firm()
+  buy(edit register, "Parent", 60, "Birch", day: "2030-01-01")
+  expect changes(register, "2025-01-01", "independent", "Parent", "Alder")
+    == ["2030-01-01 conflict Alder/Birch"]
+}
+
+test "a buyer whose own owners are unknown is for review" {
+  var register = firm()
+  _ = register.add_company("Shadow")
+  expect changes(register, "2025-01-01", "independent", "Shadow", "Alder")
+    == ["2025-01-01 review Alder untraced in Shadow"]
+}
