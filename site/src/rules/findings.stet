@@ -36,6 +36,10 @@ pub fn Clash.is_conflict(self) -> Bool { @tie.is_control() and @is_sure() and no
 
 pub fn Finding.is_conflict(self) -> Bool { @issue is :clash(clash) and clash.is_conflict() }
 
+pub fn Finding.is_clash_of(self, company: CompanyId) -> Bool {
+  @issue is :clash(it) and (it.client.is_company(company) or it.opponent.is_company(company))
+}
+
 pub fn verdict(findings: [Finding]) -> Verdict {
   claim (result == :clear) == findings.is_empty()
   claim (result == :conflict) == any finding in findings { finding.is_conflict() }
