@@ -23,3 +23,12 @@ h1, h2 { font-family: var(--font-heading) }
 
 .pane-header { display: flex; flex-wrap: wrap; align-items: center; gap: 0.5rem; padding: 0.75rem 1rem }
 .pane-header h2 { margin-inline-end: auto; font-size: 1.25rem }
+
+.work { display: flex; flex-direction: column; height: 100% }
+.work > [role="tablist"] { flex: none; padding: 0.5rem 1.25rem 0 }
+.sheet-body { display: grid; grid-template-columns: minmax(0, 1fr); align-content: start; gap: 0.85rem; padding: 1rem 1.25rem 2rem; overflow: auto }
+.sheet-body > :is(p, h2, h3) { margin: 0 }
+
+@media (max-width: 899px), print {
+  .desk { height: auto; min-height: 100dvh }
+}

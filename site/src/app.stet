@@ -1,7 +1,43 @@
+// The page's frame: the outline on one side, and the work in hand on the other.
+import extra/panes { Pane, Panes }
+import widgets/tooltips
+import ./views/conflicts_pane { ConflictsPane }
+import ./views/masthead { Masthead }
 import ./views/outline_pane { OutlinePane }
+
+const layout = [Pane { label: "Ownership", least: 360 }, Pane { label: "Work", least: 480 }]
+
+// The style sheets change at the same width.
+const wide_screen = "(min-width: 900px)"
+
+var is_wide = Window.matches_media(wide_screen)
+
+task follow_width {
+  loop {
+    await Window.wait_for(["resize"])
+    @is_wide = Window.matches_media(wide_screen)
+  }
+}
 
 view Page() {
   <div class="desk">
-    <main><OutlinePane/></main>
+    <Masthead/>
+    <main>
+      if @is_wide {
+        <Panes panes={layout}>
+          view pane(index) {
+            if index == 0 { <OutlinePane/> } else { <Work/> }
+          }
+        </Panes>
+      } else {
+        <OutlinePane/>
+        <Work/>
+      }
+    </main>
+    <tooltips.Tooltips/>
   </div>
+}
+
+view Work() {
+  <div class="work"><div class="sheet-body"><ConflictsPane/></div></div>
 }

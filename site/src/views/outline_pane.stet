@@ -44,13 +44,20 @@ view CompanyRow(line: Line) {
     if line.is_client { <span class="badge client">"Client"</span> }
     if line.is_past_client { <span class="badge">"Past client"</span> }
     if line.is_opponent { <span class="badge opponent">"Opponent"</span> }
-    <span class="flag {line.clash.name}">
-      match line.clash {
-        :conflict => <Icon name={icons.octagon_alert} aria-label="In conflict"/>
-        :review => <Icon name={icons.eye} aria-label="For review"/>
-        :clear => {}
-      }
-    </span>
+    match line.clash {
+      :conflict => <span
+        class="flag conflict"
+        role="img"
+        aria-label="In conflict"
+        data-tip="In conflict"
+      >
+        <Icon name={icons.octagon_alert}/>
+      </span>
+      :review => <span class="flag review" role="img" aria-label="For review" data-tip="For review">
+        <Icon name={icons.eye}/>
+      </span>
+      :clear => <span class="flag"></span>
+    }
   </span>
 }
 

@@ -1,4 +1,7 @@
-// How the page words what's in the register.
+// How the page words what's in the register, and what it finds there.
+import ../rules/directory { Candidate }
+import ../rules/findings { Clash, Finding, Gap }
+import ../rules/snapshot { Party }
 import ../rules/ledger { Holder, Stake }
 import ../rules/percent
 import ../rules/register { Register }
@@ -13,4 +16,99 @@ pub fn holder(register: Register, who: Holder) -> Text {
 
 pub fn stake(register: Register, held: Stake) -> Text {
   "{percent.show(held.share)} {holder(register, held.holder)}"
+}
+
+pub fn matters(register: Register, party: Party) -> Text {
+  if party.matters.is_empty() { return "the proposed matter" }
+  party.matters.filter_map(id => register.matters.get(id)?.title).join(", ")
+}
+
+// As in "2 conflicts, 1 point for review". `kind` goes before each noun.
+pub fn tally(found: [Finding], kind: Str = "") -> Text {
+  conflicts = found.count(it => it.is_conflict())
+  points = found.size - conflicts
+  var parts = List<Text>()
+  if conflicts > 0 {
+    parts.push(conflicts.with_noun("{kind}conflict", "{kind}conflicts"))
+  }
+
+  if points > 0 {
+    parts.push(points.with_noun("{kind}point", "{kind}points") + " for review")
+  }
+
+  if parts.is_empty() { "No {kind}conflicts" } else { parts.join(", ") }
+}
+
+pub fn level(finding: Finding) -> Str {
+  if finding.is_conflict() { "Conflict" } else { "Review" }
+}
+
+pub fn headline(finding: Finding) -> Text {
+  match finding.issue {
+    :clash(it) if it.client.name == it.opponent.name => "{it.client.name} is on both sides"
+    :clash(it) => "{it.client.name} and {it.opponent.name}"
+    :gap(gap) => "The ownership of {gap.party} is incomplete"
+    :doubtful_name(typed, _) => "Confirm which company “{typed}” is"
+    :unlisted(typed) => "“{typed}” isn't in the register"
+  }
+}
+
+pub fn reason(register: Register, finding: Finding) -> Text {
+  match finding.issue {
+    :clash(clash) => clash_reason(register, clash)
+    :gap(gap) => gap_reason(register, gap)
+    :doubtful_name(typed, candidates) =>
+      candidates.filter_map(it => likeness(register, typed, it)).join(" ")
+    :unlisted(_) => "Nothing is known of its owners. Add the company and record who holds it."
+  }
+}
+
+fn clash_reason(register: Register, clash: Clash) -> Text {
+  var sentences = List<Text>()
+  if likeness(register, clash.client.name, clash.client_as) is some(it) { sentences.push(it) }
+  if likeness(register, clash.opponent.name, clash.opponent_as) is some(it) { sentences.push(it) }
+  sentences.push(tie(register, clash))
+  if clash.client.is_past {
+    sentences.push(
+      "The client's work closed within the firm's {register.policy.lookback_months}-month look-back."
+    )
+  }
+
+  sentences.join(" ")
+}
+
+fn tie(register: Register, clash: Clash) -> Text {
+  client = register.name_of(clash.client_as.company)
+  opponent = register.name_of(clash.opponent_as.company)
+  match clash.tie {
+    :same if clash.is_sure() => "The client and the opponent are the same company."
+    :same => "They may be the same company."
+    :family(head) if head == clash.client_as.company => "{client} controls {opponent}."
+    :family(head) if head == clash.opponent_as.company => "{opponent} controls {client}."
+    :family(head) => "{register.name_of(head)} controls both {client} and {opponent}."
+    :holds(it) | :held_by(it) => {
+      (head, held) = (register.name_of(it.head), register.name_of(it.through))
+      threshold = percent.show(register.policy.significant)
+      "The family of {head} has a stake in {held} that reaches the firm's {threshold} threshold."
+    }
+  }
+}
+
+fn likeness(register: Register, name: Str, candidate: Candidate) -> Text? {
+  company = try register.companies.get(candidate.company)
+  former = company.former_names.map(it => it.name).join(", ")
+  match candidate.likeness {
+    :exact => none
+    :former => "“{name}” is a former name of {company.name}."
+    :similar if former.is_empty() => "“{name}” could be mistaken for {company.name}."
+    :similar => "“{name}” could be mistaken for {company.name}, formerly {former}."
+  }
+}
+
+fn gap_reason(register: Register, gap: Gap) -> Text {
+  "No holder is known for {untraced(register, gap.untraced)}, so a tie can't be ruled out."
+}
+
+pub fn untraced(register: Register, parts: [(ledger.CompanyId, percent.Percent)]) -> Text {
+  parts.map(((id, share)) => "{percent.show(share)} of {register.name_of(id)}").join(" or ")
 }

@@ -1,0 +1,16 @@
+// All that the firm's matters raise on the day that's being read.
+import locale
+import ../rules/findings { verdict }
+import ../state/firm
+import ./finding_card { FindingCard, VerdictBanner }
+import ./words
+
+pub view ConflictsPane() {
+  clients = firm.now.clients.size.with_noun("client", "clients")
+  opponents = firm.now.opponents.size.with_noun("opponent", "opponents")
+
+  <VerdictBanner verdict={verdict(firm.findings)} title={words.tally(firm.findings)}>
+    "Among {clients} and {opponents} on {locale.date(firm.day)}."
+  </VerdictBanner>
+  for at, finding in firm.findings key at { <FindingCard finding={finding} day={firm.day}/> }
+}

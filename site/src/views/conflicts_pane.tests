@@ -1,0 +1,23 @@
+import test_tabs { css, open_tab }
+
+with test_tabs
+
+test "each finding is drawn with its ownership path" {
+  tab = open_tab("/")
+  expect tab.texts(css(".verdict"))
+    == ["1 conflict, 2 points for review Among 5 clients and 3 opponents on Mar 1, 2027."]
+  expect tab.texts(css(".finding header")) == [
+    "Conflict Alderwick Logistics Ltd and Tidewell Cold Storage Ltd",
+    "Review Lumen Orchard Ltd and Pellam Sprinklers Ltd",
+    "Review Lumen Orchard Ltd and Quillon Robotics GmbH",
+  ]
+  expect tab.texts(css(".path > .node"))
+    == ["Alderwick Group plc", "Corvane Industries AG", "Corvane Industries AG"]
+  expect tab.texts(css(".conflict .leg li")) == [
+    "100% Alderwick Logistics Ltd Client in Warehouse fire claim",
+    "100% Alderwick Capital Ltd",
+    "55% combined 30% Alderwick Capital Ltd + 25% Northquay Ports Ltd Tidewell Cold Storage Ltd Opponent in Spoiled stock arbitration",
+  ]
+  expect tab.texts(css(".review .edge"))
+    == ["22% without control", "80%", "22% without control", "100%"]
+}

@@ -1,0 +1,79 @@
+// An ownership path, drawn from the common owner down to the client and the opponent.
+import ../rules/findings { Clash }
+import ../rules/ledger { CompanyId }
+import ../rules/matter { Side }
+import ../rules/paths { Step }
+import ../rules/percent
+import ../rules/snapshot { Party }
+import ../state/firm
+import ./words
+
+pub view PathDiagram(clash: Clash) {
+  path = clash.path
+
+  <figure class="path" aria-label="Ownership path">
+    <Node
+      company={path.head}
+      clash={clash}
+      is_client={path.first.is_empty()}
+      is_opponent={path.second.is_empty()}
+    />
+    <div class="legs" class.fork={not path.first.is_empty() and not path.second.is_empty()}>
+      <Leg steps={path.first} clash={clash} side={:client}/>
+      <Leg steps={path.second} clash={clash} side={:opponent}/>
+    </div>
+  </figure>
+}
+
+view Leg(steps: [Step], clash: Clash, side: Side) {
+  if steps.is_empty() { return }
+  <ol class="leg" aria-label="Down to the {side.name}">
+    for at, step in steps key at {
+      is_end = at == steps.size - 1
+      <li>
+        <div class="edge" class.minority={not step.is_control}>
+          <span>
+            <b>{percent.show(step.share())}</b>
+            if step.stakes.size > 1 { " combined" }
+            if not step.is_control { " without control" }
+          </span>
+          if step.stakes.size > 1 {
+            for part, stake in step.stakes key part {
+              <small>
+                if part > 0 { "+ " } {words.stake(firm.register, stake)}
+              </small>
+            }
+          }
+        </div>
+        <Node
+          company={step.company}
+          clash={clash}
+          is_client={is_end and side == :client}
+          is_opponent={is_end and side == :opponent}
+        />
+      </li>
+    }
+  </ol>
+}
+
+view Node(company: CompanyId, clash: Clash, is_client: Bool, is_opponent: Bool) {
+  <div class="node" class.client={is_client} class.opponent={is_opponent}>
+    <span class="node-name">{firm.register.name_of(company)}</span>
+    if is_client {
+      <Role party={clash.client} side={:client} is_sure={clash.client_as.is_sure()}/>
+    }
+    if is_opponent {
+      <Role party={clash.opponent} side={:opponent} is_sure={clash.opponent_as.is_sure()}/>
+    }
+  </div>
+}
+
+view Role(party: Party, side: Side, is_sure: Bool) {
+  <small class="role {side.name}">
+    if not is_sure { "May be “{party.name}”. " }
+    <b>
+      if party.is_past { "Past client" } else { {side.label} }
+    </b>
+    " in {words.matters(firm.register, party)}"
+  </small>
+}
