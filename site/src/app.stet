@@ -4,6 +4,7 @@ import widgets/tooltips
 import ./views/conflicts_pane { ConflictsPane }
 import ./views/masthead { Masthead }
 import ./views/outline_pane { OutlinePane }
+import ./views/timeline { Timeline }
 
 const layout = [Pane { label: "Ownership", least: 360 }, Pane { label: "Work", least: 480 }]
 
@@ -22,6 +23,7 @@ task follow_width {
 view Page() {
   <div class="desk">
     <Masthead/>
+    <Timeline stops_shown={if @is_wide { 7 } else { 3 }}/>
     <main>
       if @is_wide {
         <Panes panes={layout}>

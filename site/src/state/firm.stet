@@ -8,13 +8,26 @@ import ../rules/snapshot { Snapshot }
 import ./sample { sample_register }
 
 pub var today = local_today()
+var chosen_day: Date? = none
 
 live store = storage.slot("register", sample_register(@today), area: :unsent)
 
-pub live day = @today
+pub live day = @chosen_day else @today
 pub live register = @store.value
 pub live directory = Directory(@register)
 pub live now = Snapshot(@register, @directory, @day)
 pub live findings = screen(@now)
 
 fn local_today() -> Date { locale.local_date(Clock.now()) else time.date(Clock.now()) }
+
+// The page may be left open overnight.
+task follow_calendar {
+  loop {
+    await sleep(1m)
+    if local_today() != @today { @today = local_today() }
+  }
+}
+
+pub fn read_on(wanted: Date) {
+  @chosen_day = if wanted == @today { none } else { wanted }
+}

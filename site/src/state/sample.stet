@@ -59,7 +59,7 @@ fn Sample.add_matters(edit self) {
   @matter(
     "Charter dispute",
     "Brightwater",
-    "Greyfen",
+    "Oakhaven",
     @years_ago(3, 5, 13),
     closed: @years_ago(1, 6, 22),
   )

@@ -1,9 +1,10 @@
 // How the page words what's in the register, and what it finds there.
+import time { Date }
 import ../rules/directory { Candidate }
 import ../rules/findings { Clash, Finding, Gap }
 import ../rules/snapshot { Party }
-import ../rules/ledger { Holder, Stake }
-import ../rules/percent
+import ../rules/ledger { CompanyId, Holder, Stake, Transfer }
+import ../rules/percent { Percent }
 import ../rules/register { Register }
 
 pub fn holder(register: Register, who: Holder) -> Text {
@@ -109,6 +110,33 @@ fn gap_reason(register: Register, gap: Gap) -> Text {
   "No holder is known for {untraced(register, gap.untraced)}, so a tie can't be ruled out."
 }
 
-pub fn untraced(register: Register, parts: [(ledger.CompanyId, percent.Percent)]) -> Text {
+pub fn untraced(register: Register, parts: [(CompanyId, Percent)]) -> Text {
   parts.map(((id, share)) => "{percent.show(share)} of {register.name_of(id)}").join(" or ")
+}
+
+// What happened on a day, with the deals first.
+pub fn events(register: Register, day: Date) -> List<Text> {
+  var found = List<Text>()
+  for _, company in register.companies {
+    for transfer in company.ledger.transfers {
+      if transfer.day == day { found.push(event(register, company.name, transfer)) }
+    }
+  }
+
+  for _, matter in register.matters {
+    if matter.opened == day { found.push("{matter.title} opens") }
+    if matter.closed == day { found.push("{matter.title} closes") }
+  }
+
+  found
+}
+
+fn event(register: Register, company: Str, transfer: Transfer) -> Text {
+  shares = "{percent.show(transfer.share)} of {company}"
+  match (transfer.buyer, transfer.seller) {
+    (:company(buyer), _) => "{register.name_of(buyer)} buys {shares}"
+    (_, :company(seller)) => "{register.name_of(seller)} sells {shares}"
+    (:independent, _) => "{shares} is traced"
+    else => "{shares} becomes untraced"
+  }
 }
