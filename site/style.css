@@ -21,13 +21,21 @@ h1, h2 { font-family: var(--font-heading) }
 .desk { display: flex; flex-direction: column; height: 100dvh; background: var(--sidebar) }
 .desk > main { flex: 1; min-height: 0 }
 
-.pane-header { display: flex; flex-wrap: wrap; align-items: center; gap: 0.5rem; padding: 0.75rem 1rem }
-.pane-header h2 { margin-inline-end: auto; font-size: 1.25rem }
+.pane-header { display: flex; flex-wrap: wrap; align-items: center; gap: 0.5rem; padding: 0.6rem 1rem 0.25rem }
+.pane-header h2 { flex: 1; margin: 0; font-size: 1.25rem }
 
 .work { display: flex; flex-direction: column; height: 100% }
 .work > [role="tablist"] { flex: none; padding: 0.5rem 1.25rem 0 }
 .sheet-body { display: grid; grid-template-columns: minmax(0, 1fr); align-content: start; gap: 0.85rem; padding: 1rem 1.25rem 2rem; overflow: auto }
 .sheet-body > :is(p, h2, h3) { margin: 0 }
+.sheet-body .card { display: grid; grid-template-columns: minmax(0, 1fr); gap: 0.55rem; max-width: none; padding: 0.9rem 1rem; border-radius: var(--radius) }
+.sheet-body .card > * { margin: 0 }
+.sheet-body .card > footer { padding: 0; border: 0 }
+.sheet-body h2 { font-size: 1.25rem; overflow-wrap: anywhere }
+
+/* Two fields side by side, where there's room. */
+.pair { display: grid; grid-template-columns: repeat(auto-fit, minmax(11rem, 1fr)); align-items: start; gap: 0.75rem }
+.pair :is(input, select) { width: 100%; min-width: 0 }
 
 @media (max-width: 899px), print {
   .desk { height: auto; min-height: 100dvh }

@@ -1,6 +1,11 @@
 // The page's frame: the outline on one side, and the work in hand on the other.
 import extra/panes { Pane, Panes }
+import widgets/tabs
+import widgets/toasts
 import widgets/tooltips
+import ./state/desk { Tab }
+import ./state/proposed_deal
+import ./views/deal_pane { DealPane }
 import ./views/conflicts_pane { ConflictsPane }
 import ./views/masthead { Masthead }
 import ./views/outline_pane { OutlinePane }
@@ -36,10 +41,29 @@ view Page() {
         <Work/>
       }
     </main>
+    <toasts.ToastList/>
     <tooltips.Tooltips/>
   </div>
 }
 
 view Work() {
-  <div class="work"><div class="sheet-body"><ConflictsPane/></div></div>
+  live offered = Tab.all.filter(tab => tab != :deal or proposed_deal.draft is not none)
+
+  <div class="work" id="work">
+    <tabs.Tabs
+      id="tabs"
+      aria-label="Work"
+      items={@offered}
+      selected={desk.tab}
+      on.select={desk.open(value)}
+    >
+      view label(tab) { {tab.label} }
+    </tabs.Tabs>
+    <tabs.Panel id="tabs" class="sheet-body" key={desk.tab.name}>
+      match desk.tab {
+        :conflicts => <ConflictsPane/>
+        :deal => <DealPane/>
+      }
+    </tabs.Panel>
+  </div>
 }

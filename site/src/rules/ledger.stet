@@ -14,6 +14,15 @@ pub type CompanyId = Int
 pub type Holder = company(CompanyId) | independent | untraced
 pub Holder is Json
 
+// A text that tells holders apart.
+pub fn Holder.code(self) -> Text {
+  match self {
+    :company(id) => "{id}"
+    :independent => "independent"
+    :untraced => "untraced"
+  }
+}
+
 pub data Transfer { day: Date, seller: Holder, buyer: Holder, share: Share }
 pub Transfer is Json
 

@@ -1,5 +1,4 @@
 // Where each company sits in the outline, and what its row says.
-import text_search
 import ./families { Families }
 import ./findings { Finding, Verdict, verdict }
 import ./ledger { CompanyId, Stake }
@@ -24,9 +23,7 @@ pub data Line {
 }
 
 pub fn lines(register: Register, now: Snapshot, findings: [Finding]) -> List<Line> {
-  register.companies.keys()
-    .map(id => line(register, now, findings, id))
-    .sorted_by(it => text_search.fold(it.name))
+  register.by_name().map(id => line(register, now, findings, id))
 }
 
 fn line(register: Register, now: Snapshot, findings: [Finding], company: CompanyId) -> Line {

@@ -1,5 +1,6 @@
 // All that the firm has recorded, and every way to change it. A refused change changes nothing.
 import json { Json }
+import text_search
 import time { Date }
 import ./chart { Chart }
 import ./ledger { CompanyId, Holder, Ledger, Stake, Transfer }
@@ -52,6 +53,10 @@ pub fn Register.find(self, name: Str) -> CompanyId? {
   }
 
   none
+}
+
+pub fn Register.by_name(self) -> List<CompanyId> {
+  @companies.map((id, company) => (text_search.fold(company.name), id)).sorted().map(it => it.1)
 }
 
 pub fn Register.chart_on(self, day: Date) -> Chart {

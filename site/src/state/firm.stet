@@ -3,6 +3,7 @@ import locale
 import storage
 import time { Date }
 import ../rules/directory { Directory }
+import ../rules/register { Register }
 import ../rules/screening { screen }
 import ../rules/snapshot { Snapshot }
 import ./sample { sample_register }
@@ -30,4 +31,9 @@ task follow_calendar {
 
 pub fn read_on(wanted: Date) {
   @chosen_day = if wanted == @today { none } else { wanted }
+}
+
+// Every change to the register goes through here.
+pub fn change<R: Owned, E>(make_change: pure fn(edit Register) -> R fails E) -> R fails E {
+  @store.change(make_change)
 }

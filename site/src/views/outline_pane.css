@@ -23,3 +23,6 @@
 .share.combined { border-color: var(--foreground); color: var(--foreground); font-weight: 600 }
 
 .flag { display: flex; width: 1rem; color: var(--tone) }
+
+.hint { margin: 0 0 0.25rem; padding: 0.3rem 1rem; color: var(--muted-foreground); font-size: 0.85rem }
+.hint.trial { background: var(--primary); color: var(--primary-foreground) }

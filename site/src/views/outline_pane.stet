@@ -1,34 +1,77 @@
 // The outline, in which each company is nested under the one that controls it.
 import icons { Icon }
+import locale
 import extra/tree_view
+import extra/tree_view/movable
 import extra/viewers/trees
+import widgets/toasts
 import ../rules/outline { Line }
 import ../rules/percent
 import ../state/firm
+import ../state/desk
+import ../state/proposed_deal
+import ../rules/ledger { CompanyId, Holder }
+import ../rules/screening { screen }
+import ../rules/snapshot { Snapshot }
 import ./words
 
+// While a deal is being tried out, the outline shows the register as it would be afterward.
+live shown = if proposed_deal.trial is some(trial) {
+  Snapshot(trial.after, firm.directory, max(firm.day, trial.day))
+} else {
+  firm.now
+}
+
+live lines =
+  Map.of(outline.lines(firm.register, @shown, screen(@shown)), it => (row_id(it.company), it))
+
+fn row_id(company: CompanyId) -> Text { "{company}" }
+
 pub view OutlinePane() {
-  live lines = outline.lines(firm.register, firm.now, firm.findings)
-  live by_id = Map.of(@lines, line => ("{line.company}", line))
   live content = trees.from_records(
-    @lines,
-    line => trees.Item { id: "{line.company}", label: line.name, starts_open: true },
-    line => line.parent.map(id => "{id}"),
+    @lines.values(),
+    line => trees.Item { id: row_id(line.company), label: line.name, starts_open: true },
+    line => line.parent.map(row_id),
   )
-  live tree = tree_view.tree(@content, selects_branches: true)
+  live tree = tree_view.tree(
+    @content,
+    selected: desk.selected.map(row_id),
+    selects_branches: true,
+    on.select: choose(value),
+  )
 
   <section class="outline" aria-label="Ownership">
     <header class="pane-header">
       <h2>"Ownership"</h2>
     </header>
-    <tree_view.Rows tree={@tree} label="Companies">
-      view row(it) {
-        <tree_view.TreeRow tree={@tree} row={it}>
-          if @by_id.get(it.id) is some(line) { <CompanyRow line={line}/> }
-        </tree_view.TreeRow>
+    if proposed_deal.trial is none {
+      <p class="hint">"Drag a company onto a buyer to see which conflicts the deal would raise."</p>
+    } else {
+      <p class="hint trial">
+        "As it would be on {locale.date(@shown.day)}, with a deal that isn't recorded yet."
+      </p>
+    }
+    <movable.Movable tree={@tree} label="Companies" into_leaves on.move={propose(value)}>
+      view text(row) {
+        if @lines.get(row.id) is some(line) { <CompanyRow line={line}/> }
       }
-    </tree_view.Rows>
+    </movable.Movable>
   </section>
+}
+
+fn choose(id: Str) { desk.select(id.to_int() else return) }
+
+// A move into another row is a sale to that company, and one to the top is a flotation.
+fn propose(move: movable.Move) {
+  company = move.id.to_int() else return
+  buyer = move.parent?.to_int()
+  if buyer == @lines.get(move.id)?.parent {
+    toasts.show("To propose a deal, drop the company on the middle of its buyer's row.")
+  } else if buyer == outline.parent_of(firm.now.families, company) {
+    proposed_deal.discard()
+  } else {
+    proposed_deal.begin(company, buyer.map(id => Holder.company(id)) else Holder.independent)
+  }
 }
 
 view CompanyRow(line: Line) {
@@ -64,6 +107,6 @@ view CompanyRow(line: Line) {
 // The stakes that the nesting doesn't show.
 fn note(line: Line) -> Text {
   parts = line.holding?.stakes else []
-  shown = if parts.size > 1 { parts + line.other_stakes } else { line.other_stakes }
-  shown.map(stake => words.stake(firm.register, stake)).join(", ")
+  stakes = if parts.size > 1 { parts + line.other_stakes } else { line.other_stakes }
+  stakes.map(stake => words.stake(firm.register, stake)).join(", ")
 }

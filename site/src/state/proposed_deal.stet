@@ -1,0 +1,62 @@
+// The deal that's being tried out. Nothing is saved until it's recorded.
+import time { Date }
+import ../rules/draft { DealDraft, Unfinished }
+import ../rules/ledger { CompanyId, Holder }
+import ../rules/register { Deal, Refusal, Register }
+import ./desk
+import ./firm
+
+pub data Trial { deal: Deal, day: Date, after: Register }
+pub type Outcome = unfinished(Unfinished) | refused(Refusal) | ready(Trial)
+
+pub var draft: DealDraft? = none
+
+pub live lots = @draft?.lots(firm.register) else []
+pub live outcome: Outcome? = @draft.map(it => try_out(it))
+pub live trial: Trial? = if @outcome is some(:ready(it)) { it } else { none }
+
+fn try_out(tried: DealDraft) -> Outcome {
+  deal = tried.finish(@lots) catch reason { return :unfinished(reason) }
+  var after = copy firm.register
+  after.record(deal) catch refusal { return :refused(refusal) }
+  :ready(Trial { day: deal.transfers[0].day, deal, after })
+}
+
+// Undo, an import or another tab may take the company away.
+task follow_company {
+  run while @draft is some(it) and not firm.register.companies.has(it.company)
+
+  discard()
+}
+
+pub fn begin(company: CompanyId, buyer: Holder?, typed: Map<Holder, Text>? = none) {
+  @draft = DealDraft { company, buyer, day: firm.day, typed }
+  desk.select(company)
+  desk.open(:deal)
+}
+
+pub fn set_buyer(buyer: Holder?) {
+  if edit @draft is some(it) { it.buyer = buyer }
+}
+
+pub fn set_day(day: Date?) {
+  if edit @draft is some(it) { it.day = day }
+}
+
+pub fn set_amount(seller: Holder, text: Str) {
+  var typed = Map.of(@lots, lot => (lot.seller, lot.sells))
+  typed[seller] = text
+  if edit @draft is some(it) { it.typed = typed }
+}
+
+pub fn discard() {
+  @draft = none
+  if desk.tab == :deal { desk.open(:conflicts) }
+}
+
+pub fn record() fails Refusal {
+  ready = copy (@trial else return)
+  firm.change(register => register.record(ready.deal))
+  firm.read_on(max(firm.day, ready.day))
+  discard()
+}

@@ -1,0 +1,6 @@
+.lot { display: flex; align-items: center; gap: 0.75rem }
+.seller { flex: 1 }
+.lot .input { flex: none; width: 6rem; padding-inline-end: 0.5rem }
+.lot input { min-width: 0; text-align: end }
+.held { width: 5.5rem; font-size: 0.85rem }
+.ended ul { margin: 0 }

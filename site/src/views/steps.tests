@@ -1,0 +1,10 @@
+// Steps and readings that several page tests share.
+import test_tabs { BrowserTab, css }
+
+pub fn row(name: Str) -> Text { css(".company-row .name", text: name) }
+
+pub fn verdict_of(tab: BrowserTab) -> Text { tab.texts(css(".verdict strong")).join("") }
+
+pub fn headlines(tab: BrowserTab) -> List<Text> { tab.texts(css(".finding header")) }
+
+pub fn alerts(tab: BrowserTab) -> List<Text> { tab.texts(css(".alert")) }
