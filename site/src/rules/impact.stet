@@ -1,30 +1,59 @@
 // What a deal would do to the firm's conflicts.
 import time { Date }
 import ./directory { Directory }
-import ./findings { Finding, add_new, is_covered }
-import ./register { Register }
+import ./findings { Finding, Gap, Verdict, add_new, is_covered }
+import ./register { Deal, Register }
 import ./screening { screen }
 import ./snapshot { Snapshot }
 
-pub data Impact { raised: List<Finding>, ended: List<Finding> }
+// A deal that completes on `day`, and the register as it would be with that deal in it.
+pub data Trial { deal: Deal, day: Date, after: Register }
 
-// Compares the register without a deal and with it. A deal may only do harm once a later one
-// completes or a matter opens, so those days are compared too.
-pub fn Impact.new(
-  before: Register,
-  after: Register,
-  directory: Directory,
-  deal_day: Date,
-) -> Impact {
-  var raised = List<Finding>(), ended = List<Finding>()
-  for day in after.days_from(deal_day) {
-    without_deal = screen(Snapshot(before, directory, day))
-    with_deal = screen(Snapshot(after, directory, day))
-    add_new(edit raised, with_deal.filter(it => not is_covered(it, without_deal)))
-    if day == deal_day {
-      ended = without_deal.filter(it => not is_covered(it, with_deal))
+// `doubts` are gaps in ownership that aren't new findings, but that could be hiding one.
+pub data Impact { raised: List<Finding>, ended: List<Finding>, doubts: List<Finding> }
+
+// The findings on one day.
+data Comparison { without_deal: List<Finding>, with_deal: List<Finding> }
+
+// A deal may only do harm once a later one completes or a matter opens, so those days count too.
+pub fn Impact.new(before: Register, directory: Directory, trial: Trial) -> Impact {
+  days = trial.after.days_from(trial.day).map(day => Comparison {
+    without_deal: screen(Snapshot(before, directory, day)),
+    with_deal: screen(Snapshot(trial.after, directory, day)),
+  })
+
+  raised = newly_raised(days).sorted_by(it => not it.is_conflict())
+  ended = days[0].without_deal.filter(it => not is_covered(it, days[0].with_deal))
+  var gaps = own_gap(trial)
+  for day in days {
+    add_new(edit gaps, day.with_deal.filter(it => it.issue is :gap(_)))
+  }
+
+  Impact { doubts: gaps.filter(it => not is_covered(it, raised)), raised, ended }
+}
+
+pub fn Impact.verdict(self) -> Verdict { findings.verdict(@raised + @doubts) }
+
+fn newly_raised(days: [Comparison]) -> List<Finding> {
+  // No finding is missed: each was there without the deal, or is listed.
+  claim every day in days {
+    every it in day.with_deal {
+      is_covered(it, day.without_deal) or result.has(it) or is_covered(it, result)
     }
   }
 
-  Impact { raised: raised.sorted_by(it => not it.is_conflict()), ended }
+  var raised = List<Finding>()
+  for day in days {
+    add_new(edit raised, day.with_deal.filter(it => not is_covered(it, day.without_deal)))
+  }
+
+  raised
+}
+
+// The company that's sold is checked even if it's in no matter.
+fn own_gap(trial: Trial) -> List<Finding> {
+  untraced = trial.after.chart_on(trial.day).incomplete_lineage(trial.deal.company)
+  if untraced.is_empty() { return [] }
+  gap = Gap { party: trial.after.name_of(trial.deal.company), untraced }
+  [Finding { day: trial.day, issue: :gap(gap) }]
 }

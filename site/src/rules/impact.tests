@@ -10,10 +10,12 @@ fn firm() -> Register {
 
 fn changes(before: Register, day: Str, seller: Str, buyer: Str, company: Str) -> List<Text> {
   var after = copy before
-  after.record(sale(before, day, seller, buyer, 60, company))
-  impact = Impact(before, after, Directory(before), date(day))
+  deal = sale(before, day, seller, buyer, 60, company)
+  after.record(deal)
+  impact = Impact(before, Directory(before), Trial { deal, day: date(day), after })
   impact.raised.map(it => "{it.day} {briefly(before, it)}")
     + impact.ended.map(it => "ends {briefly(before, it)}")
+    + impact.doubts.map(it => "doubt {briefly(before, it)}")
 }
 
 test "a conflict that was there already isn't raised again" {
@@ -55,4 +57,11 @@ test "a buyer whose own owners are unknown is for review" {
   _ = register.add_company("Shadow")
   expect changes(register, "2025-01-01", "independent", "Shadow", "Alder")
     == ["2025-01-01 review Alder untraced in Shadow"]
+}
+
+test "an opponent's untraced shares leave a doubt over any deal, since the buyer may hold them" {
+  var register = firm()
+  register.record(sale(register, "2020-01-01", "independent", "untraced", 60, "Birch"))
+  expect changes(register, "2025-01-01", "independent", "Parent", "Alder")
+    == ["doubt review Birch untraced in Birch"]
 }

@@ -2,11 +2,11 @@
 import time { Date }
 import ../rules/draft { DealDraft, Unfinished }
 import ../rules/ledger { CompanyId, Holder }
-import ../rules/register { Deal, Refusal, Register }
+import ../rules/register { Refusal }
+import ../rules/impact { Trial }
 import ./desk
 import ./firm
 
-pub data Trial { deal: Deal, day: Date, after: Register }
 pub type Outcome = unfinished(Unfinished) | refused(Refusal) | ready(Trial)
 
 pub var draft: DealDraft? = none

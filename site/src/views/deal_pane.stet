@@ -2,11 +2,11 @@
 import locale
 import widgets/toasts
 import ../rules/draft { DealDraft }
-import ../rules/findings { Finding, verdict }
-import ../rules/impact { Impact }
+import ../rules/findings { Finding }
+import ../rules/impact { Impact, Trial }
 import ../rules/percent
 import ../state/firm
-import ../state/proposed_deal { Trial }
+import ../state/proposed_deal
 import ./finding_card { FindingCard, VerdictBanner }
 import ./holder_select { HolderSelect }
 import ./refusals
@@ -77,15 +77,19 @@ view Terms(draft: DealDraft) {
 }
 
 view Consequences(trial: Trial) {
-  live impact = Impact(firm.register, trial.after, firm.directory, trial.day)
+  live impact = Impact(firm.register, firm.directory, trial)
+  live title = if @impact.raised.is_empty() and not @impact.doubts.is_empty() {
+    "New conflicts can't be ruled out"
+  } else {
+    words.tally(@impact.raised, kind: "new ")
+  }
 
-  <VerdictBanner
-    verdict={verdict(@impact.raised)}
-    title={words.tally(@impact.raised, kind: "new ")}
-  >
+  <VerdictBanner verdict={@impact.verdict()} title={@title}>
     "Compared with the register without this deal, from {locale.date(trial.day)} on."
   </VerdictBanner>
-  for at, finding in @impact.raised key at { <FindingCard finding={finding} day={trial.day}/> }
+  for at, finding in @impact.raised + @impact.doubts key at {
+    <FindingCard finding={finding} day={trial.day}/>
+  }
   if not @impact.ended.is_empty() { <Ended findings={@impact.ended}/> }
 }
 

@@ -86,3 +86,10 @@ test "dragging the company back, or pressing Escape midway, leaves no deal" {
   tab.pointer_up()
   expect not tab.is_visible("Record deal")
 }
+
+test "a deal that raises nothing still isn't clear while its owners are untraced" {
+  tab = open_tab("/")
+  tab.drag(row("Fennick Textiles Ltd"), row("Greyfen Minerals Ltd"))
+  expect tab.texts(css(".verdict.review strong")) == ["New conflicts can't be ruled out"]
+  expect headlines(tab) == ["Review The ownership of Fennick Textiles Ltd is incomplete"]
+}
