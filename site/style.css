@@ -31,6 +31,7 @@ h1, h2 { font-family: var(--font-heading) }
 .sheet-body .card { display: grid; grid-template-columns: minmax(0, 1fr); gap: 0.55rem; max-width: none; padding: 0.9rem 1rem; border-radius: var(--radius) }
 .sheet-body .card > * { margin: 0 }
 .sheet-body .card > footer { padding: 0; border: 0 }
+.sheet-body h3 { font-family: var(--font-sans); font-size: 0.95rem }
 .sheet-body h2 { font-size: 1.25rem; overflow-wrap: anywhere }
 
 /* Two fields side by side, where there's room. */

@@ -6,6 +6,7 @@ import widgets/tooltips
 import ./state/desk { Tab }
 import ./state/proposed_deal
 import ./views/deal_pane { DealPane }
+import ./views/company_pane { CompanyPane }
 import ./views/conflicts_pane { ConflictsPane }
 import ./views/masthead { Masthead }
 import ./views/outline_pane { OutlinePane }
@@ -62,6 +63,7 @@ view Work() {
     <tabs.Panel id="tabs" class="sheet-body" key={desk.tab.name}>
       match desk.tab {
         :conflicts => <ConflictsPane/>
+        :company => <CompanyPane/>
         :deal => <DealPane/>
       }
     </tabs.Panel>

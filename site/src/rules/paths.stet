@@ -43,6 +43,13 @@ pub fn step(families: Families, head: CompanyId, company: CompanyId) -> Step {
   }
 }
 
+// Every combined holding of a company and its subsidiaries.
+pub fn holdings(families: Families, head: CompanyId) -> List<Step> {
+  if not families.groups.has(head) { return [] }
+  others = families.chart.stakes.keys().filter(company => company != head)
+  others.map(company => step(families, head, company)).filter(it => not it.stakes.is_empty())
+}
+
 // Follows the largest stake at each level. It only climbs to a member that joined the group
 // earlier, so it reaches the head even where companies hold each other.
 fn leg(families: Families, head: CompanyId, company: CompanyId) -> List<Step> {

@@ -3,6 +3,7 @@ import ../rules/ledger { CompanyId }
 
 pub table Tab | label: Str {
   conflicts   | "Conflicts"
+  company     | "Company"
   deal        | "Deal"
 }
 
@@ -17,3 +18,8 @@ pub fn open(wanted: Tab) {
 }
 
 pub fn select(company: CompanyId) { @selected = company }
+
+pub fn show_company(company: CompanyId) {
+  select(company)
+  open(:company)
+}

@@ -4,6 +4,7 @@ import ../rules/draft { DealDraft, Unfinished }
 import ../rules/ledger { CompanyId, Holder }
 import ../rules/register { Refusal }
 import ../rules/impact { Trial }
+import ../rules/percent { Percent }
 import ./desk
 import ./firm
 
@@ -33,6 +34,13 @@ pub fn begin(company: CompanyId, buyer: Holder?, typed: Map<Holder, Text>? = non
   @draft = DealDraft { company, buyer, day: firm.day, typed }
   desk.select(company)
   desk.open(:deal)
+}
+
+// Begins the deal that says who has a company's untraced shares.
+pub fn trace(company: CompanyId, share: Percent) {
+  var typed = Map<Holder, Text>()
+  typed[:untraced] = percent.digits(share)
+  begin(company, none, typed: typed)
 }
 
 pub fn set_buyer(buyer: Holder?) {

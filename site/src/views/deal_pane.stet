@@ -30,9 +30,7 @@ pub view DealPane() {
 
 fn record() {
   if proposed_deal.trial is none { return }
-  proposed_deal.record() catch refusal {
-    return toasts.show(refusals.explain(firm.register, refusal), kind: :error)
-  }
+  proposed_deal.record() catch refusal { return refusals.announce(refusal) }
 
   toasts.show("The deal is recorded.")
 }

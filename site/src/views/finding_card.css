@@ -9,7 +9,7 @@
   break-inside: avoid;
 }
 .finding header { display: flex; flex-wrap: wrap; align-items: baseline; gap: 0.25rem 0.6rem }
-.finding h3 { flex: 1 1 14rem; margin: 0; font-family: var(--font-sans); font-size: 0.95rem }
+.finding h3 { flex: 1 1 14rem; margin: 0 }
 .level { color: var(--tone); font-size: 0.72rem; font-weight: 700; letter-spacing: 0.06em; text-transform: uppercase }
 .reason { margin: 0; color: var(--muted-foreground) }
 

@@ -59,7 +59,7 @@ pub view OutlinePane() {
   </section>
 }
 
-fn choose(id: Str) { desk.select(id.to_int() else return) }
+fn choose(id: Str) { desk.show_company(id.to_int() else return) }
 
 // A move into another row is a sale to that company, and one to the top is a flotation.
 fn propose(move: movable.Move) {

@@ -1,10 +1,16 @@
 // What the page says when it can't do what was asked.
 import locale
+import widgets/toasts
 import ../rules/draft { Unfinished }
 import ../rules/ledger { Transfer }
 import ../rules/percent
 import ../rules/register { Refusal, Register }
+import ../state/firm
 import ./words
+
+pub fn announce(refusal: Refusal) {
+  toasts.show(explain(firm.register, refusal), kind: :error, duration: 8s)
+}
 
 pub fn explain(register: Register, refusal: Refusal) -> Text {
   match refusal {

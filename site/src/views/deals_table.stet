@@ -1,0 +1,69 @@
+// Every transfer of one company's shares.
+import fields
+import icons { Icon }
+import locale
+import time { Date }
+import extra/data_table
+import ../rules/ledger { CompanyId, Transfer }
+import ../rules/percent { Percent }
+import ../state/firm
+import ./refusals
+import ./words
+
+data DealRow { position: Int, day: Date, seller: Text, buyer: Text, share: Percent }
+DealRow is fields.Fields
+
+pub view DealsTable(company: CompanyId, transfers: [Transfer]) {
+  live rows = List.filled_by(transfers.size, at => deal_row(at, transfers[at]))
+  live columns = [
+    data_table.column("day", "Date", width: 112),
+    data_table.column("seller", "From", cell_class: "wrap"),
+    data_table.column("buyer", "To", cell_class: "wrap"),
+    data_table.column("share", "Shares", width: 84),
+    data_table.actions_column("Strike out"),
+  ]
+  live table = data_table.table(
+    @rows,
+    row => "{row.position}",
+    @columns,
+    default_sort: "-day",
+    is_paged: false,
+  )
+
+  <data_table.Table
+    table={@table}
+    label="Deals"
+    empty="No holders have been recorded."
+    style.max-height="24rem"
+  >
+    view cell(row, field) {
+      match field {
+        "day" => "{locale.date(row.day)}"
+        "share" => "{percent.show(row.share)}"
+        "actions" => <button
+          class="ghost icon small"
+          data-tip="Strike out"
+          aria-label="Strike out {percent.show(row.share)} to {row.buyer} on {locale.date(row.day)}"
+          on.click={strike(company, transfers[row.position])}
+        >
+          <Icon name={icons.trash_2}/>
+        </button>
+        else => "{@table.cell_text(row, field)}"
+      }
+    }
+  </data_table.Table>
+}
+
+fn deal_row(position: Int, transfer: Transfer) -> DealRow {
+  DealRow {
+    position,
+    day: transfer.day,
+    seller: words.holder(firm.register, transfer.seller),
+    buyer: words.holder(firm.register, transfer.buyer),
+    share: transfer.share,
+  }
+}
+
+fn strike(company: CompanyId, transfer: Transfer) {
+  firm.change(register => register.strike(company, transfer)) catch it { refusals.announce(it) }
+}
