@@ -38,6 +38,12 @@ h1, h2 { font-family: var(--font-heading) }
 .pair { display: grid; grid-template-columns: repeat(auto-fit, minmax(11rem, 1fr)); align-items: start; gap: 0.75rem }
 .pair :is(input, select) { width: 100%; min-width: 0 }
 
+dialog form > p { margin: 0 }
+
+/* A field with a button that takes it away. */
+.removable { display: flex; align-items: end; gap: 0.25rem }
+.removable > :first-child { flex: 1; min-width: 0 }
+
 @media (max-width: 899px), print {
   .desk { height: auto; min-height: 100dvh }
 }

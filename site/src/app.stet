@@ -6,6 +6,7 @@ import widgets/tooltips
 import ./state/desk { Tab }
 import ./state/proposed_deal
 import ./views/deal_pane { DealPane }
+import ./views/company_forms { NamesForm, NewCompanyForm }
 import ./views/company_pane { CompanyPane }
 import ./views/conflicts_pane { ConflictsPane }
 import ./views/masthead { Masthead }
@@ -42,6 +43,7 @@ view Page() {
         <Work/>
       }
     </main>
+    <OpenForm/>
     <toasts.ToastList/>
     <tooltips.Tooltips/>
   </div>
@@ -68,4 +70,13 @@ view Work() {
       }
     </tabs.Panel>
   </div>
+}
+
+view OpenForm() {
+  form = desk.form else return
+
+  match form {
+    :new_company(name, owner) => <NewCompanyForm first_name={name} first_owner={owner}/>
+    :names(company) => <NamesForm company={company}/>
+  }
 }

@@ -49,6 +49,21 @@ pub fn balance(transfers: [Transfer], holder: Holder, day: Date) -> Int {
   opening + transfers.sum(transfer => transfer.effect(holder, day))
 }
 
+// The transfers that give a new company its owner.
+pub fn first_holders(
+  owner: Holder,
+  share: Share,
+  day: Date,
+  is_rest_independent: Bool,
+) -> List<Transfer> {
+  owners = Transfer { day, seller: :untraced, buyer: owner, share }
+  if is_rest_independent and owner != :independent and Share.of(100 - share) is some(rest) {
+    return [owners, Transfer { ..owners, buyer: :independent, share: rest }]
+  }
+
+  [owners]
+}
+
 pub fn Ledger.new() -> Ledger { Ledger {} }
 
 // The transfers may be in any order. Each is tested on its own date, so a backdated sale is refused

@@ -1,5 +1,5 @@
 // What's open beside the outline.
-import ../rules/ledger { CompanyId }
+import ../rules/ledger { CompanyId, Holder }
 
 pub table Tab | label: Str {
   conflicts   | "Conflicts"
@@ -7,6 +7,9 @@ pub table Tab | label: Str {
   deal        | "Deal"
 }
 
+pub type Form = new_company(name: Text, owner: Holder) | names(CompanyId)
+
+pub var form: Form? = none
 pub var tab = Tab.conflicts
 pub var selected: CompanyId? = none
 
@@ -23,3 +26,7 @@ pub fn show_company(company: CompanyId) {
   select(company)
   open(:company)
 }
+
+pub fn open_form(wanted: Form) { @form = wanted }
+
+pub fn close_form() { @form = none }

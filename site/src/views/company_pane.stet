@@ -9,6 +9,7 @@ import ../state/desk
 import ../state/firm
 import ../state/proposed_deal
 import ./deals_table { DealsTable }
+import ./refusals
 import ./words
 
 pub view CompanyPane() {
@@ -22,6 +23,11 @@ pub view CompanyPane() {
         <button class="small" on.click={proposed_deal.begin(id, none, typed: Map<Holder, Text>())}>
           "Add a stake or deal"
         </button>
+        <button class="small" on.click={desk.open_form(:new_company("", :company(id)))}>
+          "Add subsidiary"
+        </button>
+        <button class="small" on.click={desk.open_form(:names(id))}>"Edit names"</button>
+        <button class="small ghost" on.click={remove(id)}>"Remove"</button>
       </div>
     </header>
     <Shareholders company={id}/>
@@ -34,6 +40,10 @@ pub view CompanyPane() {
   } else {
     <p class="empty">"Choose a company in the outline to see who holds it."</p>
   }
+}
+
+fn remove(company: CompanyId) {
+  firm.change(register => register.remove_company(company)) catch it { refusals.announce(it) }
 }
 
 view Shareholders(company: CompanyId) {

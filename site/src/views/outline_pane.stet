@@ -43,8 +43,15 @@ pub view OutlinePane() {
   <section class="outline" aria-label="Ownership">
     <header class="pane-header">
       <h2>"Ownership"</h2>
+      <button on.click={desk.open_form(:new_company("", :untraced))}>
+        <Icon name={icons.plus}/>"Add company"
+      </button>
     </header>
-    if proposed_deal.trial is none {
+    if @lines.is_empty() {
+      <p class="empty">
+        "There are no companies yet. Add a parent first, and then its subsidiaries."
+      </p>
+    } else if proposed_deal.trial is none {
       <p class="hint">"Drag a company onto a buyer to see which conflicts the deal would raise."</p>
     } else {
       <p class="hint trial">
