@@ -39,6 +39,7 @@ h1, h2 { font-family: var(--font-heading) }
 .pair :is(input, select) { width: 100%; min-width: 0 }
 
 dialog form > p { margin: 0 }
+.labeled { display: grid; gap: 0.35rem }
 
 /* A field with a button that takes it away. */
 .removable { display: flex; align-items: end; gap: 0.25rem }

@@ -10,6 +10,8 @@ import ./views/company_forms { NamesForm, NewCompanyForm }
 import ./views/company_pane { CompanyPane }
 import ./views/conflicts_pane { ConflictsPane }
 import ./views/masthead { Masthead }
+import ./views/matter_form { MatterForm }
+import ./views/matters_pane { MattersPane }
 import ./views/outline_pane { OutlinePane }
 import ./views/timeline { Timeline }
 
@@ -66,6 +68,7 @@ view Work() {
       match desk.tab {
         :conflicts => <ConflictsPane/>
         :company => <CompanyPane/>
+        :matters => <MattersPane/>
         :deal => <DealPane/>
       }
     </tabs.Panel>
@@ -77,6 +80,7 @@ view OpenForm() {
 
   match form {
     :new_company(name, owner) => <NewCompanyForm first_name={name} first_owner={owner}/>
+    :matter(id, start) => <MatterForm id={id} start={start}/>
     :names(company) => <NamesForm company={company}/>
   }
 }

@@ -59,6 +59,15 @@ pub fn Register.by_name(self) -> List<CompanyId> {
   @companies.map((id, company) => (text_search.fold(company.name), id)).sorted().map(it => it.1)
 }
 
+// The companies that have this text in a current or a former name.
+pub fn Register.search(self, typed: Str) -> List<CompanyId> {
+  @by_name().filter(id => @companies[id].answers_to(typed.trim()))
+}
+
+fn Company.answers_to(self, text: Str) -> Bool {
+  text_search.contains(@name, text) or @former_names.any(it => text_search.contains(it.name, text))
+}
+
 pub fn Register.chart_on(self, day: Date) -> Chart {
   claim every id, company in @companies { result.stakes.get(id) == company.ledger.stakes_on(day) }
 

@@ -1,13 +1,18 @@
 // What's open beside the outline.
 import ../rules/ledger { CompanyId, Holder }
+import ../rules/matter { Matter, MatterId }
 
 pub table Tab | label: Str {
   conflicts   | "Conflicts"
   company     | "Company"
+  matters     | "Matters"
   deal        | "Deal"
 }
 
-pub type Form = new_company(name: Text, owner: Holder) | names(CompanyId)
+pub type Form =
+  | new_company(name: Text, owner: Holder)
+  | names(CompanyId)
+  | matter(MatterId?, Matter)
 
 pub var form: Form? = none
 pub var tab = Tab.conflicts

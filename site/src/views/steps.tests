@@ -1,5 +1,5 @@
 // Steps and readings that several page tests share.
-import test_tabs { BrowserTab, css }
+import test_tabs { BrowserTab, css, role }
 
 pub fn row(name: Str) -> Text { css(".company-row .name", text: name) }
 
@@ -8,3 +8,8 @@ pub fn verdict_of(tab: BrowserTab) -> Text { tab.texts(css(".verdict strong")).j
 pub fn headlines(tab: BrowserTab) -> List<Text> { tab.texts(css(".finding header")) }
 
 pub fn alerts(tab: BrowserTab) -> List<Text> { tab.texts(css(".alert")) }
+
+pub fn pick(tab: BrowserTab, field: Str, name: Str) {
+  tab.type(field, name.first_bytes(5))
+  tab.click(role(:option, name))
+}
