@@ -28,7 +28,7 @@ h1, h2 { font-family: var(--font-heading) }
 .work > [role="tablist"] { flex: none; padding: 0.5rem 1.25rem 0 }
 .sheet-body { display: grid; grid-template-columns: minmax(0, 1fr); align-content: start; gap: 0.85rem; padding: 1rem 1.25rem 2rem; overflow: auto }
 .sheet-body > :is(p, h2, h3) { margin: 0 }
-.sheet-body .card { display: grid; grid-template-columns: minmax(0, 1fr); gap: 0.55rem; max-width: none; padding: 0.9rem 1rem; border-radius: var(--radius) }
+.sheet-body .card { display: grid; grid-template-columns: minmax(0, 1fr); gap: 0.55rem; max-width: none; padding: 0.9rem 1rem; border: 1px solid var(--border); border-radius: var(--radius) }
 .sheet-body .card > * { margin: 0 }
 .sheet-body .card > footer { padding: 0; border: 0 }
 .sheet-body h3 { font-family: var(--font-sans); font-size: 0.95rem }

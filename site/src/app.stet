@@ -9,6 +9,8 @@ import ./views/deal_pane { DealPane }
 import ./views/company_forms { NamesForm, NewCompanyForm }
 import ./views/company_pane { CompanyPane }
 import ./views/conflicts_pane { ConflictsPane }
+import ./state/proposed_matter
+import ./views/intake_pane { IntakePane }
 import ./views/masthead { Masthead }
 import ./views/matter_form { MatterForm }
 import ./views/matters_pane { MattersPane }
@@ -69,6 +71,7 @@ view Work() {
         :conflicts => <ConflictsPane/>
         :company => <CompanyPane/>
         :matters => <MattersPane/>
+        :intake => <IntakePane/>
         :deal => <DealPane/>
       }
     </tabs.Panel>
@@ -81,6 +84,14 @@ view OpenForm() {
   match form {
     :new_company(name, owner) => <NewCompanyForm first_name={name} first_owner={owner}/>
     :matter(id, start) => <MatterForm id={id} start={start}/>
+    :checked_matter(start) => <MatterForm
+      id={none}
+      start={start}
+      on.saved={
+        proposed_matter.clear()
+        desk.open(:matters)
+      }
+    />
     :names(company) => <NamesForm company={company}/>
   }
 }

@@ -31,3 +31,10 @@ test "the outline nests each company under the one that controls it" {
   expect tab.texts(css(".company-row:has(.flag.review) .name"))
     == ["Pellam Sprinklers Ltd", "Quillon Robotics GmbH", "Lumen Orchard Ltd"]
 }
+
+test "a company is found by its former name" {
+  tab = open_tab("/")
+  tab.type("Find a company", "wexcombe")
+  tab.click(css("[role=option]"))
+  expect tab.texts(css(".company-header h2")) == ["Northquay Ports Ltd"]
+}

@@ -6,6 +6,7 @@ pub table Tab | label: Str {
   conflicts   | "Conflicts"
   company     | "Company"
   matters     | "Matters"
+  intake      | "New matter"
   deal        | "Deal"
 }
 
@@ -13,6 +14,7 @@ pub type Form =
   | new_company(name: Text, owner: Holder)
   | names(CompanyId)
   | matter(MatterId?, Matter)
+  | checked_matter(Matter)
 
 pub var form: Form? = none
 pub var tab = Tab.conflicts

@@ -3,6 +3,7 @@ import icons { Icon }
 import locale
 import time { Date }
 import ../rules/findings { Finding, Verdict }
+import ../state/desk
 import ../state/firm
 import ./path_diagram { PathDiagram }
 import ./words
@@ -22,7 +23,22 @@ pub view FindingCard(finding: Finding, day: Date, children: view()) {
       }
     </header>
     <p class="reason">{words.reason(firm.register, finding)}</p>
-    if finding.issue is :clash(clash) { <PathDiagram clash={clash}/> }
+    match finding.issue {
+      :clash(clash) => <PathDiagram clash={clash}/>
+      :gap(gap) => <div class="row">
+        for at, (company, _) in gap.untraced key at {
+          <button class="small" on.click={desk.show_company(company)}>
+            "Open {firm.register.name_of(company)}"
+          </button>
+        }
+      </div>
+      :unlisted(name) => <div class="row">
+        <button class="small" on.click={desk.open_form(:new_company(name, :untraced))}>
+          "Add {name}"
+        </button>
+      </div>
+      :doubtful_name(_, _) => {}
+    }
     children()
   </article>
 }

@@ -8,7 +8,7 @@ import ../state/firm
 import ./form_dialog { FormDialog }
 import ./refusals
 
-pub view MatterForm(id: MatterId?, start: Matter) {
+pub view MatterForm(id: MatterId?, start: Matter, on.saved) {
   var title = start.title
   var clients = start.clients
   var opponents = start.opponents
@@ -39,6 +39,7 @@ pub view MatterForm(id: MatterId?, start: Matter) {
       return
     }
 
+    on.saved()
     desk.close_form()
   }
 

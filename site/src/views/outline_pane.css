@@ -26,3 +26,6 @@
 
 .hint { margin: 0 0 0.25rem; padding: 0.3rem 1rem; color: var(--muted-foreground); font-size: 0.85rem }
 .hint.trial { background: var(--primary); color: var(--primary-foreground) }
+
+.finder { flex: 0 1 11rem }
+.finder :global(input) { width: 100% }

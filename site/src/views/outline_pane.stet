@@ -13,6 +13,7 @@ import ../state/proposed_deal
 import ../rules/ledger { CompanyId, Holder }
 import ../rules/screening { screen }
 import ../rules/snapshot { Snapshot }
+import ./company_field { CompanyField }
 import ./words
 
 // While a deal is being tried out, the outline shows the register as it would be afterward.
@@ -43,6 +44,7 @@ pub view OutlinePane() {
   <section class="outline" aria-label="Ownership">
     <header class="pane-header">
       <h2>"Ownership"</h2>
+      <Finder/>
       <button on.click={desk.open_form(:new_company("", :untraced))}>
         <Icon name={icons.plus}/>"Add company"
       </button>
@@ -64,6 +66,23 @@ pub view OutlinePane() {
       }
     </movable.Movable>
   </section>
+}
+
+view Finder() {
+  var text = ""
+
+  <div class="finder">
+    <CompanyField
+      label="Find a company"
+      placeholder="Find by any name"
+      text={@text}
+      on.input={@text = value}
+      on.pick={
+        @text = ""
+        desk.show_company(value)
+      }
+    />
+  </div>
 }
 
 fn choose(id: Str) { desk.show_company(id.to_int() else return) }

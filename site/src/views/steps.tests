@@ -13,3 +13,10 @@ pub fn pick(tab: BrowserTab, field: Str, name: Str) {
   tab.type(field, name.first_bytes(5))
   tab.click(role(:option, name))
 }
+
+pub fn propose_matter(tab: BrowserTab, client: Str, opponent: Str) {
+  tab.click("New matter")
+  tab.type("Client 1", client)
+  tab.type("Opponent 1", opponent)
+  tab.press("escape")
+}

@@ -5,6 +5,7 @@ import ../rules/findings { Clash, Finding, Gap }
 import ../rules/snapshot { Party }
 import ../rules/ledger { CompanyId, Holder, Stake, Transfer }
 import ../rules/percent { Percent }
+import ../rules/policy { Policy }
 import ../rules/register { Register }
 
 pub fn holder(register: Register, who: Holder) -> Text {
@@ -38,6 +39,11 @@ pub fn tally(found: [Finding], kind: Str = "") -> Text {
   }
 
   if parts.is_empty() { "No {kind}conflicts" } else { parts.join(", ") }
+}
+
+pub fn thresholds(policy: Policy) -> Text {
+  (control, significant) = (percent.show(policy.control), percent.show(policy.significant))
+  "Control is over {control}, and stakes count from {significant}."
 }
 
 pub fn level(finding: Finding) -> Str {
