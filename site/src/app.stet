@@ -15,6 +15,7 @@ import ./views/masthead { Masthead }
 import ./views/matter_form { MatterForm }
 import ./views/matters_pane { MattersPane }
 import ./views/outline_pane { OutlinePane }
+import ./views/thresholds_pane { ThresholdsPane }
 import ./views/timeline { Timeline }
 
 const layout = [Pane { label: "Ownership", least: 360 }, Pane { label: "Work", least: 480 }]
@@ -72,6 +73,7 @@ view Work() {
         :company => <CompanyPane/>
         :matters => <MattersPane/>
         :intake => <IntakePane/>
+        :thresholds => <ThresholdsPane/>
         :deal => <DealPane/>
       }
     </tabs.Panel>

@@ -7,6 +7,7 @@ pub table Tab | label: Str {
   company     | "Company"
   matters     | "Matters"
   intake      | "New matter"
+  thresholds  | "Thresholds"
   deal        | "Deal"
 }
 
