@@ -10,6 +10,7 @@ import ./views/company_forms { NamesForm, NewCompanyForm }
 import ./views/company_pane { CompanyPane }
 import ./views/conflicts_pane { ConflictsPane }
 import ./state/proposed_matter
+import ./views/decisions { DecisionForm }
 import ./views/intake_pane { IntakePane }
 import ./views/masthead { Masthead }
 import ./views/matter_form { MatterForm }
@@ -94,6 +95,7 @@ view OpenForm() {
         desk.open(:matters)
       }
     />
+    :decision(pair, facts) => <DecisionForm pair={pair} facts={facts}/>
     :names(company) => <NamesForm company={company}/>
   }
 }

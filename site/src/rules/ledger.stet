@@ -27,6 +27,7 @@ pub data Transfer { day: Date, seller: Holder, buyer: Holder, share: Share }
 pub Transfer is Json
 
 pub data Stake { holder: Holder, share: Percent }
+pub Stake is Json
 
 // The seller wouldn't have the shares for this transfer.
 pub data Oversold { transfer: Transfer }

@@ -21,6 +21,8 @@ pub table Side | label: Str {
   opponent     | "Opponent"
 }
 
+pub Side is Json
+
 pub table Status  | label: Str {
   not_yet_open    | "Not yet open"
   open            | "Open"

@@ -1,4 +1,5 @@
 // The chains of ownership that explain a tie to a lawyer.
+import json { Json }
 import ./chart { is_held_by }
 import ./families { Families, Interest, Tie }
 import ./ledger { CompanyId, Stake }
@@ -6,9 +7,11 @@ import ./percent { Percent }
 
 // A company on the way down, with the stakes that the head's group has in it, largest first.
 pub data Step { company: CompanyId, stakes: List<Stake>, is_control: Bool }
+pub Step is Json
 
 // From `head`, one leg leads down to each of two companies. The head's own leg is empty.
 pub data OwnershipPath { head: CompanyId, first: List<Step>, second: List<Step> }
+pub OwnershipPath is Json
 
 pub fn Step.share(self) -> Percent { @stakes.sum(stake => stake.share) }
 

@@ -3,6 +3,7 @@ import json { Json }
 import text_search
 import time { Date }
 import ./chart { Chart }
+import ./decision { Decision, Facts }
 import ./ledger { CompanyId, Holder, Ledger, Stake, Transfer }
 import ./matter { Matter, MatterId }
 import ./names
@@ -31,6 +32,7 @@ pub type Refusal =
 pub type Register {
   pub readonly companies: Map<CompanyId, Company> = Map(),
   pub readonly matters: Map<MatterId, Matter> = Map(),
+  decisions: List<Decision> = [],
   pub policy: Policy = Policy {},
   next_id: Int = 1,
 }
@@ -172,6 +174,16 @@ pub fn Register.save_matter(edit self, id: MatterId?, matter: Matter) {
 
 pub fn Register.remove_matter(edit self, id: MatterId) {
   @matters.retain((other, _) => other != id)
+}
+
+pub fn Register.decide(edit self, decision: Decision) {
+  if names.tidy(decision.lawyer).is_empty() { fail Refusal.blank_name }
+  @decisions.push(decision)
+}
+
+// Earlier decisions are kept, but the latest is the one that stands.
+pub fn Register.decision_on(self, facts: Facts) -> Decision? {
+  @decisions.last_where(it => it.applies_to(facts))
 }
 
 // The days of every deal, and those on which a matter opens or closes, in order.

@@ -1,4 +1,5 @@
 // What's open beside the outline.
+import ../rules/decision { Facts }
 import ../rules/ledger { CompanyId, Holder }
 import ../rules/matter { Matter, MatterId }
 
@@ -16,6 +17,7 @@ pub type Form =
   | names(CompanyId)
   | matter(MatterId?, Matter)
   | checked_matter(Matter)
+  | decision(pair: Text, facts: Facts)
 
 pub var form: Form? = none
 pub var tab = Tab.conflicts

@@ -2,6 +2,7 @@
 import locale
 import ../rules/findings { verdict }
 import ../state/firm
+import ./decisions { DecisionLine }
 import ./finding_card { FindingCard, VerdictBanner }
 import ./words
 
@@ -12,5 +13,9 @@ pub view ConflictsPane() {
   <VerdictBanner verdict={verdict(firm.findings)} title={words.tally(firm.findings)}>
     "Among {clients} and {opponents} on {locale.date(firm.day)}."
   </VerdictBanner>
-  for at, finding in firm.findings key at { <FindingCard finding={finding} day={firm.day}/> }
+  for at, finding in firm.findings key at {
+    <FindingCard finding={finding} day={firm.day}>
+      if finding.issue is :clash(clash) { <DecisionLine clash={clash}/> }
+    </FindingCard>
+  }
 }

@@ -1,0 +1,49 @@
+// What a lawyer decided about a clash. It's shown beside the finding, and never changes the
+// verdict.
+import json { Json }
+import time { Date }
+import ./findings { Clash }
+import ./ledger { CompanyId }
+import ./matter { MatterId, Side }
+import ./paths { OwnershipPath }
+
+pub table Ruling | label: Str {
+  consent        | "Proceed with informed consent"
+  barrier        | "Proceed behind an information barrier"
+  no_action      | "No action is needed"
+  stop_acting    | "Stop acting"
+}
+
+pub Ruling is Json
+
+// What the lawyer was shown.
+pub data Facts {
+  client: CompanyId,
+  opponent: CompanyId,
+  is_conflict: Bool,
+  path: OwnershipPath,
+  matters: List<(MatterId, Side)>,
+}
+
+pub Facts is Json
+
+pub data Decision { facts: Facts, ruling: Ruling, lawyer: Text, note: Text, day: Date }
+pub Decision is Json
+
+// A party to one of the firm's matters is its own first candidate.
+pub fn Facts.new(clash: Clash) -> Facts {
+  Facts {
+    client: clash.client.candidates[0].company,
+    opponent: clash.opponent.candidates[0].company,
+    is_conflict: clash.is_conflict(),
+    path: clash.path,
+    matters: clash.client.matters.map(id => (id, Side.client))
+      + clash.opponent.matters.map(id => (id, Side.opponent)),
+  }
+}
+
+// A decision lapses if a stake on the path changes, or if either company gets another matter.
+pub fn Decision.applies_to(self, now: Facts) -> Bool {
+  Facts { ..now, matters: @facts.matters } == @facts
+    and now.matters.all(it => @facts.matters.has(it))
+}
