@@ -1,8 +1,11 @@
 // The page's frame: the outline on one side, and the work in hand on the other.
 import extra/panes { Pane, Panes }
+import widgets/dialog
+import widgets/shortcuts
 import widgets/tabs
 import widgets/toasts
 import widgets/tooltips
+import ./state/firm
 import ./state/desk { Tab }
 import ./state/proposed_deal
 import ./views/deal_pane { DealPane }
@@ -33,8 +36,25 @@ task follow_width {
   }
 }
 
+type Shortcut = undo | redo
+
+const commands = [
+  shortcuts.Command { id: Shortcut.undo, label: "Undo", keys: "mod+z" },
+  shortcuts.Command { id: Shortcut.redo, label: "Redo", keys: "mod+shift+z" },
+]
+
+var listener = shortcuts.Listener()
+
+fn press(key: KeyEvent) {
+  shortcut = @listener.press(key, commands) else return
+  match shortcut {
+    :undo => firm.step_back()
+    :redo => firm.step_forward()
+  }
+}
+
 view Page() {
-  <div class="desk">
+  <div class="desk" on.keydown={press(event)}>
     <Masthead/>
     <Timeline stops_shown={if @is_wide { 7 } else { 3 }}/>
     <main>
@@ -50,6 +70,7 @@ view Page() {
       }
     </main>
     <OpenForm/>
+    <dialog.ConfirmDialog/>
     <toasts.ToastList/>
     <tooltips.Tooltips/>
   </div>

@@ -1,4 +1,5 @@
-import test_tabs { css, open_tab }
+import test_tabs { css, open_tab, wait }
+import ./views/steps { row, verdict_of }
 
 with test_tabs
 
@@ -37,4 +38,31 @@ test "a company is found by its former name" {
   tab.type("Find a company", "wexcombe")
   tab.click(css("[role=option]"))
   expect tab.texts(css(".company-header h2")) == ["Northquay Ports Ltd"]
+}
+
+test "a change can be undone and redone" {
+  tab = open_tab("/")
+  expect tab.is_disabled("Undo")
+  tab.drag(row("Pellam Sprinklers Ltd"), row("Northquay Ports Ltd"))
+  tab.click("Record deal")
+  tab.press("ctrl+z")
+  expect verdict_of(tab) == "1 conflict, 2 points for review" and tab.is_disabled("Undo")
+  tab.click("Redo")
+  expect verdict_of(tab) == "2 conflicts, 1 point for review"
+}
+
+test "two tabs can't sell the same shares, or undo each other's work" {
+  first = open_tab("/")
+  second = open_tab("/")
+  second.click(row("Hurst Valves Ltd"))
+  second.click("Remove")
+  second.drag(row("Quillon Robotics GmbH"), row("Fennick Textiles Ltd"))
+  second.type("Percent from Corvane Industries AG", "60")
+  expect second.is_enabled("Record deal") and second.is_enabled("Undo")
+
+  first.drag(row("Quillon Robotics GmbH"), row("Oakhaven Hotels Ltd"))
+  first.click("Record deal")
+  wait(1s)
+  expect second.is_disabled("Record deal") and second.is_disabled("Undo")
+  expect first.count(css(".company-row")) == 17
 }

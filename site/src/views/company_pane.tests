@@ -1,4 +1,4 @@
-import test_tabs { css, open_tab }
+import test_tabs { css, open_tab, wait }
 import ./steps { alerts, row, verdict_of }
 
 with test_tabs
@@ -64,11 +64,13 @@ test "a deal can be struck out, unless a later one needs it" {
   tab = open_tab("/")
   tab.click(row("Tidewell Cold Storage Ltd"))
   tab.click("Strike out 70% to Independent holders on Jan 1, 2018")
+  tab.click("Strike it out")
   expect tab.is_visible(
     "That would leave Independent holders short of the 25% that's sold on Oct 5, 2026."
   )
-  tab.click("Dismiss")
+  wait(10s)
   tab.click("Strike out 25% to Northquay Ports Ltd on Oct 5, 2026")
+  tab.click("Strike it out")
   tab.click("Conflicts")
   expect verdict_of(tab) == "3 points for review"
 }

@@ -4,6 +4,7 @@ import icons { Icon }
 import locale
 import time { Date }
 import extra/data_table
+import widgets/dialog
 import ../rules/ledger { CompanyId, Transfer }
 import ../rules/percent { Percent }
 import ../state/firm
@@ -64,6 +65,18 @@ fn deal_row(position: Int, transfer: Transfer) -> DealRow {
   }
 }
 
-fn strike(company: CompanyId, transfer: Transfer) {
+action strike(company: CompanyId, transfer: Transfer) {
+  skip if running
+
+  detail = "It will be as if it never happened. If the shares were sold on, add a deal instead."
+  if not await dialog.confirm(
+    "Strike out this deal?",
+    detail: detail,
+    accept: "Strike it out",
+    is_destructive: true,
+  ) {
+    return
+  }
+
   firm.change(register => register.strike(company, transfer)) catch it { refusals.announce(it) }
 }

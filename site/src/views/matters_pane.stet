@@ -3,6 +3,7 @@ import fields
 import icons { Icon }
 import locale
 import extra/data_table
+import widgets/dialog
 import ../rules/ledger { CompanyId }
 import ../rules/matter { Matter, MatterId }
 import ../state/desk
@@ -54,7 +55,7 @@ view RowButtons(row: MatterRow) {
     class="ghost icon small"
     aria-label="Delete {row.title}"
     data-tip="Delete"
-    on.click={delete(row.id)}
+    on.click={delete(row.id, row.title)}
   >
     <Icon name={icons.trash_2}/>
   </button>
@@ -88,4 +89,16 @@ fn open(id: MatterId) {
   desk.open_form(:matter(id, firm.register.matters.get(id) else return))
 }
 
-fn delete(id: MatterId) { firm.change(register => register.remove_matter(id)) }
+action delete(id: MatterId, title: Text) {
+  skip if running
+
+  detail = "Its parties will be left out of every check. If the work has ended, close it instead."
+  if await dialog.confirm(
+    "Delete “{title}”?",
+    detail: detail,
+    accept: "Delete",
+    is_destructive: true,
+  ) {
+    firm.change(register => register.remove_matter(id))
+  }
+}

@@ -7,6 +7,7 @@ test "the matters are listed with their parties" {
   tab = open_tab("/")
   tab.click("Matters")
   tab.click("Delete Picking-arm patent")
+  tab.click("Delete")
   expect tab.texts(css("tbody tr")) == [
     "Charter dispute Closed Jun 22, 2026 Brightwater Marine Ltd Oakhaven Hotels Ltd",
     "Creamery refinancing Open since Jun 22, 2026 Saltmarsh Dairies Ltd",
