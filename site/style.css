@@ -48,3 +48,11 @@ dialog form > p { margin: 0 }
 @media (max-width: 899px), print {
   .desk { height: auto; min-height: 100dvh }
 }
+
+/* A printout is the open tab by itself, for a lawyer to read. */
+@media print {
+  .desk :has(.work), .work { display: block !important; width: auto !important; height: auto !important; overflow: visible !important }
+  main :has(.work) > :not(.work, :has(.work)), .outline, .timeline, .work > [role="tablist"], .toasts, button:not(.link, th *) { display: none !important }
+  .desk { display: block; background: none }
+  .sheet-body { overflow: visible }
+}

@@ -19,6 +19,7 @@ import ./views/masthead { Masthead }
 import ./views/matter_form { MatterForm }
 import ./views/matters_pane { MattersPane }
 import ./views/outline_pane { OutlinePane }
+import ./views/register_menu { OpenFileForm }
 import ./views/thresholds_pane { ThresholdsPane }
 import ./views/timeline { Timeline }
 
@@ -56,6 +57,11 @@ fn press(key: KeyEvent) {
 view Page() {
   <div class="desk" on.keydown={press(event)}>
     <Masthead/>
+    if firm.is_unreadable {
+      <p class="alert danger" role="alert">
+        "The saved register can't be read, so this is the sample. Don't rely on its checks. Open a file from the Register menu."
+      </p>
+    }
     <Timeline stops_shown={if @is_wide { 7 } else { 3 }}/>
     <main>
       if @is_wide {
@@ -117,6 +123,7 @@ view OpenForm() {
       }
     />
     :decision(pair, facts) => <DecisionForm pair={pair} facts={facts}/>
+    :open_file => <OpenFileForm/>
     :names(company) => <NamesForm company={company}/>
   }
 }

@@ -43,7 +43,7 @@ pub Register is Json
 
 pub fn Register.new() -> Register { Register {} }
 
-// Only a file that was edited by hand can refer to a company that isn't there.
+// A form that's still open may refer to a company that another tab has removed.
 pub fn Register.name_of(self, id: CompanyId) -> Text {
   @companies.get(id)?.name else "Unlisted company {id}"
 }

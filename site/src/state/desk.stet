@@ -18,6 +18,7 @@ pub type Form =
   | matter(MatterId?, Matter)
   | checked_matter(Matter)
   | decision(pair: Text, facts: Facts)
+  | open_file
 
 pub var form: Form? = none
 pub var tab = Tab.conflicts
@@ -30,7 +31,7 @@ pub fn open(wanted: Tab) {
   Window.scroll_to("work")
 }
 
-pub fn select(company: CompanyId) { @selected = company }
+pub fn select(company: CompanyId?) { @selected = company }
 
 pub fn show_company(company: CompanyId) {
   select(company)

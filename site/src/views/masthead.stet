@@ -1,6 +1,7 @@
 // The page's title, and what can be done to the register as a whole.
 import icons { Icon }
 import ../state/firm
+import ./register_menu { RegisterMenu }
 
 pub view Masthead() {
   <header class="masthead dark">
@@ -23,5 +24,6 @@ pub view Masthead() {
     >
       <Icon name={icons.redo_2}/>
     </button>
+    <RegisterMenu/>
   </header>
 }

@@ -1,0 +1,34 @@
+// The register as a file.
+import json { Json }
+import ./ledger { CompanyId, Holder }
+import ./names
+import ./register { Register }
+
+data Backup { client_families: Register }
+Backup is Json { is_saved = true }
+
+pub fn write(register: Register) -> Text { json.encode(Backup { client_families: register }) }
+
+// Reading a Ledger tests its stakes. The rest is tested here, since a file may be edited by hand.
+pub fn read(text: Str) -> Register? {
+  register = (try json.try_decode<Backup>(text)).client_families
+  if has_distinct_names(register) and lists_everyone(register) { register } else { none }
+}
+
+fn has_distinct_names(register: Register) -> Bool {
+  identities = register.companies.map((_, company) => names.identity_of(company.name))
+  not identities.has("") and Set.of(identities).size == identities.size
+}
+
+fn lists_everyone(register: Register) -> Bool {
+  parties = register.matters.values().flat_map(matter => matter.clients + matter.opponents)
+  parties.all(id => register.companies.has(id))
+    and register.companies.all(
+      (id, it) => it.ledger.transfers.all(sale => can_hold(register, sale.buyer, id))
+    )
+}
+
+fn can_hold(register: Register, holder: Holder, company: CompanyId) -> Bool {
+  :company(id) = holder else return true
+  id != company and register.companies.has(id)
+}
