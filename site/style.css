@@ -25,7 +25,7 @@ h1, h2 { font-family: var(--font-heading) }
 .pane-header h2 { flex: 1; margin: 0; font-size: 1.25rem }
 
 .work { display: flex; flex-direction: column; height: 100% }
-.work > [role="tablist"] { flex: none; padding: 0.5rem 1.25rem 0 }
+.work > [role="tablist"] { flex: none; flex-wrap: wrap; row-gap: 0; padding: 0.5rem 1.25rem 0 }
 .sheet-body { display: grid; grid-template-columns: minmax(0, 1fr); align-content: start; gap: 0.85rem; padding: 1rem 1.25rem 2rem; overflow: auto }
 .sheet-body > :is(p, h2, h3) { margin: 0 }
 .sheet-body .card { display: grid; grid-template-columns: minmax(0, 1fr); gap: 0.55rem; max-width: none; padding: 0.9rem 1rem; border: 1px solid var(--border); border-radius: var(--radius) }
@@ -47,6 +47,12 @@ dialog form > p { margin: 0 }
 
 @media (max-width: 899px), print {
   .desk { height: auto; min-height: 100dvh }
+}
+
+@media (max-width: 520px) {
+  .work > [role="tablist"] { column-gap: 0.7rem; padding-inline: 0.75rem }
+  .work [role="tab"] { font-size: 0.78rem }
+  .sheet-body { padding-inline: 0.75rem }
 }
 
 /* A printout is the open tab by itself, for a lawyer to read. */

@@ -66,3 +66,15 @@ test "two tabs can't sell the same shares, or undo each other's work" {
   expect second.is_disabled("Record deal") and second.is_disabled("Undo")
   expect first.count(css(".company-row")) == 17
 }
+
+test "every tab fits a phone" {
+  tab = open_tab("/")
+  tab.resize(390, 800)
+  tab.drag(row("Tidewell Cold Storage Ltd"), row("Brightwater Marine Ltd"))
+  expect tab.bounding_box(css(".terms h2")).y < 760.0
+  for name in ["Deal", "Conflicts", "Company", "Matters", "New matter", "Thresholds"] {
+    tab.click(css("[role=tab]", text: name))
+    expect not tab.overflows_horizontally(css("html"))
+    expect not tab.overflows_horizontally(css(".sheet-body"))
+  }
+}

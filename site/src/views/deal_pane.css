@@ -4,3 +4,8 @@
 .lot input { min-width: 0; text-align: end }
 .held { width: 5.5rem; font-size: 0.85rem }
 .ended ul { margin: 0 }
+
+@media (max-width: 520px) {
+  .lot { flex-wrap: wrap; row-gap: 0.25rem }
+  .seller { flex-basis: 100% }
+}

@@ -18,7 +18,7 @@ pub view DealPane() {
 
   <Terms draft={draft}/>
   match outcome {
-    :unfinished(missing) => <p class="alert" role="status">
+    :unfinished(missing) => <p class="alert primary" role="status">
       {refusals.ask_for(firm.register, missing)}
     </p>
     :refused(refusal) => <p class="alert danger" role="alert">

@@ -43,22 +43,24 @@ pub view MattersPane() {
 }
 
 view RowButtons(row: MatterRow) {
-  <button
-    class="ghost icon small"
-    aria-label="Edit {row.title}"
-    data-tip="Edit"
-    on.click={open(row.id)}
-  >
-    <Icon name={icons.pencil}/>
-  </button>
-  <button
-    class="ghost icon small"
-    aria-label="Delete {row.title}"
-    data-tip="Delete"
-    on.click={delete(row.id, row.title)}
-  >
-    <Icon name={icons.trash_2}/>
-  </button>
+  <span class="row-buttons">
+    <button
+      class="ghost icon small"
+      aria-label="Edit {row.title}"
+      data-tip="Edit"
+      on.click={open(row.id)}
+    >
+      <Icon name={icons.pencil}/>
+    </button>
+    <button
+      class="ghost icon small"
+      aria-label="Delete {row.title}"
+      data-tip="Delete"
+      on.click={delete(row.id, row.title)}
+    >
+      <Icon name={icons.trash_2}/>
+    </button>
+  </span>
 }
 
 fn matter_row(id: MatterId, matter: Matter) -> MatterRow {

@@ -27,5 +27,14 @@
 .hint { margin: 0 0 0.25rem; padding: 0.3rem 1rem; color: var(--muted-foreground); font-size: 0.85rem }
 .hint.trial { background: var(--primary); color: var(--primary-foreground) }
 
-.finder { flex: 0 1 11rem }
+.finder { flex: 1 1 5rem; max-width: 11rem }
 .finder :global(input) { width: 100% }
+
+@media (max-width: 899px) {
+  .outline :global([role="tree"]) { max-height: 48vh; border-bottom: 1px solid var(--border) }
+}
+
+@media (max-width: 520px) {
+  .note { visibility: hidden }
+  .company-row { gap: 0.3rem }
+}

@@ -74,7 +74,7 @@ view Finder() {
   <div class="finder">
     <CompanyField
       label="Find a company"
-      placeholder="Find by any name"
+      placeholder="Find by name"
       text={@text}
       on.input={@text = value}
       on.pick={

@@ -1,0 +1,2 @@
+.row-buttons { display: inline-flex }
+.row-buttons button { margin-inline: 0 }
