@@ -1,5 +1,8 @@
+import json
 import test_tabs { css, open_tab, wait }
-import ./views/steps { row, verdict_of }
+import ./rules/helpers { buy, dispute, register_of }
+import ./rules/register { Register }
+import ./views/steps { propose_matter, row, verdict_of }
 
 with test_tabs
 
@@ -77,4 +80,50 @@ test "every tab fits a phone" {
     expect not tab.overflows_horizontally(css("html"))
     expect not tab.overflows_horizontally(css(".sheet-body"))
   }
+}
+
+// Any two of these names differ in at least three letters.
+fn made_up_name(number: Int) -> Text {
+  "bcdfghjklmnpqrstvwxz"[number / 20..number / 20 + 1].repeat(3)
+    + "bcdfghjklmnpqrstvwxz"[number % 20..number % 20 + 1].repeat(3)
+}
+
+// Sixty chains of five companies, bought on 120 different days. The firm acts for two companies in
+// each even chain, against two in the next.
+fn large_register() -> Register {
+  names = List.filled_by(300, made_up_name)
+  var register = register_of(names.map(name => name[..]))
+  for at in 0..300 {
+    if at % 5 == 0 { continue }
+    buy(
+      edit register,
+      names[at - 1],
+      60,
+      names[at],
+      day: "{2010 + at % 150 / 10}-{(at % 10 + 1).zero_pad(2)}-01",
+    )
+  }
+
+  for at in 0..300 {
+    if at % 10 is 2 | 4 {
+      register.save_matter(none, dispute(register, names[at], names[at + 5]))
+    }
+  }
+
+  register
+}
+
+test "a register of 300 companies can be worked on" {
+  set_time_limit(120s)
+  tab = open_tab("/")
+  tab.store(:unsent, "register", json.encode(large_register()))
+  tab.reload()
+  expect verdict_of(tab) == "No conflicts"
+  tab.drag(row(made_up_name(6)), row(made_up_name(0)))
+  expect verdict_of(tab) == "4 new conflicts"
+  tab.type("Completes on", "2011-01-01")
+  tab.focus("Buyer")
+  expect tab.texts(css(".from")) == List.filled(4, "From Jan 1, 2020")
+  propose_matter(tab, made_up_name(290), made_up_name(295))
+  expect verdict_of(tab) == "Clear"
 }

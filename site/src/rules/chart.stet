@@ -1,8 +1,56 @@
 // Who holds what on one day, and the control that follows from it.
 import ./ledger { CompanyId, Stake }
+import ./links { Links }
 import ./percent { Percent }
+import ./policy { ControlThreshold }
 
-pub data Chart { stakes: Map<CompanyId, List<Stake>> }
+// `portfolios` lists the companies that each one has a stake in, so that finding a group doesn't
+// mean looking at every company.
+pub type Chart { pub readonly stakes: Map<CompanyId, List<Stake>>, portfolios: Links }
+  claim every company, held in @stakes { is_indexed(@portfolios, company, held) }
+
+spec fn is_indexed(portfolios: Links, company: CompanyId, held: [Stake]) -> Bool {
+  every stake in held {
+    if stake.holder is :company(holder) { portfolios.has(holder, company) }
+  }
+}
+
+pub fn Chart.new(take stakes: Map<CompanyId, List<Stake>>) -> Chart {
+  claim identical(result.stakes, old stakes)
+
+  var portfolios = Links()
+  for company, held in stakes {
+    invariant every other, its in stakes { _rest.has(other) or is_indexed(portfolios, other, its) }
+
+    portfolios.add(holders(held), company)
+  }
+
+  Chart { stakes, portfolios }
+}
+
+fn holders(stakes: [Stake]) -> List<CompanyId> {
+  claim every stake in stakes {
+    if stake.holder is :company(holder) { result.has(holder) }
+  }
+
+  var found = List<CompanyId>()
+  add_holders(edit found, stakes)
+  found
+}
+
+// The companies in which any of the members has a stake.
+pub fn Chart.held_by(self, members: [CompanyId]) -> List<CompanyId> {
+  claim every company, stakes in @stakes { result.has(company) or combined(stakes, members) == 0 }
+
+  var found = List<CompanyId>()
+  for member in members { found.extend(@portfolios.from(member)) }
+
+  prove every company, stakes in @stakes {
+    found.has(company) or every stake in stakes { not is_held_by(stake, members) }
+  }
+
+  found
+}
 
 pub fn is_held_by(stake: Stake, members: [CompanyId]) -> Bool {
   stake.holder is :company(holder) and members.has(holder)
@@ -38,7 +86,7 @@ pub spec fn Chart.is_closed(self, members: [CompanyId], threshold: Percent) -> B
 
 // A company, followed by all that it controls. It controls one in which it and those that it
 // already controls together hold more than the threshold.
-pub fn Chart.group_of(self, head: CompanyId, threshold: Percent) -> List<CompanyId> {
+pub fn Chart.group_of(self, head: CompanyId, threshold: ControlThreshold) -> List<CompanyId> {
   claim @is_built_up(head, result, threshold)
   claim @is_closed(result, threshold)
 
@@ -47,9 +95,18 @@ pub fn Chart.group_of(self, head: CompanyId, threshold: Percent) -> List<Company
     invariant @is_built_up(head, members, threshold)
 
     known = members.size
-    for company, stakes in @stakes {
+    spec before = members
+    held = @held_by(members)
+    for at, company in held {
       invariant @is_built_up(head, members, threshold)
+      invariant members.size > known
+        or (members == before and every i in 0..at {
+          members.has(held[i])
+            or not @stakes.has(held[i])
+            or combined(@stakes[held[i]], members) <= threshold
+        })
 
+      stakes = @stakes.get(company) else continue
       if combined(stakes, members) > threshold and not members.has(company) {
         members.push(company)
       }

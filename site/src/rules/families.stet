@@ -1,6 +1,7 @@
 // Every company's group on one day, and the ties between two companies that follow from those.
 import ./chart { Chart, combined }
 import ./ledger { CompanyId }
+import ./links { Links }
 import ./policy { Policy }
 
 // `minorities` are the companies in which the members together have a significant stake, short of
@@ -11,7 +12,10 @@ pub type Families {
   pub readonly chart: Chart,
   pub readonly policy: Policy,
   pub readonly groups: Map<CompanyId, Group>,
+  // The groups turned inside out: for each company, the heads of those that it's in.
+  heads: Links,
 }
+  claim is_inverse(@groups, @heads, @groups.keys())
   claim every company, _ in @chart.stakes { @groups.has(company) }
   claim every head, group in @groups { is_group(@chart, @policy, head, group) }
 
@@ -31,13 +35,11 @@ fn find_group(chart: Chart, policy: Policy, head: CompanyId) -> Group {
   claim is_group(chart, policy, head, result)
 
   members = chart.group_of(head, policy.control)
-  var minorities = List<CompanyId>()
-  for company, stakes in chart.stakes {
-    if combined(stakes, members) >= policy.significant and not members.has(company) {
-      minorities.push(company)
-    }
-  }
-
+  minorities = chart.held_by(members).filter(
+    company => not members.has(company)
+      and chart.stakes.get(company) is some(stakes)
+      and combined(stakes, members) >= policy.significant
+  )
   Group { members, minorities }
 }
 
@@ -47,7 +49,30 @@ pub fn Families.new(take chart: Chart, policy: Policy) -> Families {
   var groups = Map<CompanyId, Group>()
   for head, _ in chart.stakes { groups[head] = find_group(chart, policy, head) }
 
-  Families { chart, policy, groups }
+  Families { heads: invert(groups), chart, policy, groups }
+}
+
+spec fn is_inverse(groups: Map<CompanyId, Group>, heads: Links, done: [CompanyId]) -> Bool {
+  every head: CompanyId {
+    every company: CompanyId {
+      heads.has(company, head)
+        == (done.has(head) and groups.has(head) and groups[head].members.has(company))
+    }
+  }
+}
+
+fn invert(groups: Map<CompanyId, Group>) -> Links {
+  claim is_inverse(groups, result, groups.keys())
+
+  smallest_first = groups.keys().sorted_by(it => groups[it].members.size)
+  var heads = Links()
+  for at, head in smallest_first {
+    invariant is_inverse(groups, heads, smallest_first[..at])
+
+    heads.add(groups[head].members, head)
+  }
+
+  heads
 }
 
 // A company counts as controlling itself.
@@ -56,15 +81,10 @@ pub fn Families.controls(self, head: CompanyId, company: CompanyId) -> Bool {
 }
 
 // A company and those that control it. The nearest come first, since they have the smallest groups.
-pub fn Families.heads_over(self, company: CompanyId) -> List<CompanyId> {
+pub fn Families.heads_over(self, company: CompanyId) -> [CompanyId] {
   claim every head: CompanyId { result.has(head) == @controls(head, company) }
 
-  var heads = List<CompanyId>()
-  for head, group in @groups {
-    if group.members.has(company) { heads.push(head) }
-  }
-
-  heads.sorted_by(head => @groups[head].members.size)
+  @heads.from(company)
 }
 
 // `head` controls one company, and its group has a significant stake in `through`, which controls

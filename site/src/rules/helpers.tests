@@ -20,7 +20,7 @@ pub fn chart_of(links: [(Int, Int, Int)]) -> Chart {
     if rest > 0 { held.push(Stake { holder: :independent, share: rest }) }
   }
 
-  Chart { stakes }
+  Chart(stakes)
 }
 
 pub fn date(text: Str) -> Date { Date.parse(text) else panic("that isn't a date") }

@@ -81,7 +81,7 @@ pub fn Register.chart_on(self, day: Date) -> Chart {
   var stakes = Map<CompanyId, List<Stake>>()
   for id, company in @companies { stakes[id] = company.ledger.stakes_on(day) }
 
-  Chart { stakes }
+  Chart(stakes)
 }
 
 pub fn Register.add_company(edit self, name: Str) -> CompanyId {
