@@ -22,17 +22,31 @@ pub fn Impact.new(before: Register, directory: Directory, trial: Trial) -> Impac
     with_deal: screen(Snapshot(trial.after, directory, day)),
   })
 
-  raised = newly_raised(days).sorted_by(it => not it.is_conflict())
-  ended = days[0].without_deal.filter(it => not is_covered(it, days[0].with_deal))
+  raised = (days[0].weakened() + newly_raised(days)).sorted_by(it => not it.is_conflict())
   var gaps = own_gap(trial)
   for day in days {
     add_new(edit gaps, day.with_deal.filter(it => it.issue is :gap(_)))
   }
 
-  Impact { doubts: gaps.filter(it => not is_covered(it, raised)), raised, ended }
+  Impact { doubts: gaps.filter(it => not is_covered(it, raised)), raised, ended: days[0].ended() }
 }
 
 pub fn Impact.verdict(self) -> Verdict { findings.verdict(@raised + @doubts) }
+
+// A point for review hasn't ended while a weaker form of it remains.
+fn Comparison.ended(self) -> List<Finding> {
+  @changed().filter(it => it.is_conflict() or not @with_deal.any(left => it.covers(left)))
+}
+
+// What's left of a clash that the deal loosens, as when a seller keeps a significant stake.
+fn Comparison.weakened(self) -> List<Finding> {
+  changed = @changed()
+  @with_deal.filter(it => it.issue is :clash(_) and is_covered(it, changed))
+}
+
+fn Comparison.changed(self) -> List<Finding> {
+  @without_deal.filter(it => not is_covered(it, @with_deal))
+}
 
 fn newly_raised(days: [Comparison]) -> List<Finding> {
   // No finding is missed: each was there without the deal, or is listed.

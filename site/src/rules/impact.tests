@@ -65,3 +65,17 @@ test "an opponent's untraced shares leave a doubt over any deal, since the buyer
   expect changes(register, "2025-01-01", "independent", "Parent", "Alder")
     == ["doubt review Birch untraced in Birch"]
 }
+
+test "a seller that keeps a significant stake ends the conflict, but isn't clear" {
+  var register = firm()
+  buy(edit register, "Alder", 90, "Birch")
+  expect changes(register, "2025-01-01", "Alder", "Parent", "Birch")
+    == ["2025-01-01 review Alder/Birch", "ends conflict Alder/Birch"]
+}
+
+test "tracing only some of the shares doesn't end the point" {
+  var register = firm()
+  register.record(sale(register, "2020-01-01", "independent", "untraced", 70, "Birch"))
+  expect changes(register, "2025-01-01", "untraced", "Parent", "Birch")
+    == ["doubt review Birch untraced in Birch"]
+}
