@@ -1,29 +1,30 @@
-// An index from each company to some others.
-import ./ledger { CompanyId }
+// An index from each id to some others, such as from a company to its matters.
 
-pub type Links { targets: Map<CompanyId, List<CompanyId>> = Map() }
+pub type Links { targets: Map<Int, List<Int>> = Map() }
 
 pub fn Links.new() -> Links { Links {} }
 
 // They're in the order that they were added.
-pub fn Links.from(self, source: CompanyId) -> [CompanyId] {
+pub fn Links.from(self, source: Int) -> [Int] {
   if @targets.get(source) is some(found) { found } else { [] }
 }
 
-pub spec fn Links.has(self, source: CompanyId, target: CompanyId) -> Bool {
+pub fn Links.sources(self) -> List<Int> { @targets.keys() }
+
+pub spec fn Links.has(self, source: Int, target: Int) -> Bool {
   @targets.has(source) and @targets[source].has(target)
 }
 
-pub fn Links.add(edit self, sources: [CompanyId], target: CompanyId) {
-  claim every a: CompanyId {
-    every b: CompanyId {
+pub fn Links.add(edit self, sources: [Int], target: Int) {
+  claim every a: Int {
+    every b: Int {
       @has(a, b) == ((old self).has(a, b) or (sources.has(a) and b == target))
     }
   }
 
   for at, source in sources {
-    invariant every a: CompanyId {
-      every b: CompanyId {
+    invariant every a: Int {
+      every b: Int {
         @has(a, b) == ((old self).has(a, b) or (sources[..at].has(a) and b == target))
       }
     }

@@ -29,9 +29,21 @@ pub spec fn are_in_conflict(families: Families, client: Party, opponent: Party) 
   }
 }
 
+pub spec fn reports(issue: Issue, client: Party, opponent: Party) -> Bool {
+  issue is :clash(it) and it.is_conflict() and it.client == client and it.opponent == opponent
+}
+
 pub fn clashes(families: Families, clients: [Party], opponents: [Party]) -> List<Issue> {
   claim result.is_empty() == every client in clients {
     every opponent in opponents { are_apart(families, client, opponent) }
+  }
+
+  // A client and an opponent in one family are never passed off as a mere point for review.
+  claim every client in clients {
+    every opponent in opponents {
+      not are_in_conflict(families, client, opponent)
+        or result.any(it => reports(it, client, opponent))
+    }
   }
 
   var found = List<Issue>()
@@ -45,6 +57,7 @@ pub fn clashes(families: Families, clients: [Party], opponents: [Party]) -> List
 }
 
 fn worst_clash(families: Families, client: Party, opponent: Party) -> Clash? {
+  claim if result is some(it) { it.client == client and it.opponent == opponent }
   claim (result is none) == are_apart(families, client, opponent)
   claim (result is some(clash) and clash.is_conflict())
     == are_in_conflict(families, client, opponent)
@@ -55,6 +68,7 @@ fn worst_clash(families: Families, client: Party, opponent: Party) -> Clash? {
 }
 
 fn every_clash(families: Families, client: Party, opponent: Party) -> List<Clash> {
+  claim every it in result { it.client == client and it.opponent == opponent }
   claim result.is_empty() == are_apart(families, client, opponent)
   claim result.any(clash => clash.is_conflict()) == are_in_conflict(families, client, opponent)
 

@@ -3,6 +3,7 @@ import time { Date }
 import ./directory { Candidate, Directory }
 import ./families { Families }
 import ./ledger { CompanyId }
+import ./links { Links }
 import ./matter { MatterId, Side, counts }
 import ./register { Register }
 
@@ -31,16 +32,45 @@ pub fn Snapshot.new(register: Register, directory: Directory, day: Date) -> Snap
 }
 
 fn parties_on(register: Register, directory: Directory, day: Date, side: Side) -> List<Party> {
-  var matters_of = Map<CompanyId, List<MatterId>>()
-  for id, matter in register.matters {
-    if not counts(matter.status(day, register.policy), side) { continue }
-    for company in matter.companies_on(side) { matters_of.get_or_insert(company, []).push(id) }
+  // Nobody is left out.
+  claim every _, matter in register.matters {
+    not counts(matter.status(day, register.policy), side)
+      or every company in matter.companies_on(side) { result.any(it => it.is_company(company)) }
   }
 
-  matters_of.map((company, matters) => Party {
-    name: register.name_of(company),
-    candidates: directory.identities(company),
-    matters,
-    is_past: matters.all(id => register.matters[id].status(day, register.policy) != :open),
-  })
+  matters_of = matters_by_party(register, day, side)
+  var parties = List<Party>()
+  for company in matters_of.sources() {
+    matters = matters_of.from(company)
+    parties.push(Party {
+      name: register.name_of(company),
+      candidates: directory.identities(company),
+      matters,
+      is_past: matters.all(id => register.matters[id].status(day, register.policy) != :open),
+    })
+  }
+
+  parties
+}
+
+fn matters_by_party(register: Register, day: Date, side: Side) -> Links {
+  claim every id, matter in register.matters {
+    not counts(matter.status(day, register.policy), side)
+      or every company in matter.companies_on(side) { result.has(company, id) }
+  }
+
+  var matters_of = Links()
+  for id, matter in register.matters {
+    invariant every done, it in register.matters {
+      _rest.has(done)
+        or not counts(it.status(day, register.policy), side)
+        or every company in it.companies_on(side) { matters_of.has(company, done) }
+    }
+
+    if counts(matter.status(day, register.policy), side) {
+      matters_of.add(matter.companies_on(side), id)
+    }
+  }
+
+  matters_of
 }
