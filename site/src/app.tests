@@ -127,3 +127,10 @@ test "a register of 300 companies can be worked on" {
   propose_matter(tab, made_up_name(290), made_up_name(295))
   expect verdict_of(tab) == "Clear"
 }
+
+test "random use doesn't break the page" {
+  set_time_limit(120s)
+  tab = open_tab("/")
+  tab.drag(row("Tidewell Cold Storage Ltd"), row("Juniper Foods Ltd"))
+  tab.run_random_steps(60)
+}

@@ -26,6 +26,7 @@ pub live register = @store.value
 pub live directory = Directory(@register)
 pub live now = Snapshot(@register, @directory, @day)
 pub live findings = screen(@now)
+pub live is_first_visit = @store.found is none
 pub live is_unreadable = @store.is_unreadable
 pub live can_undo = @history.can_undo()
 pub live can_redo = @history.can_redo()

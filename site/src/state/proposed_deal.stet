@@ -1,5 +1,6 @@
 // The deal that's being tried out. Nothing is saved until it's recorded.
 import time { Date }
+import widgets/toasts
 import ../rules/draft { DealDraft, Unfinished }
 import ../rules/ledger { CompanyId, Holder }
 import ../rules/register { Refusal }
@@ -31,6 +32,12 @@ task follow_company {
 }
 
 pub fn begin(company: CompanyId, buyer: Holder?, typed: Map<Holder, Text>? = none) {
+  if @draft is some(earlier) and earlier.company != company {
+    toasts.show(
+      "The deal for {firm.register.name_of(earlier.company)} was dropped without being recorded."
+    )
+  }
+
   @draft = DealDraft { company, buyer, day: firm.day, typed }
   desk.select(company)
   desk.open(:deal)

@@ -93,3 +93,21 @@ test "a deal that raises nothing still isn't clear while its owners are untraced
   expect tab.texts(css(".verdict.review strong")) == ["New conflicts can't be ruled out"]
   expect headlines(tab) == ["Review The ownership of Fennick Textiles Ltd is incomplete"]
 }
+
+test "a second drag replaces the first deal, and says so" {
+  tab = open_tab("/")
+  tab.drag(row("Pellam Sprinklers Ltd"), row("Northquay Ports Ltd"))
+  tab.drag(row("Oakhaven Hotels Ltd"), row("Fennick Textiles Ltd"))
+  expect tab.is_visible("The deal for Pellam Sprinklers Ltd was dropped without being recorded.")
+  tab.click("Record deal")
+  expect verdict_of(tab) == "1 conflict, 2 points for review"
+}
+
+test "moving a subsidiary to the top by the keys sells it to independent holders" {
+  tab = open_tab("/")
+  tab.click(row("Tidewell Cold Storage Ltd"))
+  tab.press("alt+shift+left")
+  expect tab.value("Buyer") == "independent"
+  expect tab.texts(css(".ended li"))
+    == ["Conflict: Alderwick Logistics Ltd and Tidewell Cold Storage Ltd"]
+}

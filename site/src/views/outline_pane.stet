@@ -53,6 +53,10 @@ pub view OutlinePane() {
       <p class="empty">
         "There are no companies yet. Add a parent first, and then its subsidiaries."
       </p>
+    } else if proposed_deal.draft is none and firm.is_first_visit {
+      <p class="hint">
+        "This is a made-up sample. To try a deal, drag Pellam Sprinklers onto Northquay Ports."
+      </p>
     } else if proposed_deal.trial is none {
       <p class="hint">"Drag a company onto a buyer to see which conflicts the deal would raise."</p>
     } else {
