@@ -33,16 +33,17 @@ h1, h2 { font-family: var(--font-heading) }
 .sheet-body .card > footer { padding: 0; border: 0 }
 .sheet-body h3 { font-family: var(--font-sans); font-size: 0.95rem }
 .sheet-body h2 { font-size: 1.25rem; overflow-wrap: anywhere }
+.sheet-body td.wrap, .sheet-body td.wrap > * { min-width: 0 }
 
 /* Two fields side by side, where there's room. */
-.pair { display: grid; grid-template-columns: repeat(auto-fit, minmax(11rem, 1fr)); align-items: start; gap: 0.75rem }
+.pair { display: grid; grid-template-columns: repeat(auto-fit, minmax(var(--field-width, 11rem), 1fr)); align-items: start; gap: 0.75rem }
 .pair :is(input, select) { width: 100%; min-width: 0 }
 
 dialog form > p { margin: 0 }
 .labeled { display: grid; gap: 0.35rem }
 
 /* A field with a button that takes it away. */
-.removable { display: flex; align-items: end; gap: 0.25rem }
+.removable { --field-width: 9rem; display: flex; align-items: end; gap: 0.25rem }
 .removable > :first-child { flex: 1; min-width: 0 }
 
 @media (max-width: 899px), print {

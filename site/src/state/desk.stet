@@ -36,6 +36,7 @@ pub fn select(company: CompanyId?) { @selected = company }
 pub fn show_company(company: CompanyId) {
   select(company)
   open(:company)
+  Window.scroll_into_view("company-name")
 }
 
 pub fn open_form(wanted: Form) { @form = wanted }

@@ -16,3 +16,5 @@
 .fill-4 { background: var(--chart-4) }
 .fill-independent { background: color-mix(in srgb, var(--input) 45%, var(--card)) }
 .fill-untraced { background: repeating-linear-gradient(135deg, var(--warning-mark) 0 2px, var(--warning-soft) 2px 5px) }
+
+h2 { scroll-margin-top: 1rem }

@@ -15,7 +15,7 @@ import ./words
 pub view CompanyPane() {
   if desk.selected is some(id) and firm.register.companies.get(id) is some(company) {
     <header class="company-header">
-      <h2>{company.name}</h2>
+      <h2 id="company-name">{company.name}</h2>
       for at, former in company.former_names key at {
         <p class="former muted">"Formerly {former.name}, until {locale.date(former.until)}"</p>
       }

@@ -17,26 +17,15 @@ DealRow is fields.Fields
 pub view DealsTable(company: CompanyId, transfers: [Transfer]) {
   live rows = List.filled_by(transfers.size, at => deal_row(at, transfers[at]))
   live columns = [
-    data_table.column("day", "Date", width: 112),
+    data_table.column("day", "Date"),
     data_table.column("seller", "From", cell_class: "wrap"),
     data_table.column("buyer", "To", cell_class: "wrap"),
-    data_table.column("share", "Shares", width: 84),
+    data_table.column("share", "Shares"),
     data_table.actions_column("Strike out"),
   ]
-  live table = data_table.table(
-    @rows,
-    row => "{row.position}",
-    @columns,
-    default_sort: "-day",
-    is_paged: false,
-  )
+  live table = data_table.table(@rows, row => "{row.position}", @columns, default_sort: "-day")
 
-  <data_table.Table
-    table={@table}
-    label="Deals"
-    empty="No holders have been recorded."
-    style.max-height="24rem"
-  >
+  <data_table.Table table={@table} label="Deals" empty="No holders have been recorded.">
     view cell(row, field) {
       match field {
         "day" => "{locale.date(row.day)}"
@@ -53,6 +42,7 @@ pub view DealsTable(company: CompanyId, transfers: [Transfer]) {
       }
     }
   </data_table.Table>
+  if @table.page_count > 1 { <data_table.Footer table={@table}/> }
 }
 
 fn deal_row(position: Int, transfer: Transfer) -> DealRow {

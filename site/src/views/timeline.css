@@ -6,7 +6,7 @@
 
 ol { display: flex; flex: 1; min-width: 0; margin: 0; padding: 0; list-style: none }
 .stop { position: relative; flex: 1; min-width: 0; margin: 0 }
-.stop button { display: grid; grid-template-rows: 1.1rem 1.3rem 1.8rem; justify-items: center; gap: 0.15rem; width: 100%; padding: 0.25rem; border-radius: var(--radius); text-align: center }
+.stop button { display: grid; grid-template-rows: 1.1rem 1.3rem 1.8rem; justify-items: center; gap: 0.15rem; width: min(100%, 12rem); margin-inline: auto; padding: 0.25rem; border-radius: var(--radius); text-align: center }
 
 /* The line runs back to the stop before, behind both dots. */
 .stop + .stop::before { content: ""; position: absolute; top: calc(2.15rem - 1px); inset-inline-end: 50%; width: 100%; border-top: 2px solid var(--border); pointer-events: none }
