@@ -5,14 +5,14 @@ import widgets/shortcuts
 import widgets/tabs
 import widgets/toasts
 import widgets/tooltips
-import ./state/firm
 import ./state/desk { Tab }
+import ./state/firm
 import ./state/proposed_deal
-import ./views/deal_pane { DealPane }
+import ./state/proposed_matter
 import ./views/company_forms { NamesForm, NewCompanyForm }
 import ./views/company_pane { CompanyPane }
 import ./views/conflicts_pane { ConflictsPane }
-import ./state/proposed_matter
+import ./views/deal_pane { DealPane }
 import ./views/decisions { DecisionForm }
 import ./views/intake_pane { IntakePane }
 import ./views/masthead { Masthead }

@@ -2,10 +2,10 @@
 import time { Date }
 import widgets/toasts
 import ../rules/draft { DealDraft, Unfinished }
-import ../rules/ledger { CompanyId, Holder }
-import ../rules/register { Refusal }
 import ../rules/impact { Trial }
+import ../rules/ledger { CompanyId, Holder }
 import ../rules/percent { Percent }
+import ../rules/register { Refusal }
 import ./desk
 import ./firm
 

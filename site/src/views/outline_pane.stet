@@ -5,16 +5,15 @@ import extra/tree_view
 import extra/tree_view/movable
 import extra/viewers/trees
 import widgets/toasts
-import ../rules/outline { Line }
-import ../rules/percent
-import ../state/firm
-import ../state/desk
-import ../state/proposed_deal
 import ../rules/ledger { CompanyId, Holder }
+import ../rules/outline
 import ../rules/screening { screen }
 import ../rules/snapshot { Snapshot }
+import ../state/desk
+import ../state/firm
+import ../state/proposed_deal
 import ./company_field { CompanyField }
-import ./words
+import ./company_row { CompanyRow }
 
 // While a deal is being tried out, the outline shows the register as it would be afterward.
 live shown = if proposed_deal.trial is some(trial) {
@@ -49,27 +48,31 @@ pub view OutlinePane() {
         <Icon name={icons.plus}/>"Add company"
       </button>
     </header>
-    if @lines.is_empty() {
-      <p class="empty">
-        "There are no companies yet. Add a parent first, and then its subsidiaries."
-      </p>
-    } else if proposed_deal.draft is none and firm.is_first_visit {
-      <p class="hint">
-        "This is a made-up sample. To try a deal, drag Pellam Sprinklers onto Northquay Ports."
-      </p>
-    } else if proposed_deal.trial is none {
-      <p class="hint">"Drag a company onto a buyer to see which conflicts the deal would raise."</p>
-    } else {
-      <p class="hint trial">
-        "As it would be on {locale.date(@shown.day)}, with a deal that isn't recorded yet."
-      </p>
-    }
+    <Hint/>
     <movable.Movable tree={@tree} label="Companies" into_leaves on.move={propose(value)}>
       view text(row) {
         if @lines.get(row.id) is some(line) { <CompanyRow line={line}/> }
       }
     </movable.Movable>
   </section>
+}
+
+view Hint() {
+  if @lines.is_empty() {
+    <p class="empty">
+      "There are no companies yet. Add a parent first, and then its subsidiaries."
+    </p>
+  } else if proposed_deal.draft is none and firm.is_first_visit {
+    <p class="hint">
+      "This is a made-up sample. To try a deal, drag Pellam Sprinklers onto Northquay Ports."
+    </p>
+  } else if proposed_deal.trial is none {
+    <p class="hint">"Drag a company onto a buyer to see which conflicts the deal would raise."</p>
+  } else {
+    <p class="hint trial">
+      "As it would be on {locale.date(@shown.day)}, with a deal that isn't recorded yet."
+    </p>
+  }
 }
 
 view Finder() {
@@ -102,41 +105,4 @@ fn propose(move: movable.Move) {
   } else {
     proposed_deal.begin(company, buyer.map(id => Holder.company(id)) else Holder.independent)
   }
-}
-
-view CompanyRow(line: Line) {
-  <span class="company-row" class.top={line.parent is none}>
-    if line.holding is some(holding) {
-      <span class="share" class.combined={holding.stakes.size > 1}>
-        {percent.show(holding.share())}
-      </span>
-    }
-    <span class="name">{line.name}</span>
-    <span class="note">{note(line)}</span>
-    if line.is_incomplete { <span class="badge warning">"Owners incomplete"</span> }
-    if line.is_client { <span class="badge client">"Client"</span> }
-    if line.is_past_client { <span class="badge">"Past client"</span> }
-    if line.is_opponent { <span class="badge opponent">"Opponent"</span> }
-    match line.clash {
-      :conflict => <span
-        class="flag conflict"
-        role="img"
-        aria-label="In conflict"
-        data-tip="In conflict"
-      >
-        <Icon name={icons.octagon_alert}/>
-      </span>
-      :review => <span class="flag review" role="img" aria-label="For review" data-tip="For review">
-        <Icon name={icons.eye}/>
-      </span>
-      :clear => <span class="flag"></span>
-    }
-  </span>
-}
-
-// The stakes that the nesting doesn't show.
-fn note(line: Line) -> Text {
-  parts = line.holding?.stakes else []
-  stakes = if parts.size > 1 { parts + line.other_stakes } else { line.other_stakes }
-  stakes.map(stake => words.stake(firm.register, stake)).join(", ")
 }

@@ -2,11 +2,11 @@
 import time { Date }
 import ../rules/directory { Candidate }
 import ../rules/findings { Clash, Finding, Gap }
-import ../rules/snapshot { Party }
 import ../rules/ledger { CompanyId, Holder, Stake, Transfer }
 import ../rules/percent { Percent }
 import ../rules/policy { Policy }
 import ../rules/register { Register }
+import ../rules/snapshot { Party }
 
 pub fn holder(register: Register, who: Holder) -> Text {
   match who {
