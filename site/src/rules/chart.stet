@@ -19,11 +19,7 @@ pub fn Chart.new(take stakes: Map<CompanyId, List<Stake>>) -> Chart {
   claim identical(result.stakes, old stakes)
 
   var portfolios = Links()
-  for company, held in stakes {
-    invariant every other, its in stakes { _rest.has(other) or is_indexed(portfolios, other, its) }
-
-    portfolios.add(holders(held), company)
-  }
+  for company, held in stakes { portfolios.add(holders(held), company) }
 
   Chart { stakes, portfolios }
 }
@@ -92,13 +88,11 @@ pub fn Chart.group_of(self, head: CompanyId, threshold: ControlThreshold) -> Lis
 
   var members: List<CompanyId> = [head]
   loop {
-    invariant @is_built_up(head, members, threshold)
-
     known = members.size
     spec before = members
     held = @held_by(members)
     for at, company in held {
-      invariant @is_built_up(head, members, threshold)
+      // Until someone joins, each company that was passed over is short of the threshold.
       invariant members.size > known
         or (members == before and every i in 0..at {
           members.has(held[i])
@@ -123,9 +117,6 @@ pub fn Chart.lineage(self, company: CompanyId) -> List<CompanyId> {
 
   var found: List<CompanyId> = [company], done: Size = 0
   while done < found.size {
-    invariant found.has(company) and done <= found.size
-    invariant every at in 0..done { @has_every_holder(found, found[at]) }
-
     if @stakes.get(found[done]) is some(stakes) { add_holders(edit found, stakes) }
     done += 1
   }

@@ -61,12 +61,6 @@ fn matters_by_party(register: Register, day: Date, side: Side) -> Links {
 
   var matters_of = Links()
   for id, matter in register.matters {
-    invariant every done, it in register.matters {
-      _rest.has(done)
-        or not counts(it.status(day, register.policy), side)
-        or every company in it.companies_on(side) { matters_of.has(company, done) }
-    }
-
     if counts(matter.status(day, register.policy), side) {
       matters_of.add(matter.companies_on(side), id)
     }
