@@ -23,7 +23,7 @@ import ./views/register_menu { OpenFileForm }
 import ./views/thresholds_pane { ThresholdsPane }
 import ./views/timeline { Timeline }
 
-const layout = [Pane { label: "Ownership", least: 360 }, Pane { label: "Work", least: 480 }]
+const layout = [Pane { label: "Ownership", least: 360 }, Pane { label: "Work", least: 520 }]
 
 // The style sheets change at the same width.
 const wide_screen = "(min-width: 900px)"
