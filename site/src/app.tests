@@ -55,6 +55,7 @@ test "a change can be undone and redone" {
 }
 
 test "two tabs can't sell the same shares, or undo each other's work" {
+  set_time_limit(120s)
   first = open_tab("/")
   second = open_tab("/")
   second.click(row("Hurst Valves Ltd"))

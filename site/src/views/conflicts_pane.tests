@@ -1,4 +1,5 @@
 import test_tabs { css, open_tab }
+import ./steps { propose_matter, row }
 
 with test_tabs
 
@@ -20,4 +21,24 @@ test "each finding is drawn with its ownership path" {
   ]
   expect tab.texts(css(".review .edge"))
     == ["22% without control", "80%", "22% without control", "100%"]
+}
+
+test "each reason says who holds whom" {
+  tab = open_tab("/")
+  expect tab.texts(css(".reason"))[..2] == [
+    "Alderwick Group plc controls both Alderwick Logistics Ltd and Tidewell Cold Storage Ltd.",
+    "The family of Corvane Industries AG has a stake in Lumen Orchard Ltd that reaches the firm's 20% threshold.",
+  ]
+
+  tab.drag(row("Lumen Orchard Ltd"), row("Hurst Valves Ltd"))
+  expect tab.texts(css(".reason"))[0] == "Pellam Sprinklers Ltd controls Lumen Orchard Ltd."
+}
+
+test "a path that rests on a similar name says so" {
+  tab = open_tab("/")
+  propose_matter(tab, "Fennick Textiles Ltd", "Wexcome Docks")
+  expect tab.texts(css(".reason"))[0]
+    == "“Wexcome Docks” could be mistaken for Northquay Ports Ltd, formerly Wexcombe Docks Ltd. Alderwick Logistics Ltd controls Northquay Ports Ltd."
+  expect tab.texts(css(".role"))
+    == ["Client in Warehouse fire claim", "May be “Wexcome Docks”. Opponent in the proposed matter"]
 }

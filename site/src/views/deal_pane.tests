@@ -111,3 +111,15 @@ test "moving a subsidiary to the top by the keys sells it to independent holders
   expect tab.texts(css(".ended li"))
     == ["Conflict: Alderwick Logistics Ltd and Tidewell Cold Storage Ltd"]
 }
+
+test "a future deal is shown on its own date, before and after it's recorded" {
+  tab = open_tab("/")
+  tab.drag(row("Oakhaven Hotels Ltd"), row("Fennick Textiles Ltd"))
+  tab.type("Completes on", "2027-05-01")
+  tab.focus("Buyer")
+  expect not tab.texts(css(".top .name")).has("Oakhaven Hotels Ltd")
+  tab.click("Record deal")
+  expect tab.value("As of") == "2027-05-01"
+  tab.click("Back to today")
+  expect tab.texts(css(".top .name")).has("Oakhaven Hotels Ltd")
+}

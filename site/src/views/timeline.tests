@@ -1,4 +1,4 @@
-import test_tabs { css, open_tab }
+import test_tabs { css, open_tab, wait }
 
 with test_tabs
 
@@ -41,4 +41,11 @@ test "earlier days are a page away" {
   expect tab.texts(css(".stop .when")) == ["Jan 1, 2018"] and tab.is_disabled("Earlier")
   tab.click("Later")
   expect tab.value("As of") == "2024-05-13"
+}
+
+test "a page that's left open moves on to the next day" {
+  set_time_limit(120s)
+  tab = open_tab("/")
+  wait(16h)
+  expect tab.value("As of") == "2027-03-02"
 }
