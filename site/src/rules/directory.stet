@@ -1,5 +1,7 @@
 // Which companies a name might mean.
+import ./guess { Guess }
 import ./ledger { CompanyId }
+import ./links { Links }
 import ./names { Name }
 import ./register { Company, Register }
 
@@ -10,25 +12,37 @@ pub fn Candidate.is_sure(self) -> Bool { @likeness != :similar }
 
 pub data Entry { company: CompanyId, current: Name, former: List<Name> }
 
-// Comparing names is slow and doesn't depend on the date, so each party's lookalikes are found
-// once.
+// Comparing names is slow and doesn't depend on the date, so the lookalikes are found once.
 pub type Directory {
   pub readonly entries: List<Entry>,
-  lookalikes: Map<CompanyId, List<CompanyId>>,
+  pub readonly guesses: List<Guess>,
+  lookalikes: Links,
 }
 
 pub fn Directory.new(register: Register) -> Directory {
   entries = register.companies.map((id, company) => entry_for(id, company))
-  parties = Set.of(register.matters.values().flat_map(matter => matter.clients + matter.opponents))
+  guesses = similar_pairs(entries)
 
-  var lookalikes = Map<CompanyId, List<CompanyId>>()
-  for entry in entries {
-    if not parties.has(entry.company) { continue }
-    lookalikes[entry.company] =
-      entries.filter(other => entry.looks_like(other)).map(it => it.company)
+  var lookalikes = Links()
+  for guess in guesses {
+    lookalikes.add([guess.first], guess.second)
+    lookalikes.add([guess.second], guess.first)
   }
 
-  Directory { entries, lookalikes }
+  Directory { entries, guesses, lookalikes }
+}
+
+fn similar_pairs(entries: [Entry]) -> List<Guess> {
+  var found = List<Guess>()
+  for at, later in entries {
+    for earlier in entries[..at] {
+      if earlier.looks_like(later) {
+        found.push(Guess { first: earlier.company, second: later.company })
+      }
+    }
+  }
+
+  found
 }
 
 fn entry_for(id: CompanyId, company: Company) -> Entry {
@@ -79,7 +93,7 @@ pub fn Directory.look_up(self, name: Name) -> List<Candidate> {
 pub fn Directory.identities(self, company: CompanyId) -> List<Candidate> {
   claim result.size > 0 and result[0] == Candidate { company, likeness: :exact }
 
-  others = @lookalikes.get(company) else []
+  others = @lookalikes.from(company)
   [Candidate { company, likeness: :exact }]
     + others.map(other => Candidate { company: other, likeness: :similar })
 }

@@ -1,0 +1,10 @@
+// The guess that two records with similar names are one company.
+import ./ledger { CompanyId }
+
+pub data Guess { first: CompanyId, second: CompanyId }
+
+// If the company is one of the two records, this is the other.
+pub fn Guess.other(self, company: CompanyId) -> CompanyId? {
+  if company == @first { return @second }
+  if company == @second { @first } else { none }
+}
