@@ -86,7 +86,16 @@ pub fn Chart.group_of(self, head: CompanyId, threshold: ControlThreshold) -> Lis
   claim @is_built_up(head, result, threshold)
   claim @is_closed(result, threshold)
 
-  var members: List<CompanyId> = [head]
+  @with_controlled([head], threshold)
+}
+
+// Some companies, followed by all that they control between them.
+pub fn Chart.with_controlled(
+  self,
+  start: [CompanyId],
+  threshold: ControlThreshold,
+) -> List<CompanyId> {
+  var members: List<CompanyId> = start
   loop {
     known = members.size
     spec before = members

@@ -1,16 +1,24 @@
 // Every company's group on one day, and the ties between two companies that follow from those.
 import ./chart { Chart, combined }
+import ./guess { Guess }
 import ./ledger { CompanyId }
 import ./links { Links }
 import ./policy { Policy }
 
 // `minorities` are the companies in which the members together have a significant stake, short of
-// control.
-pub data Group { members: List<CompanyId>, minorities: List<CompanyId> }
+// control. `guessed` are the members that are only there by a guess, starting with the second
+// record.
+pub data Group {
+  members: List<CompanyId>,
+  minorities: List<CompanyId>,
+  guessed: List<CompanyId> = [],
+}
 
 pub type Families {
-  pub readonly chart: Chart,
+  pub readonly chart: Frozen<Chart>,
   pub readonly policy: Policy,
+  // With a guess, there are only the groups that it bears on.
+  pub readonly guess: Guess?,
   pub readonly groups: Map<CompanyId, Group>,
   // The groups turned inside out: for each company, the heads of those that it's in.
   heads: Links,
@@ -35,12 +43,15 @@ fn find_group(chart: Chart, policy: Policy, head: CompanyId) -> Group {
   claim is_group(chart, policy, head, result)
 
   members = chart.group_of(head, policy.control)
-  minorities = chart.held_by(members).filter(
+  Group { members, minorities: minorities_of(chart, policy, members) }
+}
+
+fn minorities_of(chart: Chart, policy: Policy, members: [CompanyId]) -> List<CompanyId> {
+  chart.held_by(members).filter(
     company => not members.has(company)
       and chart.stakes.get(company) is some(stakes)
       and combined(stakes, members) >= policy.significant
   )
-  Group { members, minorities }
 }
 
 pub fn Families.new(take chart: Chart, policy: Policy) -> Families {
@@ -49,7 +60,43 @@ pub fn Families.new(take chart: Chart, policy: Policy) -> Families {
   var groups = Map<CompanyId, Group>()
   for head, _ in chart.stakes { groups[head] = find_group(chart, policy, head) }
 
-  Families { heads: invert(groups), chart, policy, groups }
+  Families { heads: invert(groups), chart: Frozen.of(chart), policy, guess: none, groups }
+}
+
+// The families as they'd be if two records were one company. The chart stays as it is, so the
+// stakes that are held in the two don't add together.
+//
+// A register may have hundreds of guesses, so this leaves out the groups that no new tie can run
+// through. That leaves those that grow, and those at the other end of a minority stake from one.
+pub fn Families.supposing(self, guess: Guess) -> Families {
+  growing = (@heads_over(guess.first) + @heads_over(guess.second)).filter(
+    head => @controls(head, guess.first) != @controls(head, guess.second)
+  )
+
+  var groups = Map<CompanyId, Group>()
+  for head in growing { groups[head] = @joined(@groups[head], guess) }
+
+  var neighbors = groups.values().flat_map(it => it.minorities)
+  for head, group in @groups {
+    if group.minorities.any(held => growing.has(held)) { neighbors.push(head) }
+  }
+
+  for head in neighbors {
+    if not groups.has(head) { groups[head] = @groups[head] }
+  }
+
+  Families { heads: invert(groups), chart: @chart, policy: @policy, guess, groups }
+}
+
+// A group that has one of the two records gains the other, and all that they then control.
+fn Families.joined(self, group: Group, guess: Guess) -> Group {
+  other = if group.members.has(guess.first) { guess.second } else { guess.first }
+  members = @chart.with_controlled(group.members + [other], @policy.control)
+  Group {
+    members,
+    minorities: minorities_of(@chart, @policy, members),
+    guessed: members[group.members.size..],
+  }
 }
 
 spec fn is_inverse(groups: Map<CompanyId, Group>, heads: Links, done: [CompanyId]) -> Bool {
