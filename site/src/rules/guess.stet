@@ -1,7 +1,9 @@
 // The guess that two records with similar names are one company.
+import json { Json }
 import ./ledger { CompanyId }
 
 pub data Guess { first: CompanyId, second: CompanyId }
+pub Guess is Json
 
 // If the company is one of the two records, this is the other.
 pub fn Guess.other(self, company: CompanyId) -> CompanyId? {

@@ -2,21 +2,38 @@
 import json { Json }
 import ./chart { is_held_by }
 import ./families { Families, Interest, Tie }
+import ./guess { Guess }
 import ./ledger { CompanyId, Stake }
 import ./percent { Percent }
 
 // A company on the way down, with the stakes that the head's group has in it, largest first.
-pub data Step { company: CompanyId, stakes: List<Stake>, is_control: Bool }
+// `guessed` are those of the stakes whose holders are only in the group by a guess.
+pub data Step {
+  company: CompanyId,
+  stakes: List<Stake>,
+  is_control: Bool,
+  guessed: List<Stake> = [],
+}
+
 pub Step is Json
 
 // From `head`, one leg leads down to each of two companies. The head's own leg is empty.
-pub data OwnershipPath { head: CompanyId, first: List<Step>, second: List<Step> }
+pub data OwnershipPath {
+  head: CompanyId,
+  first: List<Step>,
+  second: List<Step>,
+  guess: Guess? = none,
+}
+
 pub OwnershipPath is Json
 
 pub fn Step.share(self) -> Percent { @stakes.sum(stake => stake.share) }
 
+// The step from one record to another that may be the same company needs no shares.
+pub fn Step.is_guess(self) -> Bool { @stakes.is_empty() }
+
 pub fn explain(families: Families, tie: Tie, a: CompanyId, b: CompanyId) -> OwnershipPath {
-  match tie {
+  path = match tie {
     :same => OwnershipPath { head: a, first: [], second: [] }
     :family(head) => OwnershipPath {
       head,
@@ -34,15 +51,18 @@ pub fn explain(families: Families, tie: Tie, a: CompanyId, b: CompanyId) -> Owne
       second: leg(families, it.head, b),
     }
   }
+
+  OwnershipPath { ..path, guess: families.guess }
 }
 
 pub fn step(families: Families, head: CompanyId, company: CompanyId) -> Step {
-  members = families.groups[head].members
-  stakes = families.chart.stakes[company].filter(stake => is_held_by(stake, members))
+  group = families.groups[head]
+  stakes = families.chart.stakes[company].filter(stake => is_held_by(stake, group.members))
   Step {
     company,
     stakes: stakes.sorted_by(stake => -stake.share),
-    is_control: members.has(company),
+    is_control: group.members.has(company),
+    guessed: stakes.filter(stake => is_held_by(stake, group.guessed)),
   }
 }
 
@@ -57,6 +77,11 @@ pub fn holdings(families: Families, head: CompanyId) -> List<Step> {
 // earlier, so it reaches the head even where companies hold each other.
 fn leg(families: Families, head: CompanyId, company: CompanyId) -> List<Step> {
   if company == head { return [] }
+  if families.groups[head].guessed.first() == company
+      and families.guess?.other(company) is some(other) {
+    return leg(families, head, other) + [Step { company, stakes: [], is_control: true }]
+  }
+
   members = families.groups[head].members
   earlier = members[..members.find(company) else panic("the head controls this company")]
   last = step(families, head, company)
