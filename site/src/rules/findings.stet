@@ -32,7 +32,7 @@ pub data Finding { day: Date, issue: Issue }
 
 pub fn Clash.is_sure(self) -> Bool { @client_as.is_sure() and @opponent_as.is_sure() }
 
-pub fn Clash.is_conflict(self) -> Bool { @tie.is_control() and @is_sure() and not @client.is_past }
+pub fn Clash.is_conflict(self) -> Bool { @tie.is_control() and @is_sure() and @path.guess is none and not @client.is_past }
 
 pub fn Finding.is_conflict(self) -> Bool { @issue is :clash(clash) and clash.is_conflict() }
 
@@ -64,6 +64,7 @@ fn Clash.covers(self, other: Clash) -> Bool {
   if @is_conflict() or other.is_conflict() { return @is_conflict() }
   @client_as == other.client_as
     and @opponent_as == other.opponent_as
+    and (@path.guess is none or @path.guess == other.path.guess)
     and (@tie.is_control() or not other.tie.is_control())
 }
 

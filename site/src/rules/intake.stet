@@ -66,9 +66,9 @@ fn check_on(now: Snapshot, clients: [Party], opponents: [Party]) -> List<Issue> 
       and are_clear(now, now.clients, opponents))
 
   chart = now.families.chart
-  var issues = clashes(now.families, clients, opponents)
-    + clashes(now.families, clients, now.opponents)
-    + clashes(now.families, now.clients, opponents)
+  var issues = clashes(now, clients, opponents)
+    + clashes(now, clients, now.opponents)
+    + clashes(now, now.clients, opponents)
   issues += name_doubts(clients) + name_doubts(opponents)
   issues += gaps(chart, clients) + gaps(chart, opponents)
   if not clients.is_empty() { issues += gaps(chart, now.opponents) }

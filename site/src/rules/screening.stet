@@ -9,7 +9,7 @@ import ./snapshot { Party, Snapshot }
 
 // All that the firm's own matters raise on one day, with the conflicts first.
 pub fn screen(snapshot: Snapshot) -> List<Finding> {
-  issues = clashes(snapshot.families, snapshot.clients, snapshot.opponents)
+  issues = clashes(snapshot, snapshot.clients, snapshot.opponents)
     + gaps(snapshot.families.chart, snapshot.clients + snapshot.opponents)
   issues.map(issue => Finding { day: snapshot.day, issue }).sorted_by(it => not it.is_conflict())
 }
@@ -33,30 +33,40 @@ pub spec fn reports(issue: Issue, client: Party, opponent: Party) -> Bool {
   issue is :clash(it) and it.is_conflict() and it.client == client and it.opponent == opponent
 }
 
-pub fn clashes(families: Families, clients: [Party], opponents: [Party]) -> List<Issue> {
+pub fn clashes(now: Snapshot, clients: [Party], opponents: [Party]) -> List<Issue> {
   claim result.is_empty() == every client in clients {
-    every opponent in opponents { are_apart(families, client, opponent) }
+    every opponent in opponents { are_apart(now.families, client, opponent) }
   }
 
   // A client and an opponent in one family are never passed off as a mere point for review.
   claim every client in clients {
     every opponent in opponents {
-      not are_in_conflict(families, client, opponent)
+      not are_in_conflict(now.families, client, opponent)
         or result.any(it => reports(it, client, opponent))
     }
   }
 
   var found = List<Issue>()
   for client in clients {
+    supposed = now.supposed.filter(
+      it => client.candidates.any(ours => not it.heads_over(ours.company).is_empty())
+    )
     for opponent in opponents {
-      if worst_clash(families, client, opponent) is some(clash) { found.push(:clash(clash)) }
+      if worst_clash(now.families, supposed, client, opponent) is some(clash) {
+        found.push(:clash(clash))
+      }
     }
   }
 
   found
 }
 
-fn worst_clash(families: Families, client: Party, opponent: Party) -> Clash? {
+fn worst_clash(
+  families: Families,
+  supposed: [Frozen<Families>],
+  client: Party,
+  opponent: Party,
+) -> Clash? {
   claim if result is some(it) { it.client == client and it.opponent == opponent }
   claim (result is none) == are_apart(families, client, opponent)
   claim (result is some(clash) and clash.is_conflict())
@@ -64,7 +74,14 @@ fn worst_clash(families: Families, client: Party, opponent: Party) -> Clash? {
 
   found = every_clash(families, client, opponent)
   if found.first_where(clash => clash.is_conflict()) is some(conflict) { return conflict }
-  found.first()
+  found.first() else guessed_clashes(supposed, client, opponent).first()
+}
+
+// Those that take the parties' own names as they are come first, and then the closest.
+fn guessed_clashes(supposed: [Frozen<Families>], client: Party, opponent: Party) -> List<Clash> {
+  supposed
+    .flat_map(families => every_clash(families, client, opponent))
+    .sorted_by(it => (not it.is_sure(), not it.tie.is_control()))
 }
 
 fn every_clash(families: Families, client: Party, opponent: Party) -> List<Clash> {

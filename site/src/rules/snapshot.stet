@@ -20,12 +20,15 @@ pub fn Party.is_company(self, company: CompanyId) -> Bool {
   @candidates.has(Candidate { company, likeness: :exact })
 }
 
-pub data Snapshot { day: Date, families: Families, clients: List<Party>, opponents: List<Party> }
+// `families` are as recorded, and `supposed` has them under each guess in turn.
+pub data Snapshot { day: Date, families: Families, supposed: List<Frozen<Families>>, clients: List<Party>, opponents: List<Party> }
 
 pub fn Snapshot.new(register: Register, directory: Directory, day: Date) -> Snapshot {
+  families = Families(register.chart_on(day), register.policy)
   Snapshot {
     day,
-    families: Families(register.chart_on(day), register.policy),
+    supposed: directory.guesses.map(guess => Frozen.of(families.supposing(guess))),
+    families,
     clients: parties_on(register, directory, day, :client),
     opponents: parties_on(register, directory, day, :opponent),
   }

@@ -40,5 +40,6 @@
 .edge::before { bottom: 0; left: 50%; border-left: var(--line) }
 .edge > * { position: relative; padding: 0.05rem 0.3rem; background: var(--muted) }
 .edge small { color: var(--muted-foreground); font-size: 0.72rem }
-.edge.minority { color: var(--warning) }
+.edge.minority, .guess { color: var(--warning) }
 .edge.minority::before { border-left: 1.5px dashed var(--warning) }
+.edge.guess::before { border-left: 2px dotted var(--warning) }

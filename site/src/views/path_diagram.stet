@@ -1,5 +1,6 @@
 // An ownership path, drawn from the common owner down to the client and the opponent.
 import ../rules/findings { Clash }
+import ../rules/guess { Guess }
 import ../rules/ledger { CompanyId }
 import ../rules/matter { Side }
 import ../rules/paths { Step }
@@ -31,20 +32,11 @@ view Leg(steps: [Step], clash: Clash, side: Side) {
     for at, step in steps key at {
       is_end = at == steps.size - 1
       <li>
-        <div class="edge" class.minority={not step.is_control}>
-          <span>
-            <b>{percent.show(step.share())}</b>
-            if step.stakes.size > 1 { " combined" }
-            if not step.is_control { " without control" }
-          </span>
-          if step.stakes.size > 1 {
-            for part, stake in step.stakes key part {
-              <small>
-                if part > 0 { "+ " } {words.stake(firm.register, stake)}
-              </small>
-            }
-          }
-        </div>
+        if step.is_guess() {
+          <div class="edge guess"><b>"may be the same as"</b></div>
+        } else {
+          <Edge step={step} guess={clash.path.guess}/>
+        }
         <Node
           company={step.company}
           clash={clash}
@@ -54,6 +46,29 @@ view Leg(steps: [Step], clash: Clash, side: Side) {
       </li>
     }
   </ol>
+}
+
+view Edge(step: Step, guess: Guess?) {
+  // A minority stake hangs straight from the head, so no step above it shows the guess.
+  is_itemized = step.stakes.size > 1 or (not step.is_control and not step.guessed.is_empty())
+
+  <div class="edge" class.minority={not step.is_control}>
+    <span>
+      <b>{percent.show(step.share())}</b>
+      if step.stakes.size > 1 { " combined" }
+      if not step.is_control { " without control" }
+    </span>
+    if is_itemized {
+      for part, stake in step.stakes key part {
+        <small>
+          if part > 0 { "+ " } {words.stake(firm.register, stake)}
+          if step.guessed.has(stake) and guess is some(it) {
+            <b class="guess">", if {firm.register.name_of(it.first)} is {firm.register.name_of(it.second)}"</b>
+          }
+        </small>
+      }
+    }
+  </div>
 }
 
 view Node(company: CompanyId, clash: Clash, is_client: Bool, is_opponent: Bool) {

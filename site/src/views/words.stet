@@ -2,6 +2,7 @@
 import time { Date }
 import ../rules/directory { Candidate }
 import ../rules/findings { Clash, Finding, Gap }
+import ../rules/guess { Guess }
 import ../rules/ledger { CompanyId, Holder, Stake, Transfer }
 import ../rules/percent { Percent }
 import ../rules/policy { Policy }
@@ -74,6 +75,10 @@ fn clash_reason(register: Register, clash: Clash) -> Text {
   var sentences = List<Text>()
   if likeness(register, clash.client.name, clash.client_as) is some(it) { sentences.push(it) }
   if likeness(register, clash.opponent.name, clash.opponent_as) is some(it) { sentences.push(it) }
+  if clash.path.guess is some(guess) {
+    sentences.push("{records(register, guess)} may be the same company, and are taken as one here.")
+  }
+
   sentences.push(tie(register, clash))
   if clash.client.is_past {
     sentences.push(
@@ -82,6 +87,16 @@ fn clash_reason(register: Register, clash: Clash) -> Text {
   }
 
   sentences.join(" ")
+}
+
+// It may be a former name that makes the two look alike.
+fn records(register: Register, guess: Guess) -> Text {
+  "{with_former_names(register, guess.first)} and {with_former_names(register, guess.second)}"
+}
+
+fn with_former_names(register: Register, company: CompanyId) -> Text {
+  former = (register.companies.get(company)?.former_names else []).map(it => it.name).join(", ")
+  register.name_of(company) + if former.is_empty() { "" } else { " (formerly {former})" }
 }
 
 fn tie(register: Register, clash: Clash) -> Text {
