@@ -145,3 +145,26 @@ test "two stakes that fall short together are clear" {
 test "a conflict that needs no guess gets no point for review" {
   expect verdict_of(check_tansy(tansy_held(100, none))) == "3 conflicts"
 }
+
+test "a lawyer can decide a point that rests on a guess" {
+  tab = open_on(sample_with([]))
+  tab.drag(row("Tidewell Cold Storage Ltd"), row(second_record))
+  tab.click("Record deal")
+  tab.click("Record a decision on Juniper Foods Ltd and Tidewell Cold Storage Ltd")
+  tab.type("Lawyer", "I. Okafor")
+  tab.type("Decision", "No action is needed")
+  tab.click("Save")
+  tab.reload()
+  expect tab.texts(css(".finding:has(.decision b) h3")) == ["Juniper Foods Ltd and Tidewell Cold Storage Ltd"]
+  expect verdict_of(tab) == "5 points for review"
+}
+
+test "a recorded stake that a guess would turn into control is one point, with both paths" {
+  tab = check_tansy(tansy_held(30, 21))
+  expect headlines(tab) == marrow_clients_and(tansy)
+  expect tab.texts(css(".finding:first-of-type .reason")) == [
+    "The family of Marrow Lane Partners LP has a stake in Tansy Dyes Ltd that reaches the firm's 20% threshold.",
+    "{both_records}, which could put both sides in one family.",
+  ]
+  expect tab.texts(css(".finding:first-of-type .edge > span")) == ["65%", "30% without control", "65%", "51% combined"]
+}

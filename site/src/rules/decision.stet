@@ -22,6 +22,8 @@ pub data Facts {
   opponent: CompanyId,
   is_conflict: Bool,
   path: OwnershipPath,
+  // A decision that was saved before the page looked for closer ties has no value here at all.
+  closer: OwnershipPath?? = none,
   matters: List<(MatterId, Side)>,
 }
 
@@ -37,13 +39,15 @@ pub fn Facts.new(clash: Clash) -> Facts {
     opponent: clash.opponent.candidates[0].company,
     is_conflict: clash.is_conflict(),
     path: clash.path,
+    closer: some(clash.closer),
     matters: clash.client.matters.map(id => (id, Side.client))
       + clash.opponent.matters.map(id => (id, Side.opponent)),
   }
 }
 
-// A decision lapses if a stake on the path changes, or if either company gets another matter.
+// A decision lapses if a path changes, or if either company gets another matter.
 pub fn Decision.applies_to(self, now: Facts) -> Bool {
-  Facts { ..now, matters: @facts.matters } == @facts
+  closer = if @facts.closer is none { @facts.closer } else { now.closer }
+  Facts { ..now, closer, matters: @facts.matters } == @facts
     and now.matters.all(it => @facts.matters.has(it))
 }

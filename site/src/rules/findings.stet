@@ -17,6 +17,8 @@ pub data Clash {
   opponent_as: Candidate,
   tie: Tie,
   path: OwnershipPath,
+  // If that tie is only a stake, this is how a guess would put the two in one family.
+  closer: OwnershipPath? = none,
 }
 
 // The untraced shares in a party, and in the companies above it.
@@ -62,10 +64,15 @@ pub fn Finding.covers(self, other: Finding) -> Bool {
 fn Clash.covers(self, other: Clash) -> Bool {
   if @client.name != other.client.name or @opponent.name != other.opponent.name { return false }
   if @is_conflict() or other.is_conflict() { return @is_conflict() }
-  @client_as == other.client_as
-    and @opponent_as == other.opponent_as
-    and (@path.guess is none or @path.guess == other.path.guess)
-    and (@tie.is_control() or not other.tie.is_control())
+  @has_same_ends(other) and other.paths().all(path => @paths().any(known => known.covers(path)))
+}
+
+pub fn Clash.has_same_ends(self, other: Clash) -> Bool {
+  @client.name == other.client.name and @opponent.name == other.opponent.name and @client_as == other.client_as and @opponent_as == other.opponent_as
+}
+
+fn Clash.paths(self) -> List<OwnershipPath> {
+  if @closer is some(closer) { [@path, closer] } else { [@path] }
 }
 
 fn Gap.covers(self, other: Gap) -> Bool {

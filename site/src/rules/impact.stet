@@ -33,9 +33,16 @@ pub fn Impact.new(before: Register, directory: Directory, trial: Trial) -> Impac
 
 pub fn Impact.verdict(self) -> Verdict { findings.verdict(@raised + @doubts) }
 
-// A point for review hasn't ended while a weaker form of it remains.
 fn Comparison.ended(self) -> List<Finding> {
-  @changed().filter(it => it.is_conflict() or not @with_deal.any(left => it.covers(left)))
+  @changed().filter(it => it.is_conflict() or not @with_deal.any(left => lives_on(it, left)))
+}
+
+// A point for review hasn't ended while a weaker form of it remains, or one that rests on a guess.
+fn lives_on(point: Finding, left: Finding) -> Bool {
+  match (point.issue, left.issue) {
+    (:clash(before), :clash(after)) => before.has_same_ends(after)
+    else => point.covers(left)
+  }
 }
 
 // What's left of a clash that the deal loosens, as when a seller keeps a significant stake.

@@ -79,3 +79,37 @@ test "tracing only some of the shares doesn't end the point" {
   expect changes(register, "2025-01-01", "untraced", "Parent", "Birch")
     == ["doubt review Birch untraced in Birch"]
 }
+
+// Parent owns Alder, and may have been entered again as Parent Inc.
+fn firm_with_second_record() -> Register {
+  var register = firm()
+  _ = register.add_company("Parent Inc")
+  register.record(sale(register, "2000-01-01", "untraced", "independent", 100, "Parent Inc"))
+  buy(edit register, "Parent", 100, "Alder")
+  register
+}
+
+test "a stake that's known doesn't hide a deal that may put the two in one family" {
+  var register = firm_with_second_record()
+  buy(edit register, "Alder", 25, "Birch")
+  expect changes(register, "2025-01-01", "independent", "Parent Inc", "Birch")
+    == ["2025-01-01 review Alder/Birch"]
+}
+
+test "a point is raised again, and hasn't ended, when a guess and a stake take each other's place" {
+  (seller, buyer) = each(("Parent", "Parent Inc"), ("Parent Inc", "Parent"))
+  var register = firm_with_second_record()
+  register.policy.control = 75
+  buy(edit register, seller, 60, "Birch")
+  expect changes(register, "2025-01-01", seller, buyer, "Birch")
+    == ["2025-01-01 review Alder/Birch"]
+}
+
+test "a point that rests on a guess isn't raised by another deal, and ends with its own" {
+  var register = firm_with_second_record()
+  buy(edit register, "Parent Inc", 60, "Birch")
+  expect changes(register, "2025-01-01", "independent", "Birch", "Damson")
+    == ["2025-01-01 review Alder/Damson"]
+  expect changes(register, "2025-01-01", "Parent Inc", "independent", "Birch")
+    == ["ends review Alder/Birch"]
+}

@@ -32,6 +32,13 @@ pub fn Step.share(self) -> Percent { @stakes.sum(stake => stake.share) }
 // The step from one record to another that may be the same company needs no shares.
 pub fn Step.is_guess(self) -> Bool { @stakes.is_empty() }
 
+fn OwnershipPath.is_control(self) -> Bool { (@first + @second).all(it => it.is_control) }
+
+// This tie is at least as close as the other, and needs no guess that the other doesn't.
+pub fn OwnershipPath.covers(self, other: OwnershipPath) -> Bool {
+  (@is_control() or not other.is_control()) and (@guess is none or @guess == other.guess)
+}
+
 pub fn explain(families: Families, tie: Tie, a: CompanyId, b: CompanyId) -> OwnershipPath {
   path = match tie {
     :same => OwnershipPath { head: a, first: [], second: [] }

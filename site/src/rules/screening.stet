@@ -74,7 +74,18 @@ fn worst_clash(
 
   found = every_clash(families, client, opponent)
   if found.first_where(clash => clash.is_conflict()) is some(conflict) { return conflict }
-  found.first() else guessed_clashes(supposed, client, opponent).first()
+
+  // A tie that's on the chart comes first, so that no guess can take its place or its decision.
+  guessed = guessed_clashes(supposed, client, opponent)
+  clash = try (found.first() else guessed.first())
+  if clash.tie.is_control() { return clash }
+  for it in guessed {
+    if it.tie.is_control() and not found.any(known => known.tie.is_control() and known.has_same_ends(it)) {
+      return Clash { ..clash, closer: it.path }
+    }
+  }
+
+  clash
 }
 
 // Those that take the parties' own names as they are come first, and then the closest.

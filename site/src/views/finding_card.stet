@@ -24,7 +24,13 @@ pub view FindingCard(finding: Finding, day: Date, children: view()) {
     </header>
     <p class="reason">{words.reason(firm.register, finding)}</p>
     match finding.issue {
-      :clash(clash) => <PathDiagram clash={clash}/>
+      :clash(clash) => {
+        <PathDiagram clash={clash} path={clash.path}/>
+        if clash.closer is some(closer) and closer.guess is some(guess) {
+          <p class="reason">{words.closer_tie(firm.register, guess)}</p>
+          <PathDiagram clash={clash} path={closer}/>
+        }
+      }
       :gap(gap) => <div class="row">
         for at, (company, _) in gap.untraced key at {
           <button class="small" on.click={desk.show_company(company)}>

@@ -3,15 +3,13 @@ import ../rules/findings { Clash }
 import ../rules/guess { Guess }
 import ../rules/ledger { CompanyId }
 import ../rules/matter { Side }
-import ../rules/paths { Step }
+import ../rules/paths { OwnershipPath, Step }
 import ../rules/percent
 import ../rules/snapshot { Party }
 import ../state/firm
 import ./words
 
-pub view PathDiagram(clash: Clash) {
-  path = clash.path
-
+pub view PathDiagram(clash: Clash, path: OwnershipPath) {
   <figure class="path" aria-label="Ownership path">
     <Node
       company={path.head}
@@ -20,13 +18,13 @@ pub view PathDiagram(clash: Clash) {
       is_opponent={path.second.is_empty()}
     />
     <div class="legs" class.fork={not path.first.is_empty() and not path.second.is_empty()}>
-      <Leg steps={path.first} clash={clash} side={:client}/>
-      <Leg steps={path.second} clash={clash} side={:opponent}/>
+      <Leg steps={path.first} guess={path.guess} clash={clash} side={:client}/>
+      <Leg steps={path.second} guess={path.guess} clash={clash} side={:opponent}/>
     </div>
   </figure>
 }
 
-view Leg(steps: [Step], clash: Clash, side: Side) {
+view Leg(steps: [Step], guess: Guess?, clash: Clash, side: Side) {
   if steps.is_empty() { return }
   <ol class="leg" aria-label="Down to the {side.name}">
     for at, step in steps key at {
@@ -35,7 +33,7 @@ view Leg(steps: [Step], clash: Clash, side: Side) {
         if step.is_guess() {
           <div class="edge guess"><b>"may be the same as"</b></div>
         } else {
-          <Edge step={step} guess={clash.path.guess}/>
+          <Edge step={step} guess={guess}/>
         }
         <Node
           company={step.company}
@@ -75,15 +73,17 @@ view Node(company: CompanyId, clash: Clash, is_client: Bool, is_opponent: Bool) 
   <div class="node" class.client={is_client} class.opponent={is_opponent}>
     <span class="node-name">{firm.register.name_of(company)}</span>
     if is_client {
-      <Role party={clash.client} side={:client} is_sure={clash.client_as.is_sure()}/>
+      <Role party={clash.client} side={:client} company={company}/>
     }
     if is_opponent {
-      <Role party={clash.opponent} side={:opponent} is_sure={clash.opponent_as.is_sure()}/>
+      <Role party={clash.opponent} side={:opponent} company={company}/>
     }
   </div>
 }
 
-view Role(party: Party, side: Side, is_sure: Bool) {
+view Role(party: Party, side: Side, company: CompanyId) {
+  is_sure = party.candidates.any(it => it.company == company and it.is_sure())
+
   <small class="role {side.name}">
     if not is_sure { "May be “{party.name}”. " }
     <b>

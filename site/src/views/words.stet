@@ -89,6 +89,10 @@ fn clash_reason(register: Register, clash: Clash) -> Text {
   sentences.join(" ")
 }
 
+pub fn closer_tie(register: Register, guess: Guess) -> Text {
+  "{records(register, guess)} may be the same company, which could put both sides in one family."
+}
+
 // It may be a former name that makes the two look alike.
 fn records(register: Register, guess: Guess) -> Text {
   "{with_former_names(register, guess.first)} and {with_former_names(register, guess.second)}"

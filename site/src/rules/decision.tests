@@ -1,0 +1,51 @@
+import ./backup
+import ./directory { Directory }
+import ./helpers { buy, date, dispute, register_of }
+import ./register { Register }
+import ./screening { screen }
+import ./snapshot { Snapshot }
+
+// The page wrote this file before it made guesses. Alder has 25% of its opponent Birch, and Alder
+// Inc, another opponent, has 30%. There's a decision on each.
+const old_file: [u8] = embed "saved_before_guesses.json"
+
+fn clashes(register: Register) -> List<Clash> {
+  found = screen(Snapshot(register, Directory(register), date("2025-01-01")))
+  found.filter_map(it => if it.issue is :clash(clash) { some(clash) } else { none })
+}
+
+fn decided(register: Register) -> List<Bool> {
+  clashes(register).map(it => register.decision_on(Facts(it)) is not none)
+}
+
+fn with_decisions(take register: Register) -> Register {
+  for clash in clashes(register) {
+    register.decide(Decision {
+      facts: Facts(clash),
+      ruling: :consent,
+      lawyer: "I. Okafor",
+      note: "",
+      day: date("2025-01-01"),
+    })
+  }
+
+  backup.read(backup.write(register)) else panic("a file reads back")
+}
+
+test "an old file keeps its decisions, even on a pair that a guess brings closer" {
+  register = backup.read(old_file.utf8_lossy()) else panic("an old file opens")
+  expect clashes(register).map(it => it.closer is not none) == [true, false]
+  expect decided(register) == [true, true]
+}
+
+test "a decision on a stake lapses once a guess may put the two in one family" {
+  var register = register_of(["Alder", "Birch", "Alder Inc"])
+  register.save_matter(none, dispute(register, "Alder", "Birch"))
+  buy(edit register, "Alder", 25, "Birch")
+  register = with_decisions(register)
+  buy(edit register, "Alder Inc", 25, "Birch")
+  expect decided(register) == [true]
+  buy(edit register, "Alder Inc", 0.01, "Birch")
+  expect decided(register) == [false]
+  expect decided(with_decisions(register)) == [true]
+}
