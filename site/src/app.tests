@@ -91,8 +91,7 @@ fn made_up_name(number: Int) -> Text {
 
 // Sixty chains of five companies, bought on 120 different days. The firm acts for two companies in
 // each even chain, against two in the next.
-fn large_register() -> Register {
-  names = List.filled_by(300, made_up_name)
+fn large_register(names: [Text]) -> Register {
   var register = register_of(names.map(name => name[..]))
   for at in 0..300 {
     if at % 5 == 0 { continue }
@@ -117,7 +116,7 @@ fn large_register() -> Register {
 test "a register of 300 companies can be worked on" {
   set_time_limit(120s)
   tab = open_tab("/")
-  tab.store(:unsent, "register", json.encode(large_register()))
+  tab.store(:unsent, "register", json.encode(large_register(List.filled_by(300, made_up_name))))
   tab.reload()
   expect verdict_of(tab) == "No conflicts"
   tab.drag(row(made_up_name(6)), row(made_up_name(0)))
@@ -127,6 +126,23 @@ test "a register of 300 companies can be worked on" {
   expect tab.texts(css(".from")) == List.filled(4, "From Jan 1, 2020")
   propose_matter(tab, made_up_name(290), made_up_name(295))
   expect verdict_of(tab) == "Clear"
+}
+
+test "a large register can be worked on when each subsidiary is named after its parent" {
+  set_time_limit(120s)
+  var names = List.filled_by(
+    300,
+    at => "{made_up_name(at - at % 5)} {if at % 5 == 0 { "plc" } else { made_up_name(at) }}",
+  )
+  names[5] = "{made_up_name(0)} Inc"
+  tab = open_tab("/")
+  tab.store(:unsent, "register", json.encode(large_register(names)))
+  tab.reload()
+  expect verdict_of(tab) == "4 points for review"
+  tab.drag(row(names[6]), row(names[0]))
+  expect verdict_of(tab) == "4 new conflicts"
+  propose_matter(tab, names[291], names[296])
+  expect verdict_of(tab) == "2 points for review"
 }
 
 test "random use doesn't break the page" {

@@ -72,20 +72,48 @@ pub fn Families.supposing(self, guess: Guess) -> Families {
   growing = (@heads_over(guess.first) + @heads_over(guess.second)).filter(
     head => @controls(head, guess.first) != @controls(head, guess.second)
   )
+  investors = @investors_in(growing)
 
+  // Subsidiaries are often named after their parent, and a guess within one family ties nobody new.
+  is_within_family = @are_one_family([guess.first, guess.second] + growing + investors)
+  groups = if is_within_family {
+    Map<CompanyId, Group>()
+  } else {
+    @regrouped(guess, growing, investors)
+  }
+
+  Families { heads: invert(groups), chart: @chart, policy: @policy, guess, groups }
+}
+
+// The heads whose groups have a significant stake in any of the companies.
+fn Families.investors_in(self, companies: [CompanyId]) -> List<CompanyId> {
+  var found = List<CompanyId>()
+  for head, group in @groups {
+    if group.minorities.any(held => companies.has(held)) { found.push(head) }
+  }
+
+  found
+}
+
+fn Families.are_one_family(self, companies: [CompanyId]) -> Bool {
+  @heads_over(companies[0]).any(top => companies.all(it => @controls(top, it)))
+}
+
+fn Families.regrouped(
+  self,
+  guess: Guess,
+  growing: [CompanyId],
+  investors: [CompanyId],
+) -> Map<CompanyId, Group> {
   var groups = Map<CompanyId, Group>()
   for head in growing { groups[head] = @joined(@groups[head], guess) }
 
-  var neighbors = groups.values().flat_map(it => it.minorities)
-  for head, group in @groups {
-    if group.minorities.any(held => growing.has(held)) { neighbors.push(head) }
-  }
-
+  neighbors = groups.values().flat_map(it => it.minorities) + investors
   for head in neighbors {
     if not groups.has(head) { groups[head] = @groups[head] }
   }
 
-  Families { heads: invert(groups), chart: @chart, policy: @policy, guess, groups }
+  groups
 }
 
 // A group that has one of the two records gains the other, and all that they then control.

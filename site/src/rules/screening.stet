@@ -46,16 +46,27 @@ pub fn clashes(now: Snapshot, clients: [Party], opponents: [Party]) -> List<Issu
     }
   }
 
+  // Few guesses bear on any one party, so each pair is only tried under those that bear on both.
+  by_opponent = opponents.map(it => guesses_about(now, it))
   var found = List<Issue>()
   for client in clients {
-    supposed = now.supposed.filter(
-      it => client.candidates.any(ours => not it.heads_over(ours.company).is_empty())
-    )
-    for opponent in opponents {
+    ours = guesses_about(now, client).keys()
+    for at, opponent in opponents {
+      supposed = ours.filter(it => by_opponent[at].has(it)).map(it => now.supposed[it])
       if worst_clash(now.families, supposed, client, opponent) is some(clash) {
         found.push(:clash(clash))
       }
     }
+  }
+
+  found
+}
+
+// The positions in `now.supposed` of the guesses that bear on a party.
+fn guesses_about(now: Snapshot, party: Party) -> Set<Int> {
+  var found = Set<Int>()
+  for at, families in now.supposed {
+    if party.candidates.any(it => not families.heads_over(it.company).is_empty()) { found.add(at) }
   }
 
   found
