@@ -155,7 +155,8 @@ test "a lawyer can decide a point that rests on a guess" {
   tab.type("Decision", "No action is needed")
   tab.click("Save")
   tab.reload()
-  expect tab.texts(css(".finding:has(.decision b) h3")) == ["Juniper Foods Ltd and Tidewell Cold Storage Ltd"]
+  expect tab.texts(css(".finding:has(.decision b) h3"))
+    == ["Juniper Foods Ltd and Tidewell Cold Storage Ltd"]
   expect verdict_of(tab) == "5 points for review"
 }
 
@@ -166,5 +167,6 @@ test "a recorded stake that a guess would turn into control is one point, with b
     "The family of Marrow Lane Partners LP has a stake in Tansy Dyes Ltd that reaches the firm's 20% threshold.",
     "{both_records}, which could put both sides in one family.",
   ]
-  expect tab.texts(css(".finding:first-of-type .edge > span")) == ["65%", "30% without control", "65%", "51% combined"]
+  expect tab.texts(css(".finding:first-of-type .edge > span"))
+    == ["65%", "30% without control", "65%", "51% combined"]
 }

@@ -95,6 +95,15 @@ pub fn Chart.with_controlled(
   start: [CompanyId],
   threshold: ControlThreshold,
 ) -> List<CompanyId> {
+  claim start.is_prefix_of(result) and every company in start { result.has(company) }
+  claim every at in start.size..result.size {
+    not result[..at].has(result[at])
+      and @stakes.has(result[at])
+      and combined(@stakes[result[at]], result[..at]) > threshold
+  }
+
+  claim @is_closed(result, threshold)
+
   var members: List<CompanyId> = start
   loop {
     known = members.size

@@ -18,6 +18,17 @@ pub type Directory {
   pub readonly guesses: List<Guess>,
   lookalikes: Links,
 }
+  claim has_every_pair(@guesses, @entries)
+
+spec fn has_every_pair(guesses: [Guess], entries: [Entry]) -> Bool {
+  every later in 0..entries.size {
+    every earlier in 0..later {
+      if entries[earlier].looks_like(entries[later]) {
+        guesses.has(Guess { first: entries[earlier].company, second: entries[later].company })
+      }
+    }
+  }
+}
 
 pub fn Directory.new(register: Register) -> Directory {
   entries = register.companies.map((id, company) => entry_for(id, company))
@@ -33,6 +44,8 @@ pub fn Directory.new(register: Register) -> Directory {
 }
 
 fn similar_pairs(entries: [Entry]) -> List<Guess> {
+  claim has_every_pair(result, entries)
+
   var found = List<Guess>()
   for at, later in entries {
     for earlier in entries[..at] {

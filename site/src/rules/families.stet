@@ -1,6 +1,7 @@
 // Every company's group on one day, and the ties between two companies that follow from those.
 import ./chart { Chart, combined }
 import ./guess { Guess }
+import ./guessed_ties { IfSame, no_tie_is_missed }
 import ./ledger { CompanyId }
 import ./links { Links }
 import ./policy { Policy }
@@ -24,19 +25,28 @@ pub type Families {
   heads: Links,
 }
   claim is_inverse(@groups, @heads, @groups.keys())
-  claim every company, _ in @chart.stakes { @groups.has(company) }
-  claim every head, group in @groups { is_group(@chart, @policy, head, group) }
+  claim every head, group in @groups { group.members.has(head) and is_full(@chart, @policy, group) }
+  claim if @guess is none {
+    every company, _ in @chart.stakes { @groups.has(company) }
+  }
+  claim if @guess is none {
+    every head, group in @groups { is_group(@chart, @policy, head, group) }
+  }
 
 pub spec fn is_group(chart: Chart, policy: Policy, head: CompanyId, group: Group) -> Bool {
   opaque
 
-  chart.is_built_up(head, group.members, policy.control)
-    and chart.is_closed(group.members, policy.control)
-    and every company, stakes in chart.stakes {
-      group.minorities.has(company)
-        == (not group.members.has(company)
-          and combined(stakes, group.members) >= policy.significant)
-    }
+  chart.is_built_up(head, group.members, policy.control) and is_full(chart, policy, group)
+}
+
+// The group leaves out nothing that its members control, or have a significant stake in.
+pub spec fn is_full(chart: Chart, policy: Policy, group: Group) -> Bool {
+  opaque
+
+  chart.is_closed(group.members, policy.control) and every company, stakes in chart.stakes {
+    group.minorities.has(company)
+      == (not group.members.has(company) and combined(stakes, group.members) >= policy.significant)
+  }
 }
 
 fn find_group(chart: Chart, policy: Policy, head: CompanyId) -> Group {
@@ -55,7 +65,9 @@ fn minorities_of(chart: Chart, policy: Policy, members: [CompanyId]) -> List<Com
 }
 
 pub fn Families.new(take chart: Chart, policy: Policy) -> Families {
-  claim identical(result.chart, old chart) and result.policy == policy
+  claim identical(result.chart.value, old chart)
+    and result.policy == policy
+    and result.guess is none
 
   var groups = Map<CompanyId, Group>()
   for head, _ in chart.stakes { groups[head] = find_group(chart, policy, head) }
@@ -69,17 +81,34 @@ pub fn Families.new(take chart: Chart, policy: Policy) -> Families {
 // A register may have hundreds of guesses, so this leaves out the groups that no new tie can run
 // through. That leaves those that grow, and those at the other end of a minority stake from one.
 pub fn Families.supposing(self, guess: Guess) -> Families {
+  require @guess is none
+  spec same = IfSame { recorded: self, guess }
+  claim result.guess == guess
+  claim same.is_covered_by(result)
+
   growing = (@heads_over(guess.first) + @heads_over(guess.second)).filter(
-    head => @controls(head, guess.first) != @controls(head, guess.second)
+    head => guess.is_split_by(@groups[head].members)
   )
   investors = @investors_in(growing)
+  prove every head: CompanyId { growing.has(head) == same.grows(head) }
+  prove every head: CompanyId { investors.has(head) == same.invests(head) }
 
-  // Subsidiaries are often named after their parent, and a guess within one family ties nobody new.
-  is_within_family = @are_one_family([guess.first, guess.second] + growing + investors)
-  groups = if is_within_family {
-    Map<CompanyId, Group>()
-  } else {
-    @regrouped(guess, growing, investors)
+  // Subsidiaries are often named after their parent, and a guess within a family ties nobody new.
+  if @head_over_all(guess, growing + investors) is some(top) {
+    unchanged = @with_groups(guess, Map())
+    proof no_tie_is_missed(same, unchanged, top)
+    return unchanged
+  }
+
+  supposed = @with_groups(guess, @regrouped(guess, growing, investors))
+  prove same.is_regrouped_in(supposed.groups)
+  proof no_tie_is_missed(same, supposed, guess.first)
+  supposed
+}
+
+fn Families.with_groups(self, guess: Guess, take groups: Map<CompanyId, Group>) -> Families {
+  proved require every head, group in groups {
+    group.members.has(head) and is_full(@chart, @policy, group)
   }
 
   Families { heads: invert(groups), chart: @chart, policy: @policy, guess, groups }
@@ -87,6 +116,11 @@ pub fn Families.supposing(self, guess: Guess) -> Families {
 
 // The heads whose groups have a significant stake in any of the companies.
 fn Families.investors_in(self, companies: [CompanyId]) -> List<CompanyId> {
+  claim every head: CompanyId {
+    result.has(head)
+      == (@groups.has(head) and any held in @groups[head].minorities { companies.has(held) })
+  }
+
   var found = List<CompanyId>()
   for head, group in @groups {
     if group.minorities.any(held => companies.has(held)) { found.push(head) }
@@ -95,8 +129,10 @@ fn Families.investors_in(self, companies: [CompanyId]) -> List<CompanyId> {
   found
 }
 
-fn Families.are_one_family(self, companies: [CompanyId]) -> Bool {
-  @heads_over(companies[0]).any(top => companies.all(it => @controls(top, it)))
+// A company that controls both records, and all of the others.
+fn Families.head_over_all(self, guess: Guess, others: [CompanyId]) -> CompanyId? {
+  @heads_over(guess.first)
+    .first_where(top => @controls(top, guess.second) and others.all(it => @controls(top, it)))
 }
 
 fn Families.regrouped(
@@ -105,19 +141,56 @@ fn Families.regrouped(
   growing: [CompanyId],
   investors: [CompanyId],
 ) -> Map<CompanyId, Group> {
-  var groups = Map<CompanyId, Group>()
-  for head in growing { groups[head] = @joined(@groups[head], guess) }
+  proved require @guess is none
+  proved require every head in growing {
+    @groups.has(head) and guess.is_split_by(@groups[head].members)
+  }
 
+  claim every head in growing {
+    result.has(head)
+      and @is_joined(guess, head, result[head])
+      and every held in result[head].minorities { result.has(held) }
+  }
+
+  claim every head in investors { result.has(head) }
+  claim every head, group in result {
+    growing.has(head) or (@groups.has(head) and identical(@groups[head], group))
+  }
+
+  var groups = Map<CompanyId, Group>()
+  for head in growing {
+    invariant every done, group in groups { @is_joined(guess, done, group) }
+
+    groups[head] = @joined(@groups[head], guess)
+  }
+
+  spec grown = groups
   neighbors = groups.values().flat_map(it => it.minorities) + investors
+  prove every head in growing {
+    every held in grown[head].minorities { neighbors.has(held) }
+  }
+
   for head in neighbors {
+    invariant every done in growing { groups.has(done) and identical(groups[done], grown[done]) }
+
     if not groups.has(head) { groups[head] = @groups[head] }
   }
 
   groups
 }
 
+spec fn Families.is_joined(self, guess: Guess, head: CompanyId, group: Group) -> Bool {
+  group.members.has(head)
+    and not guess.is_split_by(group.members)
+    and is_full(@chart, @policy, group)
+}
+
 // A group that has one of the two records gains the other, and all that they then control.
 fn Families.joined(self, group: Group, guess: Guess) -> Group {
+  proved require guess.is_split_by(group.members)
+  claim every member in group.members { result.members.has(member) }
+  claim is_full(@chart, @policy, result) and not guess.is_split_by(result.members)
+
   other = if group.members.has(guess.first) { guess.second } else { guess.first }
   members = @chart.with_controlled(group.members + [other], @policy.control)
   Group {

@@ -34,7 +34,9 @@ pub data Finding { day: Date, issue: Issue }
 
 pub fn Clash.is_sure(self) -> Bool { @client_as.is_sure() and @opponent_as.is_sure() }
 
-pub fn Clash.is_conflict(self) -> Bool { @tie.is_control() and @is_sure() and @path.guess is none and not @client.is_past }
+pub fn Clash.is_conflict(self) -> Bool {
+  @tie.is_control() and @is_sure() and @path.guess is none and not @client.is_past
+}
 
 pub fn Finding.is_conflict(self) -> Bool { @issue is :clash(clash) and clash.is_conflict() }
 
@@ -64,15 +66,18 @@ pub fn Finding.covers(self, other: Finding) -> Bool {
 fn Clash.covers(self, other: Clash) -> Bool {
   if @client.name != other.client.name or @opponent.name != other.opponent.name { return false }
   if @is_conflict() or other.is_conflict() { return @is_conflict() }
-  @has_same_ends(other) and other.paths().all(path => @paths().any(known => known.covers(path)))
+  @has_same_ends(other) and @covers_path(other.path) and @covers_path(other.closer else other.path)
 }
 
 pub fn Clash.has_same_ends(self, other: Clash) -> Bool {
-  @client.name == other.client.name and @opponent.name == other.opponent.name and @client_as == other.client_as and @opponent_as == other.opponent_as
+  @client.name == other.client.name
+    and @opponent.name == other.opponent.name
+    and @client_as == other.client_as
+    and @opponent_as == other.opponent_as
 }
 
-fn Clash.paths(self) -> List<OwnershipPath> {
-  if @closer is some(closer) { [@path, closer] } else { [@path] }
+fn Clash.covers_path(self, path: OwnershipPath) -> Bool {
+  @path.covers(path) or (@closer is some(closer) and closer.covers(path))
 }
 
 fn Gap.covers(self, other: Gap) -> Bool {

@@ -10,3 +10,8 @@ pub fn Guess.other(self, company: CompanyId) -> CompanyId? {
   if company == @first { return @second }
   if company == @second { @first } else { none }
 }
+
+// The companies include one of the two records, but not the other.
+pub fn Guess.is_split_by(self, companies: [CompanyId]) -> Bool {
+  companies.has(@first) != companies.has(@second)
+}

@@ -4,7 +4,7 @@ import ./directory { Directory }
 import ./findings { Finding, Issue, add_new }
 import ./names { Name }
 import ./register { Register }
-import ./screening { are_apart, clashes, gaps, is_traced }
+import ./screening { clashes, gaps, is_traced, stay_apart }
 import ./snapshot { Party, Snapshot }
 
 // The names are as someone typed them.
@@ -50,7 +50,7 @@ spec fn is_identified(party: Party) -> Bool {
 spec fn are_clear(now: Snapshot, clients: [Party], opponents: [Party]) -> Bool {
   every client in clients {
     every opponent in opponents {
-      are_apart(now.families, client, opponent)
+      stay_apart(now, client, opponent)
         and is_traced(now.families.chart, client)
         and is_traced(now.families.chart, opponent)
     }

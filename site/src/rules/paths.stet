@@ -32,7 +32,9 @@ pub fn Step.share(self) -> Percent { @stakes.sum(stake => stake.share) }
 // The step from one record to another that may be the same company needs no shares.
 pub fn Step.is_guess(self) -> Bool { @stakes.is_empty() }
 
-fn OwnershipPath.is_control(self) -> Bool { (@first + @second).all(it => it.is_control) }
+fn OwnershipPath.is_control(self) -> Bool {
+  @first.all(it => it.is_control) and @second.all(it => it.is_control)
+}
 
 // This tie is at least as close as the other, and needs no guess that the other doesn't.
 pub fn OwnershipPath.covers(self, other: OwnershipPath) -> Bool {
@@ -40,6 +42,8 @@ pub fn OwnershipPath.covers(self, other: OwnershipPath) -> Bool {
 }
 
 pub fn explain(families: Families, tie: Tie, a: CompanyId, b: CompanyId) -> OwnershipPath {
+  claim result.guess == families.guess
+
   path = match tie {
     :same => OwnershipPath { head: a, first: [], second: [] }
     :family(head) => OwnershipPath {

@@ -15,9 +15,16 @@ pub fn screen(snapshot: Snapshot) -> List<Finding> {
 }
 
 // There's no tie between any two companies that these parties might be.
-pub spec fn are_apart(families: Families, client: Party, opponent: Party) -> Bool {
+spec fn are_apart(families: Families, client: Party, opponent: Party) -> Bool {
   every ours in client.candidates {
     every theirs in opponent.candidates { not families.are_tied(ours.company, theirs.company) }
+  }
+}
+
+// Nor is there one under any guess.
+pub spec fn stay_apart(now: Snapshot, client: Party, opponent: Party) -> Bool {
+  every ours in client.candidates {
+    every theirs in opponent.candidates { not now.may_be_tied(ours.company, theirs.company) }
   }
 }
 
@@ -33,9 +40,27 @@ pub spec fn reports(issue: Issue, client: Party, opponent: Party) -> Bool {
   issue is :clash(it) and it.is_conflict() and it.client == client and it.opponent == opponent
 }
 
+pub spec fn lists(issue: Issue, client: Party, opponent: Party) -> Bool {
+  issue is :clash(it) and it.client == client and it.opponent == opponent
+}
+
 pub fn clashes(now: Snapshot, clients: [Party], opponents: [Party]) -> List<Issue> {
   claim result.is_empty() == every client in clients {
-    every opponent in opponents { are_apart(now.families, client, opponent) }
+    every opponent in opponents { stay_apart(now, client, opponent) }
+  }
+
+  // A pair that may be tied is listed, whatever else is.
+  claim every client in clients {
+    every opponent in opponents {
+      stay_apart(now, client, opponent) or result.any(it => lists(it, client, opponent))
+    }
+  }
+
+  // A merely similar name never makes a conflict.
+  claim every issue in result {
+    if issue is :clash(it) and it.is_conflict() {
+      are_in_conflict(now.families, it.client, it.opponent)
+    }
   }
 
   // A client and an opponent in one family are never passed off as a mere point for review.
@@ -52,10 +77,8 @@ pub fn clashes(now: Snapshot, clients: [Party], opponents: [Party]) -> List<Issu
   for client in clients {
     ours = guesses_about(now, client).keys()
     for at, opponent in opponents {
-      supposed = ours.filter(it => by_opponent[at].has(it)).map(it => now.supposed[it])
-      if worst_clash(now.families, supposed, client, opponent) is some(clash) {
-        found.push(:clash(clash))
-      }
+      guesses = ours.filter(it => by_opponent[at].has(it))
+      if worst_clash(now, guesses, client, opponent) is some(clash) { found.push(:clash(clash)) }
     }
   }
 
@@ -64,34 +87,62 @@ pub fn clashes(now: Snapshot, clients: [Party], opponents: [Party]) -> List<Issu
 
 // The positions in `now.supposed` of the guesses that bear on a party.
 fn guesses_about(now: Snapshot, party: Party) -> Set<Int> {
+  claim every at: Int {
+    result.has(at) == (0 <= at < now.supposed.size and bears_on(now.supposed[at], party))
+  }
+
   var found = Set<Int>()
   for at, families in now.supposed {
-    if party.candidates.any(it => not families.heads_over(it.company).is_empty()) { found.add(at) }
+    if bears_on(families, party) { found.add(at) }
   }
 
   found
 }
 
-fn worst_clash(
-  families: Families,
-  supposed: [Frozen<Families>],
-  client: Party,
-  opponent: Party,
-) -> Clash? {
-  claim if result is some(it) { it.client == client and it.opponent == opponent }
-  claim (result is none) == are_apart(families, client, opponent)
-  claim (result is some(clash) and clash.is_conflict())
-    == are_in_conflict(families, client, opponent)
+fn bears_on(supposed: Families, party: Party) -> Bool {
+  claim result == any it in party.candidates {
+    any head: CompanyId { supposed.controls(head, it.company) }
+  }
 
-  found = every_clash(families, client, opponent)
+  party.candidates.any(it => not supposed.heads_over(it.company).is_empty())
+}
+
+spec fn bear_on_both(now: Snapshot, guesses: [Int], client: Party, opponent: Party) -> Bool {
+  every at: Int {
+    guesses.has(at)
+      == (0 <= at < now.supposed.size
+        and bears_on(now.supposed[at], client)
+        and bears_on(now.supposed[at], opponent))
+  }
+}
+
+fn worst_clash(now: Snapshot, guesses: [Int], client: Party, opponent: Party) -> Clash? {
+  proved require bear_on_both(now, guesses, client, opponent)
+  claim if result is some(it) { it.client == client and it.opponent == opponent }
+  claim (result is none) == stay_apart(now, client, opponent)
+  claim (result is some(clash) and clash.is_conflict())
+    == are_in_conflict(now.families, client, opponent)
+
+  prove every at in 0..now.supposed.size {
+    guesses.has(at)
+      or are_apart(now.supposed[at], client, opponent)
+      or not are_apart(now.families, client, opponent)
+  }
+
+  prove stay_apart(now, client, opponent)
+    == (are_apart(now.families, client, opponent)
+      and every at in guesses { are_apart(now.supposed[at], client, opponent) })
+
+  found = every_clash(now.families, client, opponent)
   if found.first_where(clash => clash.is_conflict()) is some(conflict) { return conflict }
 
   // A tie that's on the chart comes first, so that no guess can take its place or its decision.
-  guessed = guessed_clashes(supposed, client, opponent)
+  guessed = guessed_clashes(now, guesses, client, opponent)
   clash = try (found.first() else guessed.first())
   if clash.tie.is_control() { return clash }
   for it in guessed {
-    if it.tie.is_control() and not found.any(known => known.tie.is_control() and known.has_same_ends(it)) {
+    if it.tie.is_control()
+        and not found.any(known => known.tie.is_control() and known.has_same_ends(it)) {
       return Clash { ..clash, closer: it.path }
     }
   }
@@ -100,16 +151,24 @@ fn worst_clash(
 }
 
 // Those that take the parties' own names as they are come first, and then the closest.
-fn guessed_clashes(supposed: [Frozen<Families>], client: Party, opponent: Party) -> List<Clash> {
-  supposed
-    .flat_map(families => every_clash(families, client, opponent))
+fn guessed_clashes(now: Snapshot, guesses: [Int], client: Party, opponent: Party) -> List<Clash> {
+  proved require every at in guesses { 0 <= at < now.supposed.size }
+  claim every it in result {
+    it.client == client and it.opponent == opponent and not it.is_conflict()
+  }
+
+  claim result.is_empty() == every at in guesses { are_apart(now.supposed[at], client, opponent) }
+
+  guesses
+    .flat_map(at => every_clash(now.supposed[at], client, opponent))
     .sorted_by(it => (not it.is_sure(), not it.tie.is_control()))
 }
 
 fn every_clash(families: Families, client: Party, opponent: Party) -> List<Clash> {
   claim every it in result { it.client == client and it.opponent == opponent }
   claim result.is_empty() == are_apart(families, client, opponent)
-  claim result.any(clash => clash.is_conflict()) == are_in_conflict(families, client, opponent)
+  claim result.any(clash => clash.is_conflict())
+    == (families.guess is none and are_in_conflict(families, client, opponent))
 
   var found = List<Clash>()
   for client_as in client.candidates {

@@ -2,6 +2,7 @@
 import time { Date }
 import ./directory { Candidate, Directory }
 import ./families { Families }
+import ./guessed_ties { IfSame }
 import ./ledger { CompanyId }
 import ./links { Links }
 import ./matter { MatterId, Side, counts }
@@ -21,13 +22,38 @@ pub fn Party.is_company(self, company: CompanyId) -> Bool {
 }
 
 // `families` are as recorded, and `supposed` has them under each guess in turn.
-pub data Snapshot { day: Date, families: Families, supposed: List<Frozen<Families>>, clients: List<Party>, opponents: List<Party> }
+pub type Snapshot {
+  pub readonly day: Date,
+  pub readonly families: Families,
+  pub readonly supposed: List<Families>,
+  pub readonly clients: List<Party>,
+  pub readonly opponents: List<Party>,
+}
+  claim @families.guess is none and every it in @supposed { it.guess is not none }
+
+// There's a tie as things are recorded, or under one of the guesses.
+pub spec fn Snapshot.may_be_tied(self, a: CompanyId, b: CompanyId) -> Bool {
+  @families.are_tied(a, b) or any it in @supposed { it.are_tied(a, b) }
+}
 
 pub fn Snapshot.new(register: Register, directory: Directory, day: Date) -> Snapshot {
+  // No tie that a guess would make is missed.
+  claim every guess in directory.guesses {
+    every a: CompanyId {
+      every b: CompanyId {
+        result.may_be_tied(a, b) or not IfSame { recorded: result.families, guess }.ties(a, b)
+      }
+    }
+  }
+
+  // Names play no part in the recorded stakes, and so none in the control that follows from them.
+  claim identical(result.families.chart.value, register.chart_on(day))
+    and result.families.policy == register.policy
+
   families = Families(register.chart_on(day), register.policy)
   Snapshot {
     day,
-    supposed: directory.guesses.map(guess => Frozen.of(families.supposing(guess))),
+    supposed: directory.guesses.map(guess => families.supposing(guess)),
     families,
     clients: parties_on(register, directory, day, :client),
     opponents: parties_on(register, directory, day, :opponent),

@@ -61,7 +61,9 @@ view Edge(step: Step, guess: Guess?) {
         <small>
           if part > 0 { "+ " } {words.stake(firm.register, stake)}
           if step.guessed.has(stake) and guess is some(it) {
-            <b class="guess">", if {firm.register.name_of(it.first)} is {firm.register.name_of(it.second)}"</b>
+            <b class="guess">
+              ", if {firm.register.name_of(it.first)} is {firm.register.name_of(it.second)}"
+            </b>
           }
         </small>
       }

@@ -1,0 +1,189 @@
+// What it means for a guess to tie two companies, and why `Families.supposing` misses no such tie,
+// though it leaves most groups out. The meaning only uses the chart and the thresholds.
+import ./chart { combined }
+import ./families { Families, Group, is_full }
+import ./guess { Guess }
+import ./ledger { CompanyId }
+
+pub spec data IfSame { recorded: Families, guess: Guess }
+
+// The members have both records or neither, and control nothing else. A head's group is the
+// smallest such list that it's in, so it controls and holds just what all of them do.
+spec fn IfSame.is_complete(self, members: [CompanyId]) -> Bool {
+  members.has(@guess.first) == members.has(@guess.second)
+    and @recorded.chart.is_closed(members, @recorded.policy.control)
+}
+
+spec fn IfSame.controls(self, head: CompanyId, company: CompanyId) -> Bool {
+  opaque
+
+  every members: List<CompanyId> {
+    if members.has(head) and @is_complete(members) { members.has(company) }
+  }
+}
+
+spec fn IfSame.holds(self, head: CompanyId, company: CompanyId) -> Bool {
+  opaque
+
+  @recorded.chart.stakes.has(company) and every members: List<CompanyId> {
+    if members.has(head) and @is_complete(members) {
+      combined(@recorded.chart.stakes[company], members) >= @recorded.policy.significant
+    }
+  }
+}
+
+// The head controls `a`, and either is `through` or has a significant stake in it. That controls
+// `b`.
+spec fn IfSame.links(
+  self,
+  a: CompanyId,
+  head: CompanyId,
+  through: CompanyId,
+  b: CompanyId,
+) -> Bool {
+  opaque
+
+  @recorded.chart.stakes.has(head)
+    and @controls(head, a)
+    and (head == through or @holds(head, through))
+    and @controls(through, b)
+}
+
+pub spec fn IfSame.ties(self, a: CompanyId, b: CompanyId) -> Bool {
+  opaque
+
+  any head: CompanyId {
+    any through: CompanyId { @links(a, head, through, b) or @links(b, head, through, a) }
+  }
+}
+
+pub spec fn IfSame.is_covered_by(self, supposed: Families) -> Bool {
+  every a: CompanyId {
+    every b: CompanyId {
+      if @ties(a, b) { @recorded.are_tied(a, b) or supposed.are_tied(a, b) }
+    }
+  }
+}
+
+pub spec fn IfSame.grows(self, head: CompanyId) -> Bool {
+  @recorded.groups.has(head) and @guess.is_split_by(@recorded.groups[head].members)
+}
+
+// The head's group has a significant stake in the head of one that grows.
+pub spec fn IfSame.invests(self, head: CompanyId) -> Bool {
+  @recorded.groups.has(head) and any held in @recorded.groups[head].minorities { @grows(held) }
+}
+
+// The guess adds nothing to this group.
+pub spec fn IfSame.is_settled(self, group: Group) -> Bool {
+  not @guess.is_split_by(group.members) and is_full(@recorded.chart, @recorded.policy, group)
+}
+
+pub spec fn IfSame.stays_under(self, top: CompanyId) -> Bool {
+  @recorded.groups.has(top) and not @grows(top) and every head: CompanyId {
+    if @grows(head) or @invests(head) { @recorded.controls(top, head) }
+  }
+}
+
+pub spec fn IfSame.is_regrouped_in(self, groups: Map<CompanyId, Group>) -> Bool {
+  every head: CompanyId {
+    if @grows(head) {
+      groups.has(head)
+        and @is_settled(groups[head])
+        and every held in groups[head].minorities { groups.has(held) }
+    } else if groups.has(head) {
+      @recorded.groups.has(head) and identical(groups[head], @recorded.groups[head])
+    } else {
+      not @invests(head)
+    }
+  }
+}
+
+pub proof fn no_tie_is_missed(same: IfSame, supposed: Families, top: CompanyId) {
+  require same.recorded.guess is none
+  require same.stays_under(top) or same.is_regrouped_in(supposed.groups)
+  claim same.is_covered_by(supposed)
+
+  prove every a: CompanyId {
+    every head: CompanyId {
+      every through: CompanyId {
+        every b: CompanyId {
+          if same.links(a, head, through, b) {
+            same.recorded.are_tied(a, b) or supposed.are_tied(a, b)
+          }
+        }
+      }
+    }
+  } by {
+    link_was_recorded(same, top, a, head, through, b)
+    link_is_found(same, supposed, a, head, through, b)
+  }
+}
+
+// All that the top's members would control or hold, the top does already.
+proof fn link_was_recorded(
+  same: IfSame,
+  top: CompanyId,
+  a: CompanyId,
+  head: CompanyId,
+  through: CompanyId,
+  b: CompanyId,
+) {
+  require same.recorded.guess is none
+  claim if same.stays_under(top) and same.links(a, head, through, b) {
+    same.recorded.are_tied(a, b)
+  }
+
+  if not (same.stays_under(top) and same.links(a, head, through, b)) { return }
+  ours = if same.recorded.controls(top, head) { top } else { head }
+  settled_group_has_all(same, same.recorded.groups[ours], a, head, through, b)
+  settled_group_has_all(same, same.recorded.groups[through], a, head, through, b)
+  prove same.recorded.controls(ours, a)
+  prove same.recorded.controls(ours, b)
+    or (same.recorded.groups[ours].minorities.has(through) and same.recorded.controls(through, b))
+}
+
+proof fn link_is_found(
+  same: IfSame,
+  supposed: Families,
+  a: CompanyId,
+  head: CompanyId,
+  through: CompanyId,
+  b: CompanyId,
+) {
+  require same.recorded.guess is none
+  claim if same.is_regrouped_in(supposed.groups) and same.links(a, head, through, b) {
+    same.recorded.are_tied(a, b) or supposed.are_tied(a, b)
+  }
+
+  if not (same.is_regrouped_in(supposed.groups) and same.links(a, head, through, b)) { return }
+  ours = if same.grows(head) { supposed } else { same.recorded }
+  theirs = if same.grows(through) { supposed } else { same.recorded }
+  settled_group_has_all(same, ours.groups[head], a, head, through, b)
+  settled_group_has_all(same, theirs.groups[through], a, head, through, b)
+  prove ours.controls(head, a) and theirs.controls(through, b)
+  if ours.controls(head, b) { return }
+  both = if same.grows(head) { ours } else { theirs }
+  prove both.controls(head, a)
+    and both.groups[head].minorities.has(through)
+    and both.controls(through, b)
+  prove both.has_interest(a, b)
+}
+
+proof fn settled_group_has_all(
+  same: IfSame,
+  group: Group,
+  a: CompanyId,
+  head: CompanyId,
+  through: CompanyId,
+  b: CompanyId,
+) {
+  require same.links(a, head, through, b)
+  claim if same.is_settled(group) and group.members.has(head) {
+    group.members.has(a) and (group.members.has(through) or group.minorities.has(through))
+  }
+
+  claim if same.is_settled(group) and group.members.has(through) { group.members.has(b) }
+
+  if same.is_settled(group) { prove same.is_complete(group.members) }
+}
