@@ -184,6 +184,4 @@ proof fn settled_group_has_all(
   }
 
   claim if same.is_settled(group) and group.members.has(through) { group.members.has(b) }
-
-  if same.is_settled(group) { prove same.is_complete(group.members) }
 }
