@@ -7,8 +7,8 @@ import ./links { Links }
 import ./policy { Policy }
 
 // `minorities` are the companies in which the members together have a significant stake, short of
-// control. `guessed` are the members that are only there by a guess, starting with the second
-// record.
+// control. `guessed` are the members that are only there by a guess, starting with the record
+// that it brings in.
 pub data Group {
   members: List<CompanyId>,
   minorities: List<CompanyId>,

@@ -190,6 +190,16 @@ test "a deal raises each pair that it may bring closer" (world: World) {
   }
 }
 
+test "a path names a guess exactly when one of its steps needs it" (world: World) {
+  for finding in screen(snapshot_of(world.register())) {
+    :clash(clash) = finding.issue else continue
+    for path in [clash.path, clash.closer else clash.path] {
+      expect (path.guess is not none)
+        == (path.first + path.second).any(it => it.is_guess() or not it.guessed.is_empty())
+    }
+  }
+}
+
 fn nesting(register: Register) -> List<outline.Line> {
   outline.lines(register, snapshot_of(register), [])
 }
