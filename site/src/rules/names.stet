@@ -15,9 +15,11 @@ const vague: List<Text> = ["group", "holding", "holdings", "international", "par
 pub type Name { identity: Text, words: List<List<Char>>, stem: List<Char> }
 
 pub fn Name.new(text: Str) -> Name {
-  words = without(plain_words(text), filler)
+  // The words come from the identity, so that names which are the same also resemble each other.
+  identity = identity_of(text)
+  words = without(plain_words(identity), filler)
   Name {
-    identity: identity_of(text),
+    identity,
     words: words.map(word => letters(word)),
     stem: letters(without(words, vague).join("")),
   }

@@ -43,3 +43,20 @@ test "resemblance goes both ways" (a: Text, b: Text) {
   expect Name(a).resembles(Name(a))
   expect Name(a).resembles(Name(b)) == Name(b).resembles(Name(a))
 }
+
+test "names that are the same resemble each other" (text: Text) {
+  for other in [unicode.upper(text), unicode.lower(text), identity_of(text)] {
+    if Name(text).is_same(Name(other)) { expect Name(text).resembles(Name(other)) }
+  }
+}
+
+test "a letter resembles itself, whether it's typed as one character or in parts" {
+  (whole, parts) = each(
+    ("\u{30ac}ス", "\u{30ab}\u{3099}ス"),
+    ("\u{d55c}솔", "\u{1112}\u{1161}\u{11ab}솔"),
+    ("\u{95b}र", "\u{91c}\u{93c}र"),
+  )
+  expect Name("{whole} Ltd").resembles(Name("{parts} Inc"))
+}
+
+expect Name("\u{feff}").resembles(Name(""))

@@ -64,3 +64,11 @@ test "untraced shares are for review if they're above a party, however small the
   expect screened(register)
     == ["review Alder untraced in Shadow", "review Damson untraced in Shadow"]
 }
+
+test "an owner that's entered twice is found however its accents were typed" {
+  var register = register_of(["Alder", "Birch", "\u{30ac}ス Ltd", "\u{30ab}\u{3099}ス Limited"])
+  register.save_matter(none, dispute(register, "Alder", "Birch"))
+  buy(edit register, register.name_of(3), 100, "Alder")
+  buy(edit register, register.name_of(4), 100, "Birch")
+  expect screened(register) == ["review Alder/Birch"]
+}
