@@ -77,6 +77,8 @@ pub fn date_of(day: Int) -> Date {
   Date.of(2025, 1 + day / days_a_month, 14 + day % days_a_month) else panic("it's within the year")
 }
 
+pub fn day_for(date: Date) -> Int { (date.month - 1) * days_a_month + date.day - 14 }
+
 pub fn id_for(company: Int) -> CompanyId { company + 1 }
 
 pub fn company_for(id: CompanyId) -> Int { id - 1 }

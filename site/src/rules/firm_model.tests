@@ -1,10 +1,15 @@
 // Compares each kind of check with plain_firm's model, on every day, whether or not it's eventful.
 import random
 import ./directory { Directory }
-import ./drawn_firm { company_for, date_of, deal_for, draw_firm, draw_sale, names, register_for }
-import ./findings { Finding }
-import ./plain_firm { Position, last_day }
-import ./register { Register }
+import ./drawn_firm {
+  company_for, date_of, day_for, deal_for, draw_firm, draw_sale, names, register_for,
+}
+import ./findings { Finding, Verdict, verdict }
+import ./impact { Impact, Trial }
+import ./intake { Proposal, check_matter }
+import ./outline
+import ./paths { OwnershipPath, Step }
+import ./plain_firm { Firm, Position, Sale, companies, last_day }
 import ./screening { screen }
 import ./snapshot { Snapshot }
 
@@ -69,4 +74,143 @@ test "the Conflicts tab has the model's findings on every day" (seed: u64) {
     found = screen(Snapshot(register, directory, date_of(day)))
     expect found.map(described).sorted() == model_findings(firm.on(day)).sorted()
   }
+}
+
+fn model_verdict(found: [Text]) -> Verdict {
+  if found.any(it => it.starts_with("conflict")) { return :conflict }
+  if found.is_empty() { :clear } else { :review }
+}
+
+test "the outline marks each company as the model does" (seed: u64) {
+  var rng = random.new(seed)
+  firm = draw_firm(edit rng)
+  model = firm.on(rng.below(last_day + 1))
+  register = register_for(firm)
+  now = Snapshot(register, Directory(register), date_of(model.day))
+  for line in outline.lines(register, now, screen(now)) {
+    company = company_for(line.company)
+    expect line.is_client == model.is_current(company)
+    expect line.is_past_client == (model.clients().has(company) and not model.is_current(company))
+    expect line.is_opponent == model.opponents().has(company)
+    expect line.is_incomplete == not model.untraced_above(company).is_empty()
+    pairs = against_clients(model, model.opponents()).filter(it => it.contains(line.name))
+    expect line.clash == model_verdict(pairs)
+  }
+}
+
+// Says whom a finding is about, and leaves out how serious it is.
+fn subject(finding: Str) -> Text { finding.cut(':').0.cut(' ').1 else finding }
+
+// `expected` has each of the model's findings, with the first day that it applies. A point for
+// review needn't be listed if one about the same parties is, from that day or earlier.
+fn expect_listed(found: [Finding], expected: Map<Text, Int>) {
+  for finding, day in expected {
+    if finding.starts_with("conflict") {
+      expect found.filter(it => described(it) == finding).map(it => it.day) == [date_of(day)]
+    } else {
+      expect found.any(it => subject(described(it)) == subject(finding) and it.day <= date_of(day))
+    }
+  }
+}
+
+fn model_proposal(now: Position, ours: [Int], theirs: [Int]) -> List<Text> {
+  others = now.opponents() + if theirs.is_empty() { [] } else { now.clients() }
+  doubtful = (ours + theirs).filter(it => now.firm.namesakes(it).size > 1)
+  model_pairs(now, ours, ours, theirs + now.opponents())
+    + against_clients(now, theirs)
+    + model_gaps(now, ours + theirs + others)
+    + doubtful.map(it => "doubtful {names[it]}")
+}
+
+test "a proposed matter has the model's findings for every day from its first" (seed: u64) {
+  var rng = random.new(seed)
+  firm = draw_firm(edit rng)
+  ours = rng.sample(companies, if rng.chance(0.75) { 1 } else { 2 })
+  theirs = rng.sample(companies, if rng.chance(0.75) { 1 } else { 2 * rng.below(2) })
+  start = rng.below(last_day)
+
+  var expected = Map<Text, Int>()
+  for day in start..=last_day {
+    for it in model_proposal(firm.on(day), ours, theirs) { _ = expected.get_or_insert(it, day) }
+  }
+
+  register = register_for(firm)
+  proposal = Proposal { clients: ours.map(it => names[it]), opponents: theirs.map(it => names[it]) }
+  found = check_matter(register, Directory(register), proposal, date_of(start))
+  expect verdict(found) == model_verdict(expected.keys())
+  expect found.all(it => expected.has(described(it)))
+  expect_listed(found, expected)
+}
+
+fn impact_of(firm: Firm, sale: Sale) -> Impact {
+  before = register_for(firm)
+  trial = Trial {
+    deal: deal_for(sale),
+    day: date_of(sale.day),
+    after: register_for(firm.after(sale)),
+  }
+
+  Impact(before, Directory(before), trial)
+}
+
+// The pairs that are newly in conflict, or may be closer than they'd otherwise be.
+fn model_closer(without: Position, now: Position) -> List<Text> {
+  var found = List<Text>()
+  for client in now.clients() {
+    for opponent in now.opponents() {
+      is_conflict = now.is_current(client) and now.are_family(client, opponent)
+      if (is_conflict and not without.are_family(client, opponent))
+          or Int(now.closest(client, opponent)) > Int(without.closest(client, opponent)) {
+        found.push(pair(is_conflict, names[client], names[opponent]))
+      }
+    }
+  }
+
+  found
+}
+
+test "a deal raises each pair that it brings closer on any day, and each gap" (seed: u64) {
+  var rng = random.new(seed)
+  firm = draw_firm(edit rng)
+  sale = draw_sale(edit rng, firm)
+  if not firm.accepts(sale) { return }
+
+  var expected = Map<Text, Int>()
+  for day in 0..=last_day {
+    now = firm.after(sale).on(day)
+    for it in model_closer(firm.on(day), now) { _ = expected.get_or_insert(it, day) }
+
+    // A gap only has to be listed: the sold company's may have the day that it becomes a party.
+    var parties = if day >= sale.day { now.clients() + now.opponents() } else { [] }
+    if day == sale.day { parties.push(sale.company) }
+    for it in model_gaps(now, parties) { expected[it] = last_day }
+  }
+
+  impact = impact_of(firm, sale)
+  listed = impact.raised + impact.doubts
+  expect_listed(listed, expected)
+  expect impact.verdict() == model_verdict(listed.map(described))
+
+  // Any other finding is a point for review about a tie that the deal has changed.
+  for finding in listed.filter(it => not expected.has(described(it))) {
+    day = day_for(finding.day)
+    now = firm.after(sale).on(day)
+    expect not finding.is_conflict() and model_findings(now).has(described(finding))
+    expect (now.recorded, now.guessed) != (firm.on(day).recorded, firm.on(day).guessed)
+  }
+
+  // Nothing is listed twice.
+  for at, finding in listed { expect not listed[..at].any(it => it.issue == finding.issue) }
+}
+
+test "a deal ends just the conflicts that are gone on its day" (seed: u64) {
+  var rng = random.new(seed)
+  firm = draw_firm(edit rng)
+  sale = draw_sale(edit rng, firm)
+  if not firm.accepts(sale) { return }
+
+  left = model_findings(firm.after(sale).on(sale.day))
+  gone = model_findings(firm.on(sale.day)).filter(it => not left.has(it))
+  expect impact_of(firm, sale).ended.filter(it => it.is_conflict()).map(described).sorted()
+    == gone.filter(it => it.starts_with("conflict")).sorted()
 }

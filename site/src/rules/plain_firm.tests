@@ -135,9 +135,8 @@ pub fn Position.closest(self, client: Int, opponent: Int) -> Closeness {
 pub fn Position.untraced_above(self, company: Int) -> List<(Int, Int)> {
   var above: List<Int> = [company]
   for _ in companies {
-    above = companies.filter(
-      it => above.has(it) or above.any(below => @firm.held(it, below, @day) > 0)
-    )
+    above =
+      companies.filter(it => above.has(it) or above.any(below => @firm.held(it, below, @day) > 0))
   }
 
   above.map(it => (it, @firm.held(untraced, it, @day))).filter(it => it.1 > 0)
