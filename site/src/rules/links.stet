@@ -1,6 +1,7 @@
 // An index from each id to some others, such as from a company to its matters.
 
 pub type Links { targets: Map<Int, List<Int>> = Map() }
+  claim every _, found in @targets { not found.is_empty() }
 
 pub fn Links.new() -> Links { Links {} }
 
@@ -9,7 +10,14 @@ pub fn Links.from(self, source: Int) -> [Int] {
   if @targets.get(source) is some(found) { found } else { [] }
 }
 
-pub fn Links.sources(self) -> List<Int> { @targets.keys() }
+pub fn Links.sources(self) -> List<Int> {
+  claim every source: Int {
+    result.has(source) == any target: Int { @has(source, target) }
+  }
+
+  prove every source, found in @targets { @has(source, found[0]) }
+  @targets.keys()
+}
 
 pub spec fn Links.has(self, source: Int, target: Int) -> Bool {
   @targets.has(source) and @targets[source].has(target)

@@ -38,7 +38,36 @@ pub fn Matter.names(self, company: CompanyId) -> Bool {
   @clients.has(company) or @opponents.has(company)
 }
 
+// A matter stops being open on its closing date.
+pub spec fn Matter.is_open_on(self, day: Date) -> Bool {
+  @opened <= day and not (@closed is some(closed) and closed <= day)
+}
+
+// It's open, or its look-back has yet to end.
+spec fn Matter.is_recent_on(self, day: Date, policy: Policy) -> Bool {
+  @opened <= day
+    and not (@closed is some(closed) and are_months_apart(closed, day, policy.lookback_months))
+}
+
+pub spec fn Matter.counts_on(self, day: Date, policy: Policy, side: Side) -> Bool {
+  opaque
+
+  claim if @is_open_on(day) { result }
+
+  if side == :client { @is_recent_on(day, policy) } else { @is_open_on(day) }
+}
+
+// In a month that's too short to have the same date, its last day stands for that.
+spec fn are_months_apart(from: Date, to: Date, months: Int) -> Bool {
+  passed = (to.year - from.year) * 12 + to.month - from.month
+  passed > months
+    or (passed == months and to.day >= min(from.day, time.month_length(to.year, to.month)))
+}
+
 pub fn Matter.status(self, day: Date, policy: Policy) -> Status {
+  claim (result == :open) == @is_open_on(day)
+  claim every side: Side { counts(result, side) == @counts_on(day, policy, side) }
+
   if day < @opened { return :not_yet_open }
   closed = @closed else return :open
   if day < closed { return :open }

@@ -5,7 +5,7 @@ import time { Date }
 import ./chart { Chart }
 import ./decision { Decision, Facts }
 import ./ledger { CompanyId, Holder, Ledger, Stake, Transfer }
-import ./matter { Matter, MatterId }
+import ./matter { Matter, MatterId, Side }
 import ./names
 import ./policy { Policy }
 
@@ -82,6 +82,20 @@ pub fn Register.chart_on(self, day: Date) -> Chart {
   for id, company in @companies { stakes[id] = company.ledger.stakes_on(day) }
 
   Chart(stakes)
+}
+
+// The company is on this side of a matter that counts on this day.
+pub spec fn Register.is_party(self, company: CompanyId, side: Side, day: Date) -> Bool {
+  any _, matter in @matters {
+    matter.counts_on(day, @policy, side) and matter.companies_on(side).has(company)
+  }
+}
+
+// One of those matters is open, so it isn't a past client.
+pub spec fn Register.is_current(self, company: CompanyId, side: Side, day: Date) -> Bool {
+  any _, matter in @matters {
+    matter.is_open_on(day) and matter.companies_on(side).has(company)
+  }
 }
 
 pub fn Register.add_company(edit self, name: Str) -> CompanyId {

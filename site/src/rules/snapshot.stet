@@ -21,6 +21,26 @@ pub fn Party.is_company(self, company: CompanyId) -> Bool {
   @candidates.has(Candidate { company, likeness: :exact })
 }
 
+// A party to one of the firm's matters is its own first candidate.
+pub spec fn Party.company(self) -> CompanyId? { @candidates.first()?.company }
+
+// It's a party by the register, and a past one exactly when none of its matters is open.
+pub spec fn Party.is_from(
+  self,
+  register: Register,
+  directory: Directory,
+  day: Date,
+  side: Side,
+) -> Bool {
+  opaque
+
+  @company() is some(company)
+    and register.is_party(company, side, day)
+    and @is_past == not register.is_current(company, side, day)
+    and @name == register.name_of(company)
+    and @candidates == directory.identities(company)
+}
+
 // `families` are as recorded, and `supposed` has them under each guess in turn.
 pub type Snapshot {
   pub readonly day: Date,
@@ -61,35 +81,80 @@ pub fn Snapshot.new(register: Register, directory: Directory, day: Date) -> Snap
 }
 
 fn parties_on(register: Register, directory: Directory, day: Date, side: Side) -> List<Party> {
-  // Nobody is left out.
-  claim every _, matter in register.matters {
-    not counts(matter.status(day, register.policy), side)
-      or every company in matter.companies_on(side) { result.any(it => it.is_company(company)) }
+  // Nobody is left out, and nobody else is there.
+  claim every company: CompanyId {
+    if register.is_party(company, side, day) { result.any(it => it.company() == company) }
   }
 
+  claim every party in result { party.is_from(register, directory, day, side) }
+
   matters_of = matters_by_party(register, day, side)
+  companies = matters_of.sources()
+  prove every company: CompanyId {
+    companies.has(company) == register.is_party(company, side, day)
+  }
+
   var parties = List<Party>()
-  for company in matters_of.sources() {
+  for at, company in companies {
+    invariant parties.size == at and every i in 0..at { parties[i].company() == companies[i] }
+    invariant every party in parties { party.is_from(register, directory, day, side) }
+
     matters = matters_of.from(company)
-    parties.push(Party {
+    party = Party {
       name: register.name_of(company),
       candidates: directory.identities(company),
       matters,
-      is_past: matters.all(id => register.matters[id].status(day, register.policy) != :open),
-    })
+      is_past: not any_is_open(register, matters, day),
+    }
+
+    prove every id: MatterId {
+      matters.has(id) == is_party_in(register, id, company, side, day)
+    }
+
+    prove party.company() == company
+    prove party.is_past == not register.is_current(company, side, day)
+    prove party.is_from(register, directory, day, side)
+    parties.push(party)
   }
 
   parties
 }
 
+fn any_is_open(register: Register, matters: [MatterId], day: Date) -> Bool {
+  proved require every id in matters { register.matters.has(id) }
+  claim result == any id in matters { register.matters[id].is_open_on(day) }
+
+  matters.any(id => register.matters[id].status(day, register.policy) == :open)
+}
+
+spec fn is_party_in(
+  register: Register,
+  id: MatterId,
+  company: CompanyId,
+  side: Side,
+  day: Date,
+) -> Bool {
+  register.matters.get(id) is some(matter)
+    and matter.counts_on(day, register.policy, side)
+    and matter.companies_on(side).has(company)
+}
+
 fn matters_by_party(register: Register, day: Date, side: Side) -> Links {
-  claim every id, matter in register.matters {
-    not counts(matter.status(day, register.policy), side)
-      or every company in matter.companies_on(side) { result.has(company, id) }
+  claim every company: CompanyId {
+    every id: MatterId {
+      result.has(company, id) == is_party_in(register, id, company, side, day)
+    }
   }
 
   var matters_of = Links()
   for id, matter in register.matters {
+    invariant every company: CompanyId {
+      every done: MatterId {
+        matters_of.has(company, done)
+          == (not _rest.has(done) and is_party_in(register, done, company, side, day))
+      }
+    }
+
     if counts(matter.status(day, register.policy), side) {
       matters_of.add(matter.companies_on(side), id)
     }
