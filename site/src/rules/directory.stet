@@ -19,6 +19,36 @@ pub type Directory {
   lookalikes: Links,
 }
   claim has_every_pair(@guesses, @entries)
+  claim every a: CompanyId {
+    every b: CompanyId { @lookalikes.has(a, b) == has_pair(@guesses, a, b) }
+  }
+
+pub spec fn has_pair(guesses: [Guess], a: CompanyId, b: CompanyId) -> Bool {
+  guesses.has(Guess { first: a, second: b }) or guesses.has(Guess { first: b, second: a })
+}
+
+// It has every company under all of its names, and its guesses are just the pairs of namesakes.
+pub spec fn Directory.is_from(self, register: Register) -> Bool {
+  are_entries_of(@entries, register) and every a: CompanyId {
+    every b: CompanyId { has_pair(@guesses, a, b) == register.are_namesakes(a, b) }
+  }
+}
+
+spec fn are_entries_of(entries: [Entry], register: Register) -> Bool {
+  (every id, _ in register.companies { entries.any(it => it.company == id) })
+    and every entry in entries {
+      register.companies.has(entry.company)
+        and entry.has_names_of(register.companies[entry.company])
+    }
+}
+
+spec fn Entry.has_names_of(self, company: Company) -> Bool {
+  opaque
+
+  @current.is_written(company.name)
+    and @former.size == company.former_names.size
+    and every at in 0..@former.size { @former[at].is_written(company.former_names[at].name) }
+}
 
 spec fn has_every_pair(guesses: [Guess], entries: [Entry]) -> Bool {
   every later in 0..entries.size {
@@ -30,21 +60,40 @@ spec fn has_every_pair(guesses: [Guess], entries: [Entry]) -> Bool {
   }
 }
 
-pub fn Directory.new(register: Register) -> Directory {
-  entries = register.companies.map((id, company) => entry_for(id, company))
-  guesses = similar_pairs(entries)
+spec fn has_cause(guess: Guess, entries: [Entry]) -> Bool {
+  any a in entries {
+    any b in entries {
+      a.looks_like(b) and guess == Guess { first: a.company, second: b.company }
+    }
+  }
+}
 
-  var lookalikes = Links()
-  for guess in guesses {
-    lookalikes.add([guess.first], guess.second)
-    lookalikes.add([guess.second], guess.first)
+pub fn Directory.new(register: Register) -> Directory {
+  claim result.is_from(register)
+
+  entries = entries_of(register)
+  guesses = similar_pairs(entries)
+  prove every a: CompanyId {
+    every b: CompanyId { has_pair(guesses, a, b) == register.are_namesakes(a, b) }
+  } by {
+    pairs_are_namesakes(register, entries, guesses, a, b)
   }
 
-  Directory { entries, guesses, lookalikes }
+  Directory { lookalikes: both_ways(guesses), entries, guesses }
+}
+
+fn entries_of(register: Register) -> List<Entry> {
+  claim are_entries_of(result, register)
+
+  var entries = List<Entry>()
+  for id, company in register.companies { entries.push(entry_for(id, company)) }
+
+  entries
 }
 
 fn similar_pairs(entries: [Entry]) -> List<Guess> {
   claim has_every_pair(result, entries)
+  claim every guess in result { has_cause(guess, entries) }
 
   var found = List<Guess>()
   for at, later in entries {
@@ -58,7 +107,27 @@ fn similar_pairs(entries: [Entry]) -> List<Guess> {
   found
 }
 
+fn both_ways(guesses: [Guess]) -> Links {
+  claim every a: CompanyId {
+    every b: CompanyId { result.has(a, b) == has_pair(guesses, a, b) }
+  }
+
+  var links = Links()
+  for at, guess in guesses {
+    invariant every a: CompanyId {
+      every b: CompanyId { links.has(a, b) == has_pair(guesses[..at], a, b) }
+    }
+
+    links.add([guess.first], guess.second)
+    links.add([guess.second], guess.first)
+  }
+
+  links
+}
+
 fn entry_for(id: CompanyId, company: Company) -> Entry {
+  claim result.company == id and result.has_names_of(company)
+
   Entry {
     company: id,
     current: Name(company.name),
@@ -105,8 +174,61 @@ pub fn Directory.look_up(self, name: Name) -> List<Candidate> {
 // A party to a matter, and then any company that may be a second record of it.
 pub fn Directory.identities(self, company: CompanyId) -> List<Candidate> {
   claim result.size > 0 and result[0] == Candidate { company, likeness: :exact }
+  claim every it in result {
+    it == result[0] or (it.likeness == :similar and has_pair(@guesses, company, it.company))
+  }
+
+  claim every other: CompanyId {
+    if has_pair(@guesses, company, other) {
+      result.has(Candidate { company: other, likeness: :similar })
+    }
+  }
 
   others = @lookalikes.from(company)
   [Candidate { company, likeness: :exact }]
     + others.map(other => Candidate { company: other, likeness: :similar })
+}
+
+proof fn pairs_are_namesakes(
+  register: Register,
+  entries: [Entry],
+  guesses: [Guess],
+  a: CompanyId,
+  b: CompanyId,
+) {
+  require are_entries_of(entries, register) and has_every_pair(guesses, entries)
+  require every guess in guesses { has_cause(guess, entries) }
+  claim has_pair(guesses, a, b) == register.are_namesakes(a, b)
+
+  prove every ours in entries {
+    every theirs in entries {
+      ours.looks_like(theirs) == register.are_namesakes(ours.company, theirs.company)
+    }
+  } by {
+    lookalikes_are_namesakes(register, ours, theirs)
+  }
+
+  register.namesakes_are_mutual(a, b)
+  if not register.are_namesakes(a, b) { return }
+  first = entries.find_where(it => it.company == a) else return
+  second = entries.find_where(it => it.company == b) else return
+  prove entries[first].looks_like(entries[second]) and entries[second].looks_like(entries[first])
+}
+
+proof fn lookalikes_are_namesakes(register: Register, a: Entry, b: Entry) {
+  require register.companies.has(a.company) and a.has_names_of(register.companies[a.company])
+  require register.companies.has(b.company) and b.has_names_of(register.companies[b.company])
+  claim a.looks_like(b) == register.are_namesakes(a.company, b.company)
+
+  entry_has_every_name(a, register.companies[a.company])
+  entry_has_every_name(b, register.companies[b.company])
+}
+
+proof fn entry_has_every_name(entry: Entry, company: Company) {
+  require entry.has_names_of(company)
+  claim every name: Name {
+    company.is_known_as(name) == (entry.current == name or entry.former.has(name))
+  }
+
+  claim every name: Name { entry.resembles(name) == company.has_name_like(name) }
 }

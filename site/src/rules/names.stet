@@ -25,6 +25,12 @@ pub fn Name.new(text: Str) -> Name {
   }
 }
 
+pub spec fn Name.is_written(self, text: Str) -> Bool {
+  opaque
+
+  Name(text) returns _ and Name(text) == self
+}
+
 // Only case and spacing are ignored. "Acme Ltd" and "Acme Inc" may well be two companies.
 pub fn identity_of(text: Str) -> Text { unicode.name_key(tidy(text)) }
 
@@ -35,6 +41,13 @@ pub fn Name.is_same(self, other: Name) -> Bool { @identity == other.identity }
 // One name is a slip away from the other, or has all of its words.
 pub fn Name.resembles(self, other: Name) -> Bool {
   is_near(@stem, other.stem) or @is_within(other) or other.is_within(self)
+}
+
+// So it doesn't matter which of two companies was entered first.
+pub proof fn resemblance_is_mutual(a: Name, b: Name) {
+  claim a.resembles(b) == b.resembles(a)
+
+  slips_are_mutual(a.stem, b.stem, slips_allowed(max(a.stem.size, b.stem.size)))
 }
 
 fn Name.is_within(self, other: Name) -> Bool {
@@ -64,7 +77,7 @@ fn without(words: [Text], dropped: [Text]) -> List<Text> {
 
 fn letters(text: Str) -> List<Char> { text.chars.list() }
 
-table slips_allowed(length: Int) -> Int {
+table slips_allowed(length: Int) -> Size {
   0..=3 => 0
   4..=9 => 1
   else  => 2
@@ -75,10 +88,11 @@ fn is_near(a: [Char], b: [Char]) -> Bool {
 }
 
 // A slip is a letter that's added, dropped or changed, or two that are swapped.
-fn is_within_slips(a: [Char], b: [Char], slips: Int) -> Bool {
+fn is_within_slips(a: [Char], b: [Char], slips: Size) -> Bool {
+  decreases slips
+
   if (a.size - b.size).abs() > slips { return false }
-  var at = 0
-  while at < a.size and at < b.size and a[at] == b[at] { at += 1 }
+  at = first_difference(a, b)
   if at == a.size or at == b.size { return true }
   if slips == 0 { return false }
 
@@ -87,4 +101,27 @@ fn is_within_slips(a: [Char], b: [Char], slips: Int) -> Bool {
     or is_within_slips(a[at + 1..], b[at..], slips - 1)
     or is_within_slips(a[at..], b[at + 1..], slips - 1)
     or (is_swap and is_within_slips(a[at + 2..], b[at + 2..], slips - 1))
+}
+
+fn first_difference(a: [Char], b: [Char]) -> Size {
+  claim result <= min(a.size, b.size) and every at in 0..result { a[at] == b[at] }
+  claim result == min(a.size, b.size) or a[result] != b[result]
+
+  var at: Size = 0
+  while at < a.size and at < b.size and a[at] == b[at] { at += 1 }
+
+  at
+}
+
+proof fn slips_are_mutual(a: [Char], b: [Char], slips: Size) {
+  decreases slips
+  claim is_within_slips(a, b, slips) == is_within_slips(b, a, slips)
+
+  at = first_difference(a, b)
+  prove at == first_difference(b, a)
+  if slips == 0 or at == a.size or at == b.size { return }
+  slips_are_mutual(a[at + 1..], b[at + 1..], slips - 1)
+  slips_are_mutual(a[at + 1..], b[at..], slips - 1)
+  slips_are_mutual(a[at..], b[at + 1..], slips - 1)
+  if at + 1 < min(a.size, b.size) { slips_are_mutual(a[at + 2..], b[at + 2..], slips - 1) }
 }

@@ -6,11 +6,22 @@ import ./chart { Chart }
 import ./decision { Decision, Facts }
 import ./ledger { CompanyId, Holder, Ledger, Stake, Transfer }
 import ./matter { Matter, MatterId, Side }
-import ./names
+import ./names { Name }
 import ./policy { Policy }
 
 pub data FormerName { name: Text, until: Date }
 pub data Company { name: Text, former_names: List<FormerName> = [], ledger: Ledger = Ledger() }
+
+// This is its current name, or one of its former ones.
+pub spec fn Company.is_known_as(self, name: Name) -> Bool {
+  opaque
+
+  name.is_written(@name) or any former in @former_names { name.is_written(former.name) }
+}
+
+pub spec fn Company.has_name_like(self, name: Name) -> Bool {
+  any own: Name { @is_known_as(own) and own.resembles(name) }
+}
 
 // Transfers of one company's shares that are recorded together, or not at all.
 pub data Deal { company: CompanyId, transfers: List<Transfer> }
@@ -68,6 +79,25 @@ pub fn Register.search(self, typed: Str) -> List<CompanyId> {
 
 fn Company.answers_to(self, text: Str) -> Bool {
   text_search.contains(@name, text) or @former_names.any(it => text_search.contains(it.name, text))
+}
+
+// Two companies have similar current or former names.
+pub spec fn Register.are_namesakes(self, a: CompanyId, b: CompanyId) -> Bool {
+  opaque
+
+  a != b and @companies.has(a) and @companies.has(b) and any name: Name {
+    @companies[b].is_known_as(name) and @companies[a].has_name_like(name)
+  }
+}
+
+pub proof fn Register.namesakes_are_mutual(self, a: CompanyId, b: CompanyId) {
+  claim @are_namesakes(a, b) == @are_namesakes(b, a)
+
+  prove every ours: Name {
+    every theirs: Name { ours.resembles(theirs) == theirs.resembles(ours) }
+  } by {
+    names.resemblance_is_mutual(ours, theirs)
+  }
 }
 
 pub fn Register.chart_on(self, day: Date) -> Chart {
