@@ -258,11 +258,26 @@ pub spec fn Families.are_tied(self, a: CompanyId, b: CompanyId) -> Bool {
   @are_family(a, b) or @has_interest(a, b) or @has_interest(b, a)
 }
 
+pub spec fn Families.is_interest(self, it: Interest, from: CompanyId, to: CompanyId) -> Bool {
+  @controls(it.head, from)
+    and @groups[it.head].minorities.has(it.through)
+    and @controls(it.through, to)
+}
+
+pub spec fn Families.is_tie(self, tie: Tie, a: CompanyId, b: CompanyId) -> Bool {
+  match tie {
+    :same => a == b
+    :family(head) => @controls(head, a) and @controls(head, b)
+    :holds(it) => @is_interest(it, a, b)
+    :held_by(it) => @is_interest(it, b, a)
+  }
+}
+
 // The closest tie between two companies.
 pub fn Families.tie(self, a: CompanyId, b: CompanyId) -> Tie? {
   claim (result is not none) == @are_tied(a, b)
   claim (result is some(tie) and tie.is_control()) == @are_family(a, b)
-  claim if result is some(:family(head)) { @controls(head, a) and @controls(head, b) }
+  claim if result is some(tie) { @is_tie(tie, a, b) }
 
   if a == b { return :same }
   if @heads_over(a).first_where(head => @controls(head, b)) is some(head) { return :family(head) }
@@ -272,6 +287,7 @@ pub fn Families.tie(self, a: CompanyId, b: CompanyId) -> Tie? {
 
 fn Families.interest(self, from: CompanyId, to: CompanyId) -> Interest? {
   claim (result is not none) == @has_interest(from, to)
+  claim if result is some(it) { @is_interest(it, from, to) }
 
   for head in @heads_over(from) {
     if @groups[head].minorities.first_where(held => @controls(held, to)) is some(through) {

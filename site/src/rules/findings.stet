@@ -1,11 +1,11 @@
 // What a lawyer has to hear about, and how serious it is.
 import time { Date }
 import ./directory { Candidate }
-import ./families { Tie }
+import ./families { Families, Tie }
 import ./ledger { CompanyId }
 import ./paths { OwnershipPath }
 import ./percent { Percent }
-import ./snapshot { Party }
+import ./snapshot { Party, Snapshot }
 
 pub type Verdict = conflict | review | clear
 
@@ -36,6 +36,31 @@ pub fn Clash.is_sure(self) -> Bool { @client_as.is_sure() and @opponent_as.is_su
 
 pub fn Clash.is_conflict(self) -> Bool {
   @tie.is_control() and @is_sure() and @path.guess is none and not @client.is_past
+}
+
+// Its path leads down to a company that the client may be, and to one that the opponent may be.
+pub spec fn Clash.is_shown_in(self, families: Families) -> Bool {
+  @client.candidates.has(@client_as)
+    and @opponent.candidates.has(@opponent_as)
+    and @path.shows(families, @tie, @client_as.company, @opponent_as.company)
+}
+
+pub spec fn Clash.is_guessed_in(self, now: Snapshot) -> Bool {
+  any families in now.supposed { @is_shown_in(families) }
+}
+
+// A second path is that of another clash between the same parties, which is one of control.
+pub spec fn Clash.has_true_paths(self, now: Snapshot) -> Bool {
+  opaque
+
+  (@is_shown_in(now.families) or @is_guessed_in(now))
+    and (@closer is none or any other: Clash {
+      other.client == @client
+        and other.opponent == @opponent
+        and other.path == @closer
+        and other.tie.is_control()
+        and other.is_guessed_in(now)
+    })
 }
 
 pub fn Finding.is_conflict(self) -> Bool { @issue is :clash(clash) and clash.is_conflict() }

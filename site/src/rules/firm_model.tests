@@ -2,11 +2,12 @@
 import random
 import ./directory { Directory }
 import ./drawn_firm {
-  company_for, date_of, day_for, deal_for, draw_firm, draw_sale, names, register_for,
+  company_for, date_of, day_for, deal_for, draw_firm, draw_sale, id_for, names, register_for,
 }
 import ./findings { Finding, Verdict, verdict }
 import ./impact { Impact, Trial }
 import ./intake { Proposal, check_matter }
+import ./ledger { CompanyId }
 import ./outline
 import ./paths { OwnershipPath, Step }
 import ./plain_firm { Firm, Position, Sale, companies, last_day }
@@ -213,4 +214,46 @@ test "a deal ends just the conflicts that are gone on its day" (seed: u64) {
   gone = model_findings(firm.on(sale.day)).filter(it => not left.has(it))
   expect impact_of(firm, sale).ended.filter(it => it.is_conflict()).map(described).sorted()
     == gone.filter(it => it.starts_with("conflict")).sorted()
+}
+
+// Checks each step of a leg, and returns the company that it ends at.
+fn follow(now: Position, path: OwnershipPath, steps: [Step]) -> CompanyId {
+  one = if path.guess is some(it) { [it.first, it.second].map(company_for) } else { [] }
+  var head = company_for(path.head), above = company_for(path.head)
+  for at, step in steps {
+    company = company_for(step.company)
+    members = now.firm.reach(head, one, now.day).controlled
+    held = members.map(it => (it, now.firm.held(it, company, now.day))).filter(it => it.1 > 0)
+    if step.is_guess() {
+      expect [above, company].sorted() == one.sorted()
+    } else {
+      expect step.stakes.map(it => (it.holder.code(), it.share.units)).sorted()
+        == held.map(it => ("{id_for(it.0)}", it.1))
+      if step.is_control {
+        expect step.share().units > now.firm.control and held.any(it => it.0 == above)
+      } else {
+        expect at == 0 and now.firm.significant <= step.share().units <= now.firm.control
+        head = company
+      }
+    }
+
+    above = company
+  }
+
+  id_for(above)
+}
+
+test "each ownership path is made of the model's stakes, and reaches both parties" (seed: u64) {
+  var rng = random.new(seed)
+  firm = draw_firm(edit rng)
+  now = firm.on(rng.below(last_day + 1))
+  register = register_for(firm)
+  for finding in screen(Snapshot(register, Directory(register), date_of(now.day))) {
+    :clash(clash) = finding.issue else continue
+    expect follow(now, clash.path, clash.path.first) == clash.client_as.company
+    expect follow(now, clash.path, clash.path.second) == clash.opponent_as.company
+    closer = clash.closer else continue
+    expect clash.client.candidates.map(it => it.company).has(follow(now, closer, closer.first))
+    expect clash.opponent.candidates.map(it => it.company).has(follow(now, closer, closer.second))
+  }
 }

@@ -1,7 +1,7 @@
 // The chains of ownership that explain a tie to a lawyer.
 import json { Json }
 import ./chart { is_held_by }
-import ./families { Families, Interest, Tie }
+import ./families { Families, Interest, Tie, is_full }
 import ./guess { Guess }
 import ./ledger { CompanyId, Stake }
 import ./percent { Percent }
@@ -41,8 +41,80 @@ pub fn OwnershipPath.covers(self, other: OwnershipPath) -> Bool {
   (@is_control() or not other.is_control()) and (@guess is none or @guess == other.guess)
 }
 
+spec fn Step.total(self) -> Percent { @stakes.sum(stake => stake.share) }
+
+// The step has just the stakes that the head's group holds in its company, each of them once.
+spec fn Step.is_holding_of(self, families: Families, head: CompanyId) -> Bool {
+  opaque
+
+  families.groups.get(head) is some(group)
+    and families.chart.stakes.get(@company) is some(all)
+    and is_permutation(@stakes, all.filter(stake => is_held_by(stake, group.members)))
+    and @total() == all.sum(stake => if is_held_by(stake, group.members) { stake.share } else { 0 })
+    and @is_control == group.members.has(@company)
+}
+
+// The company above has one of the step's stakes, or else the two are the records of the guess.
+spec fn Step.hangs_from(self, families: Families, head: CompanyId, above: CompanyId) -> Bool {
+  opaque
+
+  @is_control
+    and if @is_guess() {
+      families.guess?.other(@company) == above
+    } else {
+      @is_holding_of(families, head) and any stake in @stakes { stake.holder == :company(above) }
+    }
+}
+
+spec fn end_of(head: CompanyId, steps: [Step]) -> CompanyId { steps.last()?.company else head }
+
+// The steps are an unbroken chain of control, from the head down to the company.
+spec fn is_chain(families: Families, head: CompanyId, steps: [Step], company: CompanyId) -> Bool {
+  end_of(head, steps) == company
+    and every at, it in steps { it.hangs_from(families, head, end_of(head, steps[..at])) }
+}
+
+// They're a significant stake of the head's group, and then such a chain.
+spec fn is_stake_and_chain(
+  families: Families,
+  head: CompanyId,
+  steps: [Step],
+  company: CompanyId,
+) -> Bool {
+  opaque
+
+  steps.first() is some(stake)
+    and stake.is_holding_of(families, head)
+    and not stake.is_control
+    and stake.total() >= families.policy.significant
+    and is_chain(families, stake.company, steps[1..], company)
+}
+
+// The path is made of the chart's own stakes, and reaches both companies in the way that the tie
+// says.
+pub spec fn OwnershipPath.shows(
+  self,
+  families: Families,
+  tie: Tie,
+  a: CompanyId,
+  b: CompanyId,
+) -> Bool {
+  opaque
+
+  @guess == families.guess and match tie {
+    :same | :family(_) =>
+      is_chain(families, @head, @first, a) and is_chain(families, @head, @second, b)
+    :holds(_) =>
+      is_chain(families, @head, @first, a) and is_stake_and_chain(families, @head, @second, b)
+    :held_by(_) =>
+      is_stake_and_chain(families, @head, @first, a) and is_chain(families, @head, @second, b)
+  }
+}
+
 pub fn explain(families: Families, tie: Tie, a: CompanyId, b: CompanyId) -> OwnershipPath {
+  proved require families.is_tie(tie, a, b)
   claim result.guess == families.guess
+  claim result.shows(families, tie, a, b)
 
   path = match tie {
     :same => OwnershipPath { head: a, first: [], second: [] }
@@ -67,6 +139,8 @@ pub fn explain(families: Families, tie: Tie, a: CompanyId, b: CompanyId) -> Owne
 }
 
 pub fn step(families: Families, head: CompanyId, company: CompanyId) -> Step {
+  claim result.company == company and result.is_holding_of(families, head)
+
   group = families.groups[head]
   stakes = families.chart.stakes[company].filter(stake => is_held_by(stake, group.members))
   Step {
@@ -87,6 +161,8 @@ pub fn holdings(families: Families, head: CompanyId) -> List<Step> {
 // Follows the largest stake at each level. It only climbs to a member that joined the group
 // earlier, so it reaches the head even where companies hold each other.
 fn leg(families: Families, head: CompanyId, company: CompanyId) -> List<Step> {
+  claim is_chain(families, head, result, company)
+
   if company == head { return [] }
   if families.groups[head].guessed.first() == company
       and families.guess?.other(company) is some(other) {
@@ -102,5 +178,12 @@ fn leg(families: Families, head: CompanyId, company: CompanyId) -> List<Step> {
 }
 
 fn minority_leg(families: Families, interest: Interest, company: CompanyId) -> List<Step> {
-  [step(families, interest.head, interest.through)] + leg(families, interest.through, company)
+  proved require families.groups.has(interest.head)
+  proved require families.groups[interest.head].minorities.has(interest.through)
+  claim is_stake_and_chain(families, interest.head, result, company)
+
+  stake = step(families, interest.head, interest.through)
+  prove is_full(families.chart, families.policy, families.groups[interest.head])
+  prove not stake.is_control and stake.total() >= families.policy.significant
+  [stake] + leg(families, interest.through, company)
 }

@@ -71,6 +71,10 @@ pub fn clashes(now: Snapshot, clients: [Party], opponents: [Party]) -> List<Issu
     }
   }
 
+  claim every issue in result {
+    if issue is :clash(it) { it.has_true_paths(now) }
+  }
+
   // Few guesses bear on any one party, so each pair is only tried under those that bear on both.
   by_opponent = opponents.map(it => guesses_about(now, it))
   var found = List<Issue>()
@@ -119,6 +123,7 @@ spec fn bear_on_both(now: Snapshot, guesses: [Int], client: Party, opponent: Par
 fn worst_clash(now: Snapshot, guesses: [Int], client: Party, opponent: Party) -> Clash? {
   proved require bear_on_both(now, guesses, client, opponent)
   claim if result is some(it) { it.client == client and it.opponent == opponent }
+  claim if result is some(it) { it.has_true_paths(now) }
   claim (result is none) == stay_apart(now, client, opponent)
   claim (result is some(clash) and clash.is_conflict())
     == are_in_conflict(now.families, client, opponent)
@@ -157,6 +162,7 @@ fn guessed_clashes(now: Snapshot, guesses: [Int], client: Party, opponent: Party
     it.client == client and it.opponent == opponent and not it.is_conflict()
   }
 
+  claim every it in result { it.is_guessed_in(now) and it.closer is none }
   claim result.is_empty() == every at in guesses { are_apart(now.supposed[at], client, opponent) }
 
   guesses
@@ -166,6 +172,7 @@ fn guessed_clashes(now: Snapshot, guesses: [Int], client: Party, opponent: Party
 
 fn every_clash(families: Families, client: Party, opponent: Party) -> List<Clash> {
   claim every it in result { it.client == client and it.opponent == opponent }
+  claim every it in result { it.is_shown_in(families) and it.closer is none }
   claim result.is_empty() == are_apart(families, client, opponent)
   claim result.any(clash => clash.is_conflict())
     == (families.guess is none and are_in_conflict(families, client, opponent))
