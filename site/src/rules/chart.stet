@@ -8,6 +8,13 @@ import ./policy { ControlThreshold }
 // mean looking at every company.
 pub type Chart { pub readonly stakes: Map<CompanyId, List<Stake>>, portfolios: Links }
   claim every company, held in @stakes { is_indexed(@portfolios, company, held) }
+  claim every _, held in @stakes { are_positive(held) }
+
+pub spec fn are_positive(stakes: [Stake]) -> Bool {
+  opaque
+
+  every stake in stakes { stake.share > 0 }
+}
 
 spec fn is_indexed(portfolios: Links, company: CompanyId, held: [Stake]) -> Bool {
   every stake in held {
@@ -16,6 +23,7 @@ spec fn is_indexed(portfolios: Links, company: CompanyId, held: [Stake]) -> Bool
 }
 
 pub fn Chart.new(take stakes: Map<CompanyId, List<Stake>>) -> Chart {
+  proved require every _, held in stakes { are_positive(held) }
   claim identical(result.stakes, old stakes)
 
   var portfolios = Links()
@@ -36,7 +44,7 @@ fn holders(stakes: [Stake]) -> List<CompanyId> {
 
 // The companies in which any of the members has a stake.
 pub fn Chart.held_by(self, members: [CompanyId]) -> List<CompanyId> {
-  claim every company, stakes in @stakes { result.has(company) or combined(stakes, members) == 0 }
+  claim every company, stakes in @stakes { result.has(company) or total_held(stakes, members) == 0 }
 
   var found = List<CompanyId>()
   for member in members { found.extend(@portfolios.from(member)) }
@@ -55,7 +63,15 @@ pub fn is_held_by(stake: Stake, members: [CompanyId]) -> Bool {
 // The combined holding of several companies. The sum goes over the stakes, and not over the routes
 // that lead to them, so a stake counts once and in full however its holder is controlled.
 pub fn combined(stakes: [Stake], members: [CompanyId]) -> Percent {
+  claim result == total_held(stakes, members)
+
   stakes.sum(stake => if is_held_by(stake, members) { stake.share } else { 0 })
+}
+
+// The claims have a sum of their own, so a slip in `combined` or `is_held_by` can't change them
+// too.
+pub spec fn total_held(stakes: [Stake], members: [CompanyId]) -> Percent {
+  stakes.sum(it => if it.holder is :company(id) and members.has(id) { it.share } else { 0 })
 }
 
 // Each member is there once, and is controlled by those before it. So companies that hold each
@@ -69,14 +85,14 @@ pub spec fn Chart.is_built_up(
   members.size > 0 and members[0] == head and every at in 1..members.size {
     not members[..at].has(members[at])
       and @stakes.has(members[at])
-      and combined(@stakes[members[at]], members[..at]) > threshold
+      and total_held(@stakes[members[at]], members[..at]) > threshold
   }
 }
 
 // The members control nothing else.
 pub spec fn Chart.is_closed(self, members: [CompanyId], threshold: Percent) -> Bool {
   every company, stakes in @stakes {
-    members.has(company) or combined(stakes, members) <= threshold
+    members.has(company) or total_held(stakes, members) <= threshold
   }
 }
 
@@ -99,7 +115,7 @@ pub fn Chart.with_controlled(
   claim every at in start.size..result.size {
     not result[..at].has(result[at])
       and @stakes.has(result[at])
-      and combined(@stakes[result[at]], result[..at]) > threshold
+      and total_held(@stakes[result[at]], result[..at]) > threshold
   }
 
   claim @is_closed(result, threshold)
@@ -115,7 +131,7 @@ pub fn Chart.with_controlled(
         or (members == before and every i in 0..at {
           members.has(held[i])
             or not @stakes.has(held[i])
-            or combined(@stakes[held[i]], members) <= threshold
+            or total_held(@stakes[held[i]], members) <= threshold
         })
 
       stakes = @stakes.get(company) else continue
@@ -187,9 +203,18 @@ pub fn Chart.incomplete_lineage(self, company: CompanyId) -> List<(CompanyId, Pe
 pub proof fn no_share_counts_twice(stakes: [Stake], ours: [CompanyId], theirs: [CompanyId]) {
   require every stake in stakes { stake.share > 0 }
   require every member in ours { not theirs.has(member) }
-  claim combined(stakes, ours) + combined(stakes, theirs) <= stakes.sum(stake => stake.share)
+  claim total_held(stakes, ours) + total_held(stakes, theirs) <= stakes.sum(stake => stake.share)
 
   if stakes.size > 0 {
     no_share_counts_twice(stakes[..stakes.size - 1], ours, theirs)
+  }
+}
+
+pub proof fn more_members_hold_more(stakes: [Stake], some_members: [CompanyId], all: [CompanyId]) {
+  require are_positive(stakes) and every member in some_members { all.has(member) }
+  claim total_held(stakes, some_members) <= total_held(stakes, all)
+
+  if stakes.size > 0 {
+    more_members_hold_more(stakes[..stakes.size - 1], some_members, all)
   }
 }

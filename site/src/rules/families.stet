@@ -1,7 +1,7 @@
 // Every company's group on one day, and the ties between two companies that follow from those.
-import ./chart { Chart, combined }
+import ./chart { Chart, combined, total_held }
 import ./guess { Guess }
-import ./guessed_ties { IfSame, no_tie_is_missed }
+import ./guessed_ties { IfSame, no_tie_is_invented, no_tie_is_missed }
 import ./ledger { CompanyId }
 import ./links { Links }
 import ./policy { Policy }
@@ -26,6 +26,7 @@ pub type Families {
 }
   claim is_inverse(@groups, @heads, @groups.keys())
   claim every head, group in @groups { group.members.has(head) and is_full(@chart, @policy, group) }
+  claim every head, group in @groups { is_founded(@chart, @policy, @guess, head, group.members) }
   claim if @guess is none {
     every company, _ in @chart.stakes { @groups.has(company) }
   }
@@ -39,18 +40,46 @@ pub spec fn is_group(chart: Chart, policy: Policy, head: CompanyId, group: Group
   chart.is_built_up(head, group.members, policy.control) and is_full(chart, policy, group)
 }
 
+// Each member after the head is controlled by those before it, or is guessed to be one of them.
+pub spec fn is_founded(
+  chart: Chart,
+  policy: Policy,
+  guess: Guess?,
+  head: CompanyId,
+  members: [CompanyId],
+) -> Bool {
+  opaque
+
+  chart.stakes.has(head) and members.first() == head and every at in 1..members.size {
+    follows_from(chart, policy, guess, members[at], members[..at])
+  }
+}
+
+pub spec fn follows_from(
+  chart: Chart,
+  policy: Policy,
+  guess: Guess?,
+  company: CompanyId,
+  earlier: [CompanyId],
+) -> Bool {
+  (chart.stakes.has(company) and total_held(chart.stakes[company], earlier) > policy.control)
+    or (guess?.other(company) is some(other) and earlier.has(other))
+}
+
 // The group leaves out nothing that its members control, or have a significant stake in.
 pub spec fn is_full(chart: Chart, policy: Policy, group: Group) -> Bool {
   opaque
 
   chart.is_closed(group.members, policy.control) and every company, stakes in chart.stakes {
     group.minorities.has(company)
-      == (not group.members.has(company) and combined(stakes, group.members) >= policy.significant)
+      == (not group.members.has(company)
+        and total_held(stakes, group.members) >= policy.significant)
   }
 }
 
 fn find_group(chart: Chart, policy: Policy, head: CompanyId) -> Group {
   claim is_group(chart, policy, head, result)
+  claim if chart.stakes.has(head) { is_founded(chart, policy, none, head, result.members) }
 
   members = chart.group_of(head, policy.control)
   Group { members, minorities: minorities_of(chart, policy, members) }
@@ -85,6 +114,7 @@ pub fn Families.supposing(self, guess: Guess) -> Families {
   spec same = IfSame { recorded: self, guess }
   claim result.guess == guess
   claim same.is_covered_by(result)
+  claim same.accounts_for(result)
 
   growing = (@heads_over(guess.first) + @heads_over(guess.second)).filter(
     head => guess.is_split_by(@groups[head].members)
@@ -97,18 +127,23 @@ pub fn Families.supposing(self, guess: Guess) -> Families {
   if @head_over_all(guess, growing + investors) is some(top) {
     unchanged = @with_groups(guess, Map())
     proof no_tie_is_missed(same, unchanged, top)
+    proof no_tie_is_invented(same, unchanged)
     return unchanged
   }
 
+  prove every head, group in @groups { is_founded(@chart, @policy, guess, head, group.members) }
   supposed = @with_groups(guess, @regrouped(guess, growing, investors))
   prove same.is_regrouped_in(supposed.groups)
   proof no_tie_is_missed(same, supposed, guess.first)
+  proof no_tie_is_invented(same, supposed)
   supposed
 }
 
 fn Families.with_groups(self, guess: Guess, take groups: Map<CompanyId, Group>) -> Families {
   proved require every head, group in groups {
-    group.members.has(head) and is_full(@chart, @policy, group)
+    group.members.has(head)
+      and is_full(@chart, @policy, group)
+      and is_founded(@chart, @policy, guess, head, group.members)
   }
 
   Families { heads: invert(groups), chart: @chart, policy: @policy, guess, groups }
@@ -161,7 +196,7 @@ fn Families.regrouped(
   for head in growing {
     invariant every done, group in groups { @is_joined(guess, done, group) }
 
-    groups[head] = @joined(@groups[head], guess)
+    groups[head] = @joined(head, guess)
   }
 
   spec grown = groups
@@ -183,14 +218,17 @@ spec fn Families.is_joined(self, guess: Guess, head: CompanyId, group: Group) ->
   group.members.has(head)
     and not guess.is_split_by(group.members)
     and is_full(@chart, @policy, group)
+    and is_founded(@chart, @policy, guess, head, group.members)
 }
 
 // A group that has one of the two records gains the other, and all that they then control.
-fn Families.joined(self, group: Group, guess: Guess) -> Group {
-  proved require guess.is_split_by(group.members)
-  claim every member in group.members { result.members.has(member) }
+fn Families.joined(self, head: CompanyId, guess: Guess) -> Group {
+  proved require @guess is none and @groups.has(head) and guess.is_split_by(@groups[head].members)
+  claim every member in @groups[head].members { result.members.has(member) }
   claim is_full(@chart, @policy, result) and not guess.is_split_by(result.members)
+  claim is_founded(@chart, @policy, guess, head, result.members)
 
+  group = @groups[head]
   other = if group.members.has(guess.first) { guess.second } else { guess.first }
   members = @chart.with_controlled(group.members + [other], @policy.control)
   Group {

@@ -1,7 +1,7 @@
-// What it means for a guess to tie two companies, and why `Families.supposing` misses no such tie,
-// though it leaves most groups out. The meaning only uses the chart and the thresholds.
-import ./chart { combined }
-import ./families { Families, Group, is_full }
+// What it means for a guess to tie two companies, and why `Families.supposing` finds just those
+// ties, though it leaves most groups out. The meaning only uses the chart and the thresholds.
+import ./chart { more_members_hold_more, total_held }
+import ./families { Families, Group, follows_from, is_founded, is_full }
 import ./guess { Guess }
 import ./ledger { CompanyId }
 
@@ -27,7 +27,7 @@ spec fn IfSame.holds(self, head: CompanyId, company: CompanyId) -> Bool {
 
   @recorded.chart.stakes.has(company) and every members: List<CompanyId> {
     if members.has(head) and @is_complete(members) {
-      combined(@recorded.chart.stakes[company], members) >= @recorded.policy.significant
+      total_held(@recorded.chart.stakes[company], members) >= @recorded.policy.significant
     }
   }
 }
@@ -61,6 +61,14 @@ pub spec fn IfSame.is_covered_by(self, supposed: Families) -> Bool {
   every a: CompanyId {
     every b: CompanyId {
       if @ties(a, b) { @recorded.are_tied(a, b) or supposed.are_tied(a, b) }
+    }
+  }
+}
+
+pub spec fn IfSame.accounts_for(self, supposed: Families) -> Bool {
+  every a: CompanyId {
+    every b: CompanyId {
+      if supposed.are_tied(a, b) { a == b or @ties(a, b) }
     }
   }
 }
@@ -184,4 +192,84 @@ proof fn settled_group_has_all(
   }
 
   claim if same.is_settled(group) and group.members.has(through) { group.members.has(b) }
+}
+
+pub spec fn IfSame.is_supposed_in(self, supposed: Families) -> Bool {
+  identical(supposed.chart.value, @recorded.chart.value)
+    and supposed.policy == @recorded.policy
+    and supposed.guess == @guess
+}
+
+pub proof fn no_tie_is_invented(same: IfSame, supposed: Families) {
+  require same.is_supposed_in(supposed)
+  claim same.accounts_for(supposed)
+
+  prove every a: CompanyId {
+    every head: CompanyId {
+      every through: CompanyId {
+        every b: CompanyId {
+          if supposed.controls(head, a)
+              and (head == through or supposed.groups[head].minorities.has(through))
+              and supposed.controls(through, b) {
+            same.ties(a, b) and same.ties(b, a)
+          }
+        }
+      }
+    }
+  } by {
+    group_has_no_more(same, supposed, head)
+    group_has_no_more(same, supposed, through)
+    prove same.links(a, head, through, b)
+  }
+}
+
+proof fn group_has_no_more(same: IfSame, supposed: Families, head: CompanyId) {
+  require same.is_supposed_in(supposed) and supposed.groups.has(head)
+  claim same.recorded.chart.stakes.has(head)
+  claim every member in supposed.groups[head].members { same.controls(head, member) }
+  claim every held in supposed.groups[head].minorities {
+    if same.recorded.chart.stakes.has(held) { same.holds(head, held) }
+  }
+
+  (chart, group) = (same.recorded.chart.value, supposed.groups[head])
+  prove every all: List<CompanyId> {
+    if all.has(head) and same.is_complete(all) {
+      every member in group.members { all.has(member) }
+    }
+  } by {
+    members_are_forced(same, head, group.members, all, group.members.size)
+  }
+
+  prove every all: List<CompanyId> {
+    every held in group.minorities {
+      if all.has(head) and same.is_complete(all) and chart.stakes.has(held) {
+        total_held(chart.stakes[held], all) >= supposed.policy.significant
+      }
+    }
+  } by {
+    more_members_hold_more(chart.stakes[held], group.members, all)
+  }
+}
+
+// Any complete list that has the head has the first `count` members of its group.
+proof fn members_are_forced(
+  same: IfSame,
+  head: CompanyId,
+  members: [CompanyId],
+  all: [CompanyId],
+  count: Size,
+) {
+  require is_founded(same.recorded.chart, same.recorded.policy, same.guess, head, members)
+  require all.has(head) and same.is_complete(all) and count <= members.size
+  claim every member in members[..count] { all.has(member) }
+
+  if count <= 1 { return }
+  members_are_forced(same, head, members, all, count - 1)
+  (last, earlier) = (members[count - 1], members[..count - 1])
+  prove follows_from(same.recorded.chart, same.recorded.policy, same.guess, last, earlier)
+  if same.recorded.chart.stakes.get(last) is some(stakes) {
+    more_members_hold_more(stakes, earlier, all)
+  }
+
+  prove all.has(last)
 }

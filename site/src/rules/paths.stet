@@ -1,6 +1,6 @@
 // The chains of ownership that explain a tie to a lawyer.
 import json { Json }
-import ./chart { is_held_by }
+import ./chart { is_held_by, total_held }
 import ./families { Families, Interest, Tie, is_full }
 import ./guess { Guess }
 import ./ledger { CompanyId, Stake }
@@ -50,7 +50,7 @@ spec fn Step.is_holding_of(self, families: Families, head: CompanyId) -> Bool {
   families.groups.get(head) is some(group)
     and families.chart.stakes.get(@company) is some(all)
     and is_permutation(@stakes, all.filter(stake => is_held_by(stake, group.members)))
-    and @total() == all.sum(stake => if is_held_by(stake, group.members) { stake.share } else { 0 })
+    and @total() == total_held(all, group.members)
     and @is_control == group.members.has(@company)
 }
 
