@@ -146,11 +146,21 @@ pub fn Chart.with_controlled(
 
 // A company, its holders, their holders, and so on up.
 pub fn Chart.lineage(self, company: CompanyId) -> List<CompanyId> {
-  claim result.has(company)
-  claim every member in result { @has_every_holder(result, member) }
+  claim @has_all_above(result, company)
+  claim every others: List<CompanyId> {
+    if @has_all_above(others, company) {
+      every member in result { others.has(member) }
+    }
+  }
 
   var found: List<CompanyId> = [company], done: Size = 0
   while done < found.size {
+    invariant every others: List<CompanyId> {
+      if @has_all_above(others, company) {
+        every member in found { others.has(member) }
+      }
+    }
+
     if @stakes.get(found[done]) is some(stakes) { add_holders(edit found, stakes) }
     done += 1
   }
@@ -161,6 +171,10 @@ pub fn Chart.lineage(self, company: CompanyId) -> List<CompanyId> {
 fn add_holders(edit found: List<CompanyId>, stakes: [Stake]) {
   claim (old found).is_prefix_of(found)
   claim every company in old found { found.has(company) }
+  claim every company in found {
+    (old found).has(company) or any stake in stakes { stake.holder == :company(company) }
+  }
+
   claim every stake in stakes {
     if stake.holder is :company(holder) { found.has(holder) }
   }
@@ -170,7 +184,11 @@ fn add_holders(edit found: List<CompanyId>, stakes: [Stake]) {
   }
 }
 
-pub spec fn Chart.has_every_holder(self, companies: [CompanyId], company: CompanyId) -> Bool {
+spec fn Chart.has_all_above(self, companies: [CompanyId], company: CompanyId) -> Bool {
+  companies.has(company) and every member in companies { @has_every_holder(companies, member) }
+}
+
+spec fn Chart.has_every_holder(self, companies: [CompanyId], company: CompanyId) -> Bool {
   stakes = @stakes.get(company) else return true
   every stake in stakes {
     if stake.holder is :company(holder) { companies.has(holder) }
@@ -186,9 +204,18 @@ pub fn Chart.untraced(self, company: CompanyId) -> Percent? {
   stakes.first_where(stake => stake.holder == :untraced)?.share
 }
 
+// Every share has a known holder, in the company and in each one that's above it.
+pub spec fn Chart.is_traced(self, company: CompanyId) -> Bool {
+  opaque
+
+  any above: List<CompanyId> {
+    @has_all_above(above, company) and every member in above { @untraced(member) is none }
+  }
+}
+
 // Those in a company's lineage that have untraced shares, each with how many.
 pub fn Chart.incomplete_lineage(self, company: CompanyId) -> List<(CompanyId, Percent)> {
-  claim result.is_empty() == every member in @lineage(company) { @untraced(member) is none }
+  claim result.is_empty() == @is_traced(company)
 
   var found = List<(CompanyId, Percent)>()
   for member in @lineage(company) {

@@ -171,18 +171,21 @@ pub fn Directory.look_up(self, name: Name) -> List<Candidate> {
   found
 }
 
+pub spec fn Directory.are_identities(self, found: [Candidate], company: CompanyId) -> Bool {
+  found.first() == Candidate { company, likeness: :exact }
+    and (every it in found {
+      it == found[0] or (it.likeness == :similar and has_pair(@guesses, company, it.company))
+    })
+    and every other: CompanyId {
+      if has_pair(@guesses, company, other) {
+        found.has(Candidate { company: other, likeness: :similar })
+      }
+    }
+}
+
 // A party to a matter, and then any company that may be a second record of it.
 pub fn Directory.identities(self, company: CompanyId) -> List<Candidate> {
-  claim result.size > 0 and result[0] == Candidate { company, likeness: :exact }
-  claim every it in result {
-    it == result[0] or (it.likeness == :similar and has_pair(@guesses, company, it.company))
-  }
-
-  claim every other: CompanyId {
-    if has_pair(@guesses, company, other) {
-      result.has(Candidate { company: other, likeness: :similar })
-    }
-  }
+  claim @are_identities(result, company)
 
   others = @lookalikes.from(company)
   [Candidate { company, likeness: :exact }]

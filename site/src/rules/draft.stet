@@ -1,6 +1,5 @@
 // A deal that someone is still filling in.
 import time { Date }
-import ./families { Families }
 import ./ledger { CompanyId, Holder, Stake, Transfer }
 import ./outline { parent_of }
 import ./paths
@@ -49,7 +48,7 @@ fn DealDraft.stakes(self, register: Register, day: Date) -> List<Stake> {
 // A subsidiary's parent sells all that its group has. A company with no parent is bought from its
 // outside holders, or from everyone if that wouldn't give control.
 fn DealDraft.usual_sale(self, register: Register, day: Date) -> List<Stake> {
-  families = Families(register.chart_on(day), register.policy)
+  families = register.families_on(day)
   if parent_of(families, @company) is some(parent) {
     return paths.step(families, parent, @company).stakes
   }

@@ -4,6 +4,7 @@ import text_search
 import time { Date }
 import ./chart { Chart }
 import ./decision { Decision, Facts }
+import ./families { Families }
 import ./ledger { CompanyId, Holder, Ledger, Stake, Transfer }
 import ./matter { Matter, MatterId, Side }
 import ./names { Name }
@@ -112,6 +113,14 @@ pub fn Register.chart_on(self, day: Date) -> Chart {
   for id, company in @companies { stakes[id] = company.ledger.stakes_on(day) }
 
   Chart(stakes)
+}
+
+// Names play no part in the recorded stakes, and so none in the control that follows from them.
+pub fn Register.families_on(self, day: Date) -> Families {
+  claim identical(result.chart.value, @chart_on(day))
+  claim result.policy == @policy and result.guess is none
+
+  Families(@chart_on(day), @policy)
 }
 
 // The company is on this side of a matter that counts on this day.

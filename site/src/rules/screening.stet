@@ -192,7 +192,7 @@ fn every_clash(families: Families, client: Party, opponent: Party) -> List<Clash
 // Every share is accounted for, in the party and in each company above it.
 pub spec fn is_traced(chart: Chart, party: Party) -> Bool {
   every candidate in party.candidates {
-    not candidate.is_sure() or chart.incomplete_lineage(candidate.company).is_empty()
+    not candidate.is_sure() or chart.is_traced(candidate.company)
   }
 }
 

@@ -2,6 +2,7 @@
 import time { Date }
 import ./directory { Candidate, Directory }
 import ./families { Families }
+import ./guess { Guess }
 import ./guessed_ties { IfSame }
 import ./ledger { CompanyId }
 import ./links { Links }
@@ -38,7 +39,7 @@ pub spec fn Party.is_from(
     and register.is_party(company, side, day)
     and @is_past == not register.is_current(company, side, day)
     and @name == register.name_of(company)
-    and @candidates == directory.identities(company)
+    and directory.are_identities(@candidates, company)
 }
 
 // `families` are as recorded, and `supposed` has them under each guess in turn.
@@ -56,21 +57,48 @@ pub spec fn Snapshot.may_be_tied(self, a: CompanyId, b: CompanyId) -> Bool {
   @families.are_tied(a, b) or any it in @supposed { it.are_tied(a, b) }
 }
 
-pub fn Snapshot.new(register: Register, directory: Directory, day: Date) -> Snapshot {
-  // No tie that a guess would make is missed.
-  claim every guess in directory.guesses {
-    every a: CompanyId {
-      every b: CompanyId {
-        result.may_be_tied(a, b) or not IfSame { recorded: result.families, guess }.ties(a, b)
-      }
+// No tie that a guess would make is missed, and none is made up.
+pub spec fn Snapshot.has_ties_of(self, guesses: [Guess]) -> Bool {
+  opaque
+
+  every a: CompanyId {
+    every b: CompanyId {
+      @may_be_tied(a, b)
+        == (@families.are_tied(a, b)
+          or any guess in guesses { IfSame { recorded: @families, guess }.ties(a, b) })
     }
   }
+}
 
-  // Names play no part in the recorded stakes, and so none in the control that follows from them.
-  claim identical(result.families.chart.value, register.chart_on(day))
-    and result.families.policy == register.policy
+// Nobody is left out, and nobody else is there.
+pub spec fn are_parties(
+  parties: [Party],
+  register: Register,
+  directory: Directory,
+  day: Date,
+  side: Side,
+) -> Bool {
+  opaque
 
-  families = Families(register.chart_on(day), register.policy)
+  (every party in parties { party.is_from(register, directory, day, side) })
+    and every company: CompanyId {
+      if register.is_party(company, side, day) { parties.any(it => it.company() == company) }
+    }
+}
+
+pub spec fn Snapshot.is_from(self, register: Register, directory: Directory, day: Date) -> Bool {
+  @day == day
+    and register.families_on(day) returns _
+    and identical(@families, register.families_on(day))
+    and @has_ties_of(directory.guesses)
+    and are_parties(@clients, register, directory, day, :client)
+    and are_parties(@opponents, register, directory, day, :opponent)
+}
+
+pub fn Snapshot.new(register: Register, directory: Directory, day: Date) -> Snapshot {
+  claim result.is_from(register, directory, day)
+
+  families = register.families_on(day)
   Snapshot {
     day,
     supposed: directory.guesses.map(guess => families.supposing(guess)),
@@ -81,12 +109,7 @@ pub fn Snapshot.new(register: Register, directory: Directory, day: Date) -> Snap
 }
 
 fn parties_on(register: Register, directory: Directory, day: Date, side: Side) -> List<Party> {
-  // Nobody is left out, and nobody else is there.
-  claim every company: CompanyId {
-    if register.is_party(company, side, day) { result.any(it => it.company() == company) }
-  }
-
-  claim every party in result { party.is_from(register, directory, day, side) }
+  claim are_parties(result, register, directory, day, side)
 
   matters_of = matters_by_party(register, day, side)
   companies = matters_of.sources()
