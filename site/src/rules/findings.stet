@@ -3,6 +3,7 @@ import time { Date }
 import ./directory { Candidate }
 import ./families { Families, Tie }
 import ./ledger { CompanyId }
+import ./meaning { AsOf }
 import ./paths { OwnershipPath }
 import ./percent { Percent }
 import ./snapshot { Party, Snapshot }
@@ -67,6 +68,25 @@ pub fn Finding.is_conflict(self) -> Bool { @issue is :clash(clash) and clash.is_
 
 pub fn Finding.is_clash_of(self, company: CompanyId) -> Bool {
   @issue is :clash(it) and (it.client.is_company(company) or it.opponent.is_company(company))
+}
+
+// It's about these two parties to the firm's matters.
+pub spec fn Finding.is_between(self, client: CompanyId, opponent: CompanyId) -> Bool {
+  @issue is :clash(it) and it.client.company() == client and it.opponent.company() == opponent
+}
+
+// A clash is between two parties that may be tied, and is a conflict exactly when the rules say so.
+pub spec fn Finding.is_true_of(self, firm: AsOf) -> Bool {
+  opaque
+
+  if @day != firm.day { return false }
+  :clash(clash) = @issue else return @issue is :gap(_) and firm.has_untraced_party()
+  clash.client.company() is some(client)
+    and clash.opponent.company() is some(opponent)
+    and firm.is_clash(client, opponent)
+    and clash.is_conflict() == firm.is_conflict(client, opponent)
+    and firm.register.is_name_of(client, clash.client.name)
+    and firm.register.is_name_of(opponent, clash.opponent.name)
 }
 
 pub fn verdict(findings: [Finding]) -> Verdict {

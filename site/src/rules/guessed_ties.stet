@@ -107,6 +107,19 @@ pub spec fn IfSame.is_regrouped_in(self, groups: Map<CompanyId, Group>) -> Bool 
   }
 }
 
+pub proof fn order_is_ignored(recorded: Families, guess: Guess, a: CompanyId, b: CompanyId) {
+  spec same = IfSame { recorded, guess }
+  spec swapped = IfSame { recorded, guess: Guess { first: guess.second, second: guess.first } }
+  claim same.ties(a, b) == swapped.ties(a, b)
+
+  prove every head: CompanyId {
+    every company: CompanyId {
+      same.controls(head, company) == swapped.controls(head, company)
+        and same.holds(head, company) == swapped.holds(head, company)
+    }
+  }
+}
+
 pub proof fn no_tie_is_missed(same: IfSame, supposed: Families, top: CompanyId) {
   require same.recorded.guess is none
   require same.stays_under(top) or same.is_regrouped_in(supposed.groups)

@@ -3,8 +3,7 @@ import time { Date }
 import ./directory { Directory }
 import ./findings { Finding, Gap, Verdict, add_new, is_covered }
 import ./register { Deal, Register }
-import ./screening { screen }
-import ./snapshot { Snapshot }
+import ./screening { findings_on }
 
 // A deal that completes on `day`, and the register as it would be with that deal in it.
 pub data Trial { deal: Deal, day: Date, after: Register }
@@ -18,8 +17,8 @@ data Comparison { without_deal: List<Finding>, with_deal: List<Finding> }
 // A deal may only do harm once a later one completes or a matter opens, so those days count too.
 pub fn Impact.new(before: Register, directory: Directory, trial: Trial) -> Impact {
   days = trial.after.days_from(trial.day).map(day => Comparison {
-    without_deal: screen(Snapshot(before, directory, day)),
-    with_deal: screen(Snapshot(trial.after, directory, day)),
+    without_deal: findings_on(before, directory, day),
+    with_deal: findings_on(trial.after, directory, day),
   })
 
   raised = (days[0].weakened() + newly_raised(days)).sorted_by(it => not it.is_conflict())

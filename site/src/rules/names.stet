@@ -28,7 +28,7 @@ pub fn Name.new(text: Str) -> Name {
 pub spec fn Name.is_written(self, text: Str) -> Bool {
   opaque
 
-  Name(text) returns _ and Name(text) == self
+  text.size <= Size.max_items() and Name(text) returns _ and Name(text) == self
 }
 
 // Only case and spacing are ignored. "Acme Ltd" and "Acme Inc" may well be two companies.

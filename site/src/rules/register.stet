@@ -60,6 +60,10 @@ pub fn Register.name_of(self, id: CompanyId) -> Text {
   @companies.get(id)?.name else "Unlisted company {id}"
 }
 
+pub spec fn Register.is_name_of(self, id: CompanyId, name: Str) -> Bool {
+  if @companies.get(id) is some(company) { company.name == name } else { true }
+}
+
 pub fn Register.find(self, name: Str) -> CompanyId? {
   wanted = names.identity_of(name)
   for id, company in @companies {

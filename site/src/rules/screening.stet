@@ -1,17 +1,112 @@
 // Sets clients against opponents, and looks above both for ownership that's incomplete.
+import time { Date }
 import ./chart { Chart }
+import ./directory { Directory }
 import ./families { Families }
-import ./findings { Clash, Finding, Gap, Issue }
+import ./findings { Clash, Finding, Gap, Issue, verdict }
 import ./ledger { CompanyId }
+import ./meaning { AsOf }
 import ./paths
 import ./percent { Percent }
+import ./proofs/screening_lemmas { screening_agrees }
+import ./register { Register }
 import ./snapshot { Party, Snapshot }
+
+pub fn findings_on(register: Register, directory: Directory, day: Date) -> List<Finding> {
+  claim if directory.is_from(register) { are_findings_of(result, AsOf { register, day }) }
+
+  screen(Snapshot(register, directory, day))
+}
 
 // All that the firm's own matters raise on one day, with the conflicts first.
 pub fn screen(snapshot: Snapshot) -> List<Finding> {
-  issues = clashes(snapshot, snapshot.clients, snapshot.opponents)
-    + gaps(snapshot.families.chart, snapshot.clients + snapshot.opponents)
-  issues.map(issue => Finding { day: snapshot.day, issue }).sorted_by(it => not it.is_conflict())
+  claim every firm: AsOf {
+    every directory: Directory {
+      if snapshot.shows(firm, directory) { are_findings_of(result, firm) }
+    }
+  }
+
+  claim every it in result { has_cause(it.issue, snapshot) }
+
+  found = unsorted_findings(snapshot).sorted_by(it => not it.is_conflict())
+  prove misses_nothing(found, snapshot)
+  prove every it in found { it.day == snapshot.day and has_cause(it.issue, snapshot) }
+  prove every firm: AsOf {
+    every directory: Directory {
+      if snapshot.shows(firm, directory) { are_findings_of(found, firm) }
+    }
+  } by {
+    screening_agrees(firm, snapshot, directory, found)
+  }
+
+  found
+}
+
+fn unsorted_findings(now: Snapshot) -> List<Finding> {
+  claim misses_nothing(result, now)
+  claim every it in result { it.day == now.day and has_cause(it.issue, now) }
+
+  issues =
+    clashes(now, now.clients, now.opponents) + gaps(now.families.chart, now.clients + now.opponents)
+  prove every issue in issues { has_cause(issue, now) }
+  issues.map(issue => Finding { day: now.day, issue })
+}
+
+// Each finding is true, no pair that clashes is missed, and there's a gap if any party is untraced.
+pub spec fn are_findings_of(found: [Finding], firm: AsOf) -> Bool {
+  opaque
+
+  (every it in found { it.is_true_of(firm) })
+    and (found.any(it => it.issue is :gap(_)) or not firm.has_untraced_party())
+    and every client: CompanyId {
+      every opponent: CompanyId {
+        if firm.is_clash(client, opponent) { found.any(it => it.is_between(client, opponent)) }
+      }
+    }
+}
+
+// So the Conflicts tab's verdict is the one that README.md's table gives.
+pub proof fn verdict_follows_the_register(found: [Finding], firm: AsOf) {
+  require are_findings_of(found, firm)
+  claim (verdict(found) == :conflict) == firm.has_conflict()
+  claim (verdict(found) == :clear) == not (firm.has_clash() or firm.has_untraced_party())
+}
+
+pub spec fn misses_nothing(found: [Finding], now: Snapshot) -> Bool {
+  (every client in now.clients {
+    every opponent in now.opponents {
+      stay_apart(now, client, opponent) or found.any(it => lists(it.issue, client, opponent))
+    }
+  }) and (are_all_traced(now) or found.any(it => it.issue is :gap(_)))
+}
+
+pub spec fn has_cause(issue: Issue, now: Snapshot) -> Bool {
+  is_clash_among(issue, now, now.clients, now.opponents)
+    or (issue is :gap(_) and not are_all_traced(now))
+}
+
+pub spec fn are_all_traced(now: Snapshot) -> Bool {
+  opaque
+
+  (every it in now.clients { is_traced(now.families.chart, it) })
+    and every it in now.opponents { is_traced(now.families.chart, it) }
+}
+
+// It's about two of these parties that may be tied, and has the right level and true paths.
+pub spec fn is_clash_among(
+  issue: Issue,
+  now: Snapshot,
+  clients: [Party],
+  opponents: [Party],
+) -> Bool {
+  opaque
+
+  issue is :clash(it)
+    and clients.has(it.client)
+    and opponents.has(it.opponent)
+    and not stay_apart(now, it.client, it.opponent)
+    and it.is_conflict() == are_in_conflict(now.families, it.client, it.opponent)
+    and it.has_true_paths(now)
 }
 
 // There's no tie between any two companies that these parties might be.
@@ -23,12 +118,16 @@ spec fn are_apart(families: Families, client: Party, opponent: Party) -> Bool {
 
 // Nor is there one under any guess.
 pub spec fn stay_apart(now: Snapshot, client: Party, opponent: Party) -> Bool {
+  opaque
+
   every ours in client.candidates {
     every theirs in opponent.candidates { not now.may_be_tied(ours.company, theirs.company) }
   }
 }
 
 pub spec fn are_in_conflict(families: Families, client: Party, opponent: Party) -> Bool {
+  opaque
+
   not client.is_past and any ours in client.candidates {
     any theirs in opponent.candidates {
       ours.is_sure() and theirs.is_sure() and families.are_family(ours.company, theirs.company)
@@ -71,9 +170,7 @@ pub fn clashes(now: Snapshot, clients: [Party], opponents: [Party]) -> List<Issu
     }
   }
 
-  claim every issue in result {
-    if issue is :clash(it) { it.has_true_paths(now) }
-  }
+  claim every issue in result { is_clash_among(issue, now, clients, opponents) }
 
   // Few guesses bear on any one party, so each pair is only tried under those that bear on both.
   by_opponent = opponents.map(it => guesses_about(now, it))
@@ -198,6 +295,7 @@ pub spec fn is_traced(chart: Chart, party: Party) -> Bool {
 
 pub fn gaps(chart: Chart, parties: [Party]) -> List<Issue> {
   claim result.is_empty() == every party in parties { is_traced(chart, party) }
+  claim every issue in result { issue is :gap(_) }
 
   var found = List<Issue>()
   for party in parties {

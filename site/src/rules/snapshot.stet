@@ -7,6 +7,7 @@ import ./guessed_ties { IfSame }
 import ./ledger { CompanyId }
 import ./links { Links }
 import ./matter { MatterId, Side, counts }
+import ./meaning { AsOf }
 import ./register { Register }
 
 // A party to a proposed matter has no `matters` yet. A past one is a client whose matters have all
@@ -38,7 +39,7 @@ pub spec fn Party.is_from(
   @company() is some(company)
     and register.is_party(company, side, day)
     and @is_past == not register.is_current(company, side, day)
-    and @name == register.name_of(company)
+    and register.is_name_of(company, @name)
     and directory.are_identities(@candidates, company)
 }
 
@@ -93,6 +94,10 @@ pub spec fn Snapshot.is_from(self, register: Register, directory: Directory, day
     and @has_ties_of(directory.guesses)
     and are_parties(@clients, register, directory, day, :client)
     and are_parties(@opponents, register, directory, day, :opponent)
+}
+
+pub spec fn Snapshot.shows(self, firm: AsOf, directory: Directory) -> Bool {
+  directory.is_from(firm.register) and @is_from(firm.register, directory, firm.day)
 }
 
 pub fn Snapshot.new(register: Register, directory: Directory, day: Date) -> Snapshot {

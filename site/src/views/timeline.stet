@@ -3,8 +3,7 @@ import icons { Icon }
 import locale
 import time { Date }
 import ../rules/findings { verdict }
-import ../rules/screening { screen }
-import ../rules/snapshot { Snapshot }
+import ../rules/screening { findings_on }
 import ../state/firm
 import ./words
 
@@ -54,7 +53,7 @@ view DayField() {
 }
 
 view Stop(day: Date, is_current: Bool) {
-  live found = screen(Snapshot(firm.register, firm.directory, day))
+  live found = findings_on(firm.register, firm.directory, day)
   live conflicts = @found.count(it => it.is_conflict())
   live events = words.events(firm.register, day)
   live tip = "{(@events[..min(@events.size, 3)] + [words.tally(@found)]).join(". ")}."

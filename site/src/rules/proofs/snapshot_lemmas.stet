@@ -1,0 +1,65 @@
+// A snapshot's ties and gaps are those of the register that it was made from.
+import ../directory { Directory, has_pair }
+import ../guess { Guess }
+import ../guessed_ties { IfSame, order_is_ignored }
+import ../ledger { CompanyId }
+import ../meaning { AsOf }
+import ../screening { are_all_traced, are_in_conflict, is_traced, stay_apart }
+import ../snapshot { Party, Snapshot }
+
+proof fn ties_agree(firm: AsOf, now: Snapshot, directory: Directory, a: CompanyId, b: CompanyId) {
+  require now.shows(firm, directory)
+  claim now.may_be_tied(a, b) == firm.has_tie(a, b)
+
+  prove every guess: Guess {
+    if has_pair(directory.guesses, guess.first, guess.second)
+        and IfSame { recorded: now.families, guess }.ties(a, b) {
+      now.may_be_tied(a, b)
+    }
+  } by {
+    order_is_ignored(now.families, guess, a, b)
+  }
+
+  prove every guess in directory.guesses { firm.register.are_namesakes(guess.first, guess.second) }
+}
+
+pub proof fn pairs_agree(
+  firm: AsOf,
+  now: Snapshot,
+  directory: Directory,
+  client: Party,
+  opponent: Party,
+  ours: CompanyId,
+  theirs: CompanyId,
+) {
+  require now.shows(firm, directory)
+  require directory.are_identities(client.candidates, ours)
+  require directory.are_identities(opponent.candidates, theirs)
+  claim stay_apart(now, client, opponent) == not firm.may_be_tied(ours, theirs)
+  claim are_in_conflict(now.families, client, opponent)
+    == (not client.is_past and firm.are_family(ours, theirs))
+
+  candidates_agree(firm, directory, client, ours)
+  candidates_agree(firm, directory, opponent, theirs)
+  prove every a: CompanyId {
+    every b: CompanyId { now.may_be_tied(a, b) == firm.has_tie(a, b) }
+  } by {
+    ties_agree(firm, now, directory, a, b)
+  }
+}
+
+proof fn candidates_agree(firm: AsOf, directory: Directory, party: Party, company: CompanyId) {
+  require directory.is_from(firm.register) and directory.are_identities(party.candidates, company)
+  claim every other: CompanyId {
+    firm.may_be(company, other) == party.candidates.any(it => it.company == other)
+  }
+}
+
+pub proof fn gaps_agree(firm: AsOf, now: Snapshot, directory: Directory) {
+  require now.shows(firm, directory)
+  claim are_all_traced(now) == not firm.has_untraced_party()
+
+  prove every it in now.clients + now.opponents {
+    it.company() is some(company) and is_traced(now.families.chart, it) == firm.is_traced(company)
+  }
+}
