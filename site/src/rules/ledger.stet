@@ -89,22 +89,66 @@ pub fn Ledger.stakes_on(self, day: Date) -> List<Stake> {
     every i in 0..j { result[i].holder != result[j].holder }
   }
 
+  // The day only matters by which transfers it includes.
+  claim stakes_after(@done_by(day)) returns _ and result == stakes_after(@done_by(day))
+
+  stakes = stakes_after(@done_by(day))
+  prove every stake in stakes {
+    stake.share.units == balance(@transfers, stake.holder, day) and stake.share > 0
+  } by {
+    later_transfers_are_ignored(@transfers, stake.holder, day)
+    never_short(@transfers, stake.holder, day)
+  }
+
+  stakes
+}
+
+fn Ledger.done_by(self, day: Date) -> List<Transfer> { @transfers.filter(it => it.day <= day) }
+
+fn stakes_after(transfers: [Transfer]) -> List<Stake> {
+  claim result.sum(stake => stake.share) == 100
+  claim every stake in result {
+    stake.share != 0 and stake.share.units == last_balance(transfers, stake.holder)
+  }
+
+  claim every j in 0..result.size {
+    every i in 0..j { result[i].holder != result[j].holder }
+  }
+
   var held = Map<Holder, Percent>()
   held[:untraced] = 100
-  for at, transfer in @transfers {
+  for at, transfer in transfers {
     invariant held.values().sum() == 100
     invariant every holder: Holder {
-      (held.get(holder) else 0).units == balance(@transfers[..at], holder, day)
+      (held.get(holder) else 0).units == last_balance(transfers[..at], holder)
     }
 
-    if transfer.day > day { continue }
     held.get_or_insert(transfer.seller, 0) -= transfer.share
     held.get_or_insert(transfer.buyer, 0) += transfer.share
   }
 
-  prove every holder, share in held { share >= 0 } by { never_short(@transfers, holder, day) }
-
   held.map((holder, share) => Stake { holder, share }).filter(stake => stake.share != 0)
+}
+
+spec fn last_balance(transfers: [Transfer], holder: Holder) -> Int {
+  opening = if holder == :untraced { 10_000 } else { 0 }
+  opening + transfers.sum(transfer => transfer.effect(holder, transfer.day))
+}
+
+proof fn later_transfers_are_ignored(transfers: [Transfer], holder: Holder, day: Date) {
+  claim last_balance(transfers.filter(it => it.day <= day), holder)
+    == balance(transfers, holder, day)
+
+  if transfers.size > 0 {
+    later_transfers_are_ignored(transfers[..transfers.size - 1], holder, day)
+  }
+}
+
+pub proof fn Ledger.stakes_stay(self, from: Date, to: Date) {
+  require every it in @transfers { (it.day <= from) == (it.day <= to) }
+  claim @stakes_on(from) == @stakes_on(to)
+
+  prove @transfers.filter(it => it.day <= from) == @transfers.filter(it => it.day <= to)
 }
 
 // A stake only falls on the day of a sale, so testing those days covers every other.

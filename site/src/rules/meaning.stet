@@ -101,3 +101,26 @@ pub spec fn AsOf.has_untraced_party(self) -> Bool {
     (@is_client(party) or @is_opponent(party)) and not @is_traced(party)
   }
 }
+
+// Ownership is as it was on an earlier day, and nobody has become a party since.
+pub spec fn AsOf.adds_nothing_to(self, earlier: AsOf) -> Bool {
+  opaque
+
+  @has_ownership_of(earlier) and every company: CompanyId {
+    @is_current_client(company) == earlier.is_current_client(company)
+      and @is_opponent(company) == earlier.is_opponent(company)
+      and (earlier.is_client(company) or not @is_client(company))
+  }
+}
+
+pub spec fn AsOf.has_ownership_of(self, other: AsOf) -> Bool {
+  opaque
+
+  (every company: CompanyId { @is_traced(company) == other.is_traced(company) })
+    and every a: CompanyId {
+      every b: CompanyId {
+        @are_family(a, b) == other.are_family(a, b)
+          and @may_be_tied(a, b) == other.may_be_tied(a, b)
+      }
+    }
+}

@@ -113,10 +113,19 @@ pub fn Register.chart_on(self, day: Date) -> Chart {
     stakes.sum(stake => stake.share) == 100 and every stake in stakes { stake.share > 0 }
   }
 
+  Chart(@stakes_on(day))
+}
+
+pub fn Register.stakes_on(self, day: Date) -> Map<CompanyId, List<Stake>> {
+  claim result.keys() == @companies.keys()
+  claim every id, company in @companies {
+    company.ledger.stakes_on(day) returns _ and result.get(id) == company.ledger.stakes_on(day)
+  }
+
   var stakes = Map<CompanyId, List<Stake>>()
   for id, company in @companies { stakes[id] = company.ledger.stakes_on(day) }
 
-  Chart(stakes)
+  stakes
 }
 
 // Names play no part in the recorded stakes, and so none in the control that follows from them.
@@ -243,23 +252,71 @@ pub fn Register.decision_on(self, facts: Facts) -> Decision? {
   @decisions.last_where(it => it.applies_to(facts))
 }
 
-// The days of every deal, and those on which a matter opens or closes, in order.
+// A deal completes on this day, or a matter opens or closes.
+pub spec fn Register.is_eventful(self, day: Date) -> Bool {
+  opaque
+
+  (any _, company in @companies { company.ledger.transfers.any(it => it.day == day) })
+    or any _, matter in @matters { matter.opened == day or matter.closed == day }
+}
+
+// They're in order.
 pub fn Register.eventful_days(self) -> List<Date> {
-  var days = Set<Date>()
-  for _, company in @companies {
-    for transfer in company.ledger.transfers { days.add(transfer.day) }
+  claim every day: Date {
+    if @is_eventful(day) { result.has(day) }
   }
 
+  var days = Set<Date>()
+  for _, company in @companies {
+    invariant every id, done in @companies {
+      _rest.has(id) or every it in done.ledger.transfers { days.has(it.day) }
+    }
+
+    add_days(edit days, company.ledger.transfers)
+  }
+
+  spec of_deals = days
   for _, matter in @matters {
+    invariant every day in of_deals { days.has(day) }
+    invariant every id, done in @matters {
+      _rest.has(id) or (days.has(done.opened) and days.has(done.closed else done.opened))
+    }
+
     days.add(matter.opened)
     if matter.closed is some(closed) { days.add(closed) }
+  }
+
+  prove every _, company in @companies {
+    every it in company.ledger.transfers { days.has(it.day) }
+  }
+
+  prove every day: Date {
+    if @is_eventful(day) { days.has(day) }
+  }
+
+  prove every day: Date {
+    if days.has(day) { days.keys().has(day) }
   }
 
   days.keys().sorted()
 }
 
+fn add_days(edit days: Set<Date>, transfers: [Transfer]) {
+  claim every day in old days { days.has(day) }
+  claim every transfer in transfers { days.has(transfer.day) }
+
+  for transfer in transfers { days.add(transfer.day) }
+}
+
+pub spec fn Register.are_days_from(self, days: [Date], start: Date) -> Bool {
+  days.first() == start and (every day in days { day >= start }) and every day: Date {
+    if day > start and @is_eventful(day) { days.has(day) }
+  }
+}
+
+// The days that a check has to look at. proofs/quiet_days shows that no other day adds anything.
 pub fn Register.days_from(self, start: Date) -> List<Date> {
-  claim result.first() == start
+  claim @are_days_from(result, start)
 
   [start] + @eventful_days().filter(day => day > start)
 }
