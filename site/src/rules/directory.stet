@@ -5,6 +5,8 @@ import ./links { Links }
 import ./names { Name }
 import ./register { Company, Register }
 
+part proofs/directory
+
 pub type Likeness = exact | former | similar
 pub data Candidate { key company: CompanyId, likeness: Likeness }
 
@@ -144,10 +146,24 @@ pub fn Entry.resembles(self, name: Name) -> Bool {
   @current.resembles(name) or @former.any(former => former.resembles(name))
 }
 
-fn Entry.likeness(self, name: Name) -> Likeness? {
+// `named` has the company whose current name this is, if there is one.
+fn Entry.likeness(self, name: Name, named: [Entry]) -> Likeness? {
   if @current.is_same(name) { return :exact }
   if @former.any(former => former.is_same(name)) { return :former }
-  if @resembles(name) { :similar } else { none }
+  if @resembles(name) or named.any(it => it.looks_like(self)) { :similar } else { none }
+}
+
+// They're just the companies that the name may mean, and each has the right likeness.
+pub spec fn are_candidates(found: [Candidate], register: Register, name: Name) -> Bool {
+  opaque
+
+  (every id: CompanyId {
+    found.any(it => it.company == id) == register.may_be_named(id, name)
+  })
+    and every it in found {
+      (it.likeness == :exact) == register.is_named(it.company, name)
+        and it.is_sure() == register.is_or_was_named(it.company, name)
+    }
 }
 
 pub fn Directory.look_up(self, name: Name) -> List<Candidate> {
@@ -158,14 +174,23 @@ pub fn Directory.look_up(self, name: Name) -> List<Candidate> {
     }
   }
 
-  named = @entries.find_where(entry => entry.current.is_same(name))
+  claim every register: Register {
+    if @is_from(register) { are_candidates(result, register, name) }
+  }
+
+  named = @entries.filter(entry => entry.current.is_same(name))
   var found = List<Candidate>()
   for entry in @entries {
-    if entry.likeness(name) is some(likeness) {
+    if entry.likeness(name, named) is some(likeness) {
       found.push(Candidate { company: entry.company, likeness })
-    } else if named is some(at) and @entries[at].looks_like(entry) {
-      found.push(Candidate { company: entry.company, likeness: :similar })
     }
+  }
+
+  prove are_matches(found, @entries, name, named)
+  prove every register: Register {
+    if @is_from(register) { are_candidates(found, register, name) }
+  } by {
+    matches_are_candidates(register, @entries, name, named, found)
   }
 
   found
@@ -190,48 +215,4 @@ pub fn Directory.identities(self, company: CompanyId) -> List<Candidate> {
   others = @lookalikes.from(company)
   [Candidate { company, likeness: :exact }]
     + others.map(other => Candidate { company: other, likeness: :similar })
-}
-
-proof fn pairs_are_namesakes(
-  register: Register,
-  entries: [Entry],
-  guesses: [Guess],
-  a: CompanyId,
-  b: CompanyId,
-) {
-  require are_entries_of(entries, register) and has_every_pair(guesses, entries)
-  require every guess in guesses { has_cause(guess, entries) }
-  claim has_pair(guesses, a, b) == register.are_namesakes(a, b)
-
-  prove every ours in entries {
-    every theirs in entries {
-      ours.looks_like(theirs) == register.are_namesakes(ours.company, theirs.company)
-    }
-  } by {
-    lookalikes_are_namesakes(register, ours, theirs)
-  }
-
-  register.namesakes_are_mutual(a, b)
-  if not register.are_namesakes(a, b) { return }
-  first = entries.find_where(it => it.company == a) else return
-  second = entries.find_where(it => it.company == b) else return
-  prove entries[first].looks_like(entries[second]) and entries[second].looks_like(entries[first])
-}
-
-proof fn lookalikes_are_namesakes(register: Register, a: Entry, b: Entry) {
-  require register.companies.has(a.company) and a.has_names_of(register.companies[a.company])
-  require register.companies.has(b.company) and b.has_names_of(register.companies[b.company])
-  claim a.looks_like(b) == register.are_namesakes(a.company, b.company)
-
-  entry_has_every_name(a, register.companies[a.company])
-  entry_has_every_name(b, register.companies[b.company])
-}
-
-proof fn entry_has_every_name(entry: Entry, company: Company) {
-  require entry.has_names_of(company)
-  claim every name: Name {
-    company.is_known_as(name) == (entry.current == name or entry.former.has(name))
-  }
-
-  claim every name: Name { entry.resembles(name) == company.has_name_like(name) }
 }

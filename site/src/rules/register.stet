@@ -95,6 +95,28 @@ pub spec fn Register.are_namesakes(self, a: CompanyId, b: CompanyId) -> Bool {
   }
 }
 
+// This is the company's current name, apart from case and spacing.
+pub spec fn Register.is_named(self, id: CompanyId, name: Name) -> Bool {
+  opaque
+
+  @companies.has(id) and any own: Name { own.is_written(@companies[id].name) and own.is_same(name) }
+}
+
+pub spec fn Register.is_or_was_named(self, id: CompanyId, name: Name) -> Bool {
+  opaque
+
+  @companies.has(id) and any own: Name { @companies[id].is_known_as(own) and own.is_same(name) }
+}
+
+// The company has had this name or one like it, or is a namesake of the one that has it now.
+pub spec fn Register.may_be_named(self, id: CompanyId, name: Name) -> Bool {
+  opaque
+
+  @is_or_was_named(id, name)
+    or (@companies.has(id) and @companies[id].has_name_like(name))
+    or any other: CompanyId { @is_named(other, name) and @are_namesakes(other, id) }
+}
+
 pub proof fn Register.namesakes_are_mutual(self, a: CompanyId, b: CompanyId) {
   claim @are_namesakes(a, b) == @are_namesakes(b, a)
 
