@@ -64,7 +64,13 @@ pub spec fn Clash.has_true_paths(self, now: Snapshot) -> Bool {
     })
 }
 
-pub fn Finding.is_conflict(self) -> Bool { @issue is :clash(clash) and clash.is_conflict() }
+pub fn Issue.is_conflict(self) -> Bool { self is :clash(clash) and clash.is_conflict() }
+
+pub fn Finding.is_conflict(self) -> Bool { @issue.is_conflict() }
+
+pub spec fn has_conflict(found: [Finding]) -> Bool {
+  any it in found { it.is_conflict() }
+}
 
 pub fn Finding.is_clash_of(self, company: CompanyId) -> Bool {
   @issue is :clash(it) and (it.client.is_company(company) or it.opponent.is_company(company))
@@ -91,7 +97,7 @@ pub spec fn Finding.is_true_of(self, firm: AsOf) -> Bool {
 
 pub fn verdict(findings: [Finding]) -> Verdict {
   claim (result == :clear) == findings.is_empty()
-  claim (result == :conflict) == any finding in findings { finding.is_conflict() }
+  claim (result == :conflict) == has_conflict(findings)
 
   if findings.is_empty() { return :clear }
   if findings.any(finding => finding.is_conflict()) { :conflict } else { :review }
@@ -138,6 +144,8 @@ pub fn add_new(edit found: List<Finding>, more: [Finding]) {
   claim found.is_empty() == ((old found).is_empty() and more.is_empty())
   claim every it in old found { found.has(it) }
   claim every it in more { found.has(it) or is_covered(it, found) }
+  claim every it in found { (old found).has(it) or more.has(it) }
+  claim has_conflict(found) == (has_conflict(old found) or has_conflict(more))
 
   for finding in more {
     if not is_covered(finding, found) { found.push(finding) }

@@ -54,6 +54,13 @@ pub spec fn AsOf.is_traced(self, company: CompanyId) -> Bool {
   not @has_families() or @register.families_on(@day).chart.is_traced(company)
 }
 
+// Untraced shares above either of them might belong to the other.
+pub spec fn AsOf.are_surely_apart(self, client: CompanyId, opponent: CompanyId) -> Bool {
+  opaque
+
+  not @may_be_tied(client, opponent) and @is_traced(client) and @is_traced(opponent)
+}
+
 // This includes a past client, until the look-back ends.
 pub spec fn AsOf.is_client(self, company: CompanyId) -> Bool {
   @register.is_party(company, :client, @day)

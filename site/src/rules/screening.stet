@@ -135,6 +135,14 @@ pub spec fn are_in_conflict(families: Families, client: Party, opponent: Party) 
   }
 }
 
+pub spec fn any_conflict(now: Snapshot, clients: [Party], opponents: [Party]) -> Bool {
+  opaque
+
+  any client in clients {
+    any opponent in opponents { are_in_conflict(now.families, client, opponent) }
+  }
+}
+
 pub spec fn reports(issue: Issue, client: Party, opponent: Party) -> Bool {
   issue is :clash(it) and it.is_conflict() and it.client == client and it.opponent == opponent
 }
@@ -170,6 +178,7 @@ pub fn clashes(now: Snapshot, clients: [Party], opponents: [Party]) -> List<Issu
     }
   }
 
+  claim result.any(it => it.is_conflict()) == any_conflict(now, clients, opponents)
   claim every issue in result { is_clash_among(issue, now, clients, opponents) }
 
   // Few guesses bear on any one party, so each pair is only tried under those that bear on both.

@@ -26,6 +26,10 @@ pub fn Party.is_company(self, company: CompanyId) -> Bool {
 // A party to one of the firm's matters is its own first candidate.
 pub spec fn Party.company(self) -> CompanyId? { @candidates.first()?.company }
 
+pub spec fn Party.is_surely(self, company: CompanyId) -> Bool {
+  any it in @candidates { it.company == company and it.is_sure() }
+}
+
 // It's a party by the register, and a past one exactly when none of its matters is open.
 pub spec fn Party.is_from(
   self,

@@ -7,7 +7,13 @@ import ../meaning { AsOf }
 import ../screening { are_all_traced, are_in_conflict, is_traced, stay_apart }
 import ../snapshot { Party, Snapshot }
 
-proof fn ties_agree(firm: AsOf, now: Snapshot, directory: Directory, a: CompanyId, b: CompanyId) {
+pub proof fn ties_agree(
+  firm: AsOf,
+  now: Snapshot,
+  directory: Directory,
+  a: CompanyId,
+  b: CompanyId,
+) {
   require now.shows(firm, directory)
   claim now.may_be_tied(a, b) == firm.has_tie(a, b)
 
@@ -48,7 +54,7 @@ pub proof fn pairs_agree(
   }
 }
 
-proof fn candidates_agree(firm: AsOf, directory: Directory, party: Party, company: CompanyId) {
+pub proof fn candidates_agree(firm: AsOf, directory: Directory, party: Party, company: CompanyId) {
   require directory.is_from(firm.register) and directory.are_identities(party.candidates, company)
   claim every other: CompanyId {
     firm.may_be(company, other) == party.candidates.any(it => it.company == other)
