@@ -9,10 +9,10 @@ Backup is Json { is_saved = true }
 
 pub fn write(register: Register) -> Text { json.encode(Backup { client_families: register }) }
 
-// Reading a Ledger tests its stakes. The rest is tested here, since a file may be edited by hand.
+// Reading a Register tests its claims. The rest is tested here, since a file may be edited by hand.
 pub fn read(text: Str) -> Register? {
   register = (try json.try_decode<Backup>(text)).client_families
-  if has_distinct_names(register) and lists_everyone(register) { register } else { none }
+  if has_distinct_names(register) and lists_every_buyer(register) { register } else { none }
 }
 
 fn has_distinct_names(register: Register) -> Bool {
@@ -20,12 +20,10 @@ fn has_distinct_names(register: Register) -> Bool {
   not identities.has("") and Set.of(identities).size == identities.size
 }
 
-fn lists_everyone(register: Register) -> Bool {
-  parties = register.matters.values().flat_map(matter => matter.clients + matter.opponents)
-  parties.all(id => register.companies.has(id))
-    and register.companies.all(
-      (id, it) => it.ledger.transfers.all(sale => can_hold(register, sale.buyer, id))
-    )
+fn lists_every_buyer(register: Register) -> Bool {
+  register.companies.all(
+    (id, it) => it.ledger.transfers.all(sale => can_hold(register, sale.buyer, id))
+  )
 }
 
 fn can_hold(register: Register, holder: Holder, company: CompanyId) -> Bool {

@@ -15,6 +15,7 @@ test "a file that's been edited to break a rule is refused" {
     ("60.25", "100.01"),
     (`"share":100.00`, `"share":60.24`),
     ("Birch", "ALDER"),
+    ("Birch", "Alder"),
     (`"company":1`, `"company":2`),
     (`"company":1`, `"company":7`),
     (`"opponents":[2]`, `"opponents":[7]`),

@@ -145,13 +145,7 @@ test "a proposed matter has the model's findings for every day from its first" (
 
 fn impact_of(firm: Firm, sale: Sale) -> Impact {
   before = register_for(firm)
-  trial = Trial {
-    deal: deal_for(sale),
-    day: date_of(sale.day),
-    after: register_for(firm.after(sale)),
-  }
-
-  Impact(before, Directory(before), trial)
+  Impact(before, Directory(before), Trial(before, deal_for(sale)))
 }
 
 // The pairs that are newly in conflict, or may be closer than they'd otherwise be.

@@ -177,7 +177,7 @@ test "a deal raises each pair that it may bring closer" (world: World) {
   last = holdings.last() else return
   earlier = World { ..world, holdings: holdings[..holdings.size - 1] }
   before = earlier.register()
-  trial = Trial { deal: deal_for(before, last), day: date(day), after: world.register() }
+  trial = Trial(before, deal_for(before, last))
   raised = clashes(before, Impact(before, Directory(before), trial).raised)
 
   expect raised.all(it => world.findings(clients, opponents).has(it))

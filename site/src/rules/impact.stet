@@ -2,11 +2,21 @@
 import time { Date }
 import ./directory { Directory }
 import ./findings { Finding, Gap, Verdict, add_new, is_covered }
-import ./register { Deal, Register }
+import ./register { Deal, Refusal, Register }
 import ./screening { findings_on }
 
 // A deal that completes on `day`, and the register as it would be with that deal in it.
-pub data Trial { deal: Deal, day: Date, after: Register }
+pub type Trial { pub readonly deal: Deal, pub readonly day: Date, pub readonly after: Register }
+  claim every transfer in @deal.transfers { transfer.day >= @day }
+
+pub fn Trial.new(before: Register, deal: Deal) -> Trial fails Refusal {
+  claim if succeeds { result.deal == deal and result.after.is_after(before, deal) }
+
+  first = deal.transfers.min_by(it => it.day) else panic("a deal has a transfer")
+  var after = copy before
+  after.record(deal)
+  Trial { deal, day: first.day, after }
+}
 
 // `doubts` are gaps in ownership that aren't new findings, but that could be hiding one.
 pub data Impact { raised: List<Finding>, ended: List<Finding>, doubts: List<Finding> }

@@ -9,10 +9,8 @@ fn firm() -> Register {
 }
 
 fn changes(before: Register, day: Str, seller: Str, buyer: Str, company: Str) -> List<Text> {
-  var after = copy before
   deal = sale(before, day, seller, buyer, 60, company)
-  after.record(deal)
-  impact = Impact(before, Directory(before), Trial { deal, day: date(day), after })
+  impact = Impact(before, Directory(before), Trial(before, deal))
   impact.raised.map(it => "{it.day} {briefly(before, it)}")
     + impact.ended.map(it => "ends {briefly(before, it)}")
     + impact.doubts.map(it => "doubt {briefly(before, it)}")
@@ -112,4 +110,11 @@ test "a point that rests on a guess isn't raised by another deal, and ends with 
     == ["2025-01-01 review Alder/Damson"]
   expect changes(register, "2025-01-01", "Parent Inc", "independent", "Birch")
     == ["ends review Alder/Birch"]
+}
+
+test "a deal is tried from its earliest transfer" {
+  late = sale(firm(), "2026-01-01", "independent", "Alder", 10, "Birch")
+  early = sale(firm(), "2025-01-01", "independent", "Alder", 60, "Birch")
+  deal = Deal { ..late, transfers: late.transfers + early.transfers }
+  expect Trial(firm(), deal).day == date("2025-01-01")
 }

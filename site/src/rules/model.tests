@@ -94,7 +94,7 @@ test "the conflicts on each day are the model's" (sales: List<Sale>, day: Day) {
 }
 
 test "a deal raises each conflict that there wouldn't be without it, once" (sales: List<Sale>) {
-  (after, accepted) = firm_after(sales)
+  (_, accepted) = firm_after(sales)
   last = accepted.last() else return
   (before, earlier) = firm_after(accepted[..accepted.size - 1])
 
@@ -105,7 +105,7 @@ test "a deal raises each conflict that there wouldn't be without it, once" (sale
     }
   }
 
-  trial = Trial { deal: deal_for(before, last), day: date("2025-01-0{last.day}"), after }
+  trial = Trial(before, deal_for(before, last))
   expect conflicts(before, Impact(before, Directory(before), trial).raised)
     == expected.keys().sorted()
 }

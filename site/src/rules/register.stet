@@ -50,6 +50,15 @@ pub type Register {
 }
   claim every id, _ in @companies { id < @next_id }
   claim every id, _ in @matters { id < @next_id }
+  // Findings tell parties apart by name, so two with one name could hide each other's conflicts.
+  // allow(slow-guard): The directory compares every pair of names too, and far more slowly.
+  claim every a, ours in @companies {
+    every b, theirs in @companies { a == b or ours.name != theirs.name }
+  }
+  claim every _, matter in @matters {
+    (every id in matter.clients { @companies.has(id) })
+      and every id in matter.opponents { @companies.has(id) }
+  }
 
 pub Register is Json
 
@@ -61,7 +70,7 @@ pub fn Register.name_of(self, id: CompanyId) -> Text {
 }
 
 pub spec fn Register.is_name_of(self, id: CompanyId, name: Str) -> Bool {
-  if @companies.get(id) is some(company) { company.name == name } else { true }
+  @companies.has(id) and @companies[id].name == name
 }
 
 pub fn Register.find(self, name: Str) -> CompanyId? {
@@ -191,9 +200,17 @@ pub fn Register.rename(edit self, id: CompanyId, name: Str, former_names: [Forme
 }
 
 fn Register.free_name(self, typed: Str, owner: CompanyId?) -> Text {
+  claim if succeeds {
+    every id, company in @companies { id == owner or company.name != result }
+  }
+
   name = names.tidy(typed)
   if name.is_empty() { fail Refusal.blank_name }
-  if @find(name) is some(other) and other != owner { fail Refusal.name_taken }
+  wanted = names.identity_of(name)
+  for id, company in @companies {
+    if id != owner and names.identity_of(company.name) == wanted { fail Refusal.name_taken }
+  }
+
   name
 }
 
@@ -216,8 +233,26 @@ pub fn Register.remove_company(edit self, id: CompanyId) {
   @companies.retain((other, _) => other != id)
 }
 
+// It's as it was before, but for the deal's transfers at the end of one company's ledger.
+pub spec fn Register.is_after(self, before: Register, deal: Deal) -> Bool {
+  opaque
+
+  identical(@matters, before.matters)
+    and @policy == before.policy
+    and @decisions == before.decisions
+    and @companies.has(deal.company)
+    and (every id, _ in @companies { before.companies.has(id) })
+    and every id, was in before.companies {
+      @companies.get(id) is some(now)
+        and now.name == was.name
+        and now.former_names == was.former_names
+        and now.ledger.transfers
+          == was.ledger.transfers + if id == deal.company { deal.transfers } else { [] }
+    }
+}
+
 pub fn Register.record(edit self, deal: Deal) {
-  claim if fails { identical(self, old self) }
+  claim if fails { identical(self, old self) } else { @is_after(old self, deal) }
 
   for transfer in deal.transfers {
     if transfer.buyer == :company(deal.company) { fail Refusal.own_shares }

@@ -19,9 +19,7 @@ pub live trial: Trial? = if @outcome is some(:ready(it)) { it } else { none }
 
 fn try_out(tried: DealDraft) -> Outcome {
   deal = tried.finish(@lots) catch reason { return :unfinished(reason) }
-  var after = copy firm.register
-  after.record(deal) catch refusal { return :refused(refusal) }
-  :ready(Trial { day: deal.transfers[0].day, deal, after })
+  :ready(Trial(firm.register, deal) catch refusal { return :refused(refusal) })
 }
 
 // Undo, an import or another tab may take the company away.
