@@ -3,7 +3,7 @@ import ./guess { Guess }
 import ./ledger { CompanyId }
 import ./links { Links }
 import ./names { Name }
-import ./register { Company, Register }
+import ./register { Company, Deal, Register }
 
 part proofs/directory
 
@@ -82,6 +82,22 @@ pub fn Directory.new(register: Register) -> Directory {
   }
 
   Directory { lookalikes: both_ways(guesses), entries, guesses }
+}
+
+// A deal changes no names, so one directory serves with it and without it.
+pub proof fn Directory.outlasts_deal(self, before: Register, deal: Deal, after: Register) {
+  require @is_from(before) and after.is_after(before, deal)
+  claim @is_from(after)
+
+  prove every id, company in before.companies {
+    every name: Name {
+      company.is_known_as(name) == after.companies[id].is_known_as(name)
+    }
+  }
+
+  prove every a: CompanyId {
+    every b: CompanyId { before.are_namesakes(a, b) == after.are_namesakes(a, b) }
+  }
 }
 
 fn entries_of(register: Register) -> List<Entry> {

@@ -72,6 +72,10 @@ pub spec fn has_conflict(found: [Finding]) -> Bool {
   any it in found { it.is_conflict() }
 }
 
+pub spec fn has_gap(found: [Finding]) -> Bool {
+  any it in found { it.issue is :gap(_) }
+}
+
 pub fn Finding.is_clash_of(self, company: CompanyId) -> Bool {
   @issue is :clash(it) and (it.client.is_company(company) or it.opponent.is_company(company))
 }

@@ -3,7 +3,7 @@ import time { Date }
 import ./chart { Chart }
 import ./directory { Directory }
 import ./families { Families }
-import ./findings { Clash, Finding, Gap, Issue, verdict }
+import ./findings { Clash, Finding, Gap, Issue, has_gap, verdict }
 import ./ledger { CompanyId }
 import ./meaning { AsOf }
 import ./paths
@@ -56,8 +56,9 @@ fn unsorted_findings(now: Snapshot) -> List<Finding> {
 pub spec fn are_findings_of(found: [Finding], firm: AsOf) -> Bool {
   opaque
 
-  (every it in found { it.is_true_of(firm) })
-    and (found.any(it => it.issue is :gap(_)) or not firm.has_untraced_party())
+  firm.has_families()
+    and (every it in found { it.is_true_of(firm) })
+    and (has_gap(found) or not firm.has_untraced_party())
     and every client: CompanyId {
       every opponent: CompanyId {
         if firm.is_clash(client, opponent) { found.any(it => it.is_between(client, opponent)) }
@@ -77,7 +78,7 @@ pub spec fn misses_nothing(found: [Finding], now: Snapshot) -> Bool {
     every opponent in now.opponents {
       stay_apart(now, client, opponent) or found.any(it => lists(it.issue, client, opponent))
     }
-  }) and (are_all_traced(now) or found.any(it => it.issue is :gap(_)))
+  }) and (are_all_traced(now) or has_gap(found))
 }
 
 pub spec fn has_cause(issue: Issue, now: Snapshot) -> Bool {
