@@ -89,15 +89,20 @@ pub fn Ledger.stakes_on(self, day: Date) -> List<Stake> {
     every i in 0..j { result[i].holder != result[j].holder }
   }
 
+  claim every holder: Holder {
+    balance(@transfers, holder, day) == 0 or result.any(it => it.holder == holder)
+  }
+
   // The day only matters by which transfers it includes.
   claim stakes_after(@done_by(day)) returns _ and result == stakes_after(@done_by(day))
 
   stakes = stakes_after(@done_by(day))
-  prove every stake in stakes {
-    stake.share.units == balance(@transfers, stake.holder, day) and stake.share > 0
+  prove every holder: Holder {
+    0 <= last_balance(@done_by(day), holder)
+      and last_balance(@done_by(day), holder) == balance(@transfers, holder, day)
   } by {
-    later_transfers_are_ignored(@transfers, stake.holder, day)
-    never_short(@transfers, stake.holder, day)
+    later_transfers_are_ignored(@transfers, holder, day)
+    never_short(@transfers, holder, day)
   }
 
   stakes
@@ -113,6 +118,10 @@ fn stakes_after(transfers: [Transfer]) -> List<Stake> {
 
   claim every j in 0..result.size {
     every i in 0..j { result[i].holder != result[j].holder }
+  }
+
+  claim every holder: Holder {
+    last_balance(transfers, holder) == 0 or result.any(it => it.holder == holder)
   }
 
   var held = Map<Holder, Percent>()

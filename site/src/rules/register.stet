@@ -191,6 +191,12 @@ pub fn Register.add_company(edit self, name: Str) -> CompanyId {
 }
 
 pub fn Register.rename(edit self, id: CompanyId, name: Str, former_names: [FormerName]) {
+  claim if fails { identical(self, old self) }
+  claim identical(self, Register { ..old self, companies: @companies })
+  claim every other, was in old @companies {
+    @companies.get(other) is some(now) and now.ledger == was.ledger and (other == id or now == was)
+  }
+
   new_name = @free_name(name, id)
   former = former_names.map(it => FormerName { ..it, name: names.tidy(it.name) })
   if former.any(it => it.name.is_empty()) { fail Refusal.blank_name }
@@ -267,6 +273,13 @@ pub fn Register.record(edit self, deal: Deal) {
 // Takes back a transfer that was recorded by mistake, unless a later one sells the same shares on.
 pub fn Register.strike(edit self, id: CompanyId, transfer: Transfer) {
   claim if fails { identical(self, old self) }
+  claim every other, was in old @companies { other == id or @companies.get(other) == was }
+  claim if succeeds {
+    is_permutation(
+      @companies[id].ledger.transfers + [transfer],
+      (old @companies)[id].ledger.transfers,
+    )
+  }
 
   transfers = @companies.get(id)?.ledger.transfers else fail Refusal.gone
   at = transfers.find(transfer) else fail Refusal.gone
@@ -279,6 +292,14 @@ fn ledger_of(transfers: [Transfer]) -> Ledger {
 
 // Adds a matter, or replaces the one that has this id.
 pub fn Register.save_matter(edit self, id: MatterId?, matter: Matter) {
+  claim if fails {
+    identical(self, old self)
+  } else {
+    @matters.get(id else old @next_id) is some(it) and it == Matter { ..matter, title: it.title }
+  }
+
+  claim every other, was in old @matters { other == id or @matters.get(other) == was }
+
   saved = Matter { ..matter, title: names.tidy(matter.title) }
   if saved.title.is_empty() { fail Refusal.blank_title }
   if saved.clients.is_empty() { fail Refusal.no_client }
@@ -300,6 +321,9 @@ pub fn Register.remove_matter(edit self, id: MatterId) {
 }
 
 pub fn Register.decide(edit self, decision: Decision) {
+  // So it changes nothing that a verdict follows from.
+  claim identical(self, Register { ..old self, decisions: @decisions })
+
   if names.tidy(decision.lawyer).is_empty() { fail Refusal.blank_name }
   @decisions.push(decision)
 }
