@@ -217,11 +217,14 @@ pub spec fn Chart.is_traced(self, company: CompanyId) -> Bool {
 pub fn Chart.incomplete_lineage(self, company: CompanyId) -> List<(CompanyId, Percent)> {
   claim result.is_empty() == @is_traced(company)
 
+  above = @lineage(company)
   var found = List<(CompanyId, Percent)>()
-  for member in @lineage(company) {
+  for member in above {
     if @untraced(member) is some(share) { found.push((member, share)) }
   }
 
+  // The lineage is the list that `is_traced` asks for.
+  prove found.is_empty() == every member in above { @untraced(member) is none }
   found
 }
 

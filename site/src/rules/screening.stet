@@ -188,12 +188,18 @@ pub fn clashes(now: Snapshot, clients: [Party], opponents: [Party]) -> List<Issu
   for client in clients {
     ours = guesses_about(now, client).keys()
     for at, opponent in opponents {
-      guesses = ours.filter(it => by_opponent[at].has(it))
+      guesses = in_both(ours, by_opponent[at])
       if worst_clash(now, guesses, client, opponent) is some(clash) { found.push(:clash(clash)) }
     }
   }
 
   found
+}
+
+fn in_both(ours: [Int], theirs: Set<Int>) -> List<Int> {
+  claim every at: Int { result.has(at) == (ours.has(at) and theirs.has(at)) }
+
+  ours.filter(it => theirs.has(it))
 }
 
 // The positions in `now.supposed` of the guesses that bear on a party.

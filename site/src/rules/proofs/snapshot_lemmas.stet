@@ -3,9 +3,10 @@ import ../directory { Directory, has_pair }
 import ../guess { Guess }
 import ../guessed_ties { IfSame, order_is_ignored }
 import ../ledger { CompanyId }
+import ../matter { Side }
 import ../meaning { AsOf }
 import ../screening { are_all_traced, are_in_conflict, is_traced, stay_apart }
-import ../snapshot { Party, Snapshot }
+import ../snapshot { Party, Snapshot, are_parties }
 
 pub proof fn ties_agree(
   firm: AsOf,
@@ -65,7 +66,18 @@ pub proof fn gaps_agree(firm: AsOf, now: Snapshot, directory: Directory) {
   require now.shows(firm, directory)
   claim are_all_traced(now) == not firm.has_untraced_party()
 
-  prove every it in now.clients + now.opponents {
+  side_is_traced(firm, now, directory, now.clients, :client)
+  side_is_traced(firm, now, directory, now.opponents, :opponent)
+}
+
+proof fn side_is_traced(firm: AsOf, now: Snapshot, directory: Directory, own: [Party], side: Side) {
+  require are_parties(own, firm.register, directory, firm.day, side)
+  require every id: CompanyId { now.families.chart.is_traced(id) == firm.is_traced(id) }
+  claim (every it in own { is_traced(now.families.chart, it) }) == every id: CompanyId {
+    if firm.register.is_party(id, side, firm.day) { firm.is_traced(id) }
+  }
+
+  prove every it in own {
     it.company() is some(company) and is_traced(now.families.chart, it) == firm.is_traced(company)
   }
 }
