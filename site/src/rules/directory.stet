@@ -89,12 +89,6 @@ pub proof fn Directory.outlasts_deal(self, before: Register, deal: Deal, after: 
   require @is_from(before) and after.is_after(before, deal)
   claim @is_from(after)
 
-  prove every id, company in before.companies {
-    every name: Name {
-      company.is_known_as(name) == after.companies[id].is_known_as(name)
-    }
-  }
-
   prove every a: CompanyId {
     every b: CompanyId { before.are_namesakes(a, b) == after.are_namesakes(a, b) }
   }
@@ -131,11 +125,7 @@ fn both_ways(guesses: [Guess]) -> Links {
   }
 
   var links = Links()
-  for at, guess in guesses {
-    invariant every a: CompanyId {
-      every b: CompanyId { links.has(a, b) == has_pair(guesses[..at], a, b) }
-    }
-
+  for guess in guesses {
     links.add([guess.first], guess.second)
     links.add([guess.second], guess.first)
   }
@@ -202,7 +192,6 @@ pub fn Directory.look_up(self, name: Name) -> List<Candidate> {
     }
   }
 
-  prove are_matches(found, @entries, name, named)
   prove every register: Register {
     if @is_from(register) { are_candidates(found, register, name) }
   } by {

@@ -55,7 +55,7 @@ pub spec fn is_founded(
   }
 }
 
-pub spec fn follows_from(
+spec fn follows_from(
   chart: Chart,
   policy: Policy,
   guess: Guess?,
@@ -127,7 +127,6 @@ pub fn Families.supposing(self, guess: Guess) -> Families {
   if @head_over_all(guess, growing + investors) is some(top) {
     unchanged = @with_groups(guess, Map())
     proof no_tie_is_missed(same, unchanged, top)
-    proof no_tie_is_invented(same, unchanged)
     return unchanged
   }
 

@@ -1,7 +1,7 @@
 // What it means for a guess to tie two companies, and why `Families.supposing` finds just those
 // ties, though it leaves most groups out. The meaning only uses the chart and the thresholds.
 import ./chart { more_members_hold_more, total_held }
-import ./families { Families, Group, follows_from, is_founded, is_full }
+import ./families { Families, Group, is_founded, is_full }
 import ./guess { Guess }
 import ./ledger { CompanyId }
 
@@ -111,13 +111,6 @@ pub proof fn order_is_ignored(recorded: Families, guess: Guess, a: CompanyId, b:
   spec same = IfSame { recorded, guess }
   spec swapped = IfSame { recorded, guess: Guess { first: guess.second, second: guess.first } }
   claim same.ties(a, b) == swapped.ties(a, b)
-
-  prove every head: CompanyId {
-    every company: CompanyId {
-      same.controls(head, company) == swapped.controls(head, company)
-        and same.holds(head, company) == swapped.holds(head, company)
-    }
-  }
 }
 
 pub proof fn no_tie_is_missed(same: IfSame, supposed: Families, top: CompanyId) {
@@ -279,10 +272,7 @@ proof fn members_are_forced(
   if count <= 1 { return }
   members_are_forced(same, head, members, all, count - 1)
   (last, earlier) = (members[count - 1], members[..count - 1])
-  prove follows_from(same.recorded.chart, same.recorded.policy, same.guess, last, earlier)
   if same.recorded.chart.stakes.get(last) is some(stakes) {
     more_members_hold_more(stakes, earlier, all)
   }
-
-  prove all.has(last)
 }

@@ -70,7 +70,7 @@ spec fn Change.justifies(self, finding: Finding) -> Bool {
     })
 }
 
-// The rest are about every day from the deal's own, and not just those that are looked at.
+// This is about every day from the deal's own, and not just those that are looked at.
 spec fn Trial.raises(self, before: Register, raised: [Finding]) -> Bool {
   opaque
 
@@ -145,7 +145,6 @@ pub fn Impact.verdict(self) -> Verdict {
     }
   }
 
-  prove has_conflict(@raised + @doubts) == (has_conflict(@raised) or has_conflict(@doubts))
   findings.verdict(@raised + @doubts)
 }
 
@@ -187,10 +186,7 @@ fn raised_over(days: [Comparison]) -> List<Finding> {
   claim every day in days { day.is_covered_by(result) }
   claim every it in result { days.any(day => day.may_raise(it)) }
 
-  found = days[0].weakened() + newly_raised(days)
-  raised = found.sorted_by(it => not it.is_conflict())
-  prove every it in newly_raised(days) { raised.has(it) }
-  raised
+  (days[0].weakened() + newly_raised(days)).sorted_by(it => not it.is_conflict())
 }
 
 fn gaps_over(trial: Trial, days: [Comparison]) -> List<Finding> {
@@ -202,7 +198,6 @@ fn gaps_over(trial: Trial, days: [Comparison]) -> List<Finding> {
   var gaps = own_gap(trial)
   spec is_untraced = has_gap(gaps)
   for at, day in days {
-    invariant every it in gaps { it.issue is :gap(_) }
     invariant has_gap(gaps) == (is_untraced or any done in days[..at] { has_gap(done.with_deal) })
 
     add_new(edit gaps, day.with_deal.filter(it => it.issue is :gap(_)))

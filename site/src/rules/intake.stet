@@ -9,7 +9,7 @@ import ./names { Name }
 import ./proofs/quiet_days { is_quiet_since_latest, latest, quiet_days_add_nothing }
 import ./proofs/snapshot_lemmas { candidates_agree, ties_agree }
 import ./register { Register }
-import ./screening { any_conflict, are_in_conflict, clashes, gaps, is_traced, stay_apart }
+import ./screening { any_conflict, clashes, gaps, is_traced, stay_apart }
 import ./snapshot { Party, Snapshot, are_parties }
 
 part proofs/intake
@@ -126,7 +126,6 @@ fn check_days(
     now = Snapshot(register, directory, day)
     more = check_on(now, clients, opponents).map(issue => Finding { day, issue })
     spec firm = AsOf { register, day }
-    prove has_conflict(more) == has_conflict_in(now, clients, opponents)
     prove if directory.is_from(register) {
       more.is_empty() == proposal.is_clear(firm)
         and has_conflict(more) == proposal.is_conflict(firm)
@@ -153,9 +152,7 @@ fn party_named(directory: Directory, text: Str) -> Party {
     if directory.is_from(register) { is_named(result, register, text) }
   }
 
-  name = Name(text)
-  prove name.is_written(text)
-  Party { name: names.tidy(text), candidates: directory.look_up(name) }
+  Party { name: names.tidy(text), candidates: directory.look_up(Name(text)) }
 }
 
 // There's a party for each name.

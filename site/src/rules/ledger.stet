@@ -101,7 +101,6 @@ pub fn Ledger.stakes_on(self, day: Date) -> List<Stake> {
     0 <= last_balance(@done_by(day), holder)
       and last_balance(@done_by(day), holder) == balance(@transfers, holder, day)
   } by {
-    later_transfers_are_ignored(@transfers, holder, day)
     never_short(@transfers, holder, day)
   }
 
@@ -142,15 +141,6 @@ fn stakes_after(transfers: [Transfer]) -> List<Stake> {
 spec fn last_balance(transfers: [Transfer], holder: Holder) -> Int {
   opening = if holder == :untraced { 10_000 } else { 0 }
   opening + transfers.sum(transfer => transfer.effect(holder, transfer.day))
-}
-
-proof fn later_transfers_are_ignored(transfers: [Transfer], holder: Holder, day: Date) {
-  claim last_balance(transfers.filter(it => it.day <= day), holder)
-    == balance(transfers, holder, day)
-
-  if transfers.size > 0 {
-    later_transfers_are_ignored(transfers[..transfers.size - 1], holder, day)
-  }
 }
 
 pub proof fn Ledger.stakes_stay(self, from: Date, to: Date) {

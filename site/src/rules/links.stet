@@ -15,7 +15,6 @@ pub fn Links.sources(self) -> List<Int> {
     result.has(source) == any target: Int { @has(source, target) }
   }
 
-  prove every source, found in @targets { @has(source, found[0]) }
   @targets.keys()
 }
 

@@ -1,5 +1,5 @@
 // What README.md's table of verdicts means, in terms of the register alone. The claims of
-// `findings_on`, `check_matter` and `Impact.new` are written in these words.
+// `screen`, `check_matter` and `Impact.new` are written in these words.
 import time { Date }
 import ./guess { Guess }
 import ./guessed_ties { IfSame }

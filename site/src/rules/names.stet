@@ -118,7 +118,6 @@ proof fn slips_are_mutual(a: [Char], b: [Char], slips: Size) {
   claim is_within_slips(a, b, slips) == is_within_slips(b, a, slips)
 
   at = first_difference(a, b)
-  prove at == first_difference(b, a)
   if slips == 0 or at == a.size or at == b.size { return }
   slips_are_mutual(a[at + 1..], b[at + 1..], slips - 1)
   slips_are_mutual(a[at + 1..], b[at..], slips - 1)

@@ -184,6 +184,5 @@ fn minority_leg(families: Families, interest: Interest, company: CompanyId) -> L
 
   stake = step(families, interest.head, interest.through)
   prove is_full(families.chart, families.policy, families.groups[interest.head])
-  prove not stake.is_control and stake.total() >= families.policy.significant
   [stake] + leg(families, interest.through, company)
 }

@@ -29,8 +29,6 @@ pub fn screen(snapshot: Snapshot) -> List<Finding> {
   claim every it in result { has_cause(it.issue, snapshot) }
 
   found = unsorted_findings(snapshot).sorted_by(it => not it.is_conflict())
-  prove misses_nothing(found, snapshot)
-  prove every it in found { it.day == snapshot.day and has_cause(it.issue, snapshot) }
   prove every firm: AsOf {
     every directory: Directory {
       if snapshot.shows(firm, directory) { are_findings_of(found, firm) }

@@ -21,10 +21,6 @@ proof fn pairs_are_namesakes(
   }
 
   register.namesakes_are_mutual(a, b)
-  if not register.are_namesakes(a, b) { return }
-  first = entries.find_where(it => it.company == a) else return
-  second = entries.find_where(it => it.company == b) else return
-  prove entries[first].looks_like(entries[second]) and entries[second].looks_like(entries[first])
 }
 
 proof fn lookalikes_are_namesakes(register: Register, a: Entry, b: Entry) {
@@ -79,10 +75,6 @@ proof fn matches_are_candidates(
     is_likeness(it.likeness(name, named), register, it.company, name)
   } by {
     likeness_is_right(register, entries, name, named, it)
-  }
-
-  prove every id: CompanyId {
-    if register.may_be_named(id, name) { register.companies.has(id) }
   }
 }
 

@@ -120,15 +120,6 @@ proof fn pair_is_listed(
 
   prove every known in raised {
     if known.covers(finding) { stands_for(known, change.with_deal, client, opponent) }
-  } by {
-    covers_own_pair(
-      known,
-      AsOf { ..change.with_deal, day: known.day },
-      finding,
-      change.with_deal,
-      client,
-      opponent,
-    )
   }
 }
 
@@ -165,10 +156,8 @@ proof fn quiet_day_is_listed(
   claim later.is_listed_in(raised)
 
   if not (later.without_deal.has_families() and later.with_deal.has_families()) { return }
-  prove every id, company in before.companies {
-    every it in company.ledger.transfers { trial.after.companies[id].ledger.transfers.has(it) }
-  }
 
+  // A deal only adds eventful days, so these days are quiet without it too.
   prove every day: Date {
     if before.is_eventful(day) { trial.after.is_eventful(day) }
   }
@@ -201,7 +190,6 @@ proof fn gaps_agree(
       or any day in days { has_gap(day.with_deal) })
 
   register = trial.after
-  prove AsOf { register, day: dates[0] }.has_families()
   prove every at, day in dates {
     has_gap(days[at].with_deal) == AsOf { register, day }.has_untraced_party()
   }

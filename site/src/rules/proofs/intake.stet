@@ -21,6 +21,7 @@ proof fn checked_days_are_enough(
       }
     }
   } by {
+    // The latest day that was checked stands for this one.
     is_quiet_since_latest(register, days, start, day)
     quiet_day_is_no_worse(register, proposal, latest(days, start, day), day)
   }
@@ -129,8 +130,6 @@ proof fn party_answers(firm: AsOf, party: Party, name: Name) {
   prove every id: CompanyId {
     party.is_surely(id) == firm.register.is_or_was_named(id, name)
   }
-
-  prove is_identified(party) == is_certain(firm.register, name)
 }
 
 proof fn own_parties_agree(firm: AsOf, directory: Directory, own: [Party], side: Side) {
@@ -142,10 +141,6 @@ proof fn own_parties_agree(firm: AsOf, directory: Directory, own: [Party], side:
   }
 
   claim are_resolved(firm, own)
-
-  prove every party in own {
-    every company: CompanyId { party.is_surely(company) == (party.company() == company) }
-  }
 
   prove every party in own { is_resolved(firm, party) } by {
     candidates_agree(firm, directory, party, party.candidates[0].company)

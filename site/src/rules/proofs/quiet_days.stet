@@ -45,8 +45,6 @@ pub proof fn quiet_days_add_nothing(register: Register, from: Date, to: Date) {
 
   prove later.has_ownership_of(earlier)
   prove every _, matter in register.matters { stays(matter, register.policy, from, to) } by {
-    prove register.is_eventful(matter.opened)
-    prove if matter.closed is some(closed) { register.is_eventful(closed) }
     matter_stays(matter, register.policy, from, to)
   }
 }
@@ -70,12 +68,10 @@ proof fn families_stay(register: Register, from: Date, to: Date) {
   prove every _, company in register.companies {
     company.ledger.stakes_on(from) == company.ledger.stakes_on(to)
   } by {
-    prove every it in company.ledger.transfers { register.is_eventful(it.day) }
     company.ledger.stakes_stay(from, to)
   }
 
   maps_go_by_entries()
   prove register.stakes_on(from).entry_list() == register.stakes_on(to).entry_list()
   prove identical(register.stakes_on(from), register.stakes_on(to))
-  prove identical(register.chart_on(from), register.chart_on(to))
 }
