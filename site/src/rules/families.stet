@@ -112,7 +112,7 @@ pub fn Families.new(take chart: Chart, policy: Policy) -> Families {
 pub fn Families.supposing(self, guess: Guess) -> Families {
   require @guess is none
   spec same = IfSame { recorded: self, guess }
-  claim result.guess == guess
+  claim same.is_supposed_in(result)
   claim same.is_covered_by(result)
   claim same.accounts_for(result)
 

@@ -107,6 +107,13 @@ pub spec fn Snapshot.shows(self, firm: AsOf, directory: Directory) -> Bool {
 pub fn Snapshot.new(register: Register, directory: Directory, day: Date) -> Snapshot {
   claim result.is_from(register, directory, day)
 
+  // So a guessed path has the recorded stakes too, and its guess is one of the directory's.
+  claim every it in result.supposed {
+    any guess in directory.guesses {
+      IfSame { recorded: result.families, guess }.is_supposed_in(it)
+    }
+  }
+
   families = register.families_on(day)
   Snapshot {
     day,
