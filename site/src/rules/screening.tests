@@ -72,3 +72,18 @@ test "an owner that's entered twice is found however its accents were typed" {
   buy(edit register, register.name_of(4), 100, "Birch")
   expect screened(register) == ["review Alder/Birch"]
 }
+
+test "an owner that's entered twice is found, whatever its legal form and punctuation" {
+  (first, second) = each(
+    ("Co-op Foods Ltd", "Coop Foods Ltd"),
+    ("AG Ltd", "AG Limited"),
+    ("Corvane GmbH & Co. KG", "Corvane SE"),
+    ("Corvane S. A.", "Corvane N. V."),
+    ("J.P.Marrow", "JP Marrow Lane"),
+  )
+  var register = register_of(["Alder", "Birch", first, second])
+  register.save_matter(none, dispute(register, "Alder", "Birch"))
+  buy(edit register, first, 100, "Alder")
+  buy(edit register, second, 100, "Birch")
+  expect screened(register) == ["review Alder/Birch"]
+}
