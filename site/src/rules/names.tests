@@ -1,4 +1,4 @@
-import random
+import random { Rng }
 
 test "only case and spacing leave a name the same" {
   expect Name("  pellam   SPRINKLERS ltd ").is_same(Name("Pellam Sprinklers Ltd"))
@@ -20,6 +20,47 @@ test "a name resembles the ways in which people get it wrong" {
     "Pellam Sprinklers (Europe) Ltd",
   )
   expect Name(typed).resembles(Name("Pellam Sprinklers Ltd"))
+}
+
+fn one_of(edit rng: Rng, choices: [Str]) -> Text { choices[rng.below(choices.size)] }
+
+// These are as registries write them, and aren't taken from the code's own lists.
+const legal_endings: List<Str> = [
+  "", " Ltd", " Limited", ", Inc.", ",Inc", " L.L.C.", " plc", " Public Limited Company", " & Co.",
+  " Co.,Ltd.", " Co.Ltd.", " Pty Ltd", " Pvt. Ltd.", " Private Limited", " Sdn. Bhd.", " GmbH",
+  " GmbH & Co. KG", " KGaA", " AG", " SE", " S.A.", " S. A.", " SAS", " S.à r.l.", " S.r.l.",
+  " S.p.A.", " S.L.", " Ltda.", " S.A. de C.V.", " N. V.", " B.V.", " A/S", " ApS", " ASA", " AB",
+  " AB (publ)", " Oyj", " sp. z o.o.", " s.r.o.", " Kft.", " K.K.", " ULC", " DAC", " PJSC",
+]
+
+fn written(edit rng: Rng, words: [Text], marks: [Str]) -> Name {
+  start = one_of(edit rng, ["", "", "The "])
+  Name(start + words.join(one_of(edit rng, marks)) + one_of(edit rng, legal_endings))
+}
+
+// A name may begin with a word that's also a legal form.
+fn own_words(edit rng: Rng) -> List<Text> {
+  first = one_of(edit rng, ["Ag", "Co", "Spa", "Se", "Public", "Lux", "Corvane"])
+  [first] + List.filled_by(rng.below(3), _ => one_of(edit rng, ["Op", "Tec", "Foods", "24"]))
+}
+
+test "the same words resemble each other, with any punctuation and any legal form" (seed: u64) {
+  var rng = random.new(seed)
+  words = own_words(edit rng)
+  marks: List<Str> = [" ", "", "-", ".", ". ", "/", ", ", " & ", " – "]
+  expect written(edit rng, words, marks).resembles(written(edit rng, words, marks))
+}
+
+test "a name resembles one that has another word, with any legal form" (seed: u64) {
+  var rng = random.new(seed)
+  words = own_words(edit rng)
+  longer = written(edit rng, words + ["Europe"], [" ", "-", ".", ", "])
+  expect written(edit rng, words, [" ", "-", ".", ", "]).resembles(longer)
+}
+
+test "no legal form makes two names alike" (seed: u64) {
+  var rng = random.new(seed)
+  expect not written(edit rng, ["Corvane"], [""]).resembles(written(edit rng, ["Pellam"], [""]))
 }
 
 test "a group resembles its holding company" {
