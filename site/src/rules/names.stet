@@ -8,21 +8,46 @@ const filler: List<Text> = [
   "limited", "llc", "llp", "lp", "ltd", "nv", "oy", "plc", "pte", "pty", "sa", "sarl", "spa", "the",
 ]
 
+// These say nothing either, unless a name begins with one, as Public Storage does.
+const endings: List<Text> = [
+  "aps", "as", "asa", "berhad", "bhd", "bvba", "cic", "cie", "cv", "dac", "de", "doo", "eurl",
+  "fzco", "fze", "gk", "jsc", "kft", "kg", "kgaa", "kk", "lda", "lllp", "ltda", "ltee", "mbh",
+  "ohg", "oyj", "pc", "pjsc", "pllc", "private", "proprietary", "publ", "public", "pvt", "sab",
+  "sas", "sasu", "sau", "sca", "scs", "scsp", "sdn", "se", "sl", "slu", "snc", "sp", "sprl", "srl",
+  "sro", "ug", "ulc", "unlimited", "zoo", "zrt",
+]
+
 // Words that people swap for each other, or leave out, when they name a parent company.
 const vague: List<Text> = ["group", "holding", "holdings", "international", "partners"]
 
-// A name that's been taken apart, so that it can be compared with many others.
-pub type Name { identity: Text, words: List<List<Char>>, stem: List<Char> }
+// A name that's been taken apart, so that it can be compared with many others. Its spelling doesn't
+// say whether a mark parts two words, or whether "Co" is a legal form, so it's read in each way.
+pub type Name { identity: Text, readings: List<Reading> }
+
+type Reading { words: List<List<Char>>, stem: List<Char> }
+
+table Parting | at_dots: Bool | at_other_marks: Bool {
+  all_join    | false         | false
+  dots_join   | false         | true
+  all_part    | true          | true
+}
 
 pub fn Name.new(text: Str) -> Name {
   // The words come from the identity, so that names which are the same also resemble each other.
   identity = identity_of(text)
-  words = without(plain_words(identity), filler)
-  Name {
-    identity,
-    words: words.map(word => letters(word)),
-    stem: letters(without(words, vague).join("")),
+  var readings = Set<List<Text>>()
+  for parting in Parting.all {
+    readings.add(without_legal_form(with_initials_joined(plain_words(identity, parting))))
   }
+
+  // The commonest legal forms may also come first, as in "AB Corvane".
+  readings.add(without(plain_words(identity, :dots_join), filler))
+
+  Name { identity, readings: readings.keys().map(words => Reading(words)) }
+}
+
+fn Reading.new(words: [Text]) -> Reading {
+  Reading { words: words.map(word => letters(word)), stem: letters(without(words, vague).join("")) }
 }
 
 pub spec fn Name.is_written(self, text: Str) -> Bool {
@@ -38,35 +63,68 @@ pub fn tidy(text: Str) -> Text { unicode.trim(text).words().list().join(" ") }
 
 pub fn Name.is_same(self, other: Name) -> Bool { @identity == other.identity }
 
-// One name is a slip away from the other, or has all of its words.
 pub fn Name.resembles(self, other: Name) -> Bool {
-  is_near(@stem, other.stem) or @is_within(other) or other.is_within(self)
+  @readings.any(ours => other.readings.any(theirs => ours.resembles(theirs)))
 }
 
 // So it doesn't matter which of two companies was entered first.
 pub proof fn resemblance_is_mutual(a: Name, b: Name) {
   claim a.resembles(b) == b.resembles(a)
 
-  slips_are_mutual(a.stem, b.stem, slips_allowed(max(a.stem.size, b.stem.size)))
+  prove every ours in a.readings {
+    every theirs in b.readings { ours.resembles(theirs) == theirs.resembles(ours) }
+  } by {
+    slips_are_mutual(ours.stem, theirs.stem, slips_allowed(max(ours.stem.size, theirs.stem.size)))
+  }
 }
 
-fn Name.is_within(self, other: Name) -> Bool {
+// One is a slip away from the other, or has all of its words.
+fn Reading.resembles(self, other: Reading) -> Bool {
+  is_near(@stem, other.stem) or @is_within(other) or other.is_within(self)
+}
+
+fn Reading.is_within(self, other: Reading) -> Bool {
   not @words.is_empty() and @words.all(word => other.words.any(theirs => is_near(word, theirs)))
 }
 
-// Dots and apostrophes don't split a word, so "S.A." is "sa".
-fn plain_words(text: Str) -> List<Text> {
+// A space always parts two words, and an apostrophe never does.
+fn plain_words(text: Str, parting: Parting) -> List<Text> {
   var plain = ""
   for letter in text_search.fold(text).chars {
     match letter {
-      '.' | '\'' | '’' => {}
       'a'..='z' | '0'..='9' => plain.push_char(letter)
-      '\u{0}'..='\u{bf}' | '\u{2000}'..='\u{206f}' => plain.push(' ')  // Punctuation and spaces.
+      '\'' | '’' => {}
+      '.' => if parting.at_dots { plain.push(' ') }
+      '\u{0}'..='\u{bf}' | '\u{2000}'..='\u{206f}' => if parting.at_other_marks
+          or letter.is_space() {
+        plain.push(' ')
+      }
       else => plain.push_char(letter)
     }
   }
 
   plain.words().list().map(word => "{word}")
+}
+
+// So "S. A." is "sa".
+fn with_initials_joined(words: [Text]) -> List<Text> {
+  var joined = List<Text>()
+  for at, word in words {
+    if at > 0 and word.char_count() == 1 and words[at - 1].char_count() == 1 {
+      joined[joined.size - 1].add(word)
+    } else {
+      joined.push(word)
+    }
+  }
+
+  joined
+}
+
+// The first word is taken to be the company's own, as in "Co-op Foods" or "AG Ltd".
+fn without_legal_form(words: [Text]) -> List<Text> {
+  named = without(words, ["the"])
+  first = named.first() else return []
+  [first] + named[1..].filter(word => not filler.has(word) and not endings.has(word))
 }
 
 // A name that has no other words keeps them all.
