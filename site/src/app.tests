@@ -2,7 +2,7 @@ import json
 import test_tabs { css, open_tab, wait }
 import ./rules/helpers { buy, dispute, register_of }
 import ./rules/register { Register }
-import ./views/steps { propose_matter, row, verdict_of }
+import ./views/steps { alerts, pick, propose_matter, row, verdict_of }
 
 with test_tabs
 
@@ -69,6 +69,47 @@ test "two tabs can't sell the same shares, or undo each other's work" {
   wait(1s)
   expect second.is_disabled("Record deal") and second.is_disabled("Undo")
   expect first.count(css(".company-row")) == 17
+}
+
+const changed_elsewhere =
+  "This has been changed in another tab. Cancel, and open it again to see the change."
+
+test "a form that was left open doesn't drop an opponent that another tab has added" {
+  set_time_limit(120s)
+  (first, second) = (open_tab("/"), open_tab("/"))
+  for tab in [first, second] {
+    tab.click("Matters")
+    tab.click("Edit Creamery refinancing")
+  }
+
+  pick(second, "Opponents", "Juniper Foods Ltd")
+  second.click("Save")
+  second.click("Conflicts")
+  wait(1s)
+  first.type("Title", "Creamery loan")
+  first.click("Save")
+  wait(1s)
+  expect verdict_of(second) == "4 conflicts, 2 points for review"
+  expect alerts(first) == [changed_elsewhere]
+}
+
+test "a form that was left open doesn't drop a former name that another tab has added" {
+  set_time_limit(120s)
+  (first, second) = (open_tab("/"), open_tab("/"))
+  for tab in [first, second] {
+    tab.click(row("Hurst Valves Ltd"))
+    tab.click("Edit names")
+  }
+
+  second.click("Add a former name")
+  second.type("Former name 1", "Tansy Taps Ltd")
+  second.click("Save")
+  wait(1s)
+  first.type("Current name", "Hurst Valves plc")
+  first.click("Save")
+  wait(1s)
+  expect second.texts(css(".former")) == ["Formerly Tansy Taps Ltd, until Mar 1, 2027"]
+  expect alerts(first) == [changed_elsewhere]
 }
 
 test "every tab fits a phone" {
