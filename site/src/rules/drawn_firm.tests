@@ -2,13 +2,13 @@
 // at each threshold or half of it, or a hundredth of a percent to either side.
 import random { Rng }
 import time { Date }
-import ./helpers { register_of }
+import ./helpers { add_former_name, register_of }
 import ./ledger { CompanyId, Holder, Transfer }
 import ./matter { Matter }
 import ./percent { Percent }
 import ./plain_firm { Case, Firm, Sale, companies, days_a_month, independent, untraced }
 import ./policy { Policy }
-import ./register { Deal, FormerName, Register }
+import ./register { Deal, Register }
 
 pub const names: [Str; 6] = ["Alder", "Birch", "Cedar", "Damson", "Hazel", "Rowan"]
 
@@ -125,9 +125,4 @@ pub fn register_for(firm: Firm) -> Register {
   for sale in firm.sales { register.record(deal_for(sale)) }
 
   register
-}
-
-fn add_former_name(edit register: Register, id: CompanyId, name: Str) {
-  former = register.companies[id].former_names + [FormerName { name, until: date_of(0) }]
-  register.rename(id, register.name_of(id), former)
 }

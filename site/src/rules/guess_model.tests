@@ -2,12 +2,12 @@
 // similar names: parties, owners or companies in between.
 import ./directory { Directory }
 import ./findings { Finding }
-import ./helpers { briefly, date, dispute, register_of, sale }
+import ./helpers { add_former_name, briefly, date, dispute, register_of, sale }
 import ./impact { Impact, Trial }
 import ./intake { Proposal, check_matter }
 import ./outline
 import ./percent { Percent }
-import ./register { Deal, FormerName, Register }
+import ./register { Deal, Register }
 import ./screening { screen }
 import ./snapshot { Snapshot }
 
@@ -129,9 +129,7 @@ fn World.register(self) -> Register {
   var register = @without_similar_names()
   for at, pair in @alike {
     for (company, name) in [(pair.a, spellings[at].0), (pair.b, spellings[at].1)] {
-      former =
-        register.companies[company + 1].former_names + [FormerName { name, until: date(day) }]
-      register.rename(company + 1, names[company], former)
+      add_former_name(edit register, company + 1, name)
     }
   }
 

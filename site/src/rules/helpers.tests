@@ -4,7 +4,7 @@ import ./findings { Finding }
 import ./ledger { CompanyId, Holder, Stake, Transfer }
 import ./matter { Matter }
 import ./percent { Percent, Share }
-import ./register { Deal, Register }
+import ./register { Deal, FormerName, Names, Register }
 
 // Each link is a holder, a company and a whole percentage. Independent holders have the rest.
 pub fn chart_of(links: [(Int, Int, Int)]) -> Chart {
@@ -38,6 +38,12 @@ pub fn register_of(names: [Str]) -> Register {
   }
 
   register
+}
+
+pub fn add_former_name(edit register: Register, id: CompanyId, name: Str) {
+  seen = register.companies[id].all_names()
+  former = seen.former + [FormerName { name, until: date("2015-01-01") }]
+  register.rename(id, seen, Names { ..seen, former })
 }
 
 pub fn sale(

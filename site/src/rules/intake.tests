@@ -1,11 +1,10 @@
-import ./helpers { briefly, buy, date, dispute, register_of, sale }
-import ./register { FormerName }
+import ./helpers { add_former_name, briefly, buy, date, dispute, register_of, sale }
 
 // The firm acts for Alder against Birch. Alder owns Cedar, which used to be Larch.
 fn firm() -> Register {
   var register = register_of(["Alder", "Birch", "Cedar", "Damson", "Elm"])
   register.save_matter(none, dispute(register, "Alder", "Birch"))
-  register.rename(3, "Cedar", [FormerName { name: "Larch", until: date("2015-01-01") }])
+  add_former_name(edit register, 3, "Larch")
   buy(edit register, "Alder", 100, "Cedar")
   register
 }

@@ -13,6 +13,13 @@ import ./policy { Policy }
 pub data FormerName { name: Text, until: Date }
 pub data Company { name: Text, former_names: List<FormerName> = [], ledger: Ledger = Ledger() }
 
+pub data Names { current: Text, former: List<FormerName> }
+
+pub fn Company.all_names(self) -> Names { Names { current: @name, former: @former_names } }
+
+// A matter as its form found it.
+pub data SeenMatter { id: MatterId, matter: Matter }
+
 // This is its current name, or one of its former ones.
 pub spec fn Company.is_known_as(self, name: Name) -> Bool {
   opaque
@@ -190,15 +197,23 @@ pub fn Register.add_company(edit self, name: Str) -> CompanyId {
   @next_id - 1
 }
 
-pub fn Register.rename(edit self, id: CompanyId, name: Str, former_names: [FormerName]) {
+// `seen` are the names as their form found them.
+pub fn Register.rename(edit self, id: CompanyId, seen: Names, wanted: Names) {
+  // Nobody writes over a name that they haven't seen, such as one that another tab has added.
+  claim if succeeds {
+    (old @companies).get(id) is some(was)
+      and was.name == seen.current
+      and was.former_names == seen.former
+  }
+
   claim if fails { identical(self, old self) }
   claim identical(self, Register { ..old self, companies: @companies })
   claim every other, was in old @companies {
     @companies.get(other) is some(now) and now.ledger == was.ledger and (other == id or now == was)
   }
 
-  new_name = @free_name(name, id)
-  former = former_names.map(it => FormerName { ..it, name: names.tidy(it.name) })
+  new_name = @free_name(wanted.current, id)
+  former = wanted.former.map(it => FormerName { ..it, name: names.tidy(it.name) })
   if former.any(it => it.name.is_empty()) { fail Refusal.blank_name }
   edit company = @companies.get(id) else fail Refusal.gone
   company.name = new_name
@@ -290,15 +305,19 @@ fn ledger_of(transfers: [Transfer]) -> Ledger {
   Ledger.of(transfers) catch oversold { fail Refusal.oversold(oversold.transfer) }
 }
 
-// Adds a matter, or replaces the one that has this id.
-pub fn Register.save_matter(edit self, id: MatterId?, matter: Matter) {
+// Adds a matter, or replaces the one that was seen.
+pub fn Register.save_matter(edit self, seen: SeenMatter?, matter: Matter) {
   claim if fails {
     identical(self, old self)
   } else {
-    @matters.get(id else old @next_id) is some(it) and it == Matter { ..matter, title: it.title }
+    @matters.get(seen?.id else old @next_id) is some(it)
+      and it == Matter { ..matter, title: it.title }
   }
 
-  claim every other, was in old @matters { other == id or @matters.get(other) == was }
+  // Nobody writes over a matter that they haven't seen, such as one that another tab has changed.
+  claim every id, was in old @matters {
+    @matters.get(id) == was or seen == SeenMatter { id, matter: was }
+  }
 
   saved = Matter { ..matter, title: names.tidy(matter.title) }
   if saved.title.is_empty() { fail Refusal.blank_title }
@@ -307,9 +326,9 @@ pub fn Register.save_matter(edit self, id: MatterId?, matter: Matter) {
   if saved.closed is some(closed) and closed < saved.opened { fail Refusal.closed_before_opened }
   if (saved.clients + saved.opponents).any(party => not @companies.has(party)) { fail Refusal.gone }
 
-  if id is some(existing) {
-    if not @matters.has(existing) { fail Refusal.gone }
-    @matters[existing] = saved
+  if seen is some(it) {
+    if not @matters.has(it.id) { fail Refusal.gone }
+    @matters[it.id] = saved
   } else {
     @matters[@next_id] = saved
     @next_id += 1

@@ -1,11 +1,13 @@
 import ./helpers { buy, date, dispute, id_of, register_of, sale }
 
+fn only(name: Str) -> Names { Names { current: name, former: [] } }
+
 test "a company needs a name of its own" {
   var register = register_of(["Alder Ltd", "Birch"])
   expect register.add_company(" \u{a0}") fails Refusal.blank_name
   expect register.add_company("alder  LTD") fails Refusal.name_taken
-  expect register.rename(2, "Alder Ltd", []) fails Refusal.name_taken
-  register.rename(1, " ALDER  Ltd", [])
+  expect register.rename(2, only("Birch"), only("Alder Ltd")) fails Refusal.name_taken
+  register.rename(1, only("Alder Ltd"), only(" ALDER  Ltd"))
   expect register.name_of(1) == "ALDER Ltd"
 }
 
@@ -53,7 +55,7 @@ test "a matter has to make sense" {
     closed: date("2019-12-31"),
   }) fails Refusal.closed_before_opened
 
-  expect register.save_matter(9, good) fails Refusal.gone
+  expect register.save_matter(SeenMatter { id: 9, matter: good }, good) fails Refusal.gone
 }
 
 test "a matter's status turns on its dates and the firm's look-back" {

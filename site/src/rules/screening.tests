@@ -1,7 +1,7 @@
 import ./directory { Directory }
-import ./helpers { briefly, buy, date, dispute, register_of }
+import ./helpers { add_former_name, briefly, buy, date, dispute, register_of }
 import ./matter { Matter }
-import ./register { FormerName, Register }
+import ./register { Register, SeenMatter }
 
 fn screened(register: Register, day: Str = "2025-01-01") -> List<Text> {
   screen(Snapshot(register, Directory(register), date(day))).map(it => briefly(register, it))
@@ -41,7 +41,8 @@ test "a past client is for review until the look-back ends, and a past opponent 
   var register = two_disputes()
   buy(edit register, "Alder", 100, "Damson")
   buy(edit register, "Cedar", 100, "Birch")
-  register.save_matter(6, Matter { ..register.matters[6], closed: date("2024-01-01") })
+  seen = SeenMatter { id: 6, matter: register.matters[6] }
+  register.save_matter(seen, Matter { ..seen.matter, closed: date("2024-01-01") })
   expect screened(register, day: "2023-12-31") == ["conflict Alder/Damson", "conflict Cedar/Birch"]
   expect screened(register, day: "2025-12-31") == ["review Alder/Damson"]
   expect screened(register, day: "2026-01-01") == []
@@ -50,7 +51,7 @@ test "a past client is for review until the look-back ends, and a past opponent 
 test "a client's subsidiary with a name like an opponent's old one is for review" {
   var register = two_disputes()
   buy(edit register, "Alder", 100, "Parent")
-  register.rename(4, "Damson", [FormerName { name: "Parrent Ltd", until: date("2015-01-01") }])
+  add_former_name(edit register, 4, "Parrent Ltd")
   expect screened(register) == ["review Alder/Damson"]
 }
 

@@ -4,7 +4,7 @@ import time { Date }
 import ../rules/ledger { CompanyId, Holder, Transfer }
 import ../rules/matter { Matter }
 import ../rules/percent { Share }
-import ../rules/register { Deal, FormerName, Register }
+import ../rules/register { Deal, FormerName, Names, Register }
 
 type Sample { register: Register = Register(), today: Date }
 
@@ -92,8 +92,8 @@ fn Sample.transfer(
 
 fn Sample.formerly(edit self, company: Str, name: Str, until: Date) {
   id = @id(company)
-  current = @register.name_of(id)
-  @register.rename(id, current, [FormerName { name, until }])
+  seen = @register.companies[id].all_names()
+  @register.rename(id, seen, Names { ..seen, former: [FormerName { name, until }] })
 }
 
 fn Sample.matter(

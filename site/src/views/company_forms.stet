@@ -4,7 +4,7 @@ import time { Date }
 import ../rules/ledger { CompanyId, Holder, first_holders }
 import ../rules/names { Name }
 import ../rules/percent { Share }
-import ../rules/register { Deal, FormerName }
+import ../rules/register { Deal, FormerName, Names }
 import ../state/desk
 import ../state/firm
 import ./form_dialog { FormDialog }
@@ -71,8 +71,10 @@ pub view NewCompanyForm(first_name: Str, first_owner: Holder) {
 data NameRow { key id: Int, name: Text, until: Date? }
 
 pub view NamesForm(company: CompanyId) {
-  var name = firm.register.name_of(company)
-  var rows = name_rows(company)
+  var seen = firm.register.companies.get(company)?.all_names()
+    else Names { current: "", former: [] }
+  var name = @seen.current
+  var rows = name_rows(@seen.former)
   var problem: Text? = none
 
   fn add_row() {
@@ -80,13 +82,13 @@ pub view NamesForm(company: CompanyId) {
   }
 
   fn save() {
-    (id, typed) = (company, @name)
-    var former = List<FormerName>()
+    (id, before) = (company, @seen)
+    var wanted = Names { current: @name, former: [] }
     for row in @rows {
-      former.push(FormerName { name: row.name, until: row.until else return })
+      wanted.former.push(FormerName { name: row.name, until: row.until else return })
     }
 
-    firm.change(register => register.rename(id, typed, former)) catch refusal {
+    firm.change(register => register.rename(id, before, wanted)) catch refusal {
       @problem = refusals.explain(firm.register, refusal)
       return
     }
@@ -119,7 +121,6 @@ pub view NamesForm(company: CompanyId) {
   </FormDialog>
 }
 
-fn name_rows(company: CompanyId) -> List<NameRow> {
-  former = firm.register.companies.get(company)?.former_names else []
+fn name_rows(former: [FormerName]) -> List<NameRow> {
   List.filled_by(former.size, id => NameRow { id, name: former[id].name, until: former[id].until })
 }

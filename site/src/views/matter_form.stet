@@ -3,6 +3,7 @@ import time { Date }
 import widgets/combobox { MultiSelect, Option }
 import ../rules/ledger { CompanyId }
 import ../rules/matter { Matter, MatterId }
+import ../rules/register { SeenMatter }
 import ../state/desk
 import ../state/firm
 import ./form_dialog { FormDialog }
@@ -25,7 +26,7 @@ pub view MatterForm(id: MatterId?, start: Matter, on.saved) {
       return
     }
 
-    existing = id
+    seen = id.map(it => SeenMatter { id: it, matter: start })
     matter = Matter {
       title: @title,
       clients: @clients,
@@ -34,7 +35,7 @@ pub view MatterForm(id: MatterId?, start: Matter, on.saved) {
       closed: @closed,
     }
 
-    firm.change(register => register.save_matter(existing, matter)) catch refusal {
+    firm.change(register => register.save_matter(seen, matter)) catch refusal {
       @problem = refusals.explain(firm.register, refusal)
       return
     }
