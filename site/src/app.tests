@@ -72,7 +72,7 @@ test "two tabs can't sell the same shares, or undo each other's work" {
 }
 
 const changed_elsewhere =
-  "This has been changed in another tab. Cancel, and open it again to see the change."
+  "Another tab has changed this since you opened it. Open it again to see the change."
 
 test "a form that was left open doesn't drop an opponent that another tab has added" {
   set_time_limit(120s)

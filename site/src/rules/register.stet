@@ -17,7 +17,7 @@ pub data Names { current: Text, former: List<FormerName> }
 
 pub fn Company.all_names(self) -> Names { Names { current: @name, former: @former_names } }
 
-// A matter as its form found it.
+// A matter as it was when its form or dialog opened.
 pub data SeenMatter { id: MatterId, matter: Matter }
 
 // This is its current name, or one of its former ones.
@@ -38,6 +38,7 @@ pub type Refusal =
   | blank_name
   | name_taken
   | gone
+  | changed
   | own_shares
   | same_holder
   | oversold(Transfer)
@@ -216,6 +217,7 @@ pub fn Register.rename(edit self, id: CompanyId, seen: Names, wanted: Names) {
   former = wanted.former.map(it => FormerName { ..it, name: names.tidy(it.name) })
   if former.any(it => it.name.is_empty()) { fail Refusal.blank_name }
   edit company = @companies.get(id) else fail Refusal.gone
+  if company.all_names() != seen { fail Refusal.changed }
   company.name = new_name
   company.former_names = former.sorted_by(it => it.until)
 }
@@ -327,7 +329,7 @@ pub fn Register.save_matter(edit self, seen: SeenMatter?, matter: Matter) {
   if (saved.clients + saved.opponents).any(party => not @companies.has(party)) { fail Refusal.gone }
 
   if seen is some(it) {
-    if not @matters.has(it.id) { fail Refusal.gone }
+    @confirm(it)
     @matters[it.id] = saved
   } else {
     @matters[@next_id] = saved
@@ -335,8 +337,19 @@ pub fn Register.save_matter(edit self, seen: SeenMatter?, matter: Matter) {
   }
 }
 
-pub fn Register.remove_matter(edit self, id: MatterId) {
-  @matters.retain((other, _) => other != id)
+pub fn Register.remove_matter(edit self, seen: SeenMatter) {
+  claim if succeeds { not @matters.has(seen.id) }
+  claim every id, was in old @matters {
+    @matters.get(id) == was or seen == SeenMatter { id, matter: was }
+  }
+
+  @confirm(seen)
+  @matters.retain((other, _) => other != seen.id)
+}
+
+fn Register.confirm(self, seen: SeenMatter) {
+  matter = @matters.get(seen.id) else fail Refusal.gone
+  if matter != seen.matter { fail Refusal.changed }
 }
 
 pub fn Register.decide(edit self, decision: Decision) {

@@ -68,3 +68,24 @@ test "a matter's status turns on its dates and the firm's look-back" {
   expect days.map(day => matter.status(date(day), Policy {}))
     == [:not_yet_open, :open, :open, :recently_closed, :recently_closed, :closed]
 }
+
+test "a matter is only replaced or deleted by someone who has seen it as it is" {
+  var register = register_of(["Alder", "Birch"])
+  register.save_matter(none, dispute(register, "Alder", "Birch"))
+  seen = SeenMatter { id: 3, matter: register.matters[3] }
+  changed = Matter { ..seen.matter, closed: date("2021-01-01") }
+  register.save_matter(seen, changed)
+  expect register.save_matter(seen, seen.matter) fails Refusal.changed
+  expect register.remove_matter(seen) fails Refusal.changed
+  register.remove_matter(SeenMatter { ..seen, matter: changed })
+  expect register.matters.is_empty()
+}
+
+test "a deal in a company's shares doesn't stop its names from being changed" {
+  var register = register_of(["Alder", "Birch"])
+  seen = register.companies[2].all_names()
+  buy(edit register, "Alder", 60, "Birch")
+  register.rename(2, seen, only("Cedar"))
+  expect register.rename(2, seen, only("Damson")) fails Refusal.changed
+  expect register.name_of(2) == "Cedar"
+}

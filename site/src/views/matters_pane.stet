@@ -6,8 +6,10 @@ import extra/data_table
 import widgets/dialog
 import ../rules/ledger { CompanyId }
 import ../rules/matter { Matter, MatterId }
+import ../rules/register { SeenMatter }
 import ../state/desk
 import ../state/firm
+import ./refusals
 
 data MatterRow { id: MatterId, title: Text, clients: Text, opponents: Text, status: Text }
 MatterRow is fields.Fields
@@ -56,7 +58,7 @@ view RowButtons(row: MatterRow) {
       class="ghost icon small"
       aria-label="Delete {row.title}"
       data-tip="Delete"
-      on.click={delete(row.id, row.title)}
+      on.click={delete(row.id)}
     >
       <Icon name={icons.trash_2}/>
     </button>
@@ -91,16 +93,17 @@ fn open(id: MatterId) {
   desk.open_form(:matter(id, firm.register.matters.get(id) else return))
 }
 
-action delete(id: MatterId, title: Text) {
+action delete(id: MatterId) {
   skip if running
 
+  seen = SeenMatter { id, matter: firm.register.matters.get(id) else return }
   detail = "Its parties will be left out of every check. If the work has ended, close it instead."
   if await dialog.confirm(
-    "Delete “{title}”?",
+    "Delete “{seen.matter.title}”?",
     detail: detail,
     accept: "Delete",
     is_destructive: true,
   ) {
-    firm.change(register => register.remove_matter(id))
+    firm.change(register => register.remove_matter(seen)) catch it { refusals.announce(it) }
   }
 }

@@ -17,6 +17,7 @@ pub fn explain(register: Register, refusal: Refusal) -> Text {
     :blank_name => "A name can't be blank."
     :name_taken => "Another company already has that name."
     :gone => "Something that this refers to is no longer in the register."
+    :changed => "Another tab has changed this since you opened it. Open it again to see the change."
     :own_shares => "A company can't buy its own shares."
     :same_holder => "The buyer and the seller are the same."
     :oversold(transfer) => oversold(register, transfer)
