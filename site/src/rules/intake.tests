@@ -1,4 +1,5 @@
 import ./helpers { add_former_name, briefly, buy, date, dispute, register_of, sale }
+import ./percent { Share }
 
 // The firm acts for Alder against Birch. Alder owns Cedar, which used to be Larch.
 fn firm() -> Register {
@@ -61,4 +62,24 @@ test "a deal that has yet to complete is reported with its date" {
   proposal = Proposal { clients: ["Damson"], opponents: ["Elm"] }
   found = check_matter(register, Directory(register), proposal, date("2025-01-01"))
   expect found.map(it => "{it.day} {briefly(register, it)}") == ["2099-07-01 conflict Alder/Elm"]
+}
+
+// The path that's shown when Alder has 25% of one company, and `share` of one that's entered later.
+fn path_to(typed: Str, earlier: Str, later: Str, share: Share) -> List<Text> {
+  var register = register_of(["Alder", "Birch", "Damson", earlier, later])
+  register.save_matter(none, dispute(register, "Alder", "Birch"))
+  buy(edit register, "Alder", 25, earlier)
+  buy(edit register, "Alder", share, later)
+  proposal = Proposal { clients: ["Damson"], opponents: [typed] }
+  found = check_matter(register, Directory(register), proposal, date("2025-01-01"))
+  :clash(clash) = found[0].issue else panic("a clash is listed first")
+  clash.path.second.map(it => "{it.share()} {register.name_of(it.company)}")
+}
+
+test "a stake in a lookalike doesn't hide one in the company that was named" {
+  expect path_to("Elm Ltd", "Elm Inc", "Elm Ltd", 45) == ["45.00 Elm Ltd"]
+}
+
+test "a stake in one lookalike doesn't hide that another is a client's subsidiary" {
+  expect path_to("Elm", "Elm Foods", "Elm Ships", 100) == ["100.00 Elm Ships"]
 }
