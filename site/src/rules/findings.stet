@@ -50,6 +50,25 @@ pub spec fn Clash.is_guessed_in(self, now: Snapshot) -> Bool {
   any families in now.supposed { @is_shown_in(families) }
 }
 
+// Nothing doubtful takes the place of a recorded tie. One between the companies that were named
+// comes before a lookalike's, and of two that are as sure, control comes before a stake.
+pub spec fn Clash.hides_nothing(self, recorded: Families) -> Bool {
+  opaque
+
+  every ours in @client.candidates {
+    every theirs in @opponent.candidates {
+      is_sure = ours.is_sure() and theirs.is_sure()
+      if recorded.are_tied(ours.company, theirs.company) {
+        @path.guess is none
+          and (@is_sure() or not is_sure)
+          and if is_sure == @is_sure() and recorded.are_family(ours.company, theirs.company) {
+            @tie.is_control()
+          }
+      }
+    }
+  }
+}
+
 // A second path is that of another clash between the same parties, which is one of control.
 pub spec fn Clash.has_true_paths(self, now: Snapshot) -> Bool {
   opaque

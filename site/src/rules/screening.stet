@@ -91,7 +91,7 @@ pub spec fn are_all_traced(now: Snapshot) -> Bool {
     and every it in now.opponents { is_traced(now.families.chart, it) }
 }
 
-// It's about two of these parties that may be tied, and has the right level and true paths.
+// It's about two of these parties that may be tied, and has the right level and paths.
 pub spec fn is_clash_among(
   issue: Issue,
   now: Snapshot,
@@ -106,6 +106,7 @@ pub spec fn is_clash_among(
     and not stay_apart(now, it.client, it.opponent)
     and it.is_conflict() == are_in_conflict(now.families, it.client, it.opponent)
     and it.has_true_paths(now)
+    and it.hides_nothing(now.families)
 }
 
 // There's no tie between any two companies that these parties might be.
@@ -235,6 +236,7 @@ fn worst_clash(now: Snapshot, guesses: [Int], client: Party, opponent: Party) ->
   proved require bear_on_both(now, guesses, client, opponent)
   claim if result is some(it) { it.client == client and it.opponent == opponent }
   claim if result is some(it) { it.has_true_paths(now) }
+  claim if result is some(it) { it.hides_nothing(now.families) }
   claim (result is none) == stay_apart(now, client, opponent)
   claim (result is some(clash) and clash.is_conflict())
     == are_in_conflict(now.families, client, opponent)
