@@ -252,6 +252,7 @@ fn worst_clash(now: Snapshot, guesses: [Int], client: Party, opponent: Party) ->
       and every at in guesses { are_apart(now.supposed[at], client, opponent) })
 
   found = every_clash(now.families, client, opponent)
+    .sorted_by(it => (not it.is_sure(), not it.tie.is_control()))
   if found.first_where(clash => clash.is_conflict()) is some(conflict) { return conflict }
 
   // A tie that's on the chart comes first, so that no guess can take its place or its decision.
