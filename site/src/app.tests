@@ -186,6 +186,24 @@ test "a large register can be worked on when each subsidiary is named after its 
   expect verdict_of(tab) == "2 points for review"
 }
 
+test "a group of numbered subsidiaries can be opened once some have been sold" {
+  set_time_limit(60s)
+  numbered = List.filled_by(60, at => "Harbour Propco {at + 1} Ltd")
+  var register = register_of(["Alder", "Birch"] + numbered.map(name => name[..]))
+  for at, name in numbered {
+    buy(edit register, if at < 50 { "Alder" } else { "Birch" }, 100, name)
+  }
+
+  for at in 0..5 {
+    register.save_matter(none, dispute(register, numbered[at], numbered[55]))
+  }
+
+  tab = open_tab("/")
+  tab.store(:unsent, "register", json.encode(register))
+  tab.reload()
+  expect verdict_of(tab) == "5 points for review"
+}
+
 test "random use doesn't break the page" {
   set_time_limit(120s)
   tab = open_tab("/")
