@@ -1,8 +1,8 @@
 // Sets clients against opponents, and looks above both for ownership that's incomplete.
 import time { Date }
 import ./chart { Chart }
-import ./directory { Directory }
-import ./families { Families }
+import ./directory { Candidate, Directory }
+import ./families { Families, Tie }
 import ./findings { Clash, Finding, Gap, Issue, has_gap, verdict }
 import ./ledger { CompanyId }
 import ./meaning { AsOf }
@@ -251,56 +251,141 @@ fn worst_clash(now: Snapshot, guesses: [Int], client: Party, opponent: Party) ->
     == (are_apart(now.families, client, opponent)
       and every at in guesses { are_apart(now.supposed[at], client, opponent) })
 
-  found = every_clash(now.families, client, opponent)
-    .sorted_by(it => (not it.is_sure(), not it.tie.is_control()))
-  if found.first_where(clash => clash.is_conflict()) is some(conflict) { return conflict }
-
   // A tie that's on the chart comes first, so that no guess can take its place or its decision.
-  guessed = guessed_clashes(now, guesses, client, opponent)
-  clash = try (found.first() else guessed.first())
+  clash = try (recorded_clash(now, client, opponent)
+    else guessed_clash(now, guesses, client, opponent, Search.all))
   if clash.tie.is_control() { return clash }
-  for it in guessed {
-    if it.tie.is_control()
-        and not found.any(known => known.tie.is_control() and known.has_same_ends(it)) {
-      return Clash { ..clash, closer: it.path }
-    }
-  }
-
-  clash
+  closer = guessed_clash(now, guesses, client, opponent, [:sure_control, :any_control])
+  Clash { ..clash, closer: closer?.path }
 }
 
+// Parties with many lookalikes may be tied in thousands of ways, so each search stops at its first.
 // Those that take the parties' own names as they are come first, and then the closest.
-fn guessed_clashes(now: Snapshot, guesses: [Int], client: Party, opponent: Party) -> List<Clash> {
-  proved require every at in guesses { 0 <= at < now.supposed.size }
-  claim every it in result {
-    it.client == client and it.opponent == opponent and not it.is_conflict()
-  }
-
-  claim every it in result { it.is_guessed_in(now) and it.closer is none }
-  claim result.is_empty() == every at in guesses { are_apart(now.supposed[at], client, opponent) }
-
-  guesses
-    .flat_map(at => every_clash(now.supposed[at], client, opponent))
-    .sorted_by(it => (not it.is_sure(), not it.tie.is_control()))
+table Search   | needs_sure_names: Bool | needs_control: Bool {
+  sure_control | true                   | true
+  sure_tie     | true                   | false
+  any_control  | false                  | true
+  any_tie      | false                  | false
 }
 
-fn every_clash(families: Families, client: Party, opponent: Party) -> List<Clash> {
-  claim every it in result { it.client == client and it.opponent == opponent }
-  claim every it in result { it.is_shown_in(families) and it.closer is none }
-  claim result.is_empty() == are_apart(families, client, opponent)
-  claim result.any(clash => clash.is_conflict())
-    == (families.guess is none and are_in_conflict(families, client, opponent))
+fn recorded_clash(now: Snapshot, client: Party, opponent: Party) -> Clash? {
+  claim (result is none) == are_apart(now.families, client, opponent)
+  claim if result is some(it) {
+    is_plain_clash(it, client, opponent)
+      and it.is_shown_in(now.families)
+      and it.hides_nothing(now.families)
+  }
 
-  var found = List<Clash>()
-  for client_as in client.candidates {
-    for opponent_as in opponent.candidates {
-      tie = families.tie(client_as.company, opponent_as.company) else continue
-      path = paths.explain(families, tie, client_as.company, opponent_as.company)
-      found.push(Clash { client, opponent, client_as, opponent_as, tie, path })
+  loosest = try first_clash(now, now.families, client, opponent, :any_tie)
+  first_clash(now, now.families, client, opponent, :sure_control)
+    else first_clash(now, now.families, client, opponent, :sure_tie)
+    else first_clash(now, now.families, client, opponent, :any_control)
+    else loosest
+}
+
+fn guessed_clash(
+  now: Snapshot,
+  guesses: [Int],
+  client: Party,
+  opponent: Party,
+  searches: [Search],
+) -> Clash? {
+  proved require every at in guesses { 0 <= at < now.supposed.size }
+  claim if result is some(it) {
+    is_plain_clash(it, client, opponent)
+      and it.is_guessed_in(now)
+      and it.path.guess is not none
+      and (it.tie.is_control() or searches.any(search => not search.needs_control))
+  }
+
+  claim if searches.has(:any_tie) {
+    (result is none) == every at in guesses { are_apart(now.supposed[at], client, opponent) }
+  }
+
+  for search in searches {
+    for at in guesses {
+      supposed = now.supposed[at]
+      if search.needs_control and not may_share_a_head(supposed, client, opponent) { continue }
+      if first_clash(now, supposed, client, opponent, search) is some(clash) { return clash }
     }
   }
 
-  found
+  none
+}
+
+// This is far quicker than trying each of one party's candidates with each of the other's.
+fn may_share_a_head(families: Families, client: Party, opponent: Party) -> Bool {
+  ours = Set.of(client.candidates.flat_map(it => families.heads_over(it.company)))
+  opponent.candidates.any(it => families.heads_over(it.company).any(head => ours.has(head)))
+}
+
+fn first_clash(
+  now: Snapshot,
+  families: Families,
+  client: Party,
+  opponent: Party,
+  search: Search,
+) -> Clash? {
+  claim if result is some(it) {
+    is_plain_clash(it, client, opponent)
+      and it.is_shown_in(families)
+      and it.path.guess == families.guess
+      and it.tie.is_control() == families.are_family(it.client_as.company, it.opponent_as.company)
+      and search.wants(families, it.client_as, it.opponent_as)
+  }
+
+  claim if result is none and (families.guess is none or not search.needs_control) {
+    every ours in client.candidates {
+      every theirs in opponent.candidates { not search.wants(families, ours, theirs) }
+    }
+  }
+
+  for client_as in client.candidates {
+    if not search.allows(client_as) { continue }
+    for opponent_as in opponent.candidates {
+      if not search.allows(opponent_as) { continue }
+      (ours, theirs) = (client_as.company, opponent_as.company)
+      tie = search.tie(now, families, ours, theirs) else continue
+      path = paths.explain(families, tie, ours, theirs)
+      return Clash { client, opponent, client_as, opponent_as, tie, path }
+    }
+  }
+
+  none
+}
+
+fn Search.allows(self, candidate: Candidate) -> Bool {
+  candidate.is_sure() or not @needs_sure_names
+}
+
+fn Search.tie(self, now: Snapshot, families: Families, a: CompanyId, b: CompanyId) -> Tie? {
+  claim if result is some(tie) {
+    families.is_tie(tie, a, b) and tie.is_control() == families.are_family(a, b)
+  }
+
+  claim if result is not none { @finds(families, a, b) }
+  claim if result is none and (families.guess is none or not @needs_control) {
+    not @finds(families, a, b)
+  }
+
+  tie = try families.tie(a, b)
+  if not @needs_control { return tie }
+
+  // A guess adds nothing to two companies that are one family without it.
+  if families.guess is not none and now.families.tie(a, b)?.is_control() == true { return none }
+  if tie.is_control() { tie } else { none }
+}
+
+spec fn Search.finds(self, families: Families, a: CompanyId, b: CompanyId) -> Bool {
+  if @needs_control { families.are_family(a, b) } else { families.are_tied(a, b) }
+}
+
+spec fn Search.wants(self, families: Families, ours: Candidate, theirs: Candidate) -> Bool {
+  @allows(ours) and @allows(theirs) and @finds(families, ours.company, theirs.company)
+}
+
+spec fn is_plain_clash(it: Clash, client: Party, opponent: Party) -> Bool {
+  it.client == client and it.opponent == opponent and it.closer is none
 }
 
 // Every share is accounted for, in the party and in each company above it.
