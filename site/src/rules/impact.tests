@@ -78,6 +78,15 @@ test "tracing only some of the shares doesn't end the point" {
     == ["doubt review Birch untraced in Birch"]
 }
 
+test "a sale from one untraced owner to another doesn't end the point" {
+  var register = firm()
+  _ = register.add_company("Shadow")
+  _ = register.add_company("Murky")
+  buy(edit register, "Shadow", 60, "Alder")
+  expect changes(register, "2025-01-01", "Shadow", "Murky", "Alder")
+    == ["2025-01-01 review Alder untraced in Murky"]
+}
+
 // Parent owns Alder, and may have been entered again as Parent Inc.
 fn firm_with_second_record() -> Register {
   var register = firm()
@@ -110,6 +119,16 @@ test "a point that rests on a guess isn't raised by another deal, and ends with 
     == ["2025-01-01 review Alder/Damson"]
   expect changes(register, "2025-01-01", "Parent Inc", "independent", "Birch")
     == ["ends review Alder/Birch"]
+}
+
+test "a point hasn't ended while the client's lookalike still ties the pair" {
+  var register = firm()
+  _ = register.add_company("Alder Inc")
+  register.record(sale(register, "2000-01-01", "untraced", "independent", 100, "Alder Inc"))
+  register.policy.control = 75
+  buy(edit register, "Alder", 60, "Birch")
+  expect changes(register, "2025-01-01", "Alder", "Alder Inc", "Birch")
+    == ["2025-01-01 review Alder/Birch"]
 }
 
 test "a deal is tried from its earliest transfer" {
