@@ -198,7 +198,7 @@ test "a deal raises each pair that it brings closer on any day, and each gap" (s
   for at, finding in listed { expect not listed[..at].any(it => it.issue == finding.issue) }
 }
 
-test "a deal ends just the conflicts that are gone on its day" (seed: u64) {
+test "a deal ends just the conflicts and the points that are gone on its day" (seed: u64) {
   var rng = random.new(seed)
   firm = draw_firm(edit rng)
   sale = draw_sale(edit rng, firm)
@@ -206,8 +206,10 @@ test "a deal ends just the conflicts that are gone on its day" (seed: u64) {
 
   left = model_findings(firm.after(sale).on(sale.day))
   gone = model_findings(firm.on(sale.day)).filter(it => not left.has(it))
-  expect impact_of(firm, sale).ended.filter(it => it.is_conflict()).map(described).sorted()
-    == gone.filter(it => it.starts_with("conflict")).sorted()
+
+  // A conflict ends even if it leaves a point, but a point only ends if nothing is left of it.
+  ended = gone.filter(it => it.starts_with("conflict") or not left.map(subject).has(subject(it)))
+  expect impact_of(firm, sale).ended.map(described).sorted() == ended.sorted()
 }
 
 // Checks each step of a leg, and returns the company that it ends at.
