@@ -138,16 +138,16 @@ pub fn Finding.covers(self, other: Finding) -> Bool {
 }
 
 fn Clash.covers(self, other: Clash) -> Bool {
-  if @client.name != other.client.name or @opponent.name != other.opponent.name { return false }
+  if not @has_same_parties(other) { return false }
   if @is_conflict() or other.is_conflict() { return @is_conflict() }
-  @has_same_ends(other) and @covers_path(other.path) and @covers_path(other.closer else other.path)
+  @client_as == other.client_as
+    and @opponent_as == other.opponent_as
+    and @covers_path(other.path)
+    and @covers_path(other.closer else other.path)
 }
 
-pub fn Clash.has_same_ends(self, other: Clash) -> Bool {
-  @client.name == other.client.name
-    and @opponent.name == other.opponent.name
-    and @client_as == other.client_as
-    and @opponent_as == other.opponent_as
+pub fn Clash.has_same_parties(self, other: Clash) -> Bool {
+  @client.name == other.client.name and @opponent.name == other.opponent.name
 }
 
 fn Clash.covers_path(self, path: OwnershipPath) -> Bool {

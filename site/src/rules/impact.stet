@@ -217,11 +217,12 @@ fn Comparison.ended(self) -> List<Finding> {
   @changed().filter(it => it.is_conflict() or not @with_deal.any(left => lives_on(it, left)))
 }
 
-// A point for review hasn't ended while a weaker form of it remains, or one that rests on a guess.
+// A point for review hasn't ended while there's one about the same parties, whatever its reason.
 fn lives_on(point: Finding, left: Finding) -> Bool {
   match (point.issue, left.issue) {
-    (:clash(before), :clash(after)) => before.has_same_ends(after)
-    else => point.covers(left)
+    (:clash(before), :clash(after)) => before.has_same_parties(after)
+    (:gap(before), :gap(after)) => before.party == after.party
+    else => false
   }
 }
 
