@@ -64,6 +64,24 @@ test "an opponent's untraced shares leave a doubt over any deal, since the buyer
     == ["doubt review Birch untraced in Birch"]
 }
 
+test "a deal isn't clear if the company that's sold will be untraced on a later day" {
+  var register = firm()
+  _ = register.add_company("Elm")
+  register.record(sale(register, "2000-01-01", "untraced", "independent", 100, "Elm"))
+  register.record(sale(register, "2030-01-01", "independent", "untraced", 60, "Parent"))
+  expect changes(register, "2025-01-01", "independent", "Parent", "Elm")
+    == ["doubt review Elm untraced in Parent"]
+}
+
+test "a company that a deal leaves untraced is so from that day, and not once it's a party" {
+  var register = firm()
+  _ = register.add_company("Shadow")
+  deal = sale(register, "2015-01-01", "independent", "Shadow", 60, "Alder")
+  impact = Impact(register, Directory(register), Trial(register, deal))
+  expect (impact.raised + impact.doubts).map(it => "{it.day} {briefly(register, it)}")
+    == ["2015-01-01 review Alder untraced in Shadow"]
+}
+
 test "a seller that keeps a significant stake ends the conflict, but isn't clear" {
   var register = firm()
   buy(edit register, "Alder", 90, "Birch")
