@@ -175,10 +175,9 @@ test "a deal raises each pair that it brings closer on any day, and each gap" (s
     now = firm.after(sale).on(day)
     for it in model_closer(firm.on(day), now) { _ = expected.get_or_insert(it, day) }
 
-    // A gap only has to be listed: the sold company's may have the day that it becomes a party.
-    var parties = if day >= sale.day { now.clients() + now.opponents() } else { [] }
-    if day == sale.day { parties.push(sale.company) }
-    for it in model_gaps(now, parties) { expected[it] = last_day }
+    if day < sale.day { continue }
+    checked = now.clients() + now.opponents() + [sale.company]
+    for it in model_gaps(now, checked) { _ = expected.get_or_insert(it, day) }
   }
 
   impact = impact_of(firm, sale)

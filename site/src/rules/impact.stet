@@ -83,9 +83,12 @@ spec fn Trial.raises(self, before: Register, raised: [Finding]) -> Bool {
 spec fn Trial.is_untraced(self) -> Bool {
   opaque
 
-  not AsOf { register: @after, day: @day }.is_traced(@deal.company) or any day: Date {
-    day >= @day and AsOf { register: @after, day }.has_untraced_party()
-  }
+  any day: Date { day >= @day and @is_untraced_on(day) }
+}
+
+spec fn Trial.is_untraced_on(self, day: Date) -> Bool {
+  firm = AsOf { register: @after, day }
+  not firm.is_traced(@deal.company) or firm.has_untraced_party()
 }
 
 spec fn Impact.is_of(self, before: Register, trial: Trial) -> Bool {
