@@ -107,8 +107,8 @@ pub fn Impact.new(before: Register, directory: Directory, trial: Trial) -> Impac
 
   dates = trial.after.days_from(trial.day)
   days = dates.map(day => compare(before, directory, trial, day))
-  raised = raised_over(days)
-  gaps = gaps_over(trial, days)
+  gaps = gaps_over(trial, dates, days)
+  raised = raised_over(days, gaps)
   doubts = doubts_among(gaps, raised)
   prove if is_own {
     trial.raises(before, raised) and (has_gap(raised) or has_gap(gaps)) == trial.is_untraced()
@@ -185,27 +185,25 @@ fn compare(before: Register, directory: Directory, trial: Trial, day: Date) -> C
   }
 }
 
-fn raised_over(days: [Comparison]) -> List<Finding> {
+// A gap that has begun on an earlier day is left to the doubts, which show that day.
+fn raised_over(days: [Comparison], gaps: [Finding]) -> List<Finding> {
   claim every day in days { day.is_covered_by(result) }
   claim every it in result { days.any(day => day.may_raise(it)) }
 
-  (days[0].weakened() + newly_raised(days)).sorted_by(it => not it.is_conflict())
+  (days[0].weakened() + newly_raised(days))
+    .filter(it => it.issue is :clash(_) or not gaps.any(gap => gap.day < it.day and gap.covers(it)))
+    .sorted_by(it => not it.is_conflict())
 }
 
-fn gaps_over(trial: Trial, days: [Comparison]) -> List<Finding> {
+// Each has the first day that it applies.
+fn gaps_over(trial: Trial, dates: [Date], days: [Comparison]) -> List<Finding> {
   claim every it in result { it.issue is :gap(_) }
-  claim has_gap(result)
-    == (not trial.after.chart_on(trial.day).is_traced(trial.deal.company)
-      or any day in days { has_gap(day.with_deal) })
+  claim has_gap(result) == trial.has_gap_among(dates, days)
 
-  var gaps = own_gap(trial)
-  spec is_untraced = has_gap(gaps)
-  for at, day in days {
-    invariant has_gap(gaps) == (is_untraced or any done in days[..at] { has_gap(done.with_deal) })
-
-    add_new(edit gaps, day.with_deal.filter(it => it.issue is :gap(_)))
-  }
-
+  own = dates.flat_map(day => own_gap(trial, day))
+  of_parties = days.flat_map(day => day.with_deal.filter(it => it.issue is :gap(_)))
+  var gaps = List<Finding>()
+  add_new(edit gaps, (own + of_parties).sorted_by(it => it.day))
   gaps
 }
 
@@ -213,7 +211,7 @@ fn doubts_among(gaps: [Finding], raised: [Finding]) -> List<Finding> {
   claim every it in result { gaps.has(it) }
   claim (has_gap(raised) or has_gap(result)) == (has_gap(raised) or has_gap(gaps))
 
-  gaps.filter(it => not is_covered(it, raised))
+  gaps.filter(gap => not raised.any(it => it.day <= gap.day and it.covers(gap)))
 }
 
 fn Comparison.ended(self) -> List<Finding> {
@@ -254,12 +252,12 @@ fn newly_raised(days: [Comparison]) -> List<Finding> {
 }
 
 // The company that's sold is checked even if it's in no matter.
-fn own_gap(trial: Trial) -> List<Finding> {
+fn own_gap(trial: Trial, day: Date) -> List<Finding> {
   claim every it in result { it.issue is :gap(_) }
-  claim result.is_empty() == trial.after.chart_on(trial.day).is_traced(trial.deal.company)
+  claim result.is_empty() == trial.after.chart_on(day).is_traced(trial.deal.company)
 
-  untraced = trial.after.chart_on(trial.day).incomplete_lineage(trial.deal.company)
+  untraced = trial.after.chart_on(day).incomplete_lineage(trial.deal.company)
   if untraced.is_empty() { return [] }
   gap = Gap { party: trial.after.name_of(trial.deal.company), untraced }
-  [Finding { day: trial.day, issue: :gap(gap) }]
+  [Finding { day, issue: :gap(gap) }]
 }

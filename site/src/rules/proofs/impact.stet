@@ -6,10 +6,13 @@ spec fn Comparison.shows(self, change: Change) -> Bool {
     and are_findings_of(@with_deal, change.with_deal)
 }
 
-// No finding is missed: each was there without the deal, or is listed.
+// No clash is missed: each was there without the deal, or is listed.
 spec fn Comparison.is_covered_by(self, raised: [Finding]) -> Bool {
   every it in @with_deal {
-    is_covered(it, @without_deal) or raised.has(it) or is_covered(it, raised)
+    it.issue is not :clash(_)
+      or is_covered(it, @without_deal)
+      or raised.has(it)
+      or is_covered(it, raised)
   }
 }
 
@@ -176,6 +179,11 @@ proof fn quiet_day_is_listed(
   }
 }
 
+spec fn Trial.has_gap_among(self, dates: [Date], days: [Comparison]) -> Bool {
+  (any day in dates { not @after.chart_on(day).is_traced(@deal.company) })
+    or any day in days { has_gap(day.with_deal) }
+}
+
 proof fn gaps_agree(
   before: Register,
   trial: Trial,
@@ -185,9 +193,7 @@ proof fn gaps_agree(
 ) {
   require are_compared(before, trial, dates, days) and trial.raises(before, raised)
   claim if has_gap(raised) { trial.is_untraced() }
-  claim trial.is_untraced()
-    == (not trial.after.chart_on(trial.day).is_traced(trial.deal.company)
-      or any day in days { has_gap(day.with_deal) })
+  claim trial.is_untraced() == trial.has_gap_among(dates, days)
 
   register = trial.after
   prove every at, day in dates {
@@ -195,9 +201,7 @@ proof fn gaps_agree(
   }
 
   prove every day: Date {
-    if day >= trial.day and AsOf { register, day }.has_untraced_party() {
-      dates.any(it => AsOf { register, day: it }.has_untraced_party())
-    }
+    if day >= trial.day and trial.is_untraced_on(day) { dates.any(it => trial.is_untraced_on(it)) }
   } by {
     is_quiet_since_latest(register, dates, trial.day, day)
     quiet_days_add_nothing(register, latest(dates, trial.day, day), day)
