@@ -263,8 +263,18 @@ proof fn resolved_pairs_agree(
       prove any b: CompanyId { opponent.is_surely(b) and firm.may_be(b, theirs.company) }
     }
 
-    prove every it in client.candidates { client.is_surely(it.company) or not it.is_sure() }
-    prove every it in opponent.candidates { opponent.is_surely(it.company) or not it.is_sure() }
-    prove is_clear_pair(now, client, opponent)
+    prove stay_apart(now, client, opponent)
+    both_are_traced(firm, now, client, opponent)
   }
+}
+
+proof fn both_are_traced(firm: AsOf, now: Snapshot, client: Party, opponent: Party) {
+  require every a: CompanyId { now.families.chart.is_traced(a) == firm.is_traced(a) }
+  require are_surely_apart(firm, client, opponent)
+  require any a: CompanyId { client.is_surely(a) }
+  require any b: CompanyId { opponent.is_surely(b) }
+  claim is_traced(now.families.chart, client) and is_traced(now.families.chart, opponent)
+
+  prove every it in client.candidates { client.is_surely(it.company) or not it.is_sure() }
+  prove every it in opponent.candidates { opponent.is_surely(it.company) or not it.is_sure() }
 }
