@@ -1,12 +1,7 @@
-import test_tabs { BrowserTab, css, open_tab }
-import ./steps { alerts, row, verdict_of }
+import test_tabs { css, open_tab }
+import ./steps { alerts, choose, row, verdict_of }
 
 with test_tabs
-
-fn choose(tab: BrowserTab, item: Str) {
-  tab.click("Register")
-  tab.click(item)
-}
 
 test "a register that's saved to a file can be opened again, and another file can't" {
   tab = open_tab("/")

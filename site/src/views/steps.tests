@@ -9,6 +9,11 @@ pub fn headlines(tab: BrowserTab) -> List<Text> { tab.texts(css(".finding header
 
 pub fn alerts(tab: BrowserTab) -> List<Text> { tab.texts(css(".alert")) }
 
+pub fn choose(tab: BrowserTab, item: Str) {
+  tab.click("Register")
+  tab.click(item)
+}
+
 pub fn pick(tab: BrowserTab, field: Str, name: Str) {
   tab.type(field, name.first_bytes(5))
   tab.click(role(:option, name))
