@@ -1,6 +1,6 @@
 // What the page does while the saved register can't be read.
-import test_tabs { BrowserTab, css, open_tab }
-import ./views/steps { alerts, choose, verdict_of }
+import test_tabs { BrowserTab, css, open_tab, wait }
+import ./views/steps { alerts, choose, row, verdict_of }
 
 with test_tabs
 
@@ -80,4 +80,105 @@ test "starting empty asks first, and Undo doesn't then bring the sample" {
   tab.reload()
   expect alerts(tab) == [] and verdict_of(tab) == "No conflicts"
   expect tab.count(css(".company-row")) == 0
+}
+
+// Every way in which the page writes the register.
+type Edit =
+  | add_company
+  | rename
+  | remove_company
+  | record_deal
+  | strike_deal
+  | save_matter
+  | delete_matter
+  | set_thresholds
+  | decide
+  | undo
+  | redo
+  | start_empty
+  | load_sample
+
+// Takes all but an edit's last step, and returns the button for that.
+fn begin(tab: BrowserTab, wanted: Edit) -> Text {
+  steps: List<Text> = match wanted {
+    :add_company => ["Add company", "Add"]
+    :rename => [row("Hurst Valves Ltd"), "Edit names", "Save"]
+    :remove_company => [row("Hurst Valves Ltd"), "Remove"]
+    :record_deal => [row("Vesper Holdings SA"), "Say who holds the 60%", "Record deal"]
+    :strike_deal => [
+      row("Tidewell Cold Storage Ltd"),
+      "Strike out 25% to Northquay Ports Ltd on Oct 5, 2026",
+      "Strike it out",
+    ]
+    :save_matter => ["Matters", "Edit Creamery refinancing", "Save"]
+    :delete_matter => ["Matters", "Delete Creamery refinancing", "Delete"]
+    :set_thresholds => ["Thresholds", "Apply"]
+    :decide => [
+      "Conflicts",
+      "Record a decision on Lumen Orchard Ltd and Pellam Sprinklers Ltd",
+      "Save",
+    ]
+    :undo => ["Undo"]
+    :redo => ["Undo", "Redo"]
+    :start_empty => ["Register", "Start empty…", "Replace"]
+    :load_sample => ["Register", "Load the sample…", "Replace"]
+  }
+
+  for step in steps[..steps.size - 1] { tab.click(step) }
+  match wanted {
+    :add_company => tab.type("Name", "Woad Works Ltd")
+    :rename => tab.type("Current name", "Woad Works Ltd")
+    :record_deal => tab.type("Buyer", "Independent holders")
+    :save_matter => tab.type("Title", "Creamery loan")
+    :set_thresholds => tab.type("Control is more than (%)", "49.99")
+    :decide => {
+      tab.type("Lawyer", "I. Okafor")
+      tab.type("Decision", "Stop acting")
+    }
+    else => {}
+  }
+
+  copy steps[steps.size - 1]
+}
+
+// A tab that's frozen doesn't hear of a write, so its last button can still be pressed.
+test "no edit that's under way writes over a register that has become unreadable" {
+  set_time_limit(240s)
+  (wanted, is_heard) = (each(Edit.all), each(true, false))
+  tab = open_tab("/")
+  add_company(tab, "Tansy Dyes Ltd")
+  whole = saved(tab)
+  last_button = begin(tab, wanted)
+  damaged = whole[..whole.size - 1]
+  tab.store(:unsent, "register", damaged, is_heard: is_heard)
+  if not is_heard { tab.click(last_button) }
+  tab.press("ctrl+z")
+  tab.press("ctrl+shift+z")
+  expect saved(tab) == damaged
+  expect_only_the_warning(tab)
+
+  // Once another tab has put a register there, nothing is left of the edit.
+  tab.store(:unsent, "register", whole)
+  expect tab.count(css(".company-row")) == 19 and alerts(tab) == []
+  expect tab.count(css("dialog, .terms")) == 0
+}
+
+test "a saved text is unreadable wherever it's cut, and if it breaks a rule" {
+  set_time_limit(120s)
+  tab = open_tab("/")
+  add_company(tab, "Tansy Dyes Ltd")
+  whole = saved(tab)
+  broken = [
+    whole.replace("Tansy Dyes Ltd", "Hurst Valves Ltd"),
+    whole.replace(`"share":25.00`, `"share":75.00`),
+    " Zürich\r\n\"𝔘\" ",
+  ]
+  for at, damaged in List.filled_by(4, part => Text(whole[..whole.size * part / 4])) + broken {
+    tab.store(:unsent, "register", damaged)
+    tab.reload()
+    expect_only_the_warning(tab)
+    wait(1s)
+    tab.click("Download the unreadable text")
+    expect tab.downloads()[at].text() == damaged and saved(tab) == damaged
+  }
 }
