@@ -22,6 +22,15 @@ import ./views/outline_pane { OutlinePane }
 import ./views/register_menu { OpenFileForm }
 import ./views/thresholds_pane { ThresholdsPane }
 import ./views/timeline { Timeline }
+import ./views/unreadable_notice { UnreadableNotice }
+
+// Each of these looks at whether the saved register can be read before it writes.
+claim never uses Storage.set except [
+  firm.change,
+  firm.replace_with,
+  firm.step_back,
+  firm.step_forward,
+]
 
 const layout = [Pane { label: "Ownership", least: 360 }, Pane { label: "Work", least: 520 }]
 
@@ -35,6 +44,15 @@ task follow_width {
     await Window.wait_for(["resize"])
     @is_wide = Window.matches_media(wide_screen)
   }
+}
+
+// What was in hand may not fit the register that takes an unreadable one's place.
+task put_work_away {
+  run while firm.is_unreadable
+
+  desk.close_form()
+  desk.select(none)
+  proposed_deal.discard()
 }
 
 type Shortcut = undo | redo
@@ -57,29 +75,28 @@ fn press(key: KeyEvent) {
 view Page() {
   <div class="desk" on.keydown={press(event)}>
     <Masthead/>
-    if firm.is_unreadable {
-      <p class="alert danger" role="alert">
-        "The saved register can't be read, so this is the sample. Don't rely on its checks. Open a file from the Register menu."
-      </p>
-    }
-    <Timeline stops_shown={if @is_wide { 7 } else { 3 }}/>
-    <main>
-      if @is_wide {
-        <Panes panes={layout}>
-          view pane(index) {
-            if index == 0 { <OutlinePane/> } else { <Work/> }
-          }
-        </Panes>
-      } else {
-        <OutlinePane/>
-        <Work/>
-      }
-    </main>
+    if firm.is_unreadable { <UnreadableNotice/> } else { <Firm/> }
     <OpenForm/>
     <dialog.ConfirmDialog/>
     <toasts.ToastList/>
     <tooltips.Tooltips/>
   </div>
+}
+
+view Firm() {
+  <Timeline stops_shown={if @is_wide { 7 } else { 3 }}/>
+  <main>
+    if @is_wide {
+      <Panes panes={layout}>
+        view pane(index) {
+          if index == 0 { <OutlinePane/> } else { <Work/> }
+        }
+      </Panes>
+    } else {
+      <OutlinePane/>
+      <Work/>
+    }
+  </main>
 }
 
 view Work() {

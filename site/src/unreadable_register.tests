@@ -1,5 +1,5 @@
 // What the page does while the saved register can't be read.
-import test_tabs { BrowserTab, css, open_tab, wait }
+import test_tabs { BrowserTab, css, open_tab, role, wait }
 import ./views/steps { alerts, choose, row, verdict_of }
 
 with test_tabs
@@ -181,4 +181,79 @@ test "a saved text is unreadable wherever it's cut, and if it breaks a rule" {
     tab.click("Download the unreadable text")
     expect tab.downloads()[at].text() == damaged and saved(tab) == damaged
   }
+}
+
+test "each way of replacing an unreadable register says so first, and can't be undone" {
+  set_time_limit(120s)
+  (item, companies) = each(("Open a file…", 19), ("Start empty…", 0), ("Load the sample…", 18))
+  tab = open_damaged()
+  tab.add_file("repaired.json", "application/json", "{saved(tab)}}")
+  tab.click("Register")
+  expect tab.texts(role(:menuitem)) == ["Open a file…", "Start empty…", "Load the sample…"]
+  tab.click(item)
+  expect tab.is_visible(
+    "This replaces the saved register that can't be read. Undo won't bring it back, so download its text first."
+  )
+  if item == "Open a file…" {
+    tab.drop_files(css(".drop-zone"), ["repaired.json"])
+  } else {
+    tab.click("Replace")
+  }
+
+  expect tab.is_disabled("Undo")
+  tab.reload()
+  expect alerts(tab) == [] and tab.count(css(".company-row")) == companies
+}
+
+test "a file isn't opened over damage that the page hadn't warned of" {
+  set_time_limit(120s)
+  tab = open_tab("/")
+  add_company(tab, "Tansy Dyes Ltd")
+  tab.add_file("ours.json", "application/json", saved(tab))
+  choose(tab, "Open a file…")
+  tab.store(:unsent, "register", "damaged", is_heard: false)
+  tab.drop_files(css(".drop-zone"), ["ours.json"])
+  expect_only_the_warning(tab)
+  expect saved(tab) == "damaged"
+
+  // Nor can Undo reach the sample, which was there before the damage.
+  choose(tab, "Open a file…")
+  tab.drop_files(css(".drop-zone"), ["ours.json"])
+  expect tab.count(css(".company-row")) == 19 and tab.is_disabled("Undo")
+}
+
+test "the warning stays if the browser has no room for another register" {
+  set_time_limit(120s)
+  tab = open_damaged()
+  damaged = saved(tab)
+  tab.set_storage_full(true)
+  choose(tab, "Load the sample…")
+  tab.click("Replace")
+  expect tab.is_visible("The saved register can't be read, and hasn't been changed.")
+  expect_only_the_warning(tab)
+  expect saved(tab) == damaged
+}
+
+test "a register that another tab has just repaired comes back with Undo" {
+  set_time_limit(120s)
+  tab = open_damaged()
+  choose(tab, "Start empty…")
+  tab.store(:unsent, "register", "{saved(tab)}}", is_heard: each(true, false))
+  tab.click("Replace")
+  tab.click("Undo")
+  expect tab.count(css(".company-row")) == 19 and tab.is_disabled("Undo")
+}
+
+test "a tab whose last save failed keeps its work, but doesn't write over damage" {
+  set_time_limit(120s)
+  tab = open_tab("/")
+  add_company(tab, "Tansy Dyes Ltd")
+  tab.set_storage_full(true)
+  add_company(tab, "Woad Works Ltd")
+  tab.set_storage_full(false)
+  tab.store(:unsent, "register", "damaged")
+  tab.press("ctrl+z")
+  add_company(tab, "Madder Mills Ltd")
+  expect alerts(tab) == ["The saved register can't be read, and hasn't been changed."]
+  expect tab.count(css(".company-row")) == 20 and saved(tab) == "damaged"
 }

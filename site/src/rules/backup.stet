@@ -9,9 +9,19 @@ Backup is Json { is_saved = true }
 
 pub fn write(register: Register) -> Text { json.encode(Backup { client_families: register }) }
 
+// Each field of a Register has a default, so without this any object would be read as an empty one.
+data Recognized { companies: json.RawJson, matters: json.RawJson }
+Recognized is Json
+
+// The browser keeps a register with no Backup around it, and that text may have been downloaded.
+fn decode(text: Str) -> Register? {
+  if json.try_decode<Recognized>(text) is not none { return json.try_decode<Register>(text) }
+  json.try_decode<Backup>(text)?.client_families
+}
+
 // Reading a Register tests its claims. The rest is tested here, since a file may be edited by hand.
 pub fn read(text: Str) -> Register? {
-  register = (try json.try_decode<Backup>(text)).client_families
+  register = try decode(text)
   if has_distinct_names(register) and lists_every_buyer(register) { register } else { none }
 }
 

@@ -8,7 +8,9 @@ fn firm() -> Register {
 }
 
 expect read(write(firm())) == firm()
-expect read(each("", "\{}", "[1]")) is none
+expect read(json.encode(firm())) == firm()
+expect read(json.encode(Register())) == Register()
+expect read(each("", "\{}", "[1]", `{"name":"Alder"}`, `{"companies":[]}`)) is none
 
 test "a file that's been edited to break a rule is refused" {
   (from, to) = each(
@@ -20,5 +22,5 @@ test "a file that's been edited to break a rule is refused" {
     (`"company":1`, `"company":7`),
     (`"opponents":[2]`, `"opponents":[7]`),
   )
-  expect read(write(firm()).replace(from, to)) is none
+  expect read(each(write(firm()), json.encode(firm())).replace(from, to)) is none
 }

@@ -39,6 +39,7 @@ pub type Refusal =
   | name_taken
   | gone
   | changed
+  | unreadable
   | own_shares
   | same_holder
   | oversold(Transfer)

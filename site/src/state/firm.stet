@@ -1,13 +1,16 @@
 // The firm's register, which is saved in this browser, and the day on which it's being read.
+import json
 import locale
 import storage
 import time { Date }
 import extra/undo { History }
 import ../rules/directory { Directory }
-import ../rules/register { Register }
+import ../rules/register { Refusal, Register }
 import ../rules/screening { screen }
 import ../rules/snapshot { Snapshot }
 import ./sample { sample_register }
+
+const storage_key = "register"
 
 pub var today = local_today()
 var chosen_day: Date? = none
@@ -15,21 +18,23 @@ var history = History<Register>(max_steps: 100)
 
 // Another tab's change clears the history, since Undo would otherwise erase it.
 live store = storage.slot(
-  "register",
+  storage_key,
   sample_register(@today),
   area: :unsent,
   on.outside_change: @history.clear(),
 )
 
 pub live day = @chosen_day else @today
+
+// While `is_unreadable`, this may be the sample, so nothing that follows from it may be shown.
 pub live register = @store.value
 pub live directory = Directory(@register)
 pub live now = Snapshot(@register, @directory, @day)
 pub live findings = screen(@now)
 pub live is_first_visit = @store.found is none
 pub live is_unreadable = @store.is_unreadable
-pub live can_undo = @history.can_undo()
-pub live can_redo = @history.can_redo()
+pub live can_undo = @history.can_undo() and not @is_unreadable
+pub live can_redo = @history.can_redo() and not @is_unreadable
 
 fn local_today() -> Date { locale.local_date(Clock.now()) else time.date(Clock.now()) }
 
@@ -45,20 +50,47 @@ pub fn read_on(wanted: Date) {
   @chosen_day = if wanted == @today { none } else { wanted }
 }
 
-// Every change to the register goes through here.
-pub fn change<R: Owned, E>(make_change: pure fn(edit Register) -> R fails E) -> R fails E {
+pub fn saved_text() -> Text? { Storage.get(:unsent, storage_key) }
+
+// A tab that was frozen may not have heard of the damage, so each write looks first.
+fn is_still_readable() -> Bool {
+  @store.read_again()
+
+  // The slot stops reading while it holds work that the browser had no room for.
+  if @store.has_failed and saved_text() is some(text) {
+    return json.try_decode<Register>(text) is not none
+  }
+
+  not @is_unreadable
+}
+
+// Every edit of the register goes through here.
+pub fn change<R: Owned>(make_change: pure fn(edit Register) -> R fails Refusal) -> R fails Refusal {
+  if not is_still_readable() { fail Refusal.unreadable }
   before = copy @register
   answer = @store.change(make_change)
   if @register != before { @history.record(before) }
   answer
 }
 
+// Only this writes over a register that can't be read, and only once the page has warned of that.
+pub fn replace_with(next: Register) fails Refusal {
+  if not @is_unreadable or is_still_readable() { return change(it => it = copy next) }
+
+  // The slot wouldn't save a register that it already holds, such as the sample or a repaired one.
+  if not Storage.set(:unsent, storage_key, json.encode(next)) { fail Refusal.unreadable }
+  @store.read_again()
+  @history.clear()
+}
+
 pub fn step_back() {
+  if not is_still_readable() { return }
   var earlier = copy @register
   if @history.undo(edit earlier) { @store.set(earlier) }
 }
 
 pub fn step_forward() {
+  if not is_still_readable() { return }
   var later = copy @register
   if @history.redo(edit later) { @store.set(later) }
 }

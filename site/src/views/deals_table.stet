@@ -55,6 +55,12 @@ fn deal_row(position: Int, transfer: Transfer) -> DealRow {
   }
 }
 
+task drop_question {
+  run while firm.is_unreadable
+
+  strike.stop()
+}
+
 action strike(company: CompanyId, transfer: Transfer) {
   skip if running
 

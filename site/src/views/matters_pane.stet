@@ -93,6 +93,12 @@ fn open(id: MatterId) {
   desk.open_form(:matter(id, firm.register.matters.get(id) else return))
 }
 
+task drop_question {
+  run while firm.is_unreadable
+
+  delete.stop()
+}
+
 action delete(id: MatterId) {
   skip if running
 

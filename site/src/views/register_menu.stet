@@ -6,19 +6,22 @@ import widgets/dialog
 import widgets/menus { Menu, MenuItem }
 import widgets/toasts
 import ../rules/backup
-import ../rules/register { Register }
+import ../rules/register { Refusal, Register }
 import ../state/desk
 import ../state/firm
 import ../state/proposed_deal
 import ../state/sample { sample_register }
+import ./refusals
 
 pub view RegisterMenu() {
   <Menu class="ghost" aria-label="Register">
     view label() {
       <span class="wide-only">"Register"</span><Icon name={icons.chevron_down}/>
     }
-    <MenuItem on.click={Window.print()}>"Print the open tab"</MenuItem>
-    <MenuItem on.click={download()}>"Save to a file"</MenuItem>
+    if not firm.is_unreadable {
+      <MenuItem on.click={Window.print()}>"Print the open tab"</MenuItem>
+      <MenuItem on.click={download()}>"Save to a file"</MenuItem>
+    }
     <MenuItem on.click={desk.open_form(:open_file)}>"Open a file…"</MenuItem>
     <MenuItem on.click={start_over("Start an empty register?", Register())}>
       "Start empty…"
@@ -29,11 +32,21 @@ pub view RegisterMenu() {
   </Menu>
 }
 
-const replace_warning =
+live replace_warning = if firm.is_unreadable {
+  "This replaces the saved register that can't be read. Undo won't bring it back, so download its text first."
+} else {
   "This replaces the register in this browser. Undo brings it back until you leave the page."
+}
 
 fn download() {
   Files.download(File([backup.write(firm.register)], "client-families-{firm.today}.json"))
+}
+
+// The question said that Undo would bring the register back.
+task drop_question {
+  run while firm.is_unreadable
+
+  start_over.stop()
 }
 
 action start_over(question: Text, next: Register) {
@@ -41,19 +54,19 @@ action start_over(question: Text, next: Register) {
 
   if await dialog.confirm(
     question,
-    detail: replace_warning,
+    detail: @replace_warning,
     accept: "Replace",
     is_destructive: true,
   ) {
-    switch_to(next)
+    switch_to(next) catch it { refusals.announce(it) }
   }
 }
 
 // The same ids mean other companies in another register.
-fn switch_to(next: Register) {
+fn switch_to(next: Register) fails Refusal {
   proposed_deal.discard()
   desk.select(none)
-  firm.change(register => register = copy next)
+  firm.replace_with(next)
 }
 
 pub view OpenFileForm() {
@@ -63,7 +76,7 @@ pub view OpenFileForm() {
     restart if running
 
     if backup.read(await Files.read_text(file) else "") is some(next) {
-      switch_to(next)
+      switch_to(next) catch it { return refusals.announce(it) }
       toasts.show("Opened a register of {next.companies.size.with_noun("company", "companies")}.")
       desk.close_form()
     } else {
@@ -73,7 +86,7 @@ pub view OpenFileForm() {
 
   <dialog.Dialog aria-label="Open a file" on.close={desk.close_form()}>
     <h2>"Open a file"</h2>
-    <p>{replace_warning}</p>
+    <p>{@replace_warning}</p>
     <uploads.DropZone class="empty" on.files={open(value.first() else return)}>
       <uploads.FileButton
         accept=".json"

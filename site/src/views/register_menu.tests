@@ -33,12 +33,3 @@ test "an empty register drops the deal in hand, and each tab says what's missing
   tab.click("Undo")
   expect tab.count(css(".company-row")) == 18
 }
-
-test "the sample never passes for a register that couldn't be read" {
-  tab = open_tab("/")
-  tab.store(:unsent, "register", "damaged")
-  tab.reload()
-  expect alerts(tab) == [
-    "The saved register can't be read, so this is the sample. Don't rely on its checks. Open a file from the Register menu.",
-  ]
-}

@@ -3,6 +3,7 @@ import widgets/toasts
 import ../rules/percent { Share }
 import ../rules/policy { ControlThreshold, Months, Policy }
 import ../state/firm
+import ./refusals
 
 // The key starts the form over when the thresholds change some other way, such as by Undo.
 pub view ThresholdsPane() {
@@ -23,7 +24,7 @@ view ThresholdsForm(saved: Policy) {
       lookback_months: @months else return,
     }
 
-    firm.change(register => register.policy = wanted)
+    firm.change(register => register.policy = wanted) catch it { return refusals.announce(it) }
     toasts.show("The thresholds are applied.")
   }
 
