@@ -6,10 +6,17 @@ with test_tabs
 const awaiting = "Awaiting a lawyer's review"
 const decided = "Proceed with informed consent I. Okafor, Mar 1, 2027 Letters on file."
 
-fn decide(tab: BrowserTab, lawyer: Str) {
-  tab.click("Record a decision on Alderwick Logistics Ltd and Tidewell Cold Storage Ltd")
+const the_pair = "Alderwick Logistics Ltd and Tidewell Cold Storage Ltd"
+
+fn decide(
+  tab: BrowserTab,
+  lawyer: Str,
+  pair: Str = the_pair,
+  ruling: Str = "Proceed with informed consent",
+) {
+  tab.click("Record a decision on {pair}")
   tab.type("Lawyer", lawyer)
-  tab.type("Decision", "Proceed with informed consent")
+  tab.type("Decision", ruling)
   tab.type("Reasons", "Letters on file.")
   tab.click("Save")
 }
@@ -42,4 +49,95 @@ test "a decision lapses when the opponent joins another matter" {
   tab.click("Save")
   tab.click("Conflicts")
   expect tab.texts(css(".conflict .decision p")) == [awaiting]
+}
+
+fn read_on(tab: BrowserTab, day: Str) {
+  tab.type("As of", day)
+  tab.click("Conflicts")
+}
+
+fn decision_as_of(tab: BrowserTab, day: Str, pair: Str = the_pair) -> Text {
+  read_on(tab, day)
+  tab.texts(css(".conflict .decision:has([aria-label='Record a decision on {pair}']) p")).join("|")
+}
+
+fn sell(tab: BrowserTab, company: Str, day: Str, seller: Str, buyer: Str, percent: Str) {
+  tab.click(row(company))
+  tab.click("Add a stake or deal")
+  tab.type("Completes on", day)
+  tab.type("Buyer", buyer)
+  tab.type("Percent from {seller}", percent)
+  tab.click("Record deal")
+}
+
+fn strike(tab: BrowserTab, company: Str, deal: Str) {
+  tab.click(row(company))
+  tab.click("Strike out {deal}")
+  tab.click("Strike it out")
+}
+
+const tidewell = "Tidewell Cold Storage Ltd"
+
+fn sell_and_buy_back(tab: BrowserTab, sold_on: Str = "2027-06-01") {
+  sell(tab, tidewell, sold_on, "Northquay Ports Ltd", "Independent holders", "25")
+  sell(tab, tidewell, "2030-01-01", "Independent holders", "Northquay Ports Ltd", "25")
+}
+
+test "a stake that's sold and bought back needs a new decision, and each keeps to its own days" {
+  set_time_limit(120s)
+  tab = open_tab("/")
+  decide(tab, "I. Okafor")
+  sell_and_buy_back(tab)
+  expect decision_as_of(tab, "2027-05-31") == decided
+  expect decision_as_of(tab, "2030-01-01") == awaiting
+
+  decide(tab, "R. Lindqvist", ruling: "Stop acting")
+  tab.reload()
+  expect decision_as_of(tab, "2030-01-01")
+    == "Stop acting R. Lindqvist, Mar 1, 2027 Letters on file."
+  expect decision_as_of(tab, "2027-05-31") == decided
+}
+
+test "a decision stays lapsed if the sale is on the day that it was recorded" {
+  set_time_limit(120s)
+  tab = open_tab("/")
+  decide(tab, "I. Okafor")
+  sell_and_buy_back(tab, sold_on: "2027-03-01")
+  expect decision_as_of(tab, "2027-02-28") == decided
+  expect decision_as_of(tab, "2030-01-01") == awaiting
+}
+
+test "a decision that was saved with only its own date stays lapsed" {
+  set_time_limit(120s)
+  tab = open_tab("/")
+  decide(tab, "I. Okafor")
+  sell_and_buy_back(tab)
+  saved = tab.stored(:unsent, "register") else panic("it's been saved")
+  earlier = saved.replace(`,"read_on":"2027-03-01"`, "")
+  expect earlier.contains(`"note":"Letters on file.","day":"2027-03-01"}`)
+  tab.store(:unsent, "register", earlier)
+  tab.reload()
+  expect decision_as_of(tab, "2027-05-31") == decided
+  expect decision_as_of(tab, "2030-01-01") == awaiting
+}
+
+test "striking out the deals that broke a tie brings its decision back" {
+  set_time_limit(120s)
+  tab = open_tab("/")
+  decide(tab, "I. Okafor")
+  sell_and_buy_back(tab)
+  strike(tab, tidewell, "25% to Northquay Ports Ltd on Jan 1, 2030")
+  strike(tab, tidewell, "25% to Independent holders on Jun 1, 2027")
+  expect decision_as_of(tab, "2030-01-01") == decided
+}
+
+test "a decision on a deal that's still to complete follows it to a later day" {
+  set_time_limit(120s)
+  (saltmarsh, pair) = ("Saltmarsh Dairies Ltd", "Saltmarsh Dairies Ltd and Pellam Sprinklers Ltd")
+  tab = open_tab("/")
+  read_on(tab, "2027-07-01")
+  decide(tab, "I. Okafor", pair: pair)
+  strike(tab, saltmarsh, "100% to Corvane Industries AG on Jul 1, 2027")
+  sell(tab, saltmarsh, "2027-08-01", "Juniper Foods Ltd", "Corvane Industries AG", "100")
+  expect decision_as_of(tab, "2027-08-01", pair: pair) == decided
 }
