@@ -139,7 +139,7 @@ view OpenForm() {
         desk.open(:matters)
       }
     />
-    :decision(pair, facts) => <DecisionForm pair={pair} facts={facts}/>
+    :decision(pair, facts, read_on) => <DecisionForm pair={pair} facts={facts} read_on={read_on}/>
     :open_file => <OpenFileForm/>
     :names(company) => <NamesForm company={company}/>
   }

@@ -29,7 +29,16 @@ pub data Facts {
 
 pub Facts is Json
 
-pub data Decision { facts: Facts, ruling: Ruling, lawyer: Text, note: Text, day: Date }
+pub data Decision {
+  facts: Facts,
+  ruling: Ruling,
+  lawyer: Text,
+  note: Text,
+  day: Date,
+  // The day that was being read. A decision that was saved without it goes by its own `day`.
+  read_on: Date? = none,
+}
+
 pub Decision is Json
 
 // A party to one of the firm's matters is its own first candidate.

@@ -2,8 +2,9 @@ import ./backup
 import ./directory { Directory }
 import ./helpers { buy, date, dispute, register_of }
 import ./register { Register }
-import ./screening { screen }
+import ./screening { findings_on, screen }
 import ./snapshot { Snapshot }
+import ./standing
 
 // The page wrote this file before it made guesses. Alder has 25% of its opponent Birch, and Alder
 // Inc, another opponent, has 30%. There's a decision on each.
@@ -15,7 +16,8 @@ fn clashes(register: Register) -> List<Clash> {
 }
 
 fn decided(register: Register) -> List<Bool> {
-  clashes(register).map(it => register.decision_on(Facts(it)) is not none)
+  found = findings_on(register, Directory(register), date("2025-01-01"))
+  standing.with_decisions(register, Directory(register), found).map(it => it.1 is not none)
 }
 
 fn with_decisions(take register: Register) -> Register {

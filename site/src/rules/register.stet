@@ -3,7 +3,7 @@ import json { Json }
 import text_search
 import time { Date }
 import ./chart { Chart }
-import ./decision { Decision, Facts }
+import ./decision { Decision }
 import ./families { Families }
 import ./ledger { CompanyId, Holder, Ledger, Stake, Transfer }
 import ./matter { Matter, MatterId, Side }
@@ -53,7 +53,7 @@ pub type Refusal =
 pub type Register {
   pub readonly companies: Map<CompanyId, Company> = Map(),
   pub readonly matters: Map<MatterId, Matter> = Map(),
-  decisions: List<Decision> = [],
+  pub readonly decisions: List<Decision> = [],
   pub policy: Policy = Policy {},
   next_id: Int = 1,
 }
@@ -359,11 +359,6 @@ pub fn Register.decide(edit self, decision: Decision) {
 
   if names.tidy(decision.lawyer).is_empty() { fail Refusal.blank_name }
   @decisions.push(decision)
-}
-
-// Earlier decisions are kept, but the latest is the one that stands.
-pub fn Register.decision_on(self, facts: Facts) -> Decision? {
-  @decisions.last_where(it => it.applies_to(facts))
 }
 
 // A deal completes on this day, or a matter opens or closes.

@@ -1,4 +1,5 @@
 // What's open beside the outline.
+import time { Date }
 import ../rules/decision { Facts }
 import ../rules/ledger { CompanyId, Holder }
 import ../rules/matter { Matter, MatterId }
@@ -17,7 +18,7 @@ pub type Form =
   | names(CompanyId)
   | matter(MatterId?, Matter)
   | checked_matter(Matter)
-  | decision(pair: Text, facts: Facts)
+  | decision(pair: Text, facts: Facts, read_on: Date)
   | open_file
 
 pub var form: Form? = none

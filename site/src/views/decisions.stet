@@ -1,6 +1,7 @@
 // A lawyer's decision on a clash, and the form that records one.
 import icons { Icon }
 import locale
+import time { Date }
 import ../rules/decision { Decision, Facts, Ruling }
 import ../rules/findings { Clash }
 import ../state/desk
@@ -8,9 +9,8 @@ import ../state/firm
 import ./form_dialog { FormDialog }
 import ./refusals
 
-pub view DecisionLine(clash: Clash) {
+pub view DecisionLine(clash: Clash, decided: Decision?) {
   pair = "{clash.client.name} and {clash.opponent.name}"
-  decided = firm.register.decision_on(Facts(clash))
 
   <footer class="decision">
     if decided is some(it) {
@@ -26,14 +26,14 @@ pub view DecisionLine(clash: Clash) {
     <button
       class="small"
       aria-label="Record a decision on {pair}"
-      on.click={desk.open_form(:decision(pair, Facts(clash)))}
+      on.click={desk.open_form(:decision(pair, Facts(clash), firm.day))}
     >
       "Record a decision"
     </button>
   </footer>
 }
 
-pub view DecisionForm(pair: Str, facts: Facts) {
+pub view DecisionForm(pair: Str, facts: Facts, read_on: Date) {
   var lawyer = ""
   var ruling: Ruling? = none
   var note = ""
@@ -46,6 +46,7 @@ pub view DecisionForm(pair: Str, facts: Facts) {
       lawyer: @lawyer.trim(),
       note: @note.trim(),
       day: firm.today,
+      read_on,
     }
 
     firm.change(register => register.decide(made)) catch refusal {
