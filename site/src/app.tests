@@ -1,7 +1,10 @@
 import json
 import test_tabs { css, open_tab, wait }
-import ./rules/helpers { buy, dispute, register_of }
+import ./rules/decision { Decision, Facts }
+import ./rules/directory { Directory }
+import ./rules/helpers { buy, date, dispute, register_of }
 import ./rules/register { Register }
+import ./rules/screening { findings_on }
 import ./views/steps { alerts, pick, propose_matter, row, verdict_of }
 
 with test_tabs
@@ -184,6 +187,35 @@ test "a large register can be worked on when each subsidiary is named after its 
   expect verdict_of(tab) == "4 new conflicts"
   propose_matter(tab, names[291], names[296])
   expect verdict_of(tab) == "2 points for review"
+}
+
+// One investor links every chain, so that each day with a deal may bear on each decision.
+test "a large register can be read years away from its decisions" {
+  set_time_limit(120s)
+  names = List.filled_by(300, made_up_name)
+  var register = large_register(names)
+  for at in 0..30 {
+    buy(edit register, names[at * 10], 60, names[at * 10 + 5])
+    if at > 0 { buy(edit register, names[0], 1, names[at * 10]) }
+  }
+
+  day = date("2025-01-01")
+  for finding in findings_on(register, Directory(register), day) {
+    :clash(clash) = finding.issue else continue
+    facts = Facts(clash)
+    register.decide(Decision {
+      facts,
+      ruling: :consent,
+      lawyer: "I. Okafor",
+      note: "",
+      day: date("2010-01-01"),
+    })
+  }
+
+  tab = open_tab("/")
+  tab.store(:unsent, "register", json.encode(register))
+  tab.reload()
+  expect verdict_of(tab) == "120 conflicts" and tab.count(css(".decision b")) == 120
 }
 
 test "a group of numbered subsidiaries can be opened once some have been sold" {

@@ -54,7 +54,8 @@ pub fn Facts.new(clash: Clash) -> Facts {
   }
 }
 
-// A decision lapses if a path changes, or if either company gets another matter.
+// A decision lapses if a path changes, or if either company gets another matter. standing.stet
+// keeps it from coming back.
 pub fn Decision.applies_to(self, now: Facts) -> Bool {
   closer = if @facts.closer is none { @facts.closer } else { now.closer }
   Facts { ..now, closer, matters: @facts.matters } == @facts

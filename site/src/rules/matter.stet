@@ -78,6 +78,21 @@ pub fn Matter.status(self, day: Date, policy: Policy) -> Status {
   }
 }
 
+// Its status is the same from each of these days until the next.
+pub fn Matter.turning_days(self, policy: Policy) -> List<Date> {
+  claim every day: Date {
+    every next: Date {
+      if day < next and @status(day, policy) != @status(next, policy) {
+        result.any(it => day < it and it <= next)
+      }
+    }
+  }
+
+  closed = @closed else return [@opened]
+  end = closed.plus_months(policy.lookback_months) else return [@opened, closed]
+  [@opened, closed, end]
+}
+
 // The firm still owes something to a recent client, but nothing follows from a past opponent.
 pub table counts(status: Status, side: Side) -> Bool {
   :open            | _       => true

@@ -1,8 +1,9 @@
 // Compares the decisions that stand with a plain model, which screens every day and lists the runs.
 import random { Rng }
 import ./drawn_firm { date_of, day_for, draw_firm, draw_sale, register_for }
+import ./helpers { buy, date, dispute, register_of, sale }
+import ./matter { Matter }
 import ./plain_firm { Firm, Sale, last_day }
-import ./screening { findings_on }
 
 // Each day's findings.
 fn calendar_of(register: Register) -> List<List<Finding>> {
@@ -33,11 +34,11 @@ fn model_days(decision: Decision, calendar: [List<Finding>]) -> List<Int> {
 // Most of the sales are reversed a little later, and some of those are then made again.
 fn add_round_trips(edit rng: Rng, edit firm: Firm) {
   for _ in 0..rng.below(6) {
-    var sale = draw_sale(edit rng, firm)
+    var next = draw_sale(edit rng, firm)
     for _ in 0..=rng.below(4) {
-      if sale.day > last_day or not firm.accepts(sale) { break }
-      firm.sales.push(sale)
-      sale = Sale { ..sale, seller: sale.buyer, buyer: sale.seller, day: sale.day + rng.below(4) }
+      if next.day > last_day or not firm.accepts(next) { break }
+      firm.sales.push(next)
+      next = Sale { ..next, seller: next.buyer, buyer: next.seller, day: next.day + rng.below(4) }
     }
   }
 }
@@ -98,4 +99,51 @@ test "no decision shows on both sides of a day on which its pair wasn't tied" (s
     expect today.filter(it => ended.has(it)).map(it => it.lawyer) == []
     shown += today
   }
+}
+
+fn decide(edit register: Register, day: Str) {
+  facts = facts_of(findings_on(register, Directory(register), date(day)))[0]
+  register.decide(Decision {
+    facts,
+    ruling: :consent,
+    lawyer: "I. Okafor",
+    note: "",
+    day: date(day),
+  })
+}
+
+// Whether the first finding on each day has a decision.
+fn are_decided(register: Register, days: [Str]) -> List<Bool> {
+  directory = Directory(register)
+  found = days.map(day => findings_on(register, directory, date(day))[0])
+  with_decisions(register, directory, found).map(it => it.1 is not none)
+}
+
+fn sell_and_buy_back(edit register: Register, holder: Str, company: Str) {
+  register.record(sale(register, "2023-01-01", holder, "independent", 60, company))
+  buy(edit register, holder, 60, company, day: "2023-01-02")
+}
+
+test "a run may begin when the look-back on another matter ends" {
+  var register = register_of(["Alder", "Birch", "Cedar"])
+  buy(edit register, "Alder", 60, "Birch")
+  register.save_matter(none, dispute(register, "Alder", "Birch"))
+  register.save_matter(none, Matter {
+    ..dispute(register, "Alder", "Cedar"),
+    closed: date("2020-06-01"),
+  })
+
+  decide(edit register, "2022-09-01")
+  sell_and_buy_back(edit register, "Alder", "Birch")
+  expect are_decided(register, ["2022-05-31", "2022-06-01", "2022-12-31", "2023-01-02"])
+    == [false, true, true, false]
+}
+
+test "a tie between the parties' lookalikes that ends for a day needs a new decision" {
+  var register = register_of(["Alder", "Birch", "Alder Inc", "Birch Inc"])
+  buy(edit register, "Alder Inc", 60, "Birch Inc")
+  register.save_matter(none, dispute(register, "Alder", "Birch"))
+  decide(edit register, "2022-09-01")
+  sell_and_buy_back(edit register, "Alder Inc", "Birch Inc")
+  expect are_decided(register, ["2022-12-31", "2023-01-02"]) == [true, false]
 }

@@ -68,7 +68,7 @@ pub view DecisionForm(pair: Str, facts: Facts, read_on: Date) {
     </label>
     <label>"Reasons" <textarea value={edit @note}></textarea></label>
     <small class="muted">
-      "The finding stays listed. It needs a new decision if a stake on its path changes, or if either company joins another matter on the same side."
+      "The finding stays listed. It needs a new decision if a stake on its path changes, even if it later changes back, or if either company joins another matter on the same side."
     </small>
   </FormDialog>
 }
