@@ -96,6 +96,26 @@ test "a form that was left open doesn't drop an opponent that another tab has ad
   expect alerts(first) == [changed_elsewhere]
 }
 
+test "a question that was left open doesn't delete a matter that another tab has changed" {
+  set_time_limit(120s)
+  (first, second) = (open_tab("/"), open_tab("/"))
+  first.click("Matters")
+  first.click("Delete Creamery refinancing")
+
+  second.click("Matters")
+  second.click("Edit Creamery refinancing")
+  pick(second, "Opponents", "Juniper Foods Ltd")
+  second.click("Save")
+  wait(1s)
+  first.click("Delete")
+  expect first.is_visible(changed_elsewhere) and first.is_visible("Creamery refinancing")
+  wait(1s)
+  for tab in [first, second] {
+    tab.click("Conflicts")
+    expect verdict_of(tab) == "4 conflicts, 2 points for review"
+  }
+}
+
 test "a form that was left open doesn't drop a former name that another tab has added" {
   set_time_limit(120s)
   (first, second) = (open_tab("/"), open_tab("/"))
