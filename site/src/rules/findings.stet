@@ -95,6 +95,19 @@ pub spec fn has_gap(found: [Finding]) -> Bool {
   any it in found { it.issue is :gap(_) }
 }
 
+pub spec fn Issue.is_gap_of(self, party: Str) -> Bool { self is :gap(it) and it.party == party }
+
+// Each party that's untraced has a point under its own name.
+pub spec fn names_untraced(found: [Finding], firm: AsOf) -> Bool {
+  opaque
+
+  every id, company in firm.register.companies {
+    if (firm.is_client(id) or firm.is_opponent(id)) and not firm.is_traced(id) {
+      found.any(it => it.issue.is_gap_of(company.name))
+    }
+  }
+}
+
 pub fn Finding.is_clash_of(self, company: CompanyId) -> Bool {
   @issue is :clash(it) and (it.client.is_company(company) or it.opponent.is_company(company))
 }

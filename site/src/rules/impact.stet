@@ -1,7 +1,9 @@
 // What a deal would do to the firm's conflicts.
 import time { Date }
 import ./directory { Directory }
-import ./findings { Finding, Gap, Verdict, add_new, has_conflict, has_gap, is_covered }
+import ./findings {
+  Finding, Gap, Verdict, add_new, has_conflict, has_gap, is_covered, names_untraced,
+}
 import ./ledger { CompanyId }
 import ./meaning { AsOf }
 import ./proofs/quiet_days { is_quiet, is_quiet_since_latest, latest, quiet_days_add_nothing }
@@ -91,9 +93,19 @@ spec fn Trial.is_untraced_on(self, day: Date) -> Bool {
   not firm.is_traced(@deal.company) or firm.has_untraced_party()
 }
 
+// Each party that's untraced on any day from the deal's own has a point, whether or not that's new.
+spec fn Trial.lists_untraced(self, listed: [Finding]) -> Bool {
+  opaque
+
+  every day: Date {
+    if day >= @day { names_untraced(listed, AsOf { register: @after, day }) }
+  }
+}
+
 spec fn Impact.is_of(self, before: Register, trial: Trial) -> Bool {
   trial.raises(before, @raised)
     and (has_gap(@raised) or has_gap(@doubts)) == trial.is_untraced()
+    and trial.lists_untraced(@raised + @doubts)
     and every it in @doubts { it.issue is :gap(_) }
 }
 
@@ -115,6 +127,10 @@ pub fn Impact.new(before: Register, directory: Directory, trial: Trial) -> Impac
   } by {
     raised_agrees(before, trial, dates, days, raised)
     gaps_agree(before, trial, dates, days, raised)
+  }
+
+  prove if is_own { trial.lists_untraced(raised + doubts) } by {
+    untraced_are_listed(before, trial, dates, days, raised, doubts)
   }
 
   Impact { raised, doubts, ended: days[0].ended() }
@@ -187,7 +203,7 @@ fn compare(before: Register, directory: Directory, trial: Trial, day: Date) -> C
 
 // A gap that has begun on an earlier day is left to the doubts, which show that day.
 fn raised_over(days: [Comparison], gaps: [Finding]) -> List<Finding> {
-  claim every day in days { day.is_covered_by(result) }
+  claim every day in days { day.has_clashes_in(result) }
   claim every it in result { days.any(day => day.may_raise(it)) }
 
   (days[0].weakened() + newly_raised(days))
@@ -199,17 +215,27 @@ fn raised_over(days: [Comparison], gaps: [Finding]) -> List<Finding> {
 fn gaps_over(trial: Trial, dates: [Date], days: [Comparison]) -> List<Finding> {
   claim every it in result { it.issue is :gap(_) }
   claim has_gap(result) == trial.has_gap_among(dates, days)
+  claim every day in days { day.has_gaps_in(result) }
 
   own = dates.flat_map(day => own_gap(trial, day))
   of_parties = days.flat_map(day => day.with_deal.filter(it => it.issue is :gap(_)))
   var gaps = List<Finding>()
-  add_new(edit gaps, (own + of_parties).sorted_by(it => it.day))
+  all = (own + of_parties).sorted_by(it => it.day)
+  prove every day in days {
+    every it in day.with_deal { it.issue is not :gap(_) or all.has(it) }
+  }
+
+  prove every it in all { it.issue is :gap(_) and it.covers(it) }
+  add_new(edit gaps, all)
   gaps
 }
 
 fn doubts_among(gaps: [Finding], raised: [Finding]) -> List<Finding> {
   claim every it in result { gaps.has(it) }
   claim (has_gap(raised) or has_gap(result)) == (has_gap(raised) or has_gap(gaps))
+  claim every day: Comparison {
+    if day.has_gaps_in(gaps) { day.has_gaps_in(raised + result) }
+  }
 
   gaps.filter(gap => not raised.any(it => it.day <= gap.day and it.covers(gap)))
 }
@@ -240,7 +266,7 @@ fn Comparison.changed(self) -> List<Finding> {
 }
 
 fn newly_raised(days: [Comparison]) -> List<Finding> {
-  claim every day in days { day.is_covered_by(result) }
+  claim every day in days { day.has_clashes_in(result) }
   claim every it in result { days.any(day => day.may_raise(it)) }
 
   var raised = List<Finding>()

@@ -3,7 +3,7 @@ import time { Date }
 import ./chart { Chart }
 import ./directory { Candidate, Directory }
 import ./families { Families, Tie }
-import ./findings { Clash, Finding, Gap, Issue, has_gap, verdict }
+import ./findings { Clash, Finding, Gap, Issue, has_gap, names_untraced, verdict }
 import ./ledger { CompanyId }
 import ./meaning { AsOf }
 import ./paths
@@ -50,13 +50,14 @@ fn unsorted_findings(now: Snapshot) -> List<Finding> {
   issues.map(issue => Finding { day: now.day, issue })
 }
 
-// Each finding is true, no pair that clashes is missed, and there's a gap if any party is untraced.
+// Each finding is true, no pair that clashes is missed, and each untraced party has a gap.
 pub spec fn are_findings_of(found: [Finding], firm: AsOf) -> Bool {
   opaque
 
   firm.has_families()
     and (every it in found { it.is_true_of(firm) })
     and (has_gap(found) or not firm.has_untraced_party())
+    and names_untraced(found, firm)
     and every client: CompanyId {
       every opponent: CompanyId {
         if firm.is_clash(client, opponent) { found.any(it => it.is_between(client, opponent)) }
@@ -76,7 +77,17 @@ pub spec fn misses_nothing(found: [Finding], now: Snapshot) -> Bool {
     every opponent in now.opponents {
       stay_apart(now, client, opponent) or found.any(it => lists(it.issue, client, opponent))
     }
-  }) and (are_all_traced(now) or has_gap(found))
+  })
+    and (are_all_traced(now) or has_gap(found))
+    and has_each_gap(found, now)
+}
+
+pub spec fn has_each_gap(found: [Finding], now: Snapshot) -> Bool {
+  opaque
+
+  every party in now.clients + now.opponents {
+    is_traced(now.families.chart, party) or found.any(it => it.issue.is_gap_of(party.name))
+  }
 }
 
 pub spec fn has_cause(issue: Issue, now: Snapshot) -> Bool {
@@ -398,6 +409,9 @@ pub spec fn is_traced(chart: Chart, party: Party) -> Bool {
 pub fn gaps(chart: Chart, parties: [Party]) -> List<Issue> {
   claim result.is_empty() == every party in parties { is_traced(chart, party) }
   claim every issue in result { issue is :gap(_) }
+  claim every party in parties {
+    is_traced(chart, party) or result.any(it => it.is_gap_of(party.name))
+  }
 
   var found = List<Issue>()
   for party in parties {

@@ -7,13 +7,25 @@ spec fn Comparison.shows(self, change: Change) -> Bool {
 }
 
 // No clash is missed: each was there without the deal, or is listed.
-spec fn Comparison.is_covered_by(self, raised: [Finding]) -> Bool {
+spec fn Comparison.has_clashes_in(self, raised: [Finding]) -> Bool {
   every it in @with_deal {
     it.issue is not :clash(_)
       or is_covered(it, @without_deal)
       or raised.has(it)
       or is_covered(it, raised)
   }
+}
+
+// Nor is any gap, new or not: one that's listed has its party, and at least its untraced shares.
+spec fn Comparison.has_gaps_in(self, listed: [Finding]) -> Bool {
+  every it in @with_deal {
+    it.issue is not :gap(_) or listed.any(known => known.covers(it))
+  }
+}
+
+// No finding is missed, and a gap among the doubts counts as listed.
+spec fn Comparison.is_covered_by(self, raised: [Finding], doubts: [Finding]) -> Bool {
+  @has_clashes_in(raised) and @has_gaps_in(raised + doubts)
 }
 
 spec fn Comparison.may_raise(self, it: Finding) -> Bool {
@@ -35,7 +47,7 @@ proof fn raised_agrees(
   raised: [Finding],
 ) {
   require are_compared(before, trial, dates, days)
-  require every day in days { day.is_covered_by(raised) }
+  require every day in days { day.has_clashes_in(raised) }
   require every it in raised { days.any(day => day.may_raise(it)) }
   claim trial.raises(before, raised)
 
@@ -82,7 +94,7 @@ proof fn is_justified(day: Comparison, change: Change, deal: Deal, finding: Find
 }
 
 proof fn change_is_listed(day: Comparison, change: Change, deal: Deal, raised: [Finding]) {
-  require day.shows(change) and change.is_by(deal) and day.is_covered_by(raised)
+  require day.shows(change) and change.is_by(deal) and day.has_clashes_in(raised)
   require every it in raised { it.is_true_of(AsOf { ..change.with_deal, day: it.day }) }
   claim change.is_listed_in(raised)
 
@@ -110,7 +122,7 @@ proof fn pair_is_listed(
   client: CompanyId,
   opponent: CompanyId,
 ) {
-  require day.shows(change) and change.is_by(deal) and day.is_covered_by(raised)
+  require day.shows(change) and change.is_by(deal) and day.has_clashes_in(raised)
   require every it in raised { it.is_true_of(AsOf { ..change.with_deal, day: it.day }) }
   require change.adds_clash(client, opponent) or change.adds_conflict(client, opponent)
   claim raised.any(it => stands_for(it, change.with_deal, client, opponent))
@@ -206,4 +218,42 @@ proof fn gaps_agree(
     is_quiet_since_latest(register, dates, trial.day, day)
     quiet_days_add_nothing(register, latest(dates, trial.day, day), day)
   }
+}
+
+proof fn untraced_are_listed(
+  before: Register,
+  trial: Trial,
+  dates: [Date],
+  days: [Comparison],
+  raised: [Finding],
+  doubts: [Finding],
+) {
+  require are_compared(before, trial, dates, days)
+  require every day in days { day.is_covered_by(raised, doubts) }
+  claim trial.lists_untraced(raised + doubts)
+
+  register = trial.after
+  prove every at, day in dates { names_untraced(raised + doubts, AsOf { register, day }) } by {
+    gaps_are_named(days[at], AsOf { register, day }, raised + doubts)
+  }
+
+  prove every day: Date {
+    if day >= trial.day { names_untraced(raised + doubts, AsOf { register, day }) }
+  } by {
+    is_quiet_since_latest(register, dates, trial.day, day)
+    quiet_day_is_named(register, latest(dates, trial.day, day), day, raised + doubts)
+  }
+}
+
+proof fn gaps_are_named(day: Comparison, firm: AsOf, listed: [Finding]) {
+  require are_findings_of(day.with_deal, firm) and day.has_gaps_in(listed)
+  claim firm.has_families() and names_untraced(listed, firm)
+}
+
+proof fn quiet_day_is_named(register: Register, from: Date, to: Date, listed: [Finding]) {
+  require is_quiet(register, from, to) and AsOf { register, day: from }.has_families()
+  require names_untraced(listed, AsOf { register, day: from })
+  claim names_untraced(listed, AsOf { register, day: to })
+
+  if AsOf { register, day: to }.has_families() { quiet_days_add_nothing(register, from, to) }
 }

@@ -1,9 +1,11 @@
 // A snapshot's findings are the register's.
 import ../directory { Directory }
-import ../findings { Finding }
+import ../findings { Finding, names_untraced }
 import ../ledger { CompanyId }
 import ../meaning { AsOf }
-import ../screening { are_findings_of, are_in_conflict, has_cause, misses_nothing, stay_apart }
+import ../screening {
+  are_findings_of, are_in_conflict, has_cause, has_each_gap, is_traced, misses_nothing, stay_apart,
+}
 import ../snapshot { Party, Snapshot }
 import ./snapshot_lemmas { gaps_agree, pairs_agree }
 
@@ -13,6 +15,7 @@ pub proof fn screening_agrees(firm: AsOf, now: Snapshot, directory: Directory, f
   claim are_findings_of(found, firm)
 
   gaps_agree(firm, now, directory)
+  gaps_are_listed(firm, now, directory, found)
   prove every it in found { it.is_true_of(firm) } by { finding_is_true(firm, now, directory, it) }
   prove every client: CompanyId {
     every opponent: CompanyId {
@@ -20,6 +23,17 @@ pub proof fn screening_agrees(firm: AsOf, now: Snapshot, directory: Directory, f
     }
   } by {
     clash_is_listed(firm, now, directory, found, client, opponent)
+  }
+}
+
+proof fn gaps_are_listed(firm: AsOf, now: Snapshot, directory: Directory, found: [Finding]) {
+  require now.shows(firm, directory) and has_each_gap(found, now)
+  claim names_untraced(found, firm)
+
+  prove every it in now.clients + now.opponents {
+    it.company() is some(company)
+      and firm.register.is_name_of(company, it.name)
+      and is_traced(now.families.chart, it) == firm.is_traced(company)
   }
 }
 
