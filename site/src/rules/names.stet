@@ -37,11 +37,13 @@ pub fn Name.new(text: Str) -> Name {
   identity = identity_of(text)
   var readings = Set<List<Text>>()
   for parting in Parting.all {
-    readings.add(without_legal_form(with_initials_joined(plain_words(identity, parting))))
+    for words in wordings(with_initials_joined(plain_words(identity, parting))) {
+      readings.add(without_legal_form(words))
+    }
   }
 
   // The commonest legal forms may also come first, as in "AB Corvane".
-  readings.add(without(plain_words(identity, :dots_join), filler))
+  for words in wordings(plain_words(identity, :dots_join)) { readings.add(without(words, filler)) }
 
   Name { identity, readings: readings.keys().map(words => Reading(words)) }
 }
@@ -118,6 +120,18 @@ fn with_initials_joined(words: [Text]) -> List<Text> {
   }
 
   joined
+}
+
+// The words as they are and without the vague ones, each also with any final "ies" read as "y".
+fn wordings(words: [Text]) -> List<List<Text>> {
+  // All that's left of "Partners Group AG" would be its legal form.
+  is_all_vague = without_legal_form(words).all(word => vague.has(word))
+  shorter: List<Text> = if is_all_vague { words } else { without(words, vague) }
+  [words, shorter, words.map(word => singular(word)), shorter.map(word => singular(word))]
+}
+
+fn singular(word: Str) -> Text {
+  if word.strip_suffix("ies") is some(start) { "{start}y" } else { word }
 }
 
 // The first word is taken to be the company's own, as in "Co-op Foods" or "AG Ltd".

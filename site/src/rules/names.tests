@@ -67,6 +67,39 @@ test "a group resembles its holding company" {
   expect Name("Vesper Group").resembles(Name("Vesper Holdings SA"))
 }
 
+test "a name resembles those that it would without its vague words, or with ies as y" {
+  (a, b) = each(
+    ("Alderwick Group plc", "Alderwick Capital Ltd"),
+    ("Juniper Holdings Ltd", "Juniper Foods Ltd"),
+    ("Saltmarsh Dairy Ltd", "Saltmarsh Dairies Ltd"),
+    ("SaltmarshDairy", "SALTMARSH DAIRIES"),
+    ("Saltmarsh Dairies Holding", "Saltmarsh Dairy Farms"),
+    ("International AB Foods", "ABFoods Ltd"),
+    ("Alder Partner Ltd", "Alder Lane Partners"),
+  )
+  expect Name(a).resembles(Name(b))
+}
+
+test "a vague word anywhere in a name doesn't stop it resembling a longer one" (seed: u64) {
+  var rng = random.new(seed)
+  var words = own_words(edit rng) + ["Mills"]
+  longer = written(edit rng, words + ["Europe"], [" ", "-"])
+  vague_word = one_of(edit rng, ["Group", "Holding", "Holdings", "International", "Partners"])
+  words.insert(rng.below(words.size + 1), vague_word)
+  expect written(edit rng, words, [" ", "-"]).resembles(longer)
+}
+
+test "nothing else is left out of a name, or read as its singular" {
+  (a, b) = each(
+    ("Alderwick Capital Ltd", "Alderwick Logistics Ltd"),
+    ("Alder Enterprises", "Alder Foods"),
+    ("Alder Group", "Birch Group"),
+    ("Partners Group AG", "International Holdings AG"),
+    ("Diesel Ltd", "Dyel Ltd"),
+  )
+  expect not Name(a).resembles(Name(b))
+}
+
 test "sharing a trade or a legal form isn't a resemblance" {
   typed = each("Juniper Sprinklers Ltd", "Pellam Valves Ltd", "Ltd", "&", "")
   expect not Name(typed).resembles(Name("Pellam Sprinklers Ltd"))
