@@ -2,6 +2,7 @@ import time { Date }
 import ./chart { Chart }
 import ./findings { Finding }
 import ./ledger { CompanyId, Holder, Stake, Transfer }
+import ./mark { Pair }
 import ./matter { Matter }
 import ./percent { Percent, Share }
 import ./register { Deal, FormerName, Names, Register }
@@ -44,6 +45,11 @@ pub fn add_former_name(edit register: Register, id: CompanyId, name: Str) {
   seen = register.companies[id].all_names()
   former = seen.former + [FormerName { name, until: date("2015-01-01") }]
   register.rename(id, seen, Names { ..seen, former })
+}
+
+pub fn mark_different(edit register: Register, a: Str, b: Str) {
+  pair = Pair(id_of(register, a), id_of(register, b))
+  register.mark(copy register, [pair], "R. Amin", "Other owners", date("2025-01-01"))
 }
 
 pub fn sale(

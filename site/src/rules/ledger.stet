@@ -80,6 +80,11 @@ pub fn Ledger.of(transfers: [Transfer]) -> Ledger fails Oversold {
   Ledger { transfers }
 }
 
+// The transfers in which a company buys or sells.
+pub fn Ledger.dealings_of(self, id: CompanyId) -> List<Transfer> {
+  @transfers.filter(it => it.buyer == :company(id) or it.seller == :company(id))
+}
+
 // Everyone who has shares at the end of a day, including the untraced remainder.
 pub fn Ledger.stakes_on(self, day: Date) -> List<Stake> {
   claim result.sum(stake => stake.share) == 100

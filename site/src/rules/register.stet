@@ -2,13 +2,17 @@
 import json { Json }
 import text_search
 import time { Date }
+import unicode
 import ./chart { Chart }
 import ./decision { Decision }
 import ./families { Families }
 import ./ledger { CompanyId, Holder, Ledger, Stake, Transfer }
+import ./mark { Mark, Pair }
 import ./matter { Matter, MatterId, Side }
 import ./names { Name }
 import ./policy { Policy }
+
+part marking
 
 pub data FormerName { name: Text, until: Date }
 pub data Company { name: Text, former_names: List<FormerName> = [], ledger: Ledger = Ledger() }
@@ -49,11 +53,14 @@ pub type Refusal =
   | no_client
   | on_both_sides
   | closed_before_opened
+  | unsigned
+  | blank_reason
 
 pub type Register {
   pub readonly companies: Map<CompanyId, Company> = Map(),
   pub readonly matters: Map<MatterId, Matter> = Map(),
   pub readonly decisions: List<Decision> = [],
+  pub readonly marks: Map<Pair, Mark> = Map(),
   pub policy: Policy = Policy {},
   next_id: Int = 1,
 }
@@ -68,6 +75,10 @@ pub type Register {
     (every id in matter.clients { @companies.has(id) })
       and every id in matter.opponents { @companies.has(id) }
   }
+  claim every pair, _ in @marks {
+    pair.first < pair.second and @companies.has(pair.first) and @companies.has(pair.second)
+  }
+  claim every _, mark in @marks { not mark.marked_by.is_empty() and not mark.reason.is_empty() }
 
 pub Register is Json
 
@@ -255,6 +266,7 @@ pub fn Register.remove_company(edit self, id: CompanyId) {
   }
 
   @companies.retain((other, _) => other != id)
+  @marks.retain((pair, _) => not pair.has(id))
 }
 
 // It's as it was before, but for the deal's transfers at the end of one company's ledger.
@@ -264,6 +276,7 @@ pub spec fn Register.is_after(self, before: Register, deal: Deal) -> Bool {
   identical(@matters, before.matters)
     and @policy == before.policy
     and @decisions == before.decisions
+    and identical(@marks, before.marks)
     and @companies.has(deal.company)
     and (every id, _ in @companies { before.companies.has(id) })
     and every id, was in before.companies {

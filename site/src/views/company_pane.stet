@@ -142,7 +142,7 @@ view Holding(name: CompanyId, head: CompanyId, step: Step) {
 }
 
 view Roles(company: CompanyId) {
-  matters = firm.register.matters.values().filter(matter => matter.names(company))
+  matters = firm.register.matters_of(company)
 
   if matters.is_empty() { return }
   <section class="card roles">

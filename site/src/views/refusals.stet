@@ -29,6 +29,8 @@ pub fn explain(register: Register, refusal: Refusal) -> Text {
     :no_client => "Choose at least one client."
     :on_both_sides => "A company can't be both a client and an opponent in one matter."
     :closed_before_opened => "A matter can't close before it opens."
+    :unsigned => "Give your name."
+    :blank_reason => "Give a reason."
   }
 }
 
