@@ -15,12 +15,14 @@ pub fn Candidate.is_sure(self) -> Bool { @likeness != :similar }
 pub data Entry { company: CompanyId, current: Name, former: List<Name> }
 
 // Comparing names is slow and doesn't depend on the date, so the lookalikes are found once.
+// `marked` has those that are marked as different, which are neither guesses nor lookalikes.
 pub type Directory {
   pub readonly entries: List<Entry>,
   pub readonly guesses: List<Guess>,
+  pub readonly marked: Links,
   lookalikes: Links,
 }
-  claim has_every_pair(@guesses, @entries)
+  claim has_every_pair(@guesses, @entries, @marked)
   claim every a: CompanyId {
     every b: CompanyId { @lookalikes.has(a, b) == has_pair(@guesses, a, b) }
   }
@@ -29,10 +31,16 @@ pub spec fn has_pair(guesses: [Guess], a: CompanyId, b: CompanyId) -> Bool {
   guesses.has(Guess { first: a, second: b }) or guesses.has(Guess { first: b, second: a })
 }
 
-// It has every company under all of its names, and its guesses are just the pairs of namesakes.
+// It has every company under all of its names, and its guesses are just the unsettled pairs.
 pub spec fn Directory.is_from(self, register: Register) -> Bool {
-  are_entries_of(@entries, register) and every a: CompanyId {
-    every b: CompanyId { has_pair(@guesses, a, b) == register.are_namesakes(a, b) }
+  are_entries_of(@entries, register) and are_marks_of(@marked, register) and every a: CompanyId {
+    every b: CompanyId { has_pair(@guesses, a, b) == register.are_unsettled(a, b) }
+  }
+}
+
+pub spec fn are_marks_of(marked: Links, register: Register) -> Bool {
+  every a: CompanyId {
+    every b: CompanyId { marked.has(a, b) == register.are_marked(a, b) }
   }
 }
 
@@ -52,20 +60,20 @@ spec fn Entry.has_names_of(self, company: Company) -> Bool {
     and every at in 0..@former.size { @former[at].is_written(company.former_names[at].name) }
 }
 
-spec fn has_every_pair(guesses: [Guess], entries: [Entry]) -> Bool {
+spec fn has_every_pair(guesses: [Guess], entries: [Entry], marked: Links) -> Bool {
   every later in 0..entries.size {
     every earlier in 0..later {
-      if entries[earlier].looks_like(entries[later]) {
+      if entries[earlier].may_be(entries[later], marked) {
         guesses.has(Guess { first: entries[earlier].company, second: entries[later].company })
       }
     }
   }
 }
 
-spec fn has_cause(guess: Guess, entries: [Entry]) -> Bool {
+spec fn has_cause(guess: Guess, entries: [Entry], marked: Links) -> Bool {
   any a in entries {
     any b in entries {
-      a.looks_like(b) and guess == Guess { first: a.company, second: b.company }
+      a.may_be(b, marked) and guess == Guess { first: a.company, second: b.company }
     }
   }
 }
@@ -74,23 +82,28 @@ pub fn Directory.new(register: Register) -> Directory {
   claim result.is_from(register)
 
   entries = entries_of(register)
-  guesses = similar_pairs(entries)
+  marked =
+    both_ways(register.marked_pairs().map(it => Guess { first: it.first, second: it.second }))
+  guesses = similar_pairs(entries, marked)
   prove every a: CompanyId {
-    every b: CompanyId { has_pair(guesses, a, b) == register.are_namesakes(a, b) }
+    every b: CompanyId { has_pair(guesses, a, b) == register.are_unsettled(a, b) }
   } by {
-    pairs_are_namesakes(register, entries, guesses, a, b)
+    pairs_are_unsettled(register, entries, marked, guesses, a, b)
   }
 
-  Directory { lookalikes: both_ways(guesses), entries, guesses }
+  Directory { lookalikes: both_ways(guesses), entries, guesses, marked }
 }
 
-// A deal changes no names, so one directory serves with it and without it.
+// A deal changes no names or marks, so one directory serves with it and without it.
 pub proof fn Directory.outlasts_deal(self, before: Register, deal: Deal, after: Register) {
   require @is_from(before) and after.is_after(before, deal)
   claim @is_from(after)
 
   prove every a: CompanyId {
-    every b: CompanyId { before.are_namesakes(a, b) == after.are_namesakes(a, b) }
+    every b: CompanyId {
+      before.are_namesakes(a, b) == after.are_namesakes(a, b)
+        and before.are_marked(a, b) == after.are_marked(a, b)
+    }
   }
 }
 
@@ -103,14 +116,14 @@ fn entries_of(register: Register) -> List<Entry> {
   entries
 }
 
-fn similar_pairs(entries: [Entry]) -> List<Guess> {
-  claim has_every_pair(result, entries)
-  claim every guess in result { has_cause(guess, entries) }
+fn similar_pairs(entries: [Entry], marked: Links) -> List<Guess> {
+  claim has_every_pair(result, entries, marked)
+  claim every guess in result { has_cause(guess, entries, marked) }
 
   var found = List<Guess>()
   for at, later in entries {
     for earlier in entries[..at] {
-      if earlier.looks_like(later) {
+      if earlier.may_be(later, marked) {
         found.push(Guess { first: earlier.company, second: later.company })
       }
     }
@@ -148,15 +161,24 @@ fn Entry.looks_like(self, other: Entry) -> Bool {
     and (@resembles(other.current) or other.former.any(name => @resembles(name)))
 }
 
+fn Entry.is_marked(self, other: Entry, marked: Links) -> Bool {
+  marked.from(@company).has(other.company)
+}
+
+fn Entry.may_be(self, other: Entry, marked: Links) -> Bool {
+  @looks_like(other) and not @is_marked(other, marked)
+}
+
 pub fn Entry.resembles(self, name: Name) -> Bool {
   @current.resembles(name) or @former.any(former => former.resembles(name))
 }
 
 // `named` has the company whose current name this is, if there is one.
-fn Entry.likeness(self, name: Name, named: [Entry]) -> Likeness? {
+fn Entry.likeness(self, name: Name, named: [Entry], marked: Links) -> Likeness? {
   if @current.is_same(name) { return :exact }
   if @former.any(former => former.is_same(name)) { return :former }
-  if @resembles(name) or named.any(it => it.looks_like(self)) { :similar } else { none }
+  if named.any(it => it.may_be(self, marked)) { return :similar }
+  if @resembles(name) and not named.any(it => it.is_marked(self, marked)) { :similar } else { none }
 }
 
 // They're just the companies that the name may mean, and each has the right likeness.
@@ -173,10 +195,14 @@ pub spec fn are_candidates(found: [Candidate], register: Register, name: Name) -
 }
 
 pub fn Directory.look_up(self, name: Name) -> List<Candidate> {
-  // A company whose name only resembles this one is always offered, and never as an exact match.
+  // A company whose name only resembles this one is always offered, and never as an exact match,
+  // unless it's marked as different from the one that has the name.
   claim every entry in @entries {
     if entry.resembles(name) and not entry.current.is_same(name) {
-      any found in result { found.company == entry.company and found.likeness != :exact }
+      (any found in result { found.company == entry.company and found.likeness != :exact })
+        or any it in @entries {
+          it.current.is_same(name) and @marked.has(it.company, entry.company)
+        }
     }
   }
 
@@ -187,7 +213,7 @@ pub fn Directory.look_up(self, name: Name) -> List<Candidate> {
   named = @entries.filter(entry => entry.current.is_same(name))
   var found = List<Candidate>()
   for entry in @entries {
-    if entry.likeness(name, named) is some(likeness) {
+    if entry.likeness(name, named, @marked) is some(likeness) {
       found.push(Candidate { company: entry.company, likeness })
     }
   }
@@ -195,7 +221,7 @@ pub fn Directory.look_up(self, name: Name) -> List<Candidate> {
   prove every register: Register {
     if @is_from(register) { are_candidates(found, register, name) }
   } by {
-    matches_are_candidates(register, @entries, name, named, found)
+    matches_are_candidates(register, @entries, @marked, name, named, found)
   }
 
   found

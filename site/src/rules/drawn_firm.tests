@@ -2,7 +2,7 @@
 // at each threshold or half of it, or a hundredth of a percent to either side.
 import random { Rng }
 import time { Date }
-import ./helpers { add_former_name, register_of }
+import ./helpers { add_former_name, mark_different, register_of }
 import ./ledger { CompanyId, Holder, Transfer }
 import ./matter { Matter }
 import ./percent { Percent }
@@ -13,7 +13,9 @@ import ./register { Deal, Register }
 pub const names: [Str; 6] = ["Alder", "Birch", "Cedar", "Damson", "Hazel", "Rowan"]
 
 // The two companies of a pair each get one of these as a former name.
-const spellings: [(Str, Str); 2] = [("Walnut LP", "Walnut L.P."), ("Poplar", "Poplarr")]
+const spellings: [(Str, Str); 3] = [
+  ("Walnut LP", "Walnut L.P."), ("Poplar", "Poplarr"), ("Quince Group", "Quince Foods"),
+]
 
 const eventful_days = 6
 
@@ -32,9 +34,17 @@ pub fn draw_firm(edit rng: Rng) -> Firm {
     cases: [],
   }
 
-  for _ in 0..rng.below(spellings.size + 1) {
+  for _ in 0..rng.below(3) {
     first = one_of(edit rng, companies)
     firm.alike.push((first, other_than(edit rng, first)))
+  }
+
+  // This is on top of those, so that no fewer pairs are unsettled.
+  if rng.chance(0.5) {
+    first = one_of(edit rng, companies)
+    pair = (first, other_than(edit rng, first))
+    firm.alike.push(pair)
+    firm.marked.push(pair)
   }
 
   for _ in 0..=rng.below(3) { firm.cases.push(draw_case(edit rng)) }
@@ -111,6 +121,8 @@ pub fn register_for(firm: Firm) -> Register {
     add_former_name(edit register, id_for(a), spellings[at].0)
     add_former_name(edit register, id_for(b), spellings[at].1)
   }
+
+  for (a, b) in firm.marked { mark_different(edit register, names[a], names[b]) }
 
   for case in firm.cases {
     register.save_matter(none, Matter {

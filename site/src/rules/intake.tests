@@ -1,4 +1,4 @@
-import ./helpers { add_former_name, briefly, buy, date, dispute, register_of, sale }
+import ./helpers { add_former_name, briefly, buy, date, dispute, mark_different, register_of, sale }
 import ./percent { Share }
 
 // The firm acts for Alder against Birch. Alder owns Cedar, which used to be Larch.
@@ -43,6 +43,25 @@ test "an exact name isn't clear while another company looks like it" {
   _ = register.add_company("Larch Inc")
   expect checked(register, "Damson", "Elm") == ["review Damson as Damson Inc"]
   expect checked(register, "Cedar", "Elm") == ["review Cedar as Larch Inc"]
+}
+
+test "a mark only changes what the two records' current names bring up" {
+  var register = register_of(["Marrow", "Yarrow", "Narrow", "Elm"])
+  add_former_name(edit register, 2, "Harrow")
+  mark_different(edit register, "Marrow", "Yarrow")
+  expect checked(register, "yarrow", "Elm") == ["review yarrow as Narrow"]
+  expect checked(register, "Marrow", "Elm") == ["review Marrow as Narrow"]
+  typed = each("Barrow", "Harrow", "Yarrow Ltd")
+  expect checked(register, typed, "Elm") == ["review {typed} as Marrow+Yarrow+Narrow"]
+}
+
+test "a marked record is still brought up by its former name, and so is its conflict" {
+  var register = firm()
+  _ = register.add_company("Larch")
+  register.record(sale(register, "2000-01-01", "untraced", "independent", 100, "Larch"))
+  mark_different(edit register, "Larch", "Cedar")
+  expect checked(register, "Damson", "Larch") == ["conflict Alder/Larch", "review Larch as Cedar"]
+  expect checked(register, "Cedar", "Elm") == []
 }
 
 test "a name that nobody has recorded isn't clear" {

@@ -28,6 +28,16 @@ pub fn Register.is_marked(self, pair: Pair) -> Bool {
     and @companies[pair.second].spellings().all(name => is_among(name, mark.second_names))
 }
 
+pub fn Register.marked_pairs(self) -> List<Pair> {
+  claim every a: CompanyId {
+    every b: CompanyId { result.has(Pair(a, b)) == @are_marked(a, b) }
+  }
+
+  claim every pair in result { pair.first < pair.second }
+
+  @marks.keys().filter(pair => @is_marked(pair))
+}
+
 fn Company.spellings(self) -> List<Text> { [@name] + @former_names.map(it => it.name) }
 
 // `seen` is the register as the form found it.

@@ -18,22 +18,22 @@ pub spec fn AsOf.are_family(self, a: CompanyId, b: CompanyId) -> Bool {
   @has_families() and @register.families_on(@day).are_family(a, b)
 }
 
-// They're tied as things are recorded, or would be if one pair of namesakes were the same.
+// They're tied as things are recorded, or would be if one unsettled pair were the same.
 pub spec fn AsOf.has_tie(self, a: CompanyId, b: CompanyId) -> Bool {
   opaque
 
   if not @has_families() { return false }
   recorded = @register.families_on(@day)
   recorded.are_tied(a, b) or any guess: Guess {
-    @register.are_namesakes(guess.first, guess.second) and IfSame { recorded, guess }.ties(a, b)
+    @register.are_unsettled(guess.first, guess.second) and IfSame { recorded, guess }.ties(a, b)
   }
 }
 
 pub spec fn AsOf.may_be(self, party: CompanyId, company: CompanyId) -> Bool {
-  party == company or @register.are_namesakes(party, company)
+  party == company or @register.are_unsettled(party, company)
 }
 
-// A party's own namesakes are tried as well as that one pair.
+// A party's own unsettled namesakes are tried as well as that one pair.
 pub spec fn AsOf.may_be_tied(self, client: CompanyId, opponent: CompanyId) -> Bool {
   opaque
 

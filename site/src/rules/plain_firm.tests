@@ -21,6 +21,7 @@ pub data Firm {
   alike: List<(Int, Int)>,
   cases: List<Case>,
   sales: List<Sale> = [],
+  marked: List<(Int, Int)> = [],
 }
 
 pub fn Firm.held(self, holder: Int, company: Int, day: Int) -> Int {
@@ -44,9 +45,14 @@ pub fn Firm.accepts(self, sale: Sale) -> Bool {
   sale.buyer != sale.company and sale.buyer != sale.seller
 }
 
-// A company, and those with names like its own.
+pub fn Firm.unsettled(self) -> List<(Int, Int)> {
+  @alike.filter(((a, b)) => not @marked.has((a, b)) and not @marked.has((b, a)))
+}
+
+// A company, and those with names like its own that aren't marked as different.
 pub fn Firm.namesakes(self, company: Int) -> List<Int> {
-  companies.filter(it => it == company or @alike.has((it, company)) or @alike.has((company, it)))
+  pairs = @unsettled()
+  companies.filter(it => it == company or pairs.has((it, company)) or pairs.has((company, it)))
 }
 
 // What one company controls, and what it has a significant stake in.
@@ -78,7 +84,7 @@ pub fn Firm.on(self, day: Int) -> Position {
     firm: self,
     day,
     recorded: companies.map(head => @reach(head, [], day)),
-    guessed: @alike.map(((a, b)) => companies.map(head => @reach(head, [a, b], day))),
+    guessed: @unsettled().map(((a, b)) => companies.map(head => @reach(head, [a, b], day))),
   }
 }
 

@@ -124,6 +124,13 @@ pub spec fn Register.are_namesakes(self, a: CompanyId, b: CompanyId) -> Bool {
   }
 }
 
+// They're namesakes, and nobody has marked them as different under the names that they now have.
+pub spec fn Register.are_unsettled(self, a: CompanyId, b: CompanyId) -> Bool {
+  opaque
+
+  @are_namesakes(a, b) and not @are_marked(a, b)
+}
+
 // This is the company's current name, apart from case and spacing.
 pub spec fn Register.is_named(self, id: CompanyId, name: Name) -> Bool {
   opaque
@@ -137,13 +144,18 @@ pub spec fn Register.is_or_was_named(self, id: CompanyId, name: Name) -> Bool {
   @companies.has(id) and any own: Name { @companies[id].is_known_as(own) and own.is_same(name) }
 }
 
-// The company has had this name or one like it, or is a namesake of the one that has it now.
+// The company has had this name. Or it has had one like it, or is a namesake of the one that has it
+// now, and isn't marked as different from that one.
 pub spec fn Register.may_be_named(self, id: CompanyId, name: Name) -> Bool {
   opaque
 
   @is_or_was_named(id, name)
-    or (@companies.has(id) and @companies[id].has_name_like(name))
-    or any other: CompanyId { @is_named(other, name) and @are_namesakes(other, id) }
+    or (@companies.has(id) and @companies[id].has_name_like(name) and not @is_ruled_out(id, name))
+    or any other: CompanyId { @is_named(other, name) and @are_unsettled(other, id) }
+}
+
+pub spec fn Register.is_ruled_out(self, id: CompanyId, name: Name) -> Bool {
+  any other: CompanyId { @is_named(other, name) and @are_marked(other, id) }
 }
 
 pub proof fn Register.namesakes_are_mutual(self, a: CompanyId, b: CompanyId) {

@@ -1,20 +1,22 @@
 // The directory's entries answer as the register's own names do.
 part of directory
 
-proof fn pairs_are_namesakes(
+proof fn pairs_are_unsettled(
   register: Register,
   entries: [Entry],
+  marked: Links,
   guesses: [Guess],
   a: CompanyId,
   b: CompanyId,
 ) {
-  require are_entries_of(entries, register) and has_every_pair(guesses, entries)
-  require every guess in guesses { has_cause(guess, entries) }
-  claim has_pair(guesses, a, b) == register.are_namesakes(a, b)
+  require are_entries_of(entries, register) and are_marks_of(marked, register)
+  require has_every_pair(guesses, entries, marked)
+  require every guess in guesses { has_cause(guess, entries, marked) }
+  claim has_pair(guesses, a, b) == register.are_unsettled(a, b)
 
   prove every ours in entries {
     every theirs in entries {
-      ours.looks_like(theirs) == register.are_namesakes(ours.company, theirs.company)
+      ours.may_be(theirs, marked) == register.are_unsettled(ours.company, theirs.company)
     }
   } by {
     lookalikes_are_namesakes(register, ours, theirs)
@@ -41,15 +43,21 @@ proof fn entry_has_every_name(entry: Entry, company: Company) {
   claim every name: Name { entry.resembles(name) == company.has_name_like(name) }
 }
 
-spec fn are_matches(found: [Candidate], entries: [Entry], name: Name, named: [Entry]) -> Bool {
+spec fn are_matches(
+  found: [Candidate],
+  entries: [Entry],
+  marked: Links,
+  name: Name,
+  named: [Entry],
+) -> Bool {
   (every entry in entries {
-    if entry.likeness(name, named) is some(likeness) {
+    if entry.likeness(name, named, marked) is some(likeness) {
       found.has(Candidate { company: entry.company, likeness })
     }
   })
     and every it in found {
       any entry in entries {
-        entry.company == it.company and entry.likeness(name, named) == it.likeness
+        entry.company == it.company and entry.likeness(name, named, marked) == it.likeness
       }
     }
 }
@@ -63,31 +71,36 @@ spec fn is_likeness(found: Likeness?, register: Register, id: CompanyId, name: N
 proof fn matches_are_candidates(
   register: Register,
   entries: [Entry],
+  marked: Links,
   name: Name,
   named: List<Entry>,
   found: [Candidate],
 ) {
-  require are_entries_of(entries, register) and are_matches(found, entries, name, named)
+  require are_entries_of(entries, register) and are_marks_of(marked, register)
+  require are_matches(found, entries, marked, name, named)
   require named == entries.filter(entry => entry.current.is_same(name))
   claim are_candidates(found, register, name)
 
   prove every it in entries {
-    is_likeness(it.likeness(name, named), register, it.company, name)
+    is_likeness(it.likeness(name, named, marked), register, it.company, name)
   } by {
-    likeness_is_right(register, entries, name, named, it)
+    likeness_is_right(register, entries, marked, name, named, it)
   }
 }
 
 proof fn likeness_is_right(
   register: Register,
   entries: [Entry],
+  marked: Links,
   name: Name,
   named: List<Entry>,
   entry: Entry,
 ) {
-  require are_entries_of(entries, register) and entries.has(entry)
+  require are_entries_of(entries, register)
+    and are_marks_of(marked, register)
+    and entries.has(entry)
   require named == entries.filter(it => it.current.is_same(name))
-  claim is_likeness(entry.likeness(name, named), register, entry.company, name)
+  claim is_likeness(entry.likeness(name, named, marked), register, entry.company, name)
 
   entry_has_every_name(entry, register.companies[entry.company])
   prove every it in entries {
@@ -95,14 +108,16 @@ proof fn likeness_is_right(
   }
 
   prove every it in entries {
-    it.looks_like(entry) == register.are_namesakes(it.company, entry.company)
+    it.may_be(entry, marked) == register.are_unsettled(it.company, entry.company)
   } by {
     lookalikes_are_namesakes(register, it, entry)
   }
 
-  prove named.any(it => it.looks_like(entry)) == any other: CompanyId {
-    register.is_named(other, name) and register.are_namesakes(other, entry.company)
+  prove named.any(it => it.may_be(entry, marked)) == any other: CompanyId {
+    register.is_named(other, name) and register.are_unsettled(other, entry.company)
   }
+
+  prove named.any(it => it.is_marked(entry, marked)) == register.is_ruled_out(entry.company, name)
 
   prove register.is_or_was_named(entry.company, name)
     == (entry.current.is_same(name) or entry.former.any(it => it.is_same(name)))

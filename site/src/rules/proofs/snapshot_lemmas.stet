@@ -27,7 +27,7 @@ pub proof fn ties_agree(
     order_is_ignored(now.families, guess, a, b)
   }
 
-  prove every guess in directory.guesses { firm.register.are_namesakes(guess.first, guess.second) }
+  prove every guess in directory.guesses { firm.register.are_unsettled(guess.first, guess.second) }
 }
 
 pub proof fn pairs_agree(
