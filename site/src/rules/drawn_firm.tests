@@ -13,8 +13,9 @@ import ./register { Deal, Register }
 pub const names: [Str; 6] = ["Alder", "Birch", "Cedar", "Damson", "Hazel", "Rowan"]
 
 // The two companies of a pair each get one of these as a former name.
-const spellings: [(Str, Str); 3] = [
+const spellings: [(Str, Str); 5] = [
   ("Walnut LP", "Walnut L.P."), ("Poplar", "Poplarr"), ("Quince Group", "Quince Foods"),
+  ("Maple Dairy", "Maple Dairies"), ("Spruce", "Spruce Inc"),
 ]
 
 const eventful_days = 6
@@ -41,10 +42,15 @@ pub fn draw_firm(edit rng: Rng) -> Firm {
 
   // This is on top of those, so that no fewer pairs are unsettled.
   if rng.chance(0.5) {
-    first = one_of(edit rng, companies)
-    pair = (first, other_than(edit rng, first))
-    firm.alike.push(pair)
-    firm.marked.push(pair)
+    ends = rng.sample(companies, 2)
+    firm.alike.push((ends[0], ends[1]))
+    firm.marked.push((ends[0], ends[1]))
+
+    // Often a third record is like both.
+    if rng.chance(0.5) {
+      third = one_of(edit rng, companies.filter(it => not ends.has(it)))
+      firm.alike += [(ends[0], third), (third, ends[1])]
+    }
   }
 
   for _ in 0..=rng.below(3) { firm.cases.push(draw_case(edit rng)) }

@@ -2,6 +2,7 @@
 import time { Date }
 import ./directory { Candidate }
 import ./families { Families, Tie }
+import ./guess { Guesses }
 import ./ledger { CompanyId }
 import ./meaning { AsOf }
 import ./paths { OwnershipPath }
@@ -39,29 +40,35 @@ pub fn Clash.is_conflict(self) -> Bool {
   @tie.is_control() and @is_sure() and @path.guess is none and not @client.is_past
 }
 
-// Its path leads down to a company that the client may be, and to one that the opponent may be.
-pub spec fn Clash.is_shown_in(self, families: Families) -> Bool {
+// Its path leads down to a company that the client may be, and to one that the opponent may be. It
+// takes no marked pair as one company.
+pub spec fn Clash.is_shown_in(self, now: Snapshot, families: Families) -> Bool {
   @client.candidates.has(@client_as)
     and @opponent.candidates.has(@opponent_as)
     and @path.shows(families, @tie, @client_as.company, @opponent_as.company)
+    and Guesses {
+      client: @client.taken_for(@client_as),
+      opponent: @opponent.taken_for(@opponent_as),
+      other: @path.guess,
+    }.heed(now.marked)
 }
 
 pub spec fn Clash.is_guessed_in(self, now: Snapshot) -> Bool {
-  any families in now.supposed { @is_shown_in(families) }
+  any families in now.supposed { @is_shown_in(now, families) }
 }
 
 // Nothing doubtful takes the place of a recorded tie. One between the companies that were named
 // comes before a lookalike's, and of two that are as sure, control comes before a stake.
-pub spec fn Clash.hides_nothing(self, recorded: Families) -> Bool {
+pub spec fn Clash.hides_nothing(self, now: Snapshot) -> Bool {
   opaque
 
   every ours in @client.candidates {
     every theirs in @opponent.candidates {
       is_sure = ours.is_sure() and theirs.is_sure()
-      if recorded.are_tied(ours.company, theirs.company) {
+      if now.ties(now.families, @client.taken_for(ours), @opponent.taken_for(theirs)) {
         @path.guess is none
           and (@is_sure() or not is_sure)
-          and if is_sure == @is_sure() and recorded.are_family(ours.company, theirs.company) {
+          and if is_sure == @is_sure() and now.families.are_family(ours.company, theirs.company) {
             @tie.is_control()
           }
       }
@@ -73,7 +80,7 @@ pub spec fn Clash.hides_nothing(self, recorded: Families) -> Bool {
 pub spec fn Clash.has_true_paths(self, now: Snapshot) -> Bool {
   opaque
 
-  (@is_shown_in(now.families) or @is_guessed_in(now))
+  (@is_shown_in(now, now.families) or @is_guessed_in(now))
     and (@closer is none or any other: Clash {
       other.client == @client
         and other.opponent == @opponent

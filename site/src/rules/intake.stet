@@ -2,6 +2,7 @@
 import time { Date }
 import ./directory { Directory, are_candidates }
 import ./findings { Finding, Issue, add_new, has_conflict }
+import ./guess { Guess }
 import ./ledger { CompanyId }
 import ./matter { Side }
 import ./meaning { AsOf }

@@ -1,7 +1,7 @@
 // Numbered companies all resemble each other, so a pair of parties may be read in thousands of ways
 // under each of hundreds of guesses. Whatever the tie between them, a check has to finish in time.
 import ./directory { Directory }
-import ./helpers { briefly, buy, date, dispute, register_of, sale }
+import ./helpers { briefly, buy, date, dispute, mark_different, register_of, sale }
 import ./intake { Proposal, check_matter }
 import ./matter { Matter }
 import ./register { Register }
@@ -52,4 +52,12 @@ test "a check of two companies that each have eighty lookalikes finishes" {
   proposal = Proposal { clients: [client], opponents: [shape.opponent] }
   expect check_matter(register, directory, proposal, day).any(it => it.issue is :clash(_))
     == (shape != :apart)
+}
+
+test "so does one whose every tie would take a marked pair as one" {
+  numbered = List.filled_by(series_size, at => "Harbour Propco {at + 1}")
+  var register = register_of(numbered.map(name => name[..]))
+  register.save_matter(none, dispute(register, client, "Harbour Propco 2"))
+  mark_different(edit register, client, "Harbour Propco 2")
+  expect findings_on(register, Directory(register), date("2025-01-01")).is_empty()
 }

@@ -11,6 +11,15 @@ pub spec fn Register.are_marked(self, a: CompanyId, b: CompanyId) -> Bool {
     and @companies[pair.second].has_only(mark.second_names)
 }
 
+// The guesses take no marked pair as one company.
+pub spec fn Register.allows(self, guesses: Guesses) -> Bool {
+  opaque
+
+  every a: CompanyId {
+    every b: CompanyId { not (guesses.join(a, b) and @are_marked(a, b)) }
+  }
+}
+
 spec fn Company.has_only(self, known: [Text]) -> Bool {
   is_among(@name, known) and every former in @former_names { is_among(former.name, known) }
 }

@@ -1,7 +1,7 @@
 // What README.md's table of verdicts means, in terms of the register alone. The claims of
 // `screen`, `check_matter` and `Impact.new` are written in these words.
 import time { Date }
-import ./guess { Guess }
+import ./guess { Guess, Guesses }
 import ./guessed_ties { IfSame }
 import ./ledger { CompanyId }
 import ./register { Register }
@@ -18,15 +18,20 @@ pub spec fn AsOf.are_family(self, a: CompanyId, b: CompanyId) -> Bool {
   @has_families() and @register.families_on(@day).are_family(a, b)
 }
 
-// They're tied as things are recorded, or would be if one unsettled pair were the same.
-pub spec fn AsOf.has_tie(self, a: CompanyId, b: CompanyId) -> Bool {
+// The records that two parties are taken for are tied as things are recorded, or would be if one
+// unsettled pair were the same.
+pub spec fn AsOf.has_tie(self, client: Guess, opponent: Guess) -> Bool {
   opaque
 
   if not @has_families() { return false }
   recorded = @register.families_on(@day)
-  recorded.are_tied(a, b) or any guess: Guess {
-    @register.are_unsettled(guess.first, guess.second) and IfSame { recorded, guess }.ties(a, b)
-  }
+  (recorded.are_tied(client.second, opponent.second)
+      and @register.allows(Guesses { client, opponent, other: none }))
+    or any guess: Guess {
+      @register.are_unsettled(guess.first, guess.second)
+        and IfSame { recorded, guess }.ties(client.second, opponent.second)
+        and @register.allows(Guesses { client, opponent, other: guess })
+    }
 }
 
 pub spec fn AsOf.may_be(self, party: CompanyId, company: CompanyId) -> Bool {
@@ -39,11 +44,18 @@ pub spec fn AsOf.may_be_tied(self, client: CompanyId, opponent: CompanyId) -> Bo
 
   claim if @are_family(client, opponent) { result }
 
-  prove if @are_family(client, opponent) { @has_tie(client, opponent) }
+  prove if @are_family(client, opponent) {
+    @has_tie(Guess { first: client, second: client }, Guess { first: opponent, second: opponent })
+  }
 
   any ours: CompanyId {
     any theirs: CompanyId {
-      @may_be(client, ours) and @may_be(opponent, theirs) and @has_tie(ours, theirs)
+      @may_be(client, ours)
+        and @may_be(opponent, theirs)
+        and @has_tie(
+          Guess { first: client, second: ours },
+          Guess { first: opponent, second: theirs },
+        )
     }
   }
 }

@@ -55,6 +55,16 @@ pub fn Firm.namesakes(self, company: Int) -> List<Int> {
   companies.filter(it => it == company or pairs.has((it, company)) or pairs.has((company, it)))
 }
 
+// Taking each of these pairs as one company leaves every marked pair as two.
+pub fn Firm.allows(self, same: [(Int, Int)]) -> Bool {
+  var taken_as = companies
+  for (a, b) in same {
+    taken_as = taken_as.map(it => if it == taken_as[a] { taken_as[b] } else { it })
+  }
+
+  @marked.all(((a, b)) => taken_as[a] != taken_as[b])
+}
+
 // What one company controls, and what it has a significant stake in.
 pub data Reach { controlled: List<Int>, staked: List<Int> }
 
@@ -129,8 +139,11 @@ pub fn Position.closest(self, client: Int, opponent: Int) -> Closeness {
   var found = List<Closeness>()
   for ours in @firm.namesakes(client) {
     for theirs in @firm.namesakes(opponent) {
-      found.push(closeness(@recorded, ours, theirs))
-      found += @guessed.map(it => closeness(it, ours, theirs))
+      parties = [(client, ours), (opponent, theirs)]
+      if @firm.allows(parties) { found.push(closeness(@recorded, ours, theirs)) }
+      for at, pair in @firm.unsettled() {
+        if @firm.allows(parties + [pair]) { found.push(closeness(@guessed[at], ours, theirs)) }
+      }
     }
   }
 

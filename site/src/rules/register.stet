@@ -6,6 +6,7 @@ import unicode
 import ./chart { Chart }
 import ./decision { Decision }
 import ./families { Families }
+import ./guess { Guesses }
 import ./ledger { CompanyId, Holder, Ledger, Stake, Transfer }
 import ./mark { Mark, Pair }
 import ./matter { Matter, MatterId, Side }

@@ -4,6 +4,7 @@ import ./chart { Chart }
 import ./directory { Candidate, Directory }
 import ./families { Families, Tie }
 import ./findings { Clash, Finding, Gap, Issue, has_gap, names_untraced, verdict }
+import ./guess { Guesses }
 import ./ledger { CompanyId }
 import ./meaning { AsOf }
 import ./paths
@@ -117,13 +118,15 @@ pub spec fn is_clash_among(
     and not stay_apart(now, it.client, it.opponent)
     and it.is_conflict() == are_in_conflict(now.families, it.client, it.opponent)
     and it.has_true_paths(now)
-    and it.hides_nothing(now.families)
+    and it.hides_nothing(now)
 }
 
 // There's no tie between any two companies that these parties might be.
-spec fn are_apart(families: Families, client: Party, opponent: Party) -> Bool {
+spec fn are_apart(now: Snapshot, families: Families, client: Party, opponent: Party) -> Bool {
   every ours in client.candidates {
-    every theirs in opponent.candidates { not families.are_tied(ours.company, theirs.company) }
+    every theirs in opponent.candidates {
+      not now.ties(families, client.taken_for(ours), opponent.taken_for(theirs))
+    }
   }
 }
 
@@ -132,7 +135,9 @@ pub spec fn stay_apart(now: Snapshot, client: Party, opponent: Party) -> Bool {
   opaque
 
   every ours in client.candidates {
-    every theirs in opponent.candidates { not now.may_be_tied(ours.company, theirs.company) }
+    every theirs in opponent.candidates {
+      not now.may_be_tied(client.taken_for(ours), opponent.taken_for(theirs))
+    }
   }
 }
 
@@ -247,20 +252,18 @@ fn worst_clash(now: Snapshot, guesses: [Int], client: Party, opponent: Party) ->
   proved require bear_on_both(now, guesses, client, opponent)
   claim if result is some(it) { it.client == client and it.opponent == opponent }
   claim if result is some(it) { it.has_true_paths(now) }
-  claim if result is some(it) { it.hides_nothing(now.families) }
+  claim if result is some(it) { it.hides_nothing(now) }
   claim (result is none) == stay_apart(now, client, opponent)
   claim (result is some(clash) and clash.is_conflict())
     == are_in_conflict(now.families, client, opponent)
 
   prove every at in 0..now.supposed.size {
-    guesses.has(at)
-      or are_apart(now.supposed[at], client, opponent)
-      or not are_apart(now.families, client, opponent)
+    guesses.has(at) or are_apart(now, now.supposed[at], client, opponent)
   }
 
   prove stay_apart(now, client, opponent)
-    == (are_apart(now.families, client, opponent)
-      and every at in guesses { are_apart(now.supposed[at], client, opponent) })
+    == (are_apart(now, now.families, client, opponent)
+      and every at in guesses { are_apart(now, now.supposed[at], client, opponent) })
 
   // A tie that's on the chart comes first, so that no guess can take its place or its decision.
   clash = try (recorded_clash(now, client, opponent)
@@ -280,11 +283,11 @@ table Search   | needs_sure_names: Bool | needs_control: Bool {
 }
 
 fn recorded_clash(now: Snapshot, client: Party, opponent: Party) -> Clash? {
-  claim (result is none) == are_apart(now.families, client, opponent)
+  claim (result is none) == are_apart(now, now.families, client, opponent)
   claim if result is some(it) {
     is_plain_clash(it, client, opponent)
-      and it.is_shown_in(now.families)
-      and it.hides_nothing(now.families)
+      and it.is_shown_in(now, now.families)
+      and it.hides_nothing(now)
   }
 
   loosest = try first_clash(now, now.families, client, opponent, :any_tie)
@@ -310,7 +313,7 @@ fn guessed_clash(
   }
 
   claim if searches.has(:any_tie) {
-    (result is none) == every at in guesses { are_apart(now.supposed[at], client, opponent) }
+    (result is none) == every at in guesses { are_apart(now, now.supposed[at], client, opponent) }
   }
 
   for search in searches {
@@ -339,24 +342,37 @@ fn first_clash(
 ) -> Clash? {
   claim if result is some(it) {
     is_plain_clash(it, client, opponent)
-      and it.is_shown_in(families)
+      and it.is_shown_in(now, families)
       and it.path.guess == families.guess
       and it.tie.is_control() == families.are_family(it.client_as.company, it.opponent_as.company)
-      and search.wants(families, it.client_as, it.opponent_as)
+      and search.wants(now, families, client, it.client_as, opponent, it.opponent_as)
   }
 
   claim if result is none and (families.guess is none or not search.needs_control) {
     every ours in client.candidates {
-      every theirs in opponent.candidates { not search.wants(families, ours, theirs) }
+      every theirs in opponent.candidates {
+        not search.wants(now, families, client, ours, opponent, theirs)
+      }
     }
   }
 
   for client_as in client.candidates {
     if not search.allows(client_as) { continue }
+
+    // Marks may rule out every tie, so a search has to be quick even if it finds none.
+    if families.guess is not none and families.heads_over(client_as.company).is_empty() { continue }
     for opponent_as in opponent.candidates {
       if not search.allows(opponent_as) { continue }
       (ours, theirs) = (client_as.company, opponent_as.company)
+      if families.guess is not none and ours == theirs { continue }
       tie = search.tie(now, families, ours, theirs) else continue
+      guesses = Guesses {
+        client: client.taken_for(client_as),
+        opponent: opponent.taken_for(opponent_as),
+        other: families.guess,
+      }
+
+      if guesses.go_against(now.marked) { continue }
       path = paths.explain(families, tie, ours, theirs)
       return Clash { client, opponent, client_as, opponent_as, tie, path }
     }
@@ -391,8 +407,19 @@ spec fn Search.finds(self, families: Families, a: CompanyId, b: CompanyId) -> Bo
   if @needs_control { families.are_family(a, b) } else { families.are_tied(a, b) }
 }
 
-spec fn Search.wants(self, families: Families, ours: Candidate, theirs: Candidate) -> Bool {
-  @allows(ours) and @allows(theirs) and @finds(families, ours.company, theirs.company)
+spec fn Search.wants(
+  self,
+  now: Snapshot,
+  families: Families,
+  client: Party,
+  ours: Candidate,
+  opponent: Party,
+  theirs: Candidate,
+) -> Bool {
+  @allows(ours)
+    and @allows(theirs)
+    and @finds(families, ours.company, theirs.company)
+    and now.ties(families, client.taken_for(ours), opponent.taken_for(theirs))
 }
 
 spec fn is_plain_clash(it: Clash, client: Party, opponent: Party) -> Bool {

@@ -1,5 +1,5 @@
 import ./directory { Directory }
-import ./helpers { add_former_name, briefly, buy, date, dispute, register_of }
+import ./helpers { add_former_name, briefly, buy, date, dispute, mark_different, register_of }
 import ./matter { Matter }
 import ./register { Register, SeenMatter }
 
@@ -87,4 +87,29 @@ test "an owner that's entered twice is found, whatever its legal form and punctu
   buy(edit register, first, 100, "Alder")
   buy(edit register, second, 100, "Birch")
   expect screened(register) == ["review Alder/Birch"]
+}
+
+fn reviewed(register: Register) -> List<Text> {
+  findings_on(register, Directory(register), date("2025-01-01")).map(it => briefly(register, it))
+}
+
+test "a marked pair isn't taken as one company by way of a record that's like both" {
+  opponent = each("Yarrow", "Tansy")
+  var register = register_of(["Marrow", "Yarrow", "Narrow", "Tansy"])
+  buy(edit register, "Yarrow", 100, "Tansy")
+  register.save_matter(none, dispute(register, "Marrow", opponent))
+  expect reviewed(register) == ["review Marrow/{opponent}"]
+  mark_different(edit register, "Marrow", "Yarrow")
+  expect reviewed(register) == []
+
+  // The third record may still be either one.
+  buy(edit register, "Narrow", 20, "Yarrow")
+  expect reviewed(register) == ["review Marrow/{opponent}"]
+}
+
+test "nor by way of two such records" {
+  var register = register_of(["Marrow", "Yarrow", "Narrow", "Barrow"])
+  register.save_matter(none, dispute(register, "Marrow", "Yarrow"))
+  mark_different(edit register, "Marrow", "Yarrow")
+  expect reviewed(register) == []
 }

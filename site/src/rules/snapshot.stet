@@ -2,7 +2,7 @@
 import time { Date }
 import ./directory { Candidate, Directory }
 import ./families { Families }
-import ./guess { Guess }
+import ./guess { Guess, Guesses }
 import ./guessed_ties { IfSame }
 import ./ledger { CompanyId }
 import ./links { Links }
@@ -30,6 +30,18 @@ pub spec fn Party.is_surely(self, company: CompanyId) -> Bool {
   any it in @candidates { it.company == company and it.is_sure() }
 }
 
+// The record whose current name the party has, and the lookalike that it's taken for. Any other
+// candidate is only taken for itself.
+pub fn Party.taken_for(self, candidate: Candidate) -> Guess {
+  own = if candidate.is_sure() {
+    none
+  } else {
+    @candidates.first_where(it => it.likeness == :exact)
+  }
+
+  Guess { first: own?.company else candidate.company, second: candidate.company }
+}
+
 // It's a party by the register, and a past one exactly when none of its matters is open.
 pub spec fn Party.is_from(
   self,
@@ -52,25 +64,36 @@ pub type Snapshot {
   pub readonly day: Date,
   pub readonly families: Families,
   pub readonly supposed: List<Families>,
+  pub readonly marked: Links,
   pub readonly clients: List<Party>,
   pub readonly opponents: List<Party>,
 }
   claim @families.guess is none and every it in @supposed { it.guess is not none }
 
+// These families tie the records that two parties are taken for, and no marked pair is taken as
+// one. That two are the same record needs no guess.
+pub spec fn Snapshot.ties(self, families: Families, client: Guess, opponent: Guess) -> Bool {
+  families.are_tied(client.second, opponent.second)
+    and (families.guess is none or client.second != opponent.second)
+    and Guesses { client, opponent, other: families.guess }.heed(@marked)
+}
+
 // There's a tie as things are recorded, or under one of the guesses.
-pub spec fn Snapshot.may_be_tied(self, a: CompanyId, b: CompanyId) -> Bool {
-  @families.are_tied(a, b) or any it in @supposed { it.are_tied(a, b) }
+pub spec fn Snapshot.may_be_tied(self, client: Guess, opponent: Guess) -> Bool {
+  @ties(@families, client, opponent) or any it in @supposed { @ties(it, client, opponent) }
 }
 
 // No tie that a guess would make is missed, and none is made up.
 pub spec fn Snapshot.has_ties_of(self, guesses: [Guess]) -> Bool {
   opaque
 
-  every a: CompanyId {
-    every b: CompanyId {
-      @may_be_tied(a, b)
-        == (@families.are_tied(a, b)
-          or any guess in guesses { IfSame { recorded: @families, guess }.ties(a, b) })
+  every client: Guess {
+    every opponent: Guess {
+      @may_be_tied(client, opponent)
+        == (@ties(@families, client, opponent) or any guess in guesses {
+          IfSame { recorded: @families, guess }.ties(client.second, opponent.second)
+            and Guesses { client, opponent, other: guess }.heed(@marked)
+        })
     }
   }
 }
@@ -95,6 +118,7 @@ pub spec fn Snapshot.is_from(self, register: Register, directory: Directory, day
   @day == day
     and register.families_on(day) returns _
     and identical(@families, register.families_on(day))
+    and identical(@marked, directory.marked)
     and @has_ties_of(directory.guesses)
     and are_parties(@clients, register, directory, day, :client)
     and are_parties(@opponents, register, directory, day, :opponent)
@@ -119,6 +143,7 @@ pub fn Snapshot.new(register: Register, directory: Directory, day: Date) -> Snap
     day,
     supposed: directory.guesses.map(guess => families.supposing(guess)),
     families,
+    marked: directory.marked,
     clients: parties_on(register, directory, day, :client),
     opponents: parties_on(register, directory, day, :opponent),
   }

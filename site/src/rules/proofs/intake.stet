@@ -247,8 +247,8 @@ proof fn resolved_pairs_agree(
   require now.shows(firm, directory) and is_resolved(firm, client) and is_resolved(firm, opponent)
   claim is_clear_pair(now, client, opponent) == are_surely_apart(firm, client, opponent)
 
-  prove every a: CompanyId {
-    every b: CompanyId { now.may_be_tied(a, b) == firm.has_tie(a, b) }
+  prove every a: Guess {
+    every b: Guess { now.may_be_tied(a, b) == firm.has_tie(a, b) }
   } by {
     ties_agree(firm, now, directory, a, b)
   }
@@ -257,7 +257,9 @@ proof fn resolved_pairs_agree(
 
   if are_surely_apart(firm, client, opponent) {
     prove every ours in client.candidates {
-      every theirs in opponent.candidates { not firm.has_tie(ours.company, theirs.company) }
+      every theirs in opponent.candidates {
+        not firm.has_tie(client.taken_for(ours), opponent.taken_for(theirs))
+      }
     } by {
       prove any a: CompanyId { client.is_surely(a) and firm.may_be(a, ours.company) }
       prove any b: CompanyId { opponent.is_surely(b) and firm.may_be(b, theirs.company) }
