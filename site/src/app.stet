@@ -19,6 +19,7 @@ import ./views/masthead { Masthead }
 import ./views/matter_form { MatterForm }
 import ./views/matters_pane { MattersPane }
 import ./views/outline_pane { OutlinePane }
+import ./views/pairs_pane { PairsPane }
 import ./views/register_menu { OpenFileForm }
 import ./views/thresholds_pane { ThresholdsPane }
 import ./views/timeline { Timeline }
@@ -118,6 +119,7 @@ view Work() {
         :company => <CompanyPane/>
         :matters => <MattersPane/>
         :intake => <IntakePane/>
+        :pairs => <PairsPane/>
         :thresholds => <ThresholdsPane/>
         :deal => <DealPane/>
       }

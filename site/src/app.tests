@@ -140,7 +140,9 @@ test "every tab fits a phone" {
   tab.resize(390, 800)
   tab.drag(row("Tidewell Cold Storage Ltd"), row("Brightwater Marine Ltd"))
   expect tab.bounding_box(css(".terms h2")).y < 760.0
-  for name in ["Deal", "Conflicts", "Company", "Matters", "New matter", "Thresholds"] {
+  for name in [
+    "Deal", "Conflicts", "Company", "Matters", "New matter", "Similar names", "Thresholds",
+  ] {
     tab.click(css("[role=tab]", text: name))
     expect not tab.overflows_horizontally(css("html"))
     expect not tab.overflows_horizontally(css(".sheet-body"))

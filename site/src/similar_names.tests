@@ -1,24 +1,16 @@
 // What the page shows when one company may have been entered twice.
-import json
 import test_tabs { BrowserTab, css, open_tab }
 import ./rules/helpers { buy, date, sale }
 import ./rules/percent { Share }
 import ./rules/register { Register }
 import ./state/sample { sample_register }
-import ./views/steps { headlines, propose_matter, row, verdict_of }
+import ./views/steps { add_company, headlines, open_on, propose_matter, row, verdict_of }
 
 with test_tabs
 
 const second_record = "Marrow Lane Partners L.P."
 const tansy = "Tansy Dyes Ltd"
 const both_records = "Marrow Lane Partners LP and Marrow Lane Partners L.P. may be the same company"
-
-fn add_company(tab: BrowserTab, name: Str, owner: Str) {
-  tab.click("Add company")
-  tab.type("Name", name)
-  tab.type("Held by", owner)
-  tab.click("Add")
-}
 
 // Independent holders have all of the second record, and of each company that's added here.
 fn sample_with(added: [Str]) -> Register {
@@ -29,13 +21,6 @@ fn sample_with(added: [Str]) -> Register {
   }
 
   register
-}
-
-fn open_on(register: Register) -> BrowserTab {
-  tab = open_tab("/")
-  tab.store(:unsent, "register", json.encode(register))
-  tab.reload()
-  tab
 }
 
 fn check_tansy(register: Register) -> BrowserTab {

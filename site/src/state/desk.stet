@@ -9,6 +9,7 @@ pub table Tab | label: Str {
   company     | "Company"
   matters     | "Matters"
   intake      | "New matter"
+  pairs       | "Similar names"
   thresholds  | "Thresholds"
   deal        | "Deal"
 }

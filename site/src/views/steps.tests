@@ -1,5 +1,14 @@
 // Steps and readings that several page tests share.
-import test_tabs { BrowserTab, css, role }
+import json
+import test_tabs { BrowserTab, css, open_tab, role }
+import ../rules/register { Register }
+
+pub fn open_on(register: Register) -> BrowserTab {
+  tab = open_tab("/")
+  tab.store(:unsent, "register", json.encode(register))
+  tab.reload()
+  tab
+}
 
 pub fn row(name: Str) -> Text { css(".company-row .name", text: name) }
 
@@ -12,6 +21,13 @@ pub fn alerts(tab: BrowserTab) -> List<Text> { tab.texts(css(".alert")) }
 pub fn choose(tab: BrowserTab, item: Str) {
   tab.click("Register")
   tab.click(item)
+}
+
+pub fn add_company(tab: BrowserTab, name: Str, owner: Str) {
+  tab.click("Add company")
+  tab.type("Name", name)
+  tab.type("Held by", owner)
+  tab.click("Add")
 }
 
 pub fn pick(tab: BrowserTab, field: Str, name: Str) {

@@ -4,6 +4,7 @@ import ../rules/directory { Candidate }
 import ../rules/findings { Clash, Finding, Gap }
 import ../rules/guess { Guess }
 import ../rules/ledger { CompanyId, Holder, Stake, Transfer }
+import ../rules/mark { Pair }
 import ../rules/percent { Percent }
 import ../rules/policy { Policy }
 import ../rules/register { Register }
@@ -19,6 +20,16 @@ pub fn holder(register: Register, who: Holder) -> Text {
 
 pub fn stake(register: Register, held: Stake) -> Text {
   "{percent.show(held.share)} {holder(register, held.holder)}"
+}
+
+// The largest come first.
+pub fn holders(register: Register, company: CompanyId, day: Date) -> Text {
+  stakes = register.companies.get(company)?.ledger.stakes_on(day) else []
+  stakes.sorted_by(it => -it.share).map(it => stake(register, it)).join(", ")
+}
+
+pub fn pair(register: Register, both: Pair) -> Text {
+  "{register.name_of(both.first)} and {register.name_of(both.second)}"
 }
 
 pub fn matters(register: Register, party: Party) -> Text {
