@@ -15,6 +15,7 @@ import ./views/conflicts_pane { ConflictsPane }
 import ./views/deal_pane { DealPane }
 import ./views/decisions { DecisionForm }
 import ./views/intake_pane { IntakePane }
+import ./views/mark_form { MarkForm }
 import ./views/masthead { Masthead }
 import ./views/matter_form { MatterForm }
 import ./views/matters_pane { MattersPane }
@@ -142,6 +143,7 @@ view OpenForm() {
       }
     />
     :decision(pair, facts, read_on) => <DecisionForm pair={pair} facts={facts} read_on={read_on}/>
+    :mark(pairs) => <MarkForm pairs={pairs}/>
     :open_file => <OpenFileForm/>
     :names(company) => <NamesForm company={company}/>
   }

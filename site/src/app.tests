@@ -5,7 +5,7 @@ import ./rules/directory { Directory }
 import ./rules/helpers { buy, date, dispute, register_of }
 import ./rules/register { Register }
 import ./rules/screening { findings_on }
-import ./views/steps { alerts, pick, propose_matter, row, verdict_of }
+import ./views/steps { alerts, changed_elsewhere, pick, propose_matter, row, verdict_of }
 
 with test_tabs
 
@@ -73,9 +73,6 @@ test "two tabs can't sell the same shares, or undo each other's work" {
   expect second.is_disabled("Record deal") and second.is_disabled("Undo")
   expect first.count(css(".company-row")) == 17
 }
-
-const changed_elsewhere =
-  "Another tab has changed this since you opened it. Open it again to see the change."
 
 test "a form that was left open doesn't drop an opponent that another tab has added" {
   set_time_limit(120s)

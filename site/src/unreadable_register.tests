@@ -93,14 +93,23 @@ type Edit =
   | delete_matter
   | set_thresholds
   | decide
+  | mark
+  | withdraw_mark
   | undo
   | redo
   | start_empty
   | load_sample
 
+const alderwicks = "Alderwick Group plc and Alderwick Capital Ltd"
+
 // Takes all but an edit's last step, and returns the button for that.
 fn begin(tab: BrowserTab, wanted: Edit) -> Text {
   steps: List<Text> = match wanted {
+    :mark => ["Similar names", "Mark {alderwicks} as different", "Mark"]
+    :withdraw_mark => {
+      tab.click(begin(tab, :mark))
+      ["Withdraw the mark on {alderwicks}"]
+    }
     :add_company => ["Add company", "Add"]
     :rename => [row("Hurst Valves Ltd"), "Edit names", "Save"]
     :remove_company => [row("Hurst Valves Ltd"), "Remove"]
@@ -134,6 +143,10 @@ fn begin(tab: BrowserTab, wanted: Edit) -> Text {
     :decide => {
       tab.type("Lawyer", "I. Okafor")
       tab.type("Decision", "Stop acting")
+    }
+    :mark => {
+      tab.type("Your name", "R. Amin")
+      tab.type("Reason", "A subsidiary")
     }
     else => {}
   }

@@ -2,6 +2,7 @@
 import time { Date }
 import ../rules/decision { Facts }
 import ../rules/ledger { CompanyId, Holder }
+import ../rules/mark { Pair }
 import ../rules/matter { Matter, MatterId }
 
 pub table Tab | label: Str {
@@ -20,14 +21,19 @@ pub type Form =
   | matter(MatterId?, Matter)
   | checked_matter(Matter)
   | decision(pair: Text, facts: Facts, read_on: Date)
+  | mark(List<Pair>)
   | open_file
 
 pub var form: Form? = none
 pub var tab = Tab.conflicts
 pub var selected: CompanyId? = none
 
+// The list of similar names only shows the pairs that have all of these records.
+pub var compared: List<CompanyId> = []
+
 pub fn open(wanted: Tab) {
   @tab = wanted
+  @compared = []
 
   // On a phone, the tabs are below the outline.
   Window.scroll_to("work")
@@ -40,6 +46,8 @@ pub fn show_company(company: CompanyId) {
   open(:company)
   Window.scroll_into_view("company-name")
 }
+
+pub fn compare(records: [CompanyId]) { @compared = records }
 
 pub fn open_form(wanted: Form) { @form = wanted }
 

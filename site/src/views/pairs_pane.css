@@ -2,3 +2,4 @@
 .record, .mark { display: grid; justify-items: start; overflow-wrap: anywhere }
 .record .link { font-weight: 600; text-align: start; white-space: normal }
 .why { white-space: pre-line }
+.record small { font-weight: 400 }

@@ -87,7 +87,9 @@ fn clash_reason(register: Register, clash: Clash) -> Text {
   if likeness(register, clash.client.name, clash.client_as) is some(it) { sentences.push(it) }
   if likeness(register, clash.opponent.name, clash.opponent_as) is some(it) { sentences.push(it) }
   if clash.path.guess is some(guess) {
-    sentences.push("{records(register, guess)} may be the same company, and are taken as one here.")
+    sentences.push(
+      "{records(register, guess.first, guess.second)} may be the same company, and are taken as one here."
+    )
   }
 
   sentences.push(tie(register, clash))
@@ -101,12 +103,12 @@ fn clash_reason(register: Register, clash: Clash) -> Text {
 }
 
 pub fn closer_tie(register: Register, guess: Guess) -> Text {
-  "{records(register, guess)} may be the same company, which could put both sides in one family."
+  "{records(register, guess.first, guess.second)} may be the same company, which could put both sides in one family."
 }
 
 // It may be a former name that makes the two look alike.
-fn records(register: Register, guess: Guess) -> Text {
-  "{with_former_names(register, guess.first)} and {with_former_names(register, guess.second)}"
+pub fn records(register: Register, a: CompanyId, b: CompanyId) -> Text {
+  "{with_former_names(register, a)} and {with_former_names(register, b)}"
 }
 
 fn with_former_names(register: Register, company: CompanyId) -> Text {
