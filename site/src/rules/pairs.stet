@@ -1,8 +1,12 @@
-// The list of similar records.
+// The list of similar records, and the pairs on it that a finding rests on.
 import text_search
 import ./directory { Directory }
+import ./findings { Clash, Finding }
+import ./guess { Guess }
 import ./mark { Mark, Pair }
+import ./paths { OwnershipPath, Step }
 import ./register { Register }
+import ./snapshot { Party }
 
 // An unsettled pair may have a mark from before one of its records got another name.
 pub data ListedPair { pair: Pair, is_settled: Bool, mark: Mark? }
@@ -19,4 +23,35 @@ fn in_order(register: Register, pairs: [Pair], is_settled: Bool) -> List<ListedP
   pairs
     .sorted_by(pair => (folded[pair.first][..], folded[pair.second][..]))
     .map(pair => ListedPair { pair, is_settled, mark: register.marks.get(pair) })
+}
+
+// The unsettled pairs that a finding rests on.
+pub fn behind(register: Register, finding: Finding) -> List<Pair> {
+  guesses: List<Guess> = match finding.issue {
+    :clash(it) => guesses_on(it, it.path) + guesses_on(it, it.closer else it.path)
+    :doubtful_name(typed, candidates) => {
+      named = register.find(typed) else return []
+      candidates.map(it => Guess { first: named, second: it.company })
+    }
+    :gap(_) | :unlisted(_) => []
+  }
+
+  found = Set.of(guesses.map(it => Pair(it.first, it.second))).keys()
+  found.filter(it => it.first != it.second and not register.is_marked(it))
+}
+
+fn guesses_on(clash: Clash, path: OwnershipPath) -> List<Guess> {
+  ends = [
+    guess_at_end(clash.client, path, path.first),
+    guess_at_end(clash.opponent, path, path.second),
+  ]
+  if path.guess is some(guess) { ends + [guess] } else { ends }
+}
+
+// A leg may end at a lookalike of its party.
+fn guess_at_end(party: Party, path: OwnershipPath, leg: [Step]) -> Guess {
+  end = leg.last()?.company else path.head
+  party.taken_for(
+    party.candidates.first_where(it => it.company == end) else panic("a leg ends at a candidate")
+  )
 }

@@ -49,6 +49,11 @@ pub fn show_company(company: CompanyId) {
 
 pub fn compare(records: [CompanyId]) { @compared = records }
 
+pub fn show_pair(pair: Pair) {
+  open(:pairs)
+  compare([pair.first, pair.second])
+}
+
 pub fn open_form(wanted: Form) { @form = wanted }
 
 pub fn close_form() { @form = none }

@@ -12,6 +12,7 @@
 .finding h3 { flex: 1 1 14rem; margin: 0 }
 .level { color: var(--tone); font-size: 0.72rem; font-weight: 700; letter-spacing: 0.06em; text-transform: uppercase }
 .reason { margin: 0; color: var(--muted-foreground) }
+.settle { height: auto; text-align: start; white-space: normal }
 
 .verdict { display: flex; gap: 0.75rem; padding: 0.8rem 1rem; border-radius: var(--radius); background: var(--tone-soft) }
 .verdict > :global(svg) { flex: none; width: 1.5rem; height: 1.5rem; color: var(--tone) }

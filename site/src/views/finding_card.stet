@@ -3,6 +3,7 @@ import icons { Icon }
 import locale
 import time { Date }
 import ../rules/findings { Finding, Verdict }
+import ../rules/pairs
 import ../state/desk
 import ../state/firm
 import ./path_diagram { PathDiagram }
@@ -45,8 +46,19 @@ pub view FindingCard(finding: Finding, day: Date, children: view()) {
       </div>
       :doubtful_name(_, _) => {}
     }
+    <PairLinks finding={finding}/>
     children()
   </article>
+}
+
+view PairLinks(finding: Finding) {
+  for at, pair in pairs.behind(firm.register, finding) key at {
+    <div>
+      <button class="small settle" on.click={desk.show_pair(pair)}>
+        "Settle {words.pair(firm.register, pair)}"
+      </button>
+    </div>
+  }
 }
 
 pub view VerdictBanner(verdict: Verdict, title: Str, children: view()) {

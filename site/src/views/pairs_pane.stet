@@ -32,7 +32,11 @@ pub view PairsPane() {
   <p class="muted">
     "Until a pair is settled, every check also tries its two records as one company. Holders are as on {locale.date(firm.day)}."
   </p>
-  <CompanyFilter all={@all} compared={@compared}/>
+  if @compared.size == 2 {
+    <div><button class="link" on.click={desk.compare([])}>"Show all pairs"</button></div>
+  } else {
+    <CompanyFilter all={@all} compared={@compared}/>
+  }
   <PairsTable all={@all} compared={@compared} key={@compared.map(id => "{id}").join(" ")}/>
 }
 

@@ -179,3 +179,15 @@ test "a pair isn't marked if another tab has changed a record since the form ope
   wait(1s)
   expect check(second) == "3 points for review"
 }
+
+test "a point that rests on a pair leads to it" {
+  set_time_limit(120s)
+  tab = open_with_chain([yarrow, tansy])
+  expect tab.count(css(".settle")) == 0
+  _ = check(tab)
+  expect tab.texts(css(".settle")) == List.filled(3, "Settle {marrow} and {yarrow}")
+  tab.click(css(".finding:first-of-type .settle"))
+  expect tab.texts(css(".record .link")) == [marrow, yarrow]
+  tab.click("Show all pairs")
+  expect tab.count(css(".records")) == 3
+}
