@@ -1,6 +1,6 @@
 import ./backup
 import ./directory { Directory }
-import ./helpers { buy, date, dispute, register_of }
+import ./helpers { buy, date, dispute, merge_into, register_of }
 import ./register { Register }
 import ./screening { findings_on, screen }
 import ./snapshot { Snapshot }
@@ -50,4 +50,21 @@ test "a decision on a stake lapses once a guess may put the two in one family" {
   buy(edit register, "Alder Inc", 0.01, "Birch")
   expect decided(register) == [false]
   expect decided(with_decisions(register)) == [true]
+}
+
+test "a merge lapses a decision that names the other record, as a party or on its path" {
+  (other, kept, stands) = each(
+    ("Alder", "Elm", false),
+    ("Damson", "Elm", false),
+    ("Elm", "Alder", true),
+    ("Elm", "Damson", true),
+  )
+  var register = register_of(["Alder", "Birch", "Damson", "Elm"])
+  register.save_matter(none, dispute(register, "Alder", "Birch"))
+  buy(edit register, "Alder", 60, "Damson")
+  buy(edit register, "Damson", 60, "Birch")
+  if other == "Damson" { buy(edit register, "Alder", 60, "Elm") }
+  register = with_decisions(register)
+  merge_into(edit register, other, kept)
+  expect decided(register) == [stands]
 }

@@ -5,7 +5,7 @@ import ./ledger { CompanyId, Holder, Stake, Transfer }
 import ./mark { Pair }
 import ./matter { Matter }
 import ./percent { Percent, Share }
-import ./register { Deal, FormerName, Names, Register }
+import ./register { Deal, FormerName, Merge, Names, Register }
 
 // Each link is a holder, a company and a whole percentage. Independent holders have the rest.
 pub fn chart_of(links: [(Int, Int, Int)]) -> Chart {
@@ -50,6 +50,11 @@ pub fn add_former_name(edit register: Register, id: CompanyId, name: Str) {
 pub fn mark_different(edit register: Register, a: Str, b: Str) {
   pair = Pair(id_of(register, a), id_of(register, b))
   register.mark(copy register, [pair], "R. Amin", "Other owners", date("2025-01-01"))
+}
+
+pub fn merge_into(edit register: Register, other: Str, kept: Str) {
+  merge = Merge { kept: id_of(register, kept), other: id_of(register, other) }
+  register.merge(copy register, merge, date("2025-01-01"))
 }
 
 pub fn sale(

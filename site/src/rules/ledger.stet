@@ -85,6 +85,70 @@ pub fn Ledger.dealings_of(self, id: CompanyId) -> List<Transfer> {
   @transfers.filter(it => it.buyer == :company(id) or it.seller == :company(id))
 }
 
+// On every day, `kept` has what it and `other` had between them, and nobody else's stake differs.
+pub spec fn Ledger.pools(self, before: Ledger, kept: CompanyId, other: CompanyId) -> Bool {
+  opaque
+
+  every holder: Holder {
+    every day: Date {
+      balance(@transfers, holder, day) == pooled_balance(before.transfers, kept, other, holder, day)
+    }
+  }
+}
+
+pub spec fn pooled_balance(
+  transfers: [Transfer],
+  kept: CompanyId,
+  other: CompanyId,
+  holder: Holder,
+  day: Date,
+) -> Int {
+  if holder == :company(other) { return 0 }
+  gained = if holder == :company(kept) { balance(transfers, :company(other), day) } else { 0 }
+  balance(transfers, holder, day) + gained
+}
+
+// One company takes another's place in each transfer, and sales between the two disappear.
+pub fn Ledger.pooled(self, kept: CompanyId, other: CompanyId) -> Ledger {
+  require kept != other
+  claim result.pools(self, kept, other)
+
+  var transfers = List<Transfer>()
+  for transfer in @transfers {
+    seller = if transfer.seller == :company(other) { :company(kept) } else { transfer.seller }
+    buyer = if transfer.buyer == :company(other) { :company(kept) } else { transfer.buyer }
+    if seller != buyer { transfers.push(Transfer { ..transfer, seller, buyer }) }
+  }
+
+  Ledger { transfers }
+}
+
+// The holder has more of this company than of the other.
+pub spec fn Ledger.exceeds(self, other: Ledger, holder: CompanyId, day: Date) -> Bool {
+  balance(@transfers, :company(holder), day) > balance(other.transfers, :company(holder), day)
+}
+
+// The first day on which any company has more of this one than of the other, and that company.
+pub fn Ledger.first_excess(self, other: Ledger) -> (CompanyId, Date)? {
+  claim if result is some((holder, day)) { @exceeds(other, holder, day) }
+  claim every holder: CompanyId {
+    every day: Date {
+      if @exceeds(other, holder, day) { result is some((_, first)) and first <= day }
+    }
+  }
+
+  for day in (@transfers + other.transfers).map(it => it.day).sorted() {
+    for stake in @stakes_on(day) {
+      if stake.holder is :company(holder)
+          and stake.share.units > balance(other.transfers, stake.holder, day) {
+        return (holder, day)
+      }
+    }
+  }
+
+  none
+}
+
 // Everyone who has shares at the end of a day, including the untraced remainder.
 pub fn Ledger.stakes_on(self, day: Date) -> List<Stake> {
   claim result.sum(stake => stake.share) == 100

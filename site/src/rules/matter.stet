@@ -38,6 +38,10 @@ pub fn Matter.names(self, company: CompanyId) -> Bool {
   @clients.has(company) or @opponents.has(company)
 }
 
+pub fn Matter.opposes(self, client: CompanyId, opponent: CompanyId) -> Bool {
+  @clients.has(client) and @opponents.has(opponent)
+}
+
 // A matter stops being open on its closing date.
 pub spec fn Matter.is_open_on(self, day: Date) -> Bool {
   @opened <= day and not (@closed is some(closed) and closed <= day)

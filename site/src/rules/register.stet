@@ -14,6 +14,7 @@ import ./names { Name }
 import ./policy { Policy }
 
 part marking
+part merging
 
 pub data FormerName { name: Text, until: Date }
 pub data Company { name: Text, former_names: List<FormerName> = [], ledger: Ledger = Ledger() }
@@ -56,6 +57,11 @@ pub type Refusal =
   | closed_before_opened
   | unsigned
   | blank_reason
+  | same_record
+  | marked_different
+  | holds_other(holder: CompanyId, held: CompanyId)
+  | opposed(MatterId)
+  | stake_lost(merge: Merge, holder: CompanyId, day: Date)
 
 pub type Register {
   pub readonly companies: Map<CompanyId, Company> = Map(),

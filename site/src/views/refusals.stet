@@ -31,6 +31,11 @@ pub fn explain(register: Register, refusal: Refusal) -> Text {
     :closed_before_opened => "A matter can't close before it opens."
     :unsigned => "Give your name."
     :blank_reason => "Give a reason."
+    :same_record => "Choose two different records."
+    :marked_different => "The two are marked as different companies. Withdraw that mark first."
+    :holds_other(holder, held) => "A recorded deal gives {register.name_of(holder)} shares in {register.name_of(held)}, so they can't be one company."
+    :opposed(id) => "They're on opposite sides of “{register.matters.get(id)?.title else "a matter"}”, so they can't be one company."
+    :stake_lost(merge, holder, day) => "On {locale.date(day)}, {register.name_of(holder)} holds more of {register.name_of(merge.other)} than of {register.name_of(merge.kept)}, and the merge would lose that stake."
   }
 }
 
