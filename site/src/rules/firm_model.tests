@@ -1,5 +1,5 @@
 // Compares each kind of check with plain_firm's model, on every day, whether or not it's eventful.
-import random
+import random { Rng }
 import ./directory { Directory }
 import ./drawn_firm {
   company_for, date_of, day_for, deal_for, draw_firm, draw_sale, id_for, names, register_for,
@@ -8,10 +8,12 @@ import ./findings { Finding, Verdict, verdict }
 import ./impact { Impact, Trial }
 import ./intake { Proposal, check_matter }
 import ./ledger { CompanyId }
+import ./merge_impact
 import ./outline
 import ./paths { OwnershipPath, Step }
 import ./plain_firm { Firm, Position, Sale, companies, last_day }
-import ./screening { screen }
+import ./register { Merge, Register }
+import ./screening { findings_on, screen }
 import ./snapshot { Snapshot }
 
 fn described(finding: Finding) -> Text {
@@ -209,6 +211,61 @@ test "a deal ends just the conflicts and the points that are gone on its day" (s
   // A conflict ends even if it leaves a point, but a point only ends if nothing is left of it.
   ended = gone.filter(it => it.starts_with("conflict") or not left.map(subject).has(subject(it)))
   expect impact_of(firm, sale).ended.map(described).sorted() == ended.sorted()
+}
+
+// Returns none if the merge is refused.
+fn merged(before: Register, kept: Int, other: Int) -> Register? {
+  var register = copy before
+  register.merge(before, Merge { kept: id_for(kept), other: id_for(other) }, date_of(0)) catch _ {
+    expect register == before
+    return none
+  }
+
+  register
+}
+
+test "two records are merged exactly when the model allows it" (seed: u64) {
+  var rng = random.new(seed)
+  firm = draw_firm(edit rng)
+  [kept, other] = rng.sample(companies, 2) else panic("there are two")
+  expect (merged(register_for(firm), kept, other) is not none) == firm.may_merge(kept, other)
+}
+
+// One of the merges that the model allows.
+fn draw_merge(edit rng: Rng, firm: Firm) -> (Int, Int)? {
+  all = companies.flat_map(kept => companies.map(other => (kept, other)))
+  rng.sample(all, all.size)
+    .first_where(((kept, other)) => kept != other and firm.may_merge(kept, other))
+}
+
+test "a merge leaves the model's findings, and lists the conflicts that it raises" (seed: u64) {
+  var rng = random.new(seed)
+  firm = draw_firm(edit rng)
+  (kept, other) = draw_merge(edit rng, firm) else return
+  before = register_for(firm)
+  after = merged(before, kept, other) else panic("the model allows it")
+  (directory, start) = (Directory(after), rng.below(last_day))
+
+  var expected = Map<Text, Int>()
+  for day in 0..=last_day {
+    found = model_findings(firm.merged(kept, other).on(day))
+    expect findings_on(after, directory, date_of(day)).map(described).sorted() == found.sorted()
+
+    // No conflict is lost.
+    known = model_findings(firm.on(day))
+      .filter(it => it.starts_with("conflict"))
+      .map(it => it.replace(names[other], names[kept]))
+    expect known.all(it => found.has(it))
+
+    for it in found.filter(it => it.starts_with("conflict") and not known.has(it)) {
+      if day >= start { _ = expected.get_or_insert(it, day) }
+    }
+  }
+
+  merge = Merge { kept: id_for(kept), other: id_for(other) }
+  raised = merge_impact.raised(before, Directory(before), merge, after, date_of(start))
+  expect raised.map(it => (described(it), day_for(it.day))).sorted()
+    == expected.map((it, day) => (it, day)).sorted()
 }
 
 // Checks each step of a leg, and returns the company that it ends at.

@@ -65,6 +65,47 @@ pub fn Firm.allows(self, same: [(Int, Int)]) -> Bool {
   @marked.all(((a, b)) => taken_as[a] != taken_as[b])
 }
 
+pub fn Firm.may_merge(self, kept: Int, other: Int) -> Bool {
+  for (a, b) in [(kept, other), (other, kept)] {
+    if @marked.has((a, b))
+        or @sales.any(it => it.company == a and it.buyer == b)
+        or @cases.any(it => it.client == a and it.opponents.has(b)) {
+      return false
+    }
+  }
+
+  for day in 0..=last_day {
+    if companies.any(it => @held(it, other, day) > @held(it, kept, day)) { return false }
+  }
+
+  true
+}
+
+fn swapped(company: Int, other: Int, kept: Int) -> Int {
+  if company == other { kept } else { company }
+}
+
+// The other is left with no deals, matters or names. The kept one has new names, so no marks.
+pub fn Firm.merged(self, kept: Int, other: Int) -> Firm {
+  Firm {
+    ..self,
+    alike: @alike
+      .map(((a, b)) => (swapped(a, other, kept), swapped(b, other, kept)))
+      .filter(((a, b)) => a != b),
+    marked: @marked.filter(((a, b)) => not [a, b].has(kept) and not [a, b].has(other)),
+    cases: @cases.map(it => Case {
+      ..it,
+      client: swapped(it.client, other, kept),
+      opponents: it.opponents.map(party => swapped(party, other, kept)),
+    }),
+    sales: @sales.filter(it => it.company != other).map(it => Sale {
+      ..it,
+      seller: swapped(it.seller, other, kept),
+      buyer: swapped(it.buyer, other, kept),
+    }),
+  }
+}
+
 // What one company controls, and what it has a significant stake in.
 pub data Reach { controlled: List<Int>, staked: List<Int> }
 
