@@ -19,6 +19,7 @@ import ./views/mark_form { MarkForm }
 import ./views/masthead { Masthead }
 import ./views/matter_form { MatterForm }
 import ./views/matters_pane { MattersPane }
+import ./views/merge_form { MergeForm }
 import ./views/outline_pane { OutlinePane }
 import ./views/pairs_pane { PairsPane }
 import ./views/register_menu { OpenFileForm }
@@ -144,6 +145,7 @@ view OpenForm() {
     />
     :decision(pair, facts, read_on) => <DecisionForm pair={pair} facts={facts} read_on={read_on}/>
     :mark(pairs) => <MarkForm pairs={pairs}/>
+    :merge(kept, other) => <MergeForm first_kept={kept} first_other={other}/>
     :open_file => <OpenFileForm/>
     :names(company) => <NamesForm company={company}/>
   }

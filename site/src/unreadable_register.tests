@@ -95,6 +95,7 @@ type Edit =
   | decide
   | mark
   | withdraw_mark
+  | merge
   | undo
   | redo
   | start_empty
@@ -105,11 +106,6 @@ const alderwicks = "Alderwick Group plc and Alderwick Capital Ltd"
 // Takes all but an edit's last step, and returns the button for that.
 fn begin(tab: BrowserTab, wanted: Edit) -> Text {
   steps: List<Text> = match wanted {
-    :mark => ["Similar names", "Mark {alderwicks} as different", "Mark"]
-    :withdraw_mark => {
-      tab.click(begin(tab, :mark))
-      ["Withdraw the mark on {alderwicks}"]
-    }
     :add_company => ["Add company", "Add"]
     :rename => [row("Hurst Valves Ltd"), "Edit names", "Save"]
     :remove_company => [row("Hurst Valves Ltd"), "Remove"]
@@ -127,6 +123,12 @@ fn begin(tab: BrowserTab, wanted: Edit) -> Text {
       "Record a decision on Lumen Orchard Ltd and Pellam Sprinklers Ltd",
       "Save",
     ]
+    :mark => ["Similar names", "Mark {alderwicks} as different", "Mark"]
+    :withdraw_mark => {
+      tab.click(begin(tab, :mark))
+      ["Withdraw the mark on {alderwicks}"]
+    }
+    :merge => [row("Fennick Textiles Ltd"), "Merge with another…", "Merge"]
     :undo => ["Undo"]
     :redo => ["Undo", "Redo"]
     :start_empty => ["Register", "Start empty…", "Replace"]
@@ -148,6 +150,7 @@ fn begin(tab: BrowserTab, wanted: Edit) -> Text {
       tab.type("Your name", "R. Amin")
       tab.type("Reason", "A subsidiary")
     }
+    :merge => tab.type("Record that goes", "Oakhaven Hotels Ltd")
     else => {}
   }
 

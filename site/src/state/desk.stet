@@ -22,6 +22,7 @@ pub type Form =
   | checked_matter(Matter)
   | decision(pair: Text, facts: Facts, read_on: Date)
   | mark(List<Pair>)
+  | merge(kept: CompanyId, other: CompanyId?)
   | open_file
 
 pub var form: Form? = none

@@ -27,6 +27,9 @@ pub view CompanyPane() {
           "Add subsidiary"
         </button>
         <button class="small" on.click={desk.open_form(:names(id))}>"Edit names"</button>
+        <button class="small" on.click={desk.open_form(:merge(id, none))}>
+          "Merge with another…"
+        </button>
         <button class="small ghost" on.click={remove(id)}>"Remove"</button>
       </div>
     </header>

@@ -163,6 +163,13 @@ view Status(listed: ListedPair) {
       >
         "Mark as different…"
       </button>
+      <button
+        class="small"
+        aria-label="Merge {names}"
+        on.click={desk.open_form(:merge(listed.pair.first, listed.pair.second))}
+      >
+        "Merge…"
+      </button>
     }
   </div>
 }
