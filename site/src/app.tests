@@ -5,7 +5,7 @@ import ./rules/directory { Directory }
 import ./rules/helpers { buy, date, dispute, register_of }
 import ./rules/register { Register }
 import ./rules/screening { findings_on }
-import ./views/steps { alerts, changed_elsewhere, pick, propose_matter, row, verdict_of }
+import ./views/steps { alerts, changed_elsewhere, open_on, pick, propose_matter, row, verdict_of }
 
 with test_tabs
 
@@ -206,6 +206,31 @@ test "a large register can be worked on when each subsidiary is named after its 
   expect verdict_of(tab) == "4 new conflicts"
   propose_matter(tab, names[291], names[296])
   expect verdict_of(tab) == "2 points for review"
+}
+
+test "a large register's similar names can be settled" {
+  set_time_limit(120s)
+  var names = List.filled_by(
+    300,
+    at => "{made_up_name(at - at % 5)} {if at % 5 == 0 { "Group" } else { made_up_name(at) }}",
+  )
+  names[5] = "{made_up_name(0)} Holdings"
+  tab = open_on(large_register(names))
+  expect verdict_of(tab) == "4 points for review"
+  tab.click("Similar names")
+  expect tab.texts(css(".unsettled")) == ["241 unsettled pairs"]
+  tab.type("Pairs of", names[5])
+  tab.click("Merge {names[0]} and {names[5]}")
+  expect tab.texts(css(".raised")) == ["4 new conflicts"]
+  tab.click("Cancel")
+
+  tab.click("Mark all of its pairs as different…")
+  tab.type("Your name", "R. Amin")
+  tab.type("Reason", "Other company numbers")
+  tab.click("Mark")
+  expect tab.texts(css(".unsettled")) == ["236 unsettled pairs"]
+  tab.click("Conflicts")
+  expect verdict_of(tab) == "No conflicts"
 }
 
 // One investor links every chain, so that each day with a deal may bear on each decision.
