@@ -24,7 +24,8 @@ const vague: List<Text> = ["group", "holding", "holdings", "international", "par
 // say whether a mark parts two words, or whether "Co" is a legal form, so it's read in each way.
 pub type Name { identity: Text, readings: List<Reading> }
 
-type Reading { words: List<List<Char>>, stem: List<Char> }
+// `telling` are the words that aren't vague, and `stem` is those run together.
+type Reading { words: List<List<Char>>, telling: List<List<Char>>, stem: List<Char> }
 
 table Parting | at_dots: Bool | at_other_marks: Bool {
   all_join    | false         | false
@@ -49,7 +50,12 @@ pub fn Name.new(text: Str) -> Name {
 }
 
 fn Reading.new(words: [Text]) -> Reading {
-  Reading { words: words.map(word => letters(word)), stem: letters(without(words, vague).join("")) }
+  telling = without(words, vague)
+  Reading {
+    words: words.map(word => letters(word)),
+    telling: telling.map(word => letters(word)),
+    stem: letters(telling.join("")),
+  }
 }
 
 pub spec fn Name.is_written(self, text: Str) -> Bool {
@@ -80,13 +86,13 @@ pub proof fn resemblance_is_mutual(a: Name, b: Name) {
   }
 }
 
-// One is a slip away from the other, or has all of its words.
+// One is a slip away from the other, or has all of its telling words.
 fn Reading.resembles(self, other: Reading) -> Bool {
   is_near(@stem, other.stem) or @is_within(other) or other.is_within(self)
 }
 
 fn Reading.is_within(self, other: Reading) -> Bool {
-  not @words.is_empty() and @words.all(word => other.words.any(theirs => is_near(word, theirs)))
+  not @telling.is_empty() and @telling.all(word => other.words.any(theirs => is_near(word, theirs)))
 }
 
 // A space always parts two words, and an apostrophe never does.
@@ -122,12 +128,18 @@ fn with_initials_joined(words: [Text]) -> List<Text> {
   joined
 }
 
-// The words as they are and without the vague ones, each also with any final "ies" read as "y".
+// The words as they are, and with any final "ies" read as "y".
 fn wordings(words: [Text]) -> List<List<Text>> {
-  // All that's left of "Partners Group AG" would be its legal form.
-  is_all_vague = without_legal_form(words).all(word => vague.has(word))
-  shorter: List<Text> = if is_all_vague { words } else { without(words, vague) }
-  [words, shorter, words.map(word => singular(word)), shorter.map(word => singular(word))]
+  var found: List<List<Text>> = [words]
+
+  // Without its vague first word, "International AB Foods" begins with a word of its own. All that
+  // would be left of "Partners Group AG" is a legal form.
+  own = without_legal_form(words)
+  if own.first() is some(first) and vague.has(first) and not own.all(word => vague.has(word)) {
+    found.push(without(words, vague))
+  }
+
+  found + found.map(wording => wording.map(word => singular(word)))
 }
 
 fn singular(word: Str) -> Text {
