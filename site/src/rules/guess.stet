@@ -25,13 +25,24 @@ fn Guesses.are_next(self, a: CompanyId, b: CompanyId) -> Bool {
   a == b or @client.other(a) == b or @opponent.other(a) == b or @other?.other(a) == b
 }
 
-// The guesses take two records as one company, maybe by way of others.
-pub spec fn Guesses.join(self, a: CompanyId, b: CompanyId) -> Bool {
-  opaque
+fn Guesses.records(self) -> [CompanyId; 6] {
+  other = @other else @client
+  [@client.first, @client.second, @opponent.first, @opponent.second, other.first, other.second]
+}
 
-  a != b and any x: CompanyId {
-    any y: CompanyId { @are_next(a, x) and @are_next(x, y) and @are_next(y, b) }
+// The guesses take two records as one company, maybe by way of others.
+pub fn Guesses.join(self, a: CompanyId, b: CompanyId) -> Bool {
+  claim every x: CompanyId {
+    every y: CompanyId {
+      if a != b and @are_next(a, x) and @are_next(x, y) and @are_next(y, b) { result }
+    }
   }
+
+  claim if result { @records().has(a) and @records().has(b) }
+
+  records = @records()
+  a != b
+    and records.any(x => @are_next(a, x) and records.any(y => @are_next(x, y) and @are_next(y, b)))
 }
 
 pub spec fn Guesses.heed(self, marked: Links) -> Bool {
@@ -46,27 +57,16 @@ pub spec fn Guesses.heed(self, marked: Links) -> Bool {
 pub fn Guesses.go_against(self, marked: Links) -> Bool {
   claim result == not @heed(marked)
 
-  other = @other else @client
-  records = [
-    @client.first,
-    @client.second,
-    @opponent.first,
-    @opponent.second,
-    other.first,
-    other.second,
-  ]
-  for a in records {
-    for b in records {
-      if a == b or not marked.from(a).has(b) { continue }
-      if records.any(
-        x => @are_next(a, x) and records.any(y => @are_next(x, y) and @are_next(y, b))
-      ) {
-        return true
+  records = @records()
+  prove every a: CompanyId {
+    every b: CompanyId {
+      if @join(a, b) {
+        (any i in 0..6 { records[i] == a }) and any i in 0..6 { records[i] == b }
       }
     }
   }
 
-  false
+  records.any(a => records.any(b => marked.from(a).has(b) and @join(a, b)))
 }
 
 // A party is taken for the same record in both, and this supposes no more than the other.

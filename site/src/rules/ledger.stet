@@ -114,10 +114,22 @@ pub fn Ledger.pooled(self, kept: CompanyId, other: CompanyId) -> Ledger {
   claim result.pools(self, kept, other)
 
   var transfers = List<Transfer>()
-  for transfer in @transfers {
+  for at, transfer in @transfers {
+    invariant every holder: Holder {
+      every day: Date {
+        balance(transfers, holder, day)
+          == pooled_balance(@transfers[..at], kept, other, holder, day)
+      }
+    }
+
     seller = if transfer.seller == :company(other) { :company(kept) } else { transfer.seller }
     buyer = if transfer.buyer == :company(other) { :company(kept) } else { transfer.buyer }
     if seller != buyer { transfers.push(Transfer { ..transfer, seller, buyer }) }
+  }
+
+  prove every sale in transfers { balance(transfers, sale.seller, sale.day) >= 0 } by {
+    never_short(@transfers, sale.seller, sale.day)
+    never_short(@transfers, :company(other), sale.day)
   }
 
   Ledger { transfers }
@@ -137,16 +149,67 @@ pub fn Ledger.first_excess(self, other: Ledger) -> (CompanyId, Date)? {
     }
   }
 
-  for day in (@transfers + other.transfers).map(it => it.day).sorted() {
-    for stake in @stakes_on(day) {
-      if stake.holder is :company(holder)
-          and stake.share.units > balance(other.transfers, stake.holder, day) {
-        return (holder, day)
+  days = (@transfers + other.transfers).map(it => it.day).sorted()
+  prove every holder: CompanyId {
+    every day: Date {
+      if @exceeds(other, holder, day) {
+        any it in days { it <= day and @exceeds(other, holder, it) }
       }
+    }
+  } by {
+    excess_begins_with_a_deal(self, other, days, holder, day)
+  }
+
+  for at, day in days {
+    invariant every earlier in days[..at] {
+      every holder: CompanyId { not @exceeds(other, holder, earlier) }
+    }
+
+    if @excess_on(other, day) is some(holder) { return (holder, day) }
+  }
+
+  none
+}
+
+fn Ledger.excess_on(self, other: Ledger, day: Date) -> CompanyId? {
+  claim if result is some(holder) { @exceeds(other, holder, day) }
+  claim every holder: CompanyId { result is not none or not @exceeds(other, holder, day) }
+
+  prove every holder: Holder { balance(other.transfers, holder, day) >= 0 } by {
+    never_short(other.transfers, holder, day)
+  }
+
+  for stake in @stakes_on(day) {
+    if stake.holder is :company(holder)
+        and stake.share.units > balance(other.transfers, stake.holder, day) {
+      return holder
     }
   }
 
   none
+}
+
+proof fn excess_begins_with_a_deal(
+  ours: Ledger,
+  theirs: Ledger,
+  days: [Date],
+  holder: CompanyId,
+  day: Date,
+) {
+  require ours.exceeds(theirs, holder, day)
+  require (every it in ours.transfers { days.has(it.day) })
+    and every it in theirs.transfers { days.has(it.day) }
+  claim any it in days { it <= day and ours.exceeds(theirs, holder, it) }
+
+  who = Holder.company(holder)
+  if days.filter(it => it <= day).max() is some(latest) {
+    sum_le(ours.transfers, it => it.effect(who, day), it => it.effect(who, latest))
+    sum_le(theirs.transfers, it => it.effect(who, latest), it => it.effect(who, day))
+    prove ours.exceeds(theirs, holder, latest)
+  } else {
+    sum_le(ours.transfers, it => it.effect(who, day), _ => 0)
+    never_short(theirs.transfers, who, day)
+  }
 }
 
 // Everyone who has shares at the end of a day, including the untraced remainder.

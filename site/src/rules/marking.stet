@@ -47,7 +47,30 @@ pub fn Register.marked_pairs(self) -> List<Pair> {
   @marks.keys().filter(pair => @is_marked(pair))
 }
 
-fn Company.spellings(self) -> List<Text> { [@name] + @former_names.map(it => it.name) }
+fn Company.spellings(self) -> List<Text> {
+  claim @is_spelled(result)
+
+  [@name] + @former_names.map(it => it.name)
+}
+
+// proofs/settling shows that the two then have the same conflicts.
+pub spec fn Register.differs_only_in_marks(self, other: Register) -> Bool {
+  identical(self, Register { ..other, marks: @marks })
+}
+
+// The mark has just the names that the two records have, so it can't cover one that's added later.
+spec fn has_names_of(mark: Mark, companies: Map<CompanyId, Company>, pair: Pair) -> Bool {
+  opaque
+
+  companies[pair.first].is_spelled(mark.first_names)
+    and companies[pair.second].is_spelled(mark.second_names)
+}
+
+spec fn Company.is_spelled(self, known: [Text]) -> Bool {
+  known.has(@name)
+    and (every it in @former_names { known.has(it.name) })
+    and every name in known { name == @name or @former_names.any(it => it.name == name) }
+}
 
 // `seen` is the register as the form found it.
 pub fn Register.mark(
@@ -60,9 +83,15 @@ pub fn Register.mark(
 ) {
   require every pair in pairs { pair.first < pair.second }
   claim if fails { identical(self, old self) }
-  claim identical(self, Register { ..old self, marks: @marks })
+  claim @differs_only_in_marks(old self)
   claim every other: Pair {
     pairs.has(other) or @marks.get(other) == (old @marks).get(other)
+  }
+
+  claim if succeeds {
+    every pair in pairs {
+      @marks.get(pair) is some(mark) and has_names_of(mark, @companies, pair)
+    }
   }
 
   claim if succeeds {
@@ -84,7 +113,11 @@ pub fn Register.mark(
   @confirm_records(seen, pairs.flat_map(it => [it.first, it.second]))
   if pairs.any(pair => @marks.get(pair) != seen.marks.get(pair)) { fail Refusal.changed }
 
-  for pair in pairs {
+  for at, pair in pairs {
+    invariant every done in pairs[..at] {
+      @marks.get(done) is some(mark) and has_names_of(mark, @companies, done)
+    }
+
     @marks[pair] = Mark {
       marked_by: signed,
       reason: why,
@@ -97,7 +130,7 @@ pub fn Register.mark(
 
 pub fn Register.withdraw(edit self, pair: Pair, seen: Mark) {
   claim if fails { identical(self, old self) } else { not @marks.has(pair) }
-  claim identical(self, Register { ..old self, marks: @marks })
+  claim @differs_only_in_marks(old self)
   claim every other, was in old @marks {
     @marks.get(other) == was or (other == pair and was == seen)
   }

@@ -58,6 +58,8 @@ spec fn Merge.replaces(self, was: [CompanyId], now: [CompanyId]) -> Bool {
 // itself, since no finding will have that id again.
 pub fn Register.merge(edit self, seen: Register, merge: Merge, today: Date) {
   claim if fails { identical(self, old self) }
+
+  // proofs/settling shows from these that no conflict is lost.
   claim if succeeds { (old self).may_merge(merge) and @is_merged(old self, merge) }
 
   // Nobody merges a record that they haven't seen.
@@ -69,12 +71,7 @@ pub fn Register.merge(edit self, seen: Register, merge: Merge, today: Date) {
   @confirm_records(seen, [merge.kept, merge.other])
   @confirm_mergeable(merge)
 
-  var companies = Map<CompanyId, Company>()
-  for id, company in @companies {
-    if id == merge.other { continue }
-    companies[id] = Company { ..company, ledger: company.ledger.pooled(merge.kept, merge.other) }
-  }
-
+  var companies = merge.pooled(@companies)
   companies[merge.kept].former_names =
     @companies[merge.kept].former_names_with(@companies[merge.other], today)
 
@@ -107,6 +104,26 @@ fn Register.confirm_mergeable(self, merge: Merge) {
   if theirs.first_excess(ours) is some((holder, day)) {
     fail Refusal.stake_lost(merge, holder, day)
   }
+}
+
+fn Merge.pooled(self, before: Map<CompanyId, Company>) -> Map<CompanyId, Company> {
+  proved require @kept != @other
+  claim every id: CompanyId { result.has(id) == (before.has(id) and id != @other) }
+  claim every id, now in result {
+    now.name == before[id].name and now.ledger.pools(before[id].ledger, @kept, @other)
+  }
+
+  var companies = Map<CompanyId, Company>()
+  for id, company in before {
+    invariant every done: CompanyId {
+      companies.has(done) == (before.has(done) and not _rest.has(done) and done != @other)
+    }
+
+    if id == @other { continue }
+    companies[id] = Company { ..company, ledger: company.ledger.pooled(@kept, @other) }
+  }
+
+  companies
 }
 
 fn Company.former_names_with(self, other: Company, today: Date) -> List<FormerName> {

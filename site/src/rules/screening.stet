@@ -265,6 +265,17 @@ fn worst_clash(now: Snapshot, guesses: [Int], client: Party, opponent: Party) ->
     == (are_apart(now, now.families, client, opponent)
       and every at in guesses { are_apart(now, now.supposed[at], client, opponent) })
 
+  // No mark bears on the companies that were named.
+  prove every ours in client.candidates {
+    every theirs in opponent.candidates {
+      if ours.is_sure()
+          and theirs.is_sure()
+          and now.families.are_family(ours.company, theirs.company) {
+        now.ties(now.families, client.taken_for(ours), opponent.taken_for(theirs))
+      }
+    }
+  }
+
   // A tie that's on the chart comes first, so that no guess can take its place or its decision.
   clash = try (recorded_clash(now, client, opponent)
     else guessed_clash(now, guesses, client, opponent, Search.all))

@@ -2,7 +2,7 @@
 import time { Date }
 import ./directory { Candidate, Directory }
 import ./families { Families }
-import ./guess { Guess, Guesses }
+import ./guess { Guess, Guesses, fewer_guesses_join_less }
 import ./guessed_ties { IfSame }
 import ./ledger { CompanyId }
 import ./links { Links }
@@ -136,6 +136,13 @@ pub fn Snapshot.new(register: Register, directory: Directory, day: Date) -> Snap
     any guess in directory.guesses {
       IfSame { recorded: result.families, guess }.is_supposed_in(it)
     }
+  }
+
+  // A guess's families leave out the ties that are recorded, and no mark rules those out sooner.
+  prove every guesses: Guesses {
+    if guesses.heed(directory.marked) { Guesses { ..guesses, other: none }.heed(directory.marked) }
+  } by {
+    fewer_guesses_join_less(Guesses { ..guesses, other: none }, guesses)
   }
 
   families = register.families_on(day)

@@ -84,10 +84,17 @@ spec fn includes_current(side: [Party], company: CompanyId) -> Bool {
 spec fn is_resolved(firm: AsOf, party: Party) -> Bool {
   opaque
 
-  (any company: CompanyId { party.is_surely(company) }) and every other: CompanyId {
-    party.candidates.any(it => it.company == other)
-      == any company: CompanyId { party.is_surely(company) and firm.may_be(company, other) }
-  }
+  (any company: CompanyId { party.is_surely(company) })
+    and (every it in party.candidates { may_take(firm, party, party.taken_for(it)) })
+    and every guess: Guess {
+      if may_take(firm, party, guess) {
+        party.candidates.any(it => party.taken_for(it).is_within(guess))
+      }
+    }
+}
+
+spec fn may_take(firm: AsOf, party: Party, guess: Guess) -> Bool {
+  party.is_surely(guess.first) and firm.may_be(guess.first, guess.second)
 }
 
 spec fn are_resolved(firm: AsOf, side: [Party]) -> Bool {
@@ -143,7 +150,19 @@ proof fn own_parties_agree(firm: AsOf, directory: Directory, own: [Party], side:
   claim are_resolved(firm, own)
 
   prove every party in own { is_resolved(firm, party) } by {
-    candidates_agree(firm, directory, party, party.candidates[0].company)
+    own_party_is_resolved(firm, directory, party, party.candidates[0].company)
+  }
+}
+
+proof fn own_party_is_resolved(firm: AsOf, directory: Directory, party: Party, company: CompanyId) {
+  require directory.is_from(firm.register) and directory.are_identities(party.candidates, company)
+  claim is_resolved(firm, party)
+
+  candidates_agree(firm, directory, party, company)
+  prove party.is_surely(company)
+  prove every other: CompanyId { party.is_surely(other) == (other == company) }
+  prove every it in party.candidates {
+    party.taken_for(it) == Guess { first: company, second: it.company }
   }
 }
 
@@ -261,12 +280,52 @@ proof fn resolved_pairs_agree(
         not firm.has_tie(client.taken_for(ours), opponent.taken_for(theirs))
       }
     } by {
-      prove any a: CompanyId { client.is_surely(a) and firm.may_be(a, ours.company) }
-      prove any b: CompanyId { opponent.is_surely(b) and firm.may_be(b, theirs.company) }
+      (mine, yours) = (client.taken_for(ours), opponent.taken_for(theirs))
+      prove may_take(firm, client, mine) and may_take(firm, opponent, yours)
+      prove not firm.may_be_tied(mine.first, yours.first)
     }
 
     prove stay_apart(now, client, opponent)
     both_are_traced(firm, now, client, opponent)
+  }
+
+  if stay_apart(now, client, opponent) {
+    prove every ours: Guess {
+      every theirs: Guess {
+        if may_take(firm, client, ours) and may_take(firm, opponent, theirs) {
+          not firm.has_tie(ours, theirs)
+        }
+      }
+    } by {
+      no_guess_ties(firm, client, opponent, ours, theirs)
+    }
+  }
+}
+
+proof fn no_guess_ties(firm: AsOf, client: Party, opponent: Party, ours: Guess, theirs: Guess) {
+  require is_resolved(firm, client) and may_take(firm, client, ours)
+  require is_resolved(firm, opponent) and may_take(firm, opponent, theirs)
+  require every a in client.candidates {
+    every b in opponent.candidates { not firm.has_tie(client.taken_for(a), opponent.taken_for(b)) }
+  }
+
+  claim not firm.has_tie(ours, theirs)
+
+  a = client.candidates.first_where(it => client.taken_for(it).is_within(ours)) else return
+  b = opponent.candidates.first_where(it => opponent.taken_for(it).is_within(theirs)) else return
+  prove every other: Guess? {
+    if firm.register.allows(Guesses { client: ours, opponent: theirs, other }) {
+      firm.register.allows(Guesses {
+        client: client.taken_for(a),
+        opponent: opponent.taken_for(b),
+        other,
+      })
+    }
+  } by {
+    fewer_guesses_join_less(
+      Guesses { client: client.taken_for(a), opponent: opponent.taken_for(b), other },
+      Guesses { client: ours, opponent: theirs, other },
+    )
   }
 }
 
