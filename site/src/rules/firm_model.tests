@@ -1,5 +1,6 @@
 // Compares each kind of check with plain_firm's model, on every day, whether or not it's eventful.
 import random { Rng }
+import ./backup
 import ./directory { Directory }
 import ./drawn_firm {
   company_for, date_of, day_for, deal_for, draw_firm, draw_sale, id_for, names, register_for,
@@ -244,6 +245,7 @@ test "a merge leaves the model's findings, and lists the conflicts that it raise
   (kept, other) = draw_merge(edit rng, firm) else return
   before = register_for(firm)
   after = merged(before, kept, other) else panic("the model allows it")
+  expect backup.read(backup.write(after)) == after
   (directory, start) = (Directory(after), rng.below(last_day))
 
   var expected = Map<Text, Int>()

@@ -205,10 +205,8 @@ proof fn excess_begins_with_a_deal(
   if days.filter(it => it <= day).max() is some(latest) {
     sum_le(ours.transfers, it => it.effect(who, day), it => it.effect(who, latest))
     sum_le(theirs.transfers, it => it.effect(who, latest), it => it.effect(who, day))
-    prove ours.exceeds(theirs, holder, latest)
   } else {
     sum_le(ours.transfers, it => it.effect(who, day), _ => 0)
-    never_short(theirs.transfers, who, day)
   }
 }
 

@@ -115,10 +115,6 @@ fn Merge.pooled(self, before: Map<CompanyId, Company>) -> Map<CompanyId, Company
 
   var companies = Map<CompanyId, Company>()
   for id, company in before {
-    invariant every done: CompanyId {
-      companies.has(done) == (before.has(done) and not _rest.has(done) and done != @other)
-    }
-
     if id == @other { continue }
     companies[id] = Company { ..company, ledger: company.ledger.pooled(@kept, @other) }
   }

@@ -367,11 +367,30 @@ fn first_clash(
     }
   }
 
-  for client_as in client.candidates {
+  for at, client_as in client.candidates {
+    invariant if families.guess is none or not search.needs_control {
+      every ours in client.candidates[..at] {
+        every theirs in opponent.candidates {
+          not search.wants(now, families, client, ours, opponent, theirs)
+        }
+      }
+    }
+
     if not search.allows(client_as) { continue }
 
     // Marks may rule out every tie, so a search has to be quick even if it finds none.
-    if families.guess is not none and families.heads_over(client_as.company).is_empty() { continue }
+    if families.guess is not none and families.heads_over(client_as.company).is_empty() {
+      prove every other: CompanyId {
+        other == client_as.company or not families.are_tied(client_as.company, other)
+      }
+
+      prove every theirs in opponent.candidates {
+        not search.wants(now, families, client, client_as, opponent, theirs)
+      }
+
+      continue
+    }
+
     for opponent_as in opponent.candidates {
       if not search.allows(opponent_as) { continue }
       (ours, theirs) = (client_as.company, opponent_as.company)

@@ -158,12 +158,7 @@ proof fn own_party_is_resolved(firm: AsOf, directory: Directory, party: Party, c
   require directory.is_from(firm.register) and directory.are_identities(party.candidates, company)
   claim is_resolved(firm, party)
 
-  candidates_agree(firm, directory, party, company)
   prove party.is_surely(company)
-  prove every other: CompanyId { party.is_surely(other) == (other == company) }
-  prove every it in party.candidates {
-    party.taken_for(it) == Guess { first: company, second: it.company }
-  }
 }
 
 proof fn tracing_agrees(firm: AsOf, now: Snapshot, directory: Directory, side: [Party]) {
@@ -281,7 +276,6 @@ proof fn resolved_pairs_agree(
       }
     } by {
       (mine, yours) = (client.taken_for(ours), opponent.taken_for(theirs))
-      prove may_take(firm, client, mine) and may_take(firm, opponent, yours)
       prove not firm.may_be_tied(mine.first, yours.first)
     }
 

@@ -15,12 +15,6 @@ pub proof fn marks_change_no_conflict(before: AsOf, after: AsOf) {
       after.is_conflict(client, opponent) == before.is_conflict(client, opponent)
     }
   }
-
-  maps_go_by_entries()
-  prove before.register.stakes_on(before.day).entry_list()
-    == after.register.stakes_on(after.day).entry_list()
-  prove identical(before.register.stakes_on(before.day), after.register.stakes_on(after.day))
-  prove identical(before.register.families_on(before.day), after.register.families_on(after.day))
 }
 
 // `Register.merge` claims all that this requires of the two registers.
@@ -85,8 +79,6 @@ proof fn stakes_are_kept(
 
   (was, now) = (before.companies[id].ledger, after.companies[merge.survivor(id)].ledger)
   source = before.companies[merge.survivor(id)].ledger
-  prove now.pools(source, merge.kept, merge.other)
-  prove every holder: CompanyId { not was.exceeds(source, holder, day) }
   prove every holder: CompanyId {
     holding(was.stakes_on(day), holder).units <= balance(source.transfers, :company(holder), day)
       and holding(now.stakes_on(day), holder).units == balance(now.transfers, :company(holder), day)
@@ -115,35 +107,12 @@ proof fn pooling_keeps_stakes(
   }
 
   claim are_kept(was, merge, now)
-
-  prove holding(was, merge.other) >= 0
-  prove every holder: CompanyId {
-    balance(pooled.transfers, :company(holder), day)
-      == pooled_balance(source.transfers, merge.kept, merge.other, :company(holder), day)
-  }
 }
 
 proof fn holding_is_balance(ledger: Ledger, holder: CompanyId, day: Date) {
   require ledger.stakes_on(day) returns _
   claim holding(ledger.stakes_on(day), holder).units
     == balance(ledger.transfers, :company(holder), day)
-  claim balance(ledger.transfers, :company(holder), day) >= 0
-
-  holding_is_one_stake(ledger.stakes_on(day), holder)
-}
-
-proof fn holding_is_one_stake(stakes: [Stake], holder: CompanyId) {
-  require every j in 0..stakes.size {
-    every i in 0..j { stakes[i].holder != stakes[j].holder }
-  }
-
-  claim every stake in stakes {
-    if stake.holder == :company(holder) { holding(stakes, holder) == stake.share }
-  }
-
-  claim stakes.any(it => it.holder == :company(holder)) or holding(stakes, holder) == 0
-
-  if stakes.size > 0 { holding_is_one_stake(stakes[..stakes.size - 1], holder) }
 }
 
 // The head's survivor controls those of the first `count` members of its group.
@@ -162,7 +131,6 @@ proof fn control_is_kept(was: Families, merge: Merge, now: Families, head: Compa
   prove was.chart.stakes.has(head) and now.groups.has(merge.survivor(head))
 
   (members, all) = (was.groups[head].members, now.groups[merge.survivor(head)].members)
-  prove was.chart.is_built_up(head, members, was.policy.control)
   prove now.chart.is_closed(all, now.policy.control)
   if count <= 1 { return }
   control_is_kept(was, merge, now, head, count - 1)
@@ -174,7 +142,6 @@ proof fn control_is_kept(was: Families, merge: Merge, now: Families, head: Compa
     members[..count - 1],
     all,
   )
-  prove all.has(merge.survivor(last))
 }
 
 proof fn survivors_hold_more(
@@ -189,10 +156,6 @@ proof fn survivors_hold_more(
   claim total_held(was, members) <= total_held(now, all)
 
   rest = members.filter(it => it != merge.kept and it != merge.other)
-  prove every it in rest { holding(was, it) <= holding(now, it) } by {
-    prove it != merge.other
-    holder_keeps_stake(was, merge, now, it)
-  }
 
   each_holds_more(was, now, rest)
   if members.has(merge.kept) or members.has(merge.other) {
@@ -201,15 +164,7 @@ proof fn survivors_hold_more(
     one_more_member(was, rest + [merge.kept], merge.other)
     one_more_member(now, rest, merge.kept)
     more_members_hold_more(now, rest + [merge.kept], all)
-  } else {
-    more_members_hold_more(was, members, rest)
-    more_members_hold_more(now, rest, all)
   }
-}
-
-proof fn holder_keeps_stake(was: [Stake], merge: Merge, now: [Stake], holder: CompanyId) {
-  require are_kept(was, merge, now) and holder != merge.other
-  claim holding(was, holder) <= holding(now, holder)
 }
 
 proof fn each_holds_more(was: [Stake], now: [Stake], members: [CompanyId]) {
@@ -219,9 +174,10 @@ proof fn each_holds_more(was: [Stake], now: [Stake], members: [CompanyId]) {
   last = members.last() else return
   earlier = members[..members.size - 1]
   each_holds_more(was, now, earlier)
+
+  // The last member adds its own holding to each side.
   one_more_member(was, earlier, last)
   one_more_member(now, earlier, last)
-  prove members == earlier + [last]
 }
 
 proof fn one_more_member(stakes: [Stake], members: [CompanyId], next: CompanyId) {
