@@ -1,3 +1,4 @@
+import ./backup
 import ./helpers { add_former_name, buy, date, mark_different, register_of }
 import ./intake { Proposal, check_matter }
 import ./register { Names }
@@ -61,4 +62,11 @@ test "a former name doesn't lead to a pair that's already marked" {
   expect led_to(register, "Alder", "Cedar") == ["1=2"]
   mark_different(edit register, "Alder", "Birch")
   expect led_to(register, "Alder", "Cedar") == [""]
+}
+
+const old_file: [u8] = embed "saved_before_guesses.json"
+
+test "a file from before there were marks opens with every pair unsettled" {
+  register = backup.read(old_file.utf8_lossy()) else panic("an old file opens")
+  expect described(register) == ["Alder/Alder Inc false -"]
 }
