@@ -191,3 +191,14 @@ test "a point that rests on a pair leads to it" {
   tab.click("Show all pairs")
   expect tab.count(css(".records")) == 3
 }
+
+test "the whole list shows once another register is opened" {
+  set_time_limit(120s)
+  tab = open_tab("/")
+  tab.click("Similar names")
+  tab.type("Pairs of", "Alderwick Capital Ltd")
+  expect tab.count(css(".records")) == 1
+  choose(tab, "Load the sample…")
+  tab.click("Replace")
+  expect tab.count(css(".records")) == 2
+}

@@ -66,6 +66,7 @@ action start_over(question: Text, next: Register) {
 fn switch_to(next: Register) fails Refusal {
   proposed_deal.discard()
   desk.select(none)
+  desk.compare([])
   firm.replace_with(next)
 }
 
