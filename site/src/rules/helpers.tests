@@ -5,7 +5,7 @@ import ./ledger { CompanyId, Holder, Stake, Transfer }
 import ./mark { Pair }
 import ./matter { Matter }
 import ./percent { Percent, Share }
-import ./register { Deal, FormerName, Merge, Names, Register }
+import ./register { Deal, FormerName, Merge, Names, RecordedDeal, Register }
 
 // Each link is a holder, a company and a whole percentage. Independent holders have the rest.
 pub fn chart_of(links: [(Int, Int, Int)]) -> Chart {
@@ -81,6 +81,18 @@ fn holder_named(register: Register, name: Str) -> Holder {
     "independent" => :independent
     else => :company(id_of(register, name))
   }
+}
+
+pub fn purchase(register: Register, buyer: Str, company: Str, day: Str) -> RecordedDeal {
+  RecordedDeal {
+    company: id_of(register, company),
+    buyer: holder_named(register, buyer),
+    day: date(day),
+  }
+}
+
+pub fn move_deal(edit register: Register, deal: RecordedDeal, day: Str) {
+  register.redate(copy register.companies[deal.company].ledger, deal, date(day))
 }
 
 pub fn buy(

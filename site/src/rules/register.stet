@@ -15,6 +15,7 @@ import ./policy { Policy }
 
 part marking
 part merging
+part redating
 
 pub data FormerName { name: Text, until: Date }
 pub data Company { name: Text, former_names: List<FormerName> = [], ledger: Ledger = Ledger() }
