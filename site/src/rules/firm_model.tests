@@ -13,7 +13,8 @@ import ./merge_impact
 import ./outline
 import ./paths { OwnershipPath, Step }
 import ./plain_firm { Firm, Position, Sale, companies, last_day }
-import ./register { Merge, Register }
+import ./redate_impact
+import ./register { Merge, RecordedDeal, Register }
 import ./screening { findings_on, screen }
 import ./snapshot { Snapshot }
 
@@ -268,6 +269,49 @@ test "a merge leaves the model's findings, and lists the conflicts that it raise
   raised = merge_impact.raised(before, Directory(before), merge, after, date_of(start))
   expect raised.map(it => (described(it), day_for(it.day))).sorted()
     == expected.map((it, day) => (it, day)).sorted()
+}
+
+fn model_conflicts(firm: Firm, day: Int) -> List<Text> {
+  model_findings(firm.on(day)).filter(it => it.starts_with("conflict"))
+}
+
+// Few moves raise a conflict, so each of the firm's deals is tried.
+test "a deal moves when the model allows it, and lists the conflicts that it raises" (seed: u64) {
+  var rng = random.new(seed)
+  firm = draw_firm(edit rng)
+  before = register_for(firm)
+  directory = Directory(before)
+  known = List.filled_by(last_day + 1, day => model_conflicts(firm, day))
+  for row in firm.sales {
+    new_day = rng.below(last_day + 1)
+    moved = firm.moved(row, new_day)
+    buyer = deal_for(row).transfers[0].buyer
+    deal = RecordedDeal { company: id_for(row.company), buyer, day: date_of(row.day) }
+    var after = copy before
+    after.redate(before.companies[deal.company].ledger, deal, date_of(new_day)) catch _ {
+      expect moved.has_short_seller() and after == before
+      continue
+    }
+
+    expect not moved.has_short_seller()
+
+    var expected = Map<Text, Int>()
+    for day in 0..=last_day {
+      for it in model_conflicts(moved, day) {
+        if not known[day].has(it) { _ = expected.get_or_insert(it, day) }
+      }
+    }
+
+    raised = redate_impact.raised(before, directory, deal, date_of(new_day), after)
+    expect raised.map(it => (described(it), day_for(it.day))).sorted()
+      == expected.map((it, day) => (it, day)).sorted()
+    for finding in raised {
+      :clash(clash) = finding.issue else panic("a conflict is a clash")
+      now = moved.on(day_for(finding.day))
+      expect follow(now, clash.path, clash.path.first) == clash.client_as.company
+      expect follow(now, clash.path, clash.path.second) == clash.opponent_as.company
+    }
+  }
 }
 
 // Checks each step of a leg, and returns the company that it ends at.

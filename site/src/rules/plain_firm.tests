@@ -45,6 +45,24 @@ pub fn Firm.accepts(self, sale: Sale) -> Bool {
   sale.buyer != sale.company and sale.buyer != sale.seller
 }
 
+// The sales of that company to that buyer on that day are one deal.
+pub fn Firm.moved(self, row: Sale, day: Int) -> Firm {
+  var firm = self
+  for edit sale in firm.sales {
+    if (sale.company, sale.buyer, sale.day) == (row.company, row.buyer, row.day) { sale.day = day }
+  }
+
+  firm
+}
+
+pub fn Firm.has_short_seller(self) -> Bool {
+  for day in 0..=last_day {
+    if @sales.any(it => @held(it.seller, it.company, day) < 0) { return true }
+  }
+
+  false
+}
+
 pub fn Firm.unsettled(self) -> List<(Int, Int)> {
   @alike.filter(((a, b)) => not @marked.has((a, b)) and not @marked.has((b, a)))
 }
