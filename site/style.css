@@ -40,7 +40,7 @@ h1, h2 { font-family: var(--font-heading) }
 .pair :is(input, select) { width: 100%; min-width: 0 }
 
 dialog form > p { margin: 0 }
-dialog:has(.merging) { width: 42rem }
+dialog:has(.merging, .redating) { width: 42rem }
 .labeled { display: grid; gap: 0.35rem }
 
 /* A field with a button that takes it away. */

@@ -22,6 +22,7 @@ import ./views/matters_pane { MattersPane }
 import ./views/merge_form { MergeForm }
 import ./views/outline_pane { OutlinePane }
 import ./views/pairs_pane { PairsPane }
+import ./views/redate_form { RedateForm }
 import ./views/register_menu { OpenFileForm }
 import ./views/thresholds_pane { ThresholdsPane }
 import ./views/timeline { Timeline }
@@ -146,6 +147,7 @@ view OpenForm() {
     :decision(pair, facts, read_on) => <DecisionForm pair={pair} facts={facts} read_on={read_on}/>
     :mark(pairs) => <MarkForm pairs={pairs}/>
     :merge(kept, other) => <MergeForm first_kept={kept} first_other={other}/>
+    :redate(deal) => <RedateForm deal={deal}/>
     :open_file => <OpenFileForm/>
     :names(company) => <NamesForm company={company}/>
   }

@@ -89,6 +89,7 @@ type Edit =
   | remove_company
   | record_deal
   | strike_deal
+  | redate_deal
   | save_matter
   | delete_matter
   | set_thresholds
@@ -115,6 +116,11 @@ fn begin(tab: BrowserTab, wanted: Edit) -> Text {
       "Strike out 25% to Northquay Ports Ltd on Oct 5, 2026",
       "Strike it out",
     ]
+    :redate_deal => [
+      row("Tidewell Cold Storage Ltd"),
+      "Change the date of 25% to Northquay Ports Ltd on Oct 5, 2026",
+      "Save",
+    ]
     :save_matter => ["Matters", "Edit Creamery refinancing", "Save"]
     :delete_matter => ["Matters", "Delete Creamery refinancing", "Delete"]
     :set_thresholds => ["Thresholds", "Apply"]
@@ -140,6 +146,7 @@ fn begin(tab: BrowserTab, wanted: Edit) -> Text {
     :add_company => tab.type("Name", "Woad Works Ltd")
     :rename => tab.type("Current name", "Woad Works Ltd")
     :record_deal => tab.type("Buyer", "Independent holders")
+    :redate_deal => tab.type("Completes on", "2027-04-01")
     :save_matter => tab.type("Title", "Creamery loan")
     :set_thresholds => tab.type("Control is more than (%)", "49.99")
     :decide => {

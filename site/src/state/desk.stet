@@ -4,6 +4,7 @@ import ../rules/decision { Facts }
 import ../rules/ledger { CompanyId, Holder }
 import ../rules/mark { Pair }
 import ../rules/matter { Matter, MatterId }
+import ../rules/register { RecordedDeal }
 
 pub table Tab | label: Str {
   conflicts   | "Conflicts"
@@ -23,6 +24,7 @@ pub type Form =
   | decision(pair: Text, facts: Facts, read_on: Date)
   | mark(List<Pair>)
   | merge(kept: CompanyId, other: CompanyId?)
+  | redate(RecordedDeal)
   | open_file
 
 pub var form: Form? = none

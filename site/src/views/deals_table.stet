@@ -7,6 +7,8 @@ import extra/data_table
 import widgets/dialog
 import ../rules/ledger { CompanyId, Transfer }
 import ../rules/percent { Percent }
+import ../rules/register { RecordedDeal }
+import ../state/desk
 import ../state/firm
 import ./refusals
 import ./words
@@ -21,7 +23,7 @@ pub view DealsTable(company: CompanyId, transfers: [Transfer]) {
     data_table.column("seller", "From", cell_class: "wrap"),
     data_table.column("buyer", "To", cell_class: "wrap"),
     data_table.column("share", "Shares"),
-    data_table.actions_column("Strike out"),
+    data_table.actions_column("Actions", width: 88),
   ]
   live table = data_table.table(@rows, row => "{row.position}", @columns, default_sort: "-day")
 
@@ -30,19 +32,37 @@ pub view DealsTable(company: CompanyId, transfers: [Transfer]) {
       match field {
         "day" => "{locale.date(row.day)}"
         "share" => "{percent.show(row.share)}"
-        "actions" => <button
-          class="ghost icon small"
-          data-tip="Strike out"
-          aria-label="Strike out {percent.show(row.share)} to {row.buyer} on {locale.date(row.day)}"
-          on.click={strike(company, transfers[row.position])}
-        >
-          <Icon name={icons.trash_2}/>
-        </button>
+        "actions" => <Actions company={company} transfer={transfers[row.position]}/>
         else => "{@table.cell_text(row, field)}"
       }
     }
   </data_table.Table>
   if @table.page_count > 1 { <data_table.Footer table={@table}/> }
+}
+
+view Actions(company: CompanyId, transfer: Transfer) {
+  buyer = words.holder(firm.register, transfer.buyer)
+  label = "{percent.show(transfer.share)} to {buyer} on {locale.date(transfer.day)}"
+  deal = RecordedDeal { company, buyer: transfer.buyer, day: transfer.day }
+
+  <div class="deal-actions">
+    <button
+      class="ghost icon small"
+      data-tip="Change the date"
+      aria-label="Change the date of {label}"
+      on.click={desk.open_form(:redate(deal))}
+    >
+      <Icon name={icons.calendar}/>
+    </button>
+    <button
+      class="ghost icon small"
+      data-tip="Strike out"
+      aria-label="Strike out {label}"
+      on.click={strike(company, transfer)}
+    >
+      <Icon name={icons.trash_2}/>
+    </button>
+  </div>
 }
 
 fn deal_row(position: Int, transfer: Transfer) -> DealRow {

@@ -141,3 +141,18 @@ test "a decision on a deal that's still to complete follows it to a later day" {
   sell(tab, saltmarsh, "2027-08-01", "Juniper Foods Ltd", "Corvane Industries AG", "100")
   expect decision_as_of(tab, "2027-08-01", pair: pair) == decided
 }
+
+test "so does one on a deal whose date is changed, and the day being read stays" {
+  set_time_limit(120s)
+  pair = "Saltmarsh Dairies Ltd and Pellam Sprinklers Ltd"
+  tab = open_tab("/")
+  read_on(tab, "2027-07-01")
+  decide(tab, "I. Okafor", pair: pair)
+  tab.click(row("Saltmarsh Dairies Ltd"))
+  tab.click("Change the date of 100% to Corvane Industries AG on Jul 1, 2027")
+  tab.type("Completes on", "2027-08-01")
+  tab.click("Save")
+  expect tab.value("As of") == "2027-07-01"
+  expect decision_as_of(tab, "2027-07-31", pair: pair) == ""
+  expect decision_as_of(tab, "2027-08-01", pair: pair) == decided
+}

@@ -9,8 +9,8 @@ import ../state/firm
 import ./path_diagram { PathDiagram }
 import ./words
 
-// The finding's date is only shown if it's after `day`.
-pub view FindingCard(finding: Finding, day: Date, children: view()) {
+// The finding's date is only shown if it's after `day`, or if there's no `day`.
+pub view FindingCard(finding: Finding, day: Date?, children: view()) {
   <article
     class="finding"
     class.conflict={finding.is_conflict()}
@@ -19,7 +19,7 @@ pub view FindingCard(finding: Finding, day: Date, children: view()) {
     <header>
       <span class="level">{words.level(finding)}</span>
       <h3>{words.headline(finding)}</h3>
-      if finding.day > day {
+      if day is none or (day is some(known) and finding.day > known) {
         <span class="badge from">"From {locale.date(finding.day)}"</span>
       }
     </header>
