@@ -2,7 +2,8 @@
 import time { Date }
 import ./directory { Directory }
 import ./findings { Finding, is_covered }
-import ./register { RecordedDeal, Register }
+import ./ledger { Ledger }
+import ./register { RecordedDeal, Refusal, Register }
 import ./screening { findings_on }
 
 // `after` has the deal on `new_day`. Each conflict has the first day on which it's new.
@@ -28,4 +29,16 @@ pub fn raised(
   }
 
   found
+}
+
+// Moves the deal, unless that raises a conflict which wasn't `shown`. A tab may only hear of
+// another's work, such as a new matter, as it saves.
+pub fn confirm(edit register: Register, seen: Ledger, deal: RecordedDeal, new_day: Date, shown: [Finding]) {
+  var after = copy register
+  after.redate(seen, deal, new_day)
+  if raised(register, Directory(register), deal, new_day, after).any(it => not shown.has(it)) {
+    fail Refusal.unseen_conflict
+  }
+
+  register = after
 }

@@ -63,6 +63,7 @@ pub type Refusal =
   | holds_other(holder: CompanyId, held: CompanyId)
   | opposed(MatterId)
   | stake_lost(merge: Merge, holder: CompanyId, day: Date)
+  | unseen_conflict
 
 pub type Register {
   pub readonly companies: Map<CompanyId, Company> = Map(),

@@ -31,10 +31,12 @@ pub view RedateForm(deal: RecordedDeal) {
   live outcome = try_out(@seen, deal, @entered)
 
   fn save() {
-    :ready(day, _) = @outcome else return
+    :ready(day, raised) = @outcome else return
     if day == deal.day { return desk.close_form() }
-    (before, chosen, new_day) = (@seen, deal, day)
-    firm.change(register => register.redate(before, chosen, new_day)) catch refusal {
+    (before, chosen, new_day, shown) = (@seen, deal, day, raised)
+    firm.change(
+      register => redate_impact.confirm(edit register, before, chosen, new_day, shown)
+    ) catch refusal {
       @problem = refusals.explain(firm.register, refusal)
       return
     }

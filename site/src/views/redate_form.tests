@@ -1,5 +1,6 @@
+import json
 import test_tabs { BrowserTab, css, open_tab, wait }
-import ../rules/helpers { buy }
+import ../rules/helpers { buy, dispute }
 import ./steps { alerts, changed_elsewhere, open_on, row, sample_and, verdict_of }
 
 with test_tabs
@@ -184,6 +185,38 @@ test "a tab that hasn't heard of the change is refused too" {
   tab.store(:unsent, "register", changed, is_heard: false)
   tab.click("Save")
   expect alerts(tab) == [changed_elsewhere] and tab.stored(:unsent, "register") == changed
+}
+
+test "a conflict that another tab's new matter adds is shown before the change is saved" {
+  set_time_limit(120s)
+  is_heard = each(true, false)
+  var register = sample_and([])
+  tab = open_on(register)
+  begin_moving_saltmarsh(tab, "2027-02-01")
+  register.save_matter(none, dispute(register, fennick, "Hurst Valves Ltd"))
+  tab.store(:unsent, "register", json.encode(register), is_heard: is_heard)
+  if not is_heard {
+    expect listed(tab)[0] == "2 new conflicts"
+    tab.click("Save")
+    expect alerts(tab)
+      == ["Another tab has changed the conflicts that this would raise. Read them, and save again."]
+    expect tab.stored(:unsent, "register") == json.encode(register)
+  }
+
+  expect listed(tab)[0] == "3 new conflicts"
+  expect listed(tab).has("Conflict {saltmarsh} and Hurst Valves Ltd From Feb 1, 2027")
+  tab.click("Save")
+  expect deals(tab)[0] == saltmarsh_sale_on("Feb 1, 2027")
+  expect verdict_on(tab, "2027-03-01") == "4 conflicts, 3 points for review"
+}
+
+test "another tab's work that raises nothing is kept, and doesn't stop the change" {
+  set_time_limit(120s)
+  tab = open_on(sample_and([]))
+  begin_moving_saltmarsh(tab, "2027-02-01")
+  tab.store(:unsent, "register", json.encode(sample_and(["Tansy Dyes Ltd"])), is_heard: false)
+  tab.click("Save")
+  expect deals(tab)[0] == saltmarsh_sale_on("Feb 1, 2027") and tab.count(css(".company-row")) == 19
 }
 
 test "a row's buttons and the form fit a phone" {
