@@ -233,6 +233,24 @@ test "a large register's similar names can be settled" {
   expect verdict_of(tab) == "No conflicts"
 }
 
+test "a deal in a large register can be moved past every other" {
+  set_time_limit(120s)
+  names = List.filled_by(
+    300,
+    at => "{made_up_name(at - at % 5)} {if at % 5 == 0 { "plc" } else { made_up_name(at) }}",
+  )
+  var register = large_register(names)
+  buy(edit register, names[0], 60, names[5], day: "2030-01-01")
+  tab = open_on(register)
+  tab.click(row(names[5]))
+  tab.click("Change the date of 60% to {names[0]} on Jan 1, 2030")
+  tab.type("Completes on", "2001-01-01")
+  expect tab.texts(css(".from")) == List.filled(4, "From Jan 1, 2020")
+  tab.click("Save")
+  tab.click("Conflicts")
+  expect verdict_of(tab) == "4 conflicts"
+}
+
 // One investor links every chain, so that each day with a deal may bear on each decision.
 test "a large register can be read years away from its decisions" {
   set_time_limit(120s)
