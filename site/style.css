@@ -52,8 +52,9 @@ dialog:has(.merging, .redating) { width: 42rem }
 }
 
 @media (max-width: 520px) {
-  .work > [role="tablist"] { column-gap: 0.7rem; padding-inline: 0.75rem }
-  .work [role="tab"] { font-size: 0.78rem }
+  .work > [role="tablist"] { column-gap: 0.25rem; padding-inline: 0.5rem }
+  /* A label of two words takes two lines, so that the tabs stay in one row. */
+  .work [role="tab"] { flex: 1 0 min-content; justify-content: center; font-size: 0.78rem; line-height: 1.15; white-space: normal }
   .sheet-body { padding-inline: 0.75rem }
 }
 

@@ -146,6 +146,20 @@ test "every tab fits a phone" {
   }
 }
 
+test "the tabs stay in one row on a phone, with or without a deal in hand" {
+  set_time_limit(120s)
+  tab = open_tab("/")
+  tab.resize(390, 800)
+  count = each(6, 7)
+  if count == 7 {
+    tab.drag(row("Tidewell Cold Storage Ltd"), row("Brightwater Marine Ltd"))
+  }
+
+  boxes = tab.bounding_boxes(css("[role=tab]"))
+  expect boxes.map(it => it.y) == List.filled(count, boxes[0].y)
+  expect boxes.all(it => it.x + it.width <= 390.0)
+}
+
 // Any two of these names differ in at least three letters.
 fn made_up_name(number: Int) -> Text {
   "bcdfghjklmnpqrstvwxz"[number / 20..number / 20 + 1].repeat(3)

@@ -91,6 +91,11 @@ view PairsTable(all: [ListedPair], compared: [CompanyId]) {
     }
   </div>
   <div class="card pairs">
+    if not @listed.is_empty() {
+      <label class="tick-all">
+        <data_table.PageCheckbox table={@table}/>"Select all rows shown"
+      </label>
+    }
     <data_table.Table
       table={@table}
       label="Pairs"

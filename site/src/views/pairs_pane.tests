@@ -86,6 +86,18 @@ test "several pairs are marked at once, and one Undo brings them back" {
   expect counted(tab) == "2 unsettled pairs" and tab.is_disabled("Undo")
 }
 
+test "on a narrow screen, the box that ticks every pair has a label, and lines up with theirs" {
+  set_time_limit(120s)
+  tab = open_tab("/")
+  tab.resize(each(390, 768), 800)
+  tab.click("Similar names")
+  boxes = tab.bounding_boxes(css(".pairs input"))
+  expect boxes.map(it => it.x) == List.filled(3, boxes[0].x)
+  tab.click(css("label", text: "Select all rows shown"))
+  tab.click("Mark the selected as different…")
+  expect tab.count(css(".marking li")) == 2
+}
+
 test "all of one company's pairs are marked at once, and then come last" {
   set_time_limit(120s)
   tab = open_with_chain([yarrow, tansy])

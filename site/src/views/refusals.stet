@@ -36,7 +36,8 @@ pub fn explain(register: Register, refusal: Refusal) -> Text {
     :holds_other(holder, held) => "A recorded deal gives {register.name_of(holder)} shares in {register.name_of(held)}, so they can't be one company."
     :opposed(id) => "They're on opposite sides of “{register.matters.get(id)?.title else "a matter"}”, so they can't be one company."
     :stake_lost(merge, holder, day) => "On {locale.date(day)}, {register.name_of(holder)} holds more of {register.name_of(merge.other)} than of {register.name_of(merge.kept)}, and the merge would lose that stake."
-    :unseen_conflict => "Another tab has changed the conflicts that this would raise. Read them, and save again."
+    :unseen_conflict =>
+      "Another tab has changed the conflicts that this would raise. Read them, and save again."
   }
 }
 
