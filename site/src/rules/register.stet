@@ -460,6 +460,9 @@ pub spec fn Register.are_days_from(self, days: [Date], start: Date) -> Bool {
 // The days that a check has to look at. proofs/quiet_days shows that no other day adds anything.
 pub fn Register.days_from(self, start: Date) -> List<Date> {
   claim @are_days_from(result, start)
+  claim every j in 0..result.size {
+    every i in 0..j { result[i] <= result[j] }
+  }
 
   [start] + @eventful_days().filter(day => day > start)
 }

@@ -49,7 +49,7 @@ pub proof fn merge_loses_no_conflict(
   prove after.is_opponent(merge.survivor(opponent))
 }
 
-spec fn holding(stakes: [Stake], holder: CompanyId) -> Percent { total_held(stakes, [holder]) }
+pub spec fn holding(stakes: [Stake], holder: CompanyId) -> Percent { total_held(stakes, [holder]) }
 
 // Nobody holds less, and the kept record holds what the two did.
 spec fn are_kept(was: [Stake], merge: Merge, now: [Stake]) -> Bool {
@@ -109,7 +109,7 @@ proof fn pooling_keeps_stakes(
   claim are_kept(was, merge, now)
 }
 
-proof fn holding_is_balance(ledger: Ledger, holder: CompanyId, day: Date) {
+pub proof fn holding_is_balance(ledger: Ledger, holder: CompanyId, day: Date) {
   require ledger.stakes_on(day) returns _
   claim holding(ledger.stakes_on(day), holder).units
     == balance(ledger.transfers, :company(holder), day)
@@ -167,7 +167,7 @@ proof fn survivors_hold_more(
   }
 }
 
-proof fn each_holds_more(was: [Stake], now: [Stake], members: [CompanyId]) {
+pub proof fn each_holds_more(was: [Stake], now: [Stake], members: [CompanyId]) {
   require every it in members { holding(was, it) <= holding(now, it) }
   claim total_held(was, members) <= total_held(now, members)
 

@@ -1,0 +1,144 @@
+// A conflict that a deal's new date raises begins on an eventful day between its two dates.
+part of redate_impact
+
+spec fn Change.is_found_in(self, found: Map<Parties, Finding>, day: Date) -> Bool {
+  @has_families(day) and every parties: Parties {
+    if @raises(parties, day) { found.get(parties) is some(it) and it.day <= day }
+  }
+}
+
+proof fn stays_found(
+  change: Change,
+  earlier: Map<Parties, Finding>,
+  later: Map<Parties, Finding>,
+  days: [Date],
+) {
+  require every day in days { change.is_found_in(earlier, day) }
+  require every parties, it in earlier { later.get(parties) == it }
+  claim every day in days { change.is_found_in(later, day) }
+}
+
+proof fn each_is_listed_once(change: Change, found: Map<Parties, Finding>) {
+  require every parties, it in found { change.is_shown_by(it, parties) }
+  claim change.justifies(found.values())
+
+  prove every parties, it in found { parties_to(it) == parties }
+  prove every at in 0..found.size { parties_to(found.values()[at]) == found.keys()[at] }
+}
+
+proof fn checked_days_are_enough(
+  change: Change,
+  deal: RecordedDeal,
+  new_day: Date,
+  days: [Date],
+  found: Map<Parties, Finding>,
+) {
+  require change.after.is_redated(change.before, deal, new_day)
+  require are_between(days, change.before, min(deal.day, new_day), max(deal.day, new_day))
+  require every day in days { change.is_found_in(found, day) }
+  require every parties, it in found { change.is_shown_by(it, parties) }
+  claim change.is_listed_in(found.values())
+
+  prove every parties: Parties {
+    every day: Date {
+      if change.raises(parties, day) { found.get(parties) is some(it) and it.day <= day }
+    }
+  } by {
+    begins_on_a_checked_day(change, deal, new_day, days, parties, day)
+  }
+
+  prove every _, it in found { found.values().has(it) }
+}
+
+// They have `start` and each eventful day after it, short of `end`.
+spec fn are_between(days: [Date], register: Register, start: Date, end: Date) -> Bool {
+  every day: Date {
+    if start <= day and day < end and (day == start or register.is_eventful(day)) { days.has(day) }
+  }
+}
+
+proof fn begins_on_a_checked_day(
+  change: Change,
+  deal: RecordedDeal,
+  new_day: Date,
+  days: [Date],
+  parties: Parties,
+  day: Date,
+) {
+  spec start = min(deal.day, new_day)
+  spec end = max(deal.day, new_day)
+
+  require change.after.is_redated(change.before, deal, new_day) and change.raises(parties, day)
+  require are_between(days, change.before, start, end)
+  require every it in days { change.has_families(it) }
+
+  claim days.any(it => it <= day and change.raises(parties, it))
+
+  if day < start or end <= day {
+    nothing_is_raised_outside(change, deal, new_day, parties, day)
+    return
+  }
+
+  from = latest(days, start, day)
+  prove every it: Date {
+    if start < it and it < end and change.after.is_eventful(it) { change.before.is_eventful(it) }
+  }
+
+  quiet_days_add_nothing(change.before, from, day)
+  quiet_days_add_nothing(change.after, from, day)
+  prove change.raises(parties, from)
+}
+
+// By this day the deal has completed on both of its dates, or on neither.
+proof fn nothing_is_raised_outside(
+  change: Change,
+  deal: RecordedDeal,
+  new_day: Date,
+  parties: Parties,
+  day: Date,
+) {
+  require change.after.is_redated(change.before, deal, new_day) and change.has_families(day)
+  require (deal.day <= day) == (new_day <= day)
+  claim not change.raises(parties, day)
+
+  prove every id, was in change.before.companies {
+    every holder: Holder {
+      balance(change.after.companies[id].ledger.transfers, holder, day)
+        == balance(was.ledger.transfers, holder, day)
+    }
+  } by {
+    if id == deal.company {
+      balance_stays(
+        deal,
+        new_day,
+        was.ledger.transfers,
+        change.after.companies[id].ledger.transfers,
+        holder,
+        day,
+      )
+    }
+  }
+
+  same_holdings_keep_conflicts(
+    AsOf { register: change.after, day },
+    AsOf { register: change.before, day },
+    parties.client,
+    parties.opponent,
+  )
+}
+
+proof fn balance_stays(
+  deal: RecordedDeal,
+  new_day: Date,
+  was: [Transfer],
+  now: [Transfer],
+  holder: Holder,
+  day: Date,
+) {
+  require deal.is_moved(was, now, new_day) and (deal.day <= day) == (new_day <= day)
+  claim balance(now, holder, day) == balance(was, holder, day)
+
+  if was.size > 0 {
+    balance_stays(deal, new_day, was[..was.size - 1], now[..now.size - 1], holder, day)
+  }
+}
