@@ -5,10 +5,10 @@ import ./findings { Finding }
 import ./ledger { CompanyId, Holder, Ledger, Transfer, balance }
 import ./matter { Side }
 import ./meaning { AsOf }
-import ./proofs/quiet_days { is_quiet, is_quiet_since_latest, latest, quiet_days_add_nothing }
 import ./proofs/holdings { same_holdings_keep_conflicts }
+import ./proofs/quiet_days { latest, quiet_days_add_nothing }
 import ./register { RecordedDeal, Refusal, Register }
-import ./screening { are_findings_of, findings_on }
+import ./screening { findings_on }
 
 part proofs/redate_impact
 
@@ -92,14 +92,8 @@ pub fn raised(
     }
 
     prove every earlier in days[..at] { earlier <= day }
-    spec earlier_found = found
     add_raised_on(edit found, before, directory, after, day)
     prove if is_own { change.is_found_in(found, day) }
-    prove if is_own {
-      every earlier in days[..at] { change.is_found_in(found, earlier) }
-    } by {
-      stays_found(change, earlier_found, found, days[..at])
-    }
   }
 
   prove if is_own {
@@ -162,13 +156,6 @@ fn conflicts_on(register: Register, day: Date) -> List<Parties> {
   var found = List<Parties>()
   clients = current_parties(register, :client, day)
   for at, client in clients {
-    invariant every it: Parties {
-      found.has(it)
-        == (clients[..at].has(it.client)
-          and opponents.has(it.opponent)
-          and families.are_family(it.client, it.opponent))
-    }
-
     for i, opponent in opponents {
       invariant every it: Parties {
         found.has(it)

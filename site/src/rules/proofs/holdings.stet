@@ -1,7 +1,7 @@
 // Conflicts follow from what each company holds on the day, however it came by that.
-import ../chart { are_positive, more_members_hold_more, total_held }
+import ../chart { more_members_hold_more }
 import ../families { Families }
-import ../ledger { CompanyId, Holder, Stake, balance }
+import ../ledger { CompanyId, Holder, balance }
 import ../meaning { AsOf }
 import ./settling { each_holds_more, holding, holding_is_balance }
 

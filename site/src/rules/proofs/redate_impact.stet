@@ -7,23 +7,9 @@ spec fn Change.is_found_in(self, found: Map<Parties, Finding>, day: Date) -> Boo
   }
 }
 
-proof fn stays_found(
-  change: Change,
-  earlier: Map<Parties, Finding>,
-  later: Map<Parties, Finding>,
-  days: [Date],
-) {
-  require every day in days { change.is_found_in(earlier, day) }
-  require every parties, it in earlier { later.get(parties) == it }
-  claim every day in days { change.is_found_in(later, day) }
-}
-
 proof fn each_is_listed_once(change: Change, found: Map<Parties, Finding>) {
   require every parties, it in found { change.is_shown_by(it, parties) }
   claim change.justifies(found.values())
-
-  prove every parties, it in found { parties_to(it) == parties }
-  prove every at in 0..found.size { parties_to(found.values()[at]) == found.keys()[at] }
 }
 
 proof fn checked_days_are_enough(
@@ -46,8 +32,6 @@ proof fn checked_days_are_enough(
   } by {
     begins_on_a_checked_day(change, deal, new_day, days, parties, day)
   }
-
-  prove every _, it in found { found.values().has(it) }
 }
 
 // They have `start` and each eventful day after it, short of `end`.
