@@ -38,3 +38,50 @@ These follow README.md's rules, but could hurt a user. I saw each one.
 - **A significant stake can grow to 50% under a green banner.** In the sample, try selling 28% of Lumen from Marrow Lane to Corvane, which has 22% and controls two opponents. The deal says "No new conflicts" and lists nothing, since those pairs were already for review.
 - **Two slips are only allowed from ten letters on.** A matter between Quillon Ltd and Quilan Ltd is Clear. So is one between "Alder Limted" and Alder Foods Ltd, where the slip is in the legal form.
 - **Each of the seven cases under Limits gives "No conflicts",** though SPEC.md says that a similar name or incomplete ownership is never clear. The likeliest in practice are an opponent whose lookalike is wholly untraced, and a parent with exactly 50% of both sides.
+
+## Jan 8, 2027, second review, at 243aeb4
+
+I drove the built page in Chromium, and looked where the first review didn't: what the paths draw, printouts, work that's in hand when the register changes, and decisions. The code is the same, so the first review's bugs are still open.
+
+On 100 generated firms, with cross-holdings and four thresholds, I tried a merge. For the 72 that were allowed, the list of new conflicts agreed with a model of my own, and no conflict was lost. I found nothing wrong with a killed browser, files that are cut short or doubled, German and Thai settings in far time zones, the suggestions under a name, Ctrl+Z in a field, striking out a deal from a sorted table's second page, or loading and adding to 1,000 companies. I also tried about 40 more pairs of odd names.
+
+### Bugs, worst first
+
+**1. Undo doesn't bring back a replaced register, though the page has promised that it will.**
+- *Input:* add a company of your own, and open the page in a second tab. In the first, choose *Load the sample*. It says "Undo brings it back until you leave the page". Press *Replace*. In the second tab, change a threshold. Go back to the first, to undo.
+- *Right answer:* the firm's register comes back, since neither tab was left. Or else the question warns that it may not, so that it can be saved to a file first. The browser has the only copy.
+- *The page:* Undo is disabled in the first tab, with no notice. In the second it only undoes the threshold. **The register is gone.**
+- *Also:* in a single tab, it's gone after 100 changes to the sample.
+
+**2. An ownership path shows a minority stake as held by a company that doesn't hold it.**
+- *Input:* in the sample, choose Juniper Foods, press *Add a stake or deal*, and sell 25% from Independent holders to Hurst Valves.
+- *Right answer:* paths that name Hurst, as in Pellam, 100%, Hurst, 25%, Juniper. SPEC.md gives the lawyer each ownership path, and README.md says that a path is real and unbroken. A stake that two subsidiaries share does name both.
+- *The page:* it draws **Pellam, 25%, Juniper** for two points, and **Corvane, 25%, Juniper** for the other two. Neither has a share in Juniper. The text says only "The family of" each, and none of the four points names Hurst.
+- *Also:* read Oct 4, 2026 in the untouched sample. Alderwick Capital's 30% of Tidewell is drawn as Alderwick Group's, and the point never names Capital.
+
+**3. A deal or a matter that's in hand turns into one between other companies when the register is swapped.**
+- *Input:* start empty, and add Ash Ltd, Birch Ltd and Cedar Ltd, each held by Independent holders. Load the sample, and drag Alderwick Capital onto Alderwick Logistics. Press Undo, to get your own register back.
+- *Right answer:* the deal is dropped, as it is when the menu replaces the register. Neither of its companies is there now.
+- *The page:* it now offers a sale of all of **Birch to Cedar**, which nobody proposed, and the outline has Birch under Cedar. There's no notice, and *Record deal* saves it.
+- *Also:* with those three companies, check Ash against Birch, press *Open the matter…*, and give it the title "Ash v Birch". Load the sample in another tab. The form's parties change, and *Save* isn't refused. It files "Ash v Birch" for **Alderwick Group against Alderwick Capital**.
+
+**4. A printout of the matters leaves most of them out, and doesn't say so.**
+- *Input:* with 60 matters, print the Matters tab. I printed it to a PDF, on Letter paper.
+- *Right answer:* all 60, or a line that says that these are only some.
+- *The page:* **25 matters**, in a list that looks complete. The screen's "1–25 of 60" is hidden behind the last row, but for a stray "1".
+
+**5. A name made of spaced initials is Clear if its legal form is spaced too.**
+- *Input:* add "K. L. M. N. V." and "KLM Ltd", both held by Independent holders, and check one against the other.
+- *Right answer:* review, since they differ only in punctuation and in two listed legal forms. "A. B. C. S.A." against "ABC Ltd" is for review, and names.tests has "N. V." and "S. A." as ways in which registries write them.
+- *The page:* **Clear**. So is "A. B. C. S. A." against "ABC S.A.", which has the same legal form.
+
+### For the owner to decide
+
+I saw each of these. They could hurt a user, but may be what was meant.
+
+- **A new stake in the other direction is never listed.** Our client Alder has 20% of its opponent Birch, and a lawyer records "No action is needed". Birch then buys 49% of Alder. The deal says "No new conflicts" and lists nothing. Afterward the point still shows only the 20%, and the decision stands. I'd settle this one first.
+- **"Stop acting" can vanish.** In the sample, record it on Alderwick Logistics and Tidewell, and let Northquay buy 1% more of Tidewell. The conflict is "Awaiting a lawyer's review", and nothing shows that there was a decision. It's also replaced, with no warning, by a consent from a form that was already open in another tab.
+- **A party that's added after the check raises no warning.** Fennick Textiles against Oakhaven Hotels is Clear. Press *Open the matter…*, add Northquay Ports as an opponent, and save. That makes a conflict with our client Alderwick Logistics, which only shows in the outline, the timeline and the Conflicts tab.
+- **A misspelled field is read as an empty one.** A saved file or the browser's text with "maters" for "matters" opens with no warning, and says "No conflicts". In the browser's text, the next edit then erases the matters. It's a risk because README.md has people repair that text by hand.
+- **A space inside a word can hide a lookalike.** In the sample, add "North Quay Ltd", held by Independent holders. Fennick Textiles against it is Clear, though "North-Quay Ltd" is similar to Northquay Ports Ltd.
+- **One old decision slows every load and save.** Take 300 companies, of which 80 are lookalikes that one parent bought from 2005 to 2026. After a decision on two of that parent's other subsidiaries, recorded while reading 2015, a load takes 9 s in place of 1.6 s, as does saving another decision. With 20 of the 80 under other parents, it's about 15 s in place of 3.5 s.
