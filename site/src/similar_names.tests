@@ -1,10 +1,12 @@
 // What the page shows when one company may have been entered twice.
 import test_tabs { BrowserTab, css, open_tab }
-import ./rules/helpers { buy, date, sale }
+import ./rules/helpers { buy, date, register_of, sale }
 import ./rules/percent { Share }
 import ./rules/register { Register }
 import ./state/sample { sample_register }
-import ./views/steps { add_company, headlines, open_on, propose_matter, row, verdict_of }
+import ./views/steps {
+  add_company, headlines, open_on, propose_matter, row, sample_and, verdict_of,
+}
 
 with test_tabs
 
@@ -154,4 +156,34 @@ test "a recorded stake that a guess would turn into control is one point, with b
   ]
   expect tab.texts(css(".finding:first-of-type .edge > span"))
     == ["65%", "30% without control", "65%", "51% combined"]
+}
+
+test "a name that begins with its legal form is for review, like one that ends with it" {
+  set_time_limit(120s)
+  name = each("SAS Corvane", "Corvane SAS")
+  tab = open_on(sample_and([name]))
+  propose_matter(tab, name, "Oakhaven Hotels Ltd")
+  expect verdict_of(tab) == "3 points for review"
+  expect headlines(tab).sorted() == [
+    "Review Confirm which company “{name}” is",
+    "Review {name} and Pellam Sprinklers Ltd",
+    "Review {name} and Quillon Robotics GmbH",
+  ]
+  propose_matter(tab, "Fennick Textiles Ltd", "Oakhaven Hotels Ltd")
+  expect verdict_of(tab) == "Clear"
+}
+
+test "two records that differ in a leading or a spaced legal form are a similar pair" {
+  set_time_limit(120s)
+  (client, opponent, verdict, unsettled) = each(
+    ("SAS Alder", "EURL Alder", "3 points for review", "1 unsettled pair"),
+    ("K. L. M. N. V.", "KLM Ltd", "3 points for review", "1 unsettled pair"),
+    ("A. B. C. S. A.", "ABC S.A.", "3 points for review", "1 unsettled pair"),
+    ("SAS Alder", "SAS Birch", "Clear", "No unsettled pairs"),
+  )
+  tab = open_on(register_of([client, opponent]))
+  propose_matter(tab, client, opponent)
+  expect verdict_of(tab) == verdict
+  tab.click("Similar names")
+  expect tab.texts(css(".unsettled")) == [unsettled]
 }
