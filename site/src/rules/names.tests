@@ -63,6 +63,70 @@ test "no legal form makes two names alike" (seed: u64) {
   expect not written(edit rng, ["Corvane"], [""]).resembles(written(edit rng, ["Pellam"], [""]))
 }
 
+// README.md says that these may be a name's own first word.
+const ordinary_words: List<Text> = ["de", "private", "proprietary", "public", "unlimited", "zoo"]
+
+fn spelled(edit rng: Rng, word: Str) -> Text {
+  mark = one_of(edit rng, ["", "", ".", ". ", " ", "/"])
+  word.chars.list().map(letter => "{letter}").join(mark) + one_of(edit rng, ["", "."])
+}
+
+// It's any of the listed ones, or several as a registry writes them.
+fn any_legal_form(edit rng: Rng) -> Text {
+  if rng.chance(0.3) { return one_of(edit rng, legal_endings) }
+  listed = (filler + endings).filter(word => not ordinary_words.has(word))
+  spelled(edit rng, listed[rng.below(listed.size)])
+}
+
+// Some of these begin or end with the letters of a legal form, and some are one.
+fn any_own_name(edit rng: Rng) -> List<Text> {
+  words: List<Str> = ["KLM", "ABC", "USA", "SAS", "3M", "Elm", "Alder", "Corvane"]
+  List.filled_by(1 + rng.below(2), _ => one_of(edit rng, words))
+}
+
+fn with_any_marks_and_forms(edit rng: Rng, take words: List<Text>) -> Text {
+  at = rng.below(words.size)
+  if words[at].size <= 3 { words[at] = spelled(edit rng, words[at]) }
+  if rng.chance(0.6) { words.insert(0, any_legal_form(edit rng)) }
+  if rng.chance(0.6) { words.push(any_legal_form(edit rng)) }
+  words.join(" ")
+}
+
+fn are_alike(a: Str, b: Str) -> Bool { Name(a).resembles(Name(b)) }
+
+test "names that differ only in punctuation and legal forms, at either end, are alike" (seed: u64) {
+  var rng = random.new(seed)
+  words = any_own_name(edit rng)
+  names = List.filled_by(6, _ => with_any_marks_and_forms(edit rng, words))
+  expect names.flat_map(a => names.map(b => (a, b))).filter(((a, b)) => not are_alike(a, b)) == []
+}
+
+test "two names are as alike with a legal form first as with it last" (seed: u64) {
+  var rng = random.new(seed)
+  owns: List<Str> = [
+    "Elm", "Elk", "Alder", "Aldar", "Alder Foods", "Birch", "Corvane", "Corvino", "K. L. M.", "KLM",
+    "KLM Cargo", "Alder Group", "Alder Dairies", "Alder Dairy Farms",
+  ]
+  (a, ours) = (one_of(edit rng, owns), any_legal_form(edit rng))
+  theirs = if rng.chance(0.5) { ours } else { any_legal_form(edit rng) }
+  uneven = owns.filter(
+    b => are_alike("{ours} {a}", "{theirs} {b}") != are_alike("{a} {ours}", "{b} {theirs}")
+  )
+  expect uneven.map(b => "{ours} {a} and {theirs} {b}") == []
+}
+
+test "an ordinary first word stays part of a name, unless it begins a longer legal form" {
+  word = each(ordinary_words)
+  expect not Name("{word} Storage").resembles(Name("Tidewell Cold Storage Ltd"))
+  expect Name("{word} Limited Company Storage").resembles(Name("Tidewell Cold Storage Ltd"))
+  expect Name("SAS {word} Storage").resembles(Name("{word} Storage Inc"))
+}
+
+test "a legal form beside spaced initials counts in the middle of a name too" {
+  expect Name("Air K. L. M. N. V. (Europe)").resembles(Name("Air KLM Europe Ltd"))
+  expect Name("N. V. J. Alder & K. S. A.").resembles(Name("J. Alder & K. Ltd"))
+}
+
 test "a group resembles its holding company" {
   expect Name("Vesper Group").resembles(Name("Vesper Holdings SA"))
 }
