@@ -8,14 +8,17 @@ const filler: List<Text> = [
   "limited", "llc", "llp", "lp", "ltd", "nv", "oy", "plc", "pte", "pty", "sa", "sarl", "spa", "the",
 ]
 
-// These say nothing either, unless a name begins with one, as Public Storage does.
-const endings: List<Text> = [
+// These say nothing either, but are likelier to be a name's own, as in London Zoo.
+const rarer_forms: List<Text> = [
   "aps", "as", "asa", "berhad", "bhd", "bvba", "cic", "cie", "cv", "dac", "de", "doo", "eurl",
   "fzco", "fze", "gk", "jsc", "kft", "kg", "kgaa", "kk", "lda", "lllp", "ltda", "ltee", "mbh",
   "ohg", "oyj", "pc", "pjsc", "pllc", "private", "proprietary", "publ", "public", "pvt", "sab",
   "sas", "sasu", "sau", "sca", "scs", "scsp", "sdn", "se", "sl", "slu", "snc", "sp", "sprl", "srl",
   "sro", "ug", "ulc", "unlimited", "zoo", "zrt",
 ]
+
+// A name that begins with one of these keeps it, as Public Storage does.
+const ordinary: List<Text> = ["de", "private", "proprietary", "public", "unlimited", "zoo"]
 
 // Words that people swap for each other, or leave out, when they name a parent company.
 const vague: List<Text> = ["group", "holding", "holdings", "international", "partners"]
@@ -24,8 +27,14 @@ const vague: List<Text> = ["group", "holding", "holdings", "international", "par
 // say whether a mark parts two words, or whether "Co" is a legal form, so it's read in each way.
 pub type Name { identity: Text, readings: List<Reading> }
 
-// `telling` are the words that aren't vague, and `stem` is those run together.
-type Reading { words: List<List<Char>>, telling: List<List<Char>>, stem: List<Char> }
+// `telling` are the words that aren't vague, and `stem` is those run together. If `keeps_form`, a
+// legal form is read as the first word of a longer name, as in "Co-op Foods".
+type Reading {
+  words: List<List<Char>>,
+  telling: List<List<Char>>,
+  stem: List<Char>,
+  keeps_form: Bool,
+}
 
 table Parting | at_dots: Bool | at_other_marks: Bool {
   all_join    | false         | false
@@ -36,25 +45,37 @@ table Parting | at_dots: Bool | at_other_marks: Bool {
 pub fn Name.new(text: Str) -> Name {
   // The words come from the identity, so that names which are the same also resemble each other.
   identity = identity_of(text)
-  var readings = Set<List<Text>>()
+  var readings = Set<(List<Text>, Bool)>()
   for parting in Parting.all {
-    for words in wordings(with_initials_joined(plain_words(identity, parting))) {
-      readings.add(without_legal_form(words))
+    for words in with_initials_joined(plain_words(identity, parting)).flat_map(it => wordings(it)) {
+      (forms, own) = leading_forms_and_own(words)
+
+      // One of the forms has to be the name of "AG Ltd", or of "SAS Group".
+      is_longer = not own.all(word => vague.has(word))
+      for form in forms { readings.add(([form] + own[..], is_longer)) }
+
+      readings.add((own, false))
     }
   }
 
-  // The commonest legal forms may also come first, as in "AB Corvane".
-  for words in wordings(plain_words(identity, :dots_join)) { readings.add(without(words, filler)) }
+  // Each initial, and each of the rarer forms, may also be a word of the name.
+  for words in wordings(plain_words(identity, :dots_join)) {
+    readings.add((without(words, filler), false))
+  }
 
-  Name { identity, readings: readings.keys().map(words => Reading(words)) }
+  Name {
+    identity,
+    readings: readings.keys().map(((words, keeps_form)) => Reading(words, keeps_form)),
+  }
 }
 
-fn Reading.new(words: [Text]) -> Reading {
+fn Reading.new(words: [Text], keeps_form: Bool) -> Reading {
   telling = without(words, vague)
   Reading {
     words: words.map(word => letters(word)),
     telling: telling.map(word => letters(word)),
     stem: letters(telling.join("")),
+    keeps_form,
   }
 }
 
@@ -88,6 +109,8 @@ pub proof fn resemblance_is_mutual(a: Name, b: Name) {
 
 // One is a slip away from the other, or has all of its telling words.
 fn Reading.resembles(self, other: Reading) -> Bool {
+  // A form in both would only buy another slip, as between "SA Elm" and "SA Elk".
+  if @keeps_form and other.keeps_form { return false }
   is_near(@stem, other.stem) or @is_within(other) or other.is_within(self)
 }
 
@@ -114,18 +137,47 @@ fn plain_words(text: Str, parting: Parting) -> List<Text> {
   plain.words().list().map(word => "{word}")
 }
 
-// So "S. A." is "sa".
-fn with_initials_joined(words: [Text]) -> List<Text> {
-  var joined = List<Text>()
+// So "S. A." is "sa". Nothing shows where the legal form begins in "K. L. M. N. V.", so a run of
+// initials is also read without any at its ends. Two runs at once cover both ends of a name.
+fn with_initials_joined(words: [Text]) -> List<List<Text>> {
+  var runs = List<List<Text>>()
   for at, word in words {
-    if at > 0 and word.char_count() == 1 and words[at - 1].char_count() == 1 {
-      joined[joined.size - 1].add(word)
-    } else {
-      joined.push(word)
-    }
+    if at == 0 or word.char_count() > 1 or words[at - 1].char_count() > 1 { runs.push([]) }
+    runs[runs.size - 1].push(word)
   }
 
-  joined
+  joined = runs.map(run => run.join(""))
+  var trimmed_once = List<List<Text>>(), trimmed_twice = List<List<Text>>()
+  for at, run in runs {
+    cores = cores_of(run)
+    trimmed_twice += trimmed_once.flat_map(
+      earlier => cores.map(core => with_word(earlier, at, core))
+    )
+    trimmed_once += cores.map(core => with_word(joined, at, core))
+  }
+
+  ([joined] + trimmed_once + trimmed_twice).map(
+    wording => wording.filter(word => not word.is_empty())
+  )
+}
+
+fn with_word(take words: List<Text>, at: Int, word: Str) -> List<Text> {
+  words[at] = word
+  words
+}
+
+// What may be left of a run of initials once legal forms are taken off its ends.
+fn cores_of(run: [Text]) -> List<Text> {
+  var starts: List<Int> = [0], ends: List<Int> = [run.size]
+  for at in 1..run.size {
+    if starts.any(start => is_legal_form(run[start..at].join(""))) { starts.push(at) }
+    back = run.size - at
+    if ends.any(end => is_legal_form(run[back..end].join(""))) { ends.push(back) }
+  }
+
+  cores =
+    starts.flat_map(start => ends.filter(end => start <= end).map(end => run[start..end].join("")))
+  Set.of(cores).keys().filter(core => core != run.join(""))
 }
 
 // The words as they are, and with any final "ies" read as "y".
@@ -134,7 +186,7 @@ fn wordings(words: [Text]) -> List<List<Text>> {
 
   // Without its vague first word, "International AB Foods" begins with a word of its own. All that
   // would be left of "Partners Group AG" is a legal form.
-  own = without_legal_form(words)
+  (_, own) = leading_forms_and_own(words)
   if own.first() is some(first) and vague.has(first) and not own.all(word => vague.has(word)) {
     found.push(without(words, vague))
   }
@@ -146,11 +198,14 @@ fn singular(word: Str) -> Text {
   if word.strip_suffix("ies") is some(start) { "{start}y" } else { word }
 }
 
-// The first word is taken to be the company's own, as in "Co-op Foods" or "AG Ltd".
-fn without_legal_form(words: [Text]) -> List<Text> {
+fn is_legal_form(word: Str) -> Bool { filler.has(word) or rarer_forms.has(word) }
+
+// The legal forms that a name begins with, and the words that are its own.
+fn leading_forms_and_own(words: [Text]) -> (List<Text>, List<Text>) {
   named = without(words, ["the"])
-  first = named.first() else return []
-  [first] + named[1..].filter(word => not filler.has(word) and not endings.has(word))
+  own = named.filter(word => not is_legal_form(word))
+  forms = named[..named.find_where(word => not is_legal_form(word)) else named.size]
+  if forms is [word] and ordinary.has(word) { ([], [word] + own) } else { (forms, own) }
 }
 
 // A name that has no other words keeps them all.

@@ -74,7 +74,7 @@ fn spelled(edit rng: Rng, word: Str) -> Text {
 // It's any of the listed ones, or several as a registry writes them.
 fn any_legal_form(edit rng: Rng) -> Text {
   if rng.chance(0.3) { return one_of(edit rng, legal_endings) }
-  listed = (filler + endings).filter(word => not ordinary_words.has(word))
+  listed = (filler + rarer_forms).filter(word => not ordinary_words.has(word))
   spelled(edit rng, listed[rng.below(listed.size)])
 }
 
@@ -104,8 +104,8 @@ test "names that differ only in punctuation and legal forms, at either end, are 
 test "two names are as alike with a legal form first as with it last" (seed: u64) {
   var rng = random.new(seed)
   owns: List<Str> = [
-    "Elm", "Elk", "Alder", "Aldar", "Alder Foods", "Birch", "Corvane", "Corvino", "K. L. M.", "KLM",
-    "KLM Cargo", "Alder Group", "Alder Dairies", "Alder Dairy Farms",
+    "Oak", "Alder", "Aldar", "Alder Foods", "Birch", "Corvane", "K. L. M.", "KLM", "KLM Cargo",
+    "Alder Group", "Alder Dairies", "Alder Dairy Farms",
   ]
   (a, ours) = (one_of(edit rng, owns), any_legal_form(edit rng))
   theirs = if rng.chance(0.5) { ours } else { any_legal_form(edit rng) }
@@ -114,6 +114,15 @@ test "two names are as alike with a legal form first as with it last" (seed: u64
   )
   expect uneven.map(b => "{ours} {a} and {theirs} {b}") == []
 }
+
+test "a legal form allows no more slips at the start of two names than at the end" {
+  form = each((filler + rarer_forms).filter(word => not ordinary_words.has(word)))
+  (a, b) = each(("Elm", "Elk"), ("Corvane", "Corvino"))
+  expect are_alike("{form} {a}", "{form} {b}") == are_alike("{a} {form}", "{b} {form}")
+}
+
+// Spaced letters may all be the name's own, and then these are within a slip or two.
+expect are_alike("B.V. Elm", "B. V. K. L. M.") and are_alike("GmbH Corvane", "G m b H Corvino")
 
 test "an ordinary first word stays part of a name, unless it begins a longer legal form" {
   word = each(ordinary_words)
