@@ -1,5 +1,5 @@
-import test_tabs { css, open_tab }
-import ./steps { alerts, choose, row, verdict_of }
+import test_tabs { BrowserTab, css, open_tab, wait }
+import ./steps { add_company, alerts, choose, open_on, row, verdict_of }
 
 with test_tabs
 
@@ -32,4 +32,32 @@ test "an empty register drops the deal in hand, and each tab says what's missing
   expect tab.is_visible("There are no matters yet.")
   tab.click("Undo")
   expect tab.count(css(".company-row")) == 18
+}
+
+const warning = "This replaces the register in this browser. Undo brings it back, but not after you leave or reload this page, after a change in another tab, or after 100 more changes. To be sure of keeping it, save it to a file first."
+
+fn companies(tab: BrowserTab) -> List<Text> { tab.texts(css(".company-row .name")) }
+
+fn set_control(tab: BrowserTab, percent: Str) {
+  tab.click("Thresholds")
+  tab.type("Control is more than (%)", percent)
+  tab.click("Apply")
+}
+
+test "a replaced register that Undo can't reach comes back from the file that was offered" {
+  set_time_limit(120s)
+  tab = open_on(Register())
+  add_company(tab, "Ash Ltd", "Independent holders")
+  choose(tab, "Load the sample…")
+  expect tab.is_visible(warning)
+  tab.click("Save to a file")
+  tab.add_file("ours.json", "application/json", tab.downloads()[0].body)
+  tab.click("Replace")
+
+  set_control(open_tab("/"), "40")
+  wait(1s)
+  expect companies(tab).size == 18 and tab.is_disabled("Undo")
+  choose(tab, "Open a file…")
+  tab.drop_files(css(".drop-zone"), ["ours.json"])
+  expect companies(tab) == ["Ash Ltd"]
 }
