@@ -1,4 +1,6 @@
+import json
 import test_tabs { BrowserTab, css, open_tab, wait }
+import ../rules/helpers { register_of }
 import ./steps { add_company, alerts, choose, open_on, row, verdict_of }
 
 with test_tabs
@@ -60,4 +62,70 @@ test "a replaced register that Undo can't reach comes back from the file that wa
   choose(tab, "Open a file…")
   tab.drop_files(css(".drop-zone"), ["ours.json"])
   expect companies(tab) == ["Ash Ltd"]
+}
+
+// Every way of replacing the register.
+table Way     | item: Str          | companies: Int {
+  start_empty | "Start empty…"     | 0
+  load_sample | "Load the sample…" | 18
+  open_file   | "Open a file…"     | 2
+}
+
+fn begin(tab: BrowserTab, way: Way) {
+  tab.add_file("other.json", "application/json", backup.write(register_of(["Cedar", "Damson"])))
+  choose(tab, way.item)
+}
+
+fn finish(tab: BrowserTab, way: Way) {
+  if way == :open_file {
+    tab.drop_files(css(".drop-zone"), ["other.json"])
+  } else {
+    tab.click("Replace")
+  }
+}
+
+test "each way of replacing a register warns first, and offers just what it would replace" {
+  set_time_limit(240s)
+  (way, is_heard) = (each(Way.all), each(true, false))
+  tab = open_on(register_of(["Ash"]))
+  begin(tab, way)
+  latest = register_of(["Ash", "Birch"])
+  tab.store(:unsent, "register", json.encode(latest), is_heard: is_heard)
+  expect tab.is_visible(warning)
+  tab.click("Save to a file")
+  expect tab.downloads().map(it => backup.read(it.text())) == [latest]
+
+  finish(tab, way)
+  expect companies(tab).size == way.companies and not companies(tab).has("Ash")
+  tab.click("Undo")
+  expect companies(tab) == ["Ash", "Birch"]
+}
+
+test "no way replaces a readable register on a warning about an unreadable one" {
+  set_time_limit(240s)
+  way = each(Way.all)
+  tab = open_tab("/")
+  tab.store(:unsent, "register", "damaged")
+  begin(tab, way)
+  repaired = json.encode(register_of(["Ash"]))
+  tab.store(:unsent, "register", repaired, is_heard: false)
+  finish(tab, way)
+  expect tab.stored(:unsent, "register") == repaired
+  expect tab.is_visible(warning) and tab.is_visible("Save to a file")
+  finish(tab, way)
+  expect companies(tab).size == way.companies
+}
+
+test "Undo reaches a replaced register until the number of changes that the warning gives" {
+  set_time_limit(240s)
+  changes = each(99, 100)
+  tab = open_on(register_of(["Ash"]))
+  choose(tab, "Start empty…")
+  expect tab.is_visible(warning)
+  tab.click("Replace")
+  for at in 1..=changes { set_control(tab, "1.{at.zero_pad(3)[1..]}") }
+
+  while tab.is_enabled("Undo") { tab.click("Undo") }
+
+  expect (companies(tab) == ["Ash"]) == (changes < 100)
 }
