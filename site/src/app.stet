@@ -23,7 +23,7 @@ import ./views/merge_form { MergeForm }
 import ./views/outline_pane { OutlinePane }
 import ./views/pairs_pane { PairsPane }
 import ./views/redate_form { RedateForm }
-import ./views/register_menu { OpenFileForm }
+import ./views/register_menu { OpenFileForm, StartOverForm }
 import ./views/thresholds_pane { ThresholdsPane }
 import ./views/timeline { Timeline }
 import ./views/unreadable_notice { UnreadableNotice }
@@ -149,6 +149,7 @@ view OpenForm() {
     :merge(kept, other) => <MergeForm first_kept={kept} first_other={other}/>
     :redate(deal) => <RedateForm deal={deal}/>
     :open_file => <OpenFileForm/>
+    :start_over(question, next) => <StartOverForm question={question} next={next}/>
     :names(company) => <NamesForm company={company}/>
   }
 }

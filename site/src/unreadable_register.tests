@@ -261,7 +261,15 @@ test "a register that another tab has just repaired comes back with Undo" {
   set_time_limit(120s)
   tab = open_damaged()
   choose(tab, "Start empty…")
-  tab.store(:unsent, "register", "{saved(tab)}}", is_heard: each(true, false))
+  is_heard = each(true, false)
+  tab.store(:unsent, "register", "{saved(tab)}}", is_heard: is_heard)
+  if not is_heard {
+    tab.click("Replace")
+    expect tab.is_visible(
+      "Another tab has just saved a register that can be read, so it hasn't been replaced."
+    )
+  }
+
   tab.click("Replace")
   tab.click("Undo")
   expect tab.count(css(".company-row")) == 19 and tab.is_disabled("Undo")

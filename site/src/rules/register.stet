@@ -47,6 +47,7 @@ pub type Refusal =
   | gone
   | changed
   | unreadable
+  | repaired
   | own_shares
   | same_holder
   | oversold(Transfer)

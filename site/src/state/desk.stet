@@ -4,7 +4,7 @@ import ../rules/decision { Facts }
 import ../rules/ledger { CompanyId, Holder }
 import ../rules/mark { Pair }
 import ../rules/matter { Matter, MatterId }
-import ../rules/register { RecordedDeal }
+import ../rules/register { RecordedDeal, Register }
 
 pub table Tab | label: Str {
   conflicts   | "Conflicts"
@@ -26,6 +26,7 @@ pub type Form =
   | merge(kept: CompanyId, other: CompanyId?)
   | redate(RecordedDeal)
   | open_file
+  | start_over(question: Text, next: Register)
 
 pub var form: Form? = none
 pub var tab = Tab.conflicts

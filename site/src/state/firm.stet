@@ -11,10 +11,11 @@ import ../rules/snapshot { Snapshot }
 import ./sample { sample_register }
 
 const storage_key = "register"
+pub const undo_steps = 100
 
 pub var today = local_today()
 var chosen_day: Date? = none
-var history = History<Register>(max_steps: 100)
+var history = History<Register>(max_steps: undo_steps)
 
 // Another tab's change clears the history, since Undo would otherwise erase it.
 live store = storage.slot(
@@ -52,6 +53,12 @@ pub fn read_on(wanted: Date) {
 
 pub fn saved_text() -> Text? { Storage.get(:unsent, storage_key) }
 
+// The register with any change that this tab hasn't heard of, unless it can't be read.
+pub fn latest() -> Register? {
+  @store.read_again()
+  if @is_unreadable { none } else { @register }
+}
+
 // A tab that was frozen may not have heard of the damage, so each write looks first.
 fn is_still_readable() -> Bool {
   @store.read_again()
@@ -73,9 +80,11 @@ pub fn change<R: Owned>(make_change: pure fn(edit Register) -> R fails Refusal) 
   answer
 }
 
-// Only this writes over a register that can't be read, and only once the page has warned of that.
-pub fn replace_with(next: Register) fails Refusal {
-  if not @is_unreadable or is_still_readable() { return change(it => it = copy next) }
+// Only this writes over a register that can't be read. The page warns of that in other words than
+// of replacing a readable one, so it's refused unless the warning that was given is still true.
+pub fn replace_with(next: Register, was_unreadable: Bool) fails Refusal {
+  if not was_unreadable { return change(it => it = copy next) }
+  if is_still_readable() { fail Refusal.repaired }
 
   // The slot wouldn't save a register that it already holds, such as the sample or a repaired one.
   if not Storage.set(:unsent, storage_key, json.encode(next)) { fail Refusal.unreadable }

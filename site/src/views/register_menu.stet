@@ -23,51 +23,68 @@ pub view RegisterMenu() {
       <MenuItem on.click={download()}>"Save to a file"</MenuItem>
     }
     <MenuItem on.click={desk.open_form(:open_file)}>"Open a file…"</MenuItem>
-    <MenuItem on.click={start_over("Start an empty register?", Register())}>
+    <MenuItem on.click={desk.open_form(:start_over("Start an empty register?", Register()))}>
       "Start empty…"
     </MenuItem>
-    <MenuItem on.click={start_over("Go back to the sample?", sample_register(firm.today))}>
+    <MenuItem
+      on.click={desk.open_form(:start_over("Go back to the sample?", sample_register(firm.today)))}
+    >
       "Load the sample…"
     </MenuItem>
   </Menu>
 }
 
-live replace_warning = if firm.is_unreadable {
-  "This replaces the saved register that can't be read. Undo won't bring it back, so download its text first."
-} else {
-  "This replaces the register in this browser. Undo brings it back until you leave the page."
-}
-
 fn download() {
-  Files.download(File([backup.write(firm.register)], "client-families-{firm.today}.json"))
+  register = firm.latest() else return
+  Files.download(File([backup.write(register)], "client-families-{firm.today}.json"))
 }
 
-// The question said that Undo would bring the register back.
-task drop_question {
-  run while firm.is_unreadable
-
-  start_over.stop()
-}
-
-action start_over(question: Text, next: Register) {
-  skip if running
-
-  if await dialog.confirm(
-    question,
-    detail: @replace_warning,
-    accept: "Replace",
-    is_destructive: true,
-  ) {
-    switch_to(next) catch it { refusals.announce(it) }
+// Every form that replaces the register shows this first.
+view ReplaceWarning() {
+  if firm.is_unreadable {
+    <p>
+      "This replaces the saved register that can't be read. Undo won't bring it back, so download its text first."
+    </p>
+  } else {
+    <p>
+      "This replaces the register in this browser. Undo brings it back, but not after you leave or reload this page, after a change in another tab, or after {firm.undo_steps} more changes. To be sure of keeping it, save it to a file first."
+    </p>
+    <div>
+      <button type="button" on.click={download()}>
+        <Icon name={icons.download}/>"Save to a file"
+      </button>
+    </div>
   }
 }
 
 // The same ids mean other companies in another register.
-fn switch_to(next: Register) fails Refusal {
+fn switch_to(next: Register, was_unreadable: Bool) fails Refusal {
   proposed_deal.discard()
   desk.select(none)
   desk.compare([])
-  firm.replace_with(next)
+  firm.replace_with(next, was_unreadable)
+}
+
+pub view StartOverForm(question: Str, next: Register) {
+  fn accept() {
+    switch_to(next, firm.is_unreadable) catch it {
+      refusals.announce(it)
+
+      // The form now has the warning for a readable register.
+      if it == :repaired { return }
+    }
+
+    desk.close_form()
+  }
+
+  <dialog.AlertDialog aria-label={question} on.close={desk.close_form()}>
+    <h2>{question}</h2>
+    <ReplaceWarning/>
+    <footer>
+      <button autofocus on.click={desk.close_form()}>"Cancel"</button>
+      <button class="danger" on.click={accept()}>"Replace"</button>
+    </footer>
+  </dialog.AlertDialog>
 }
 
 pub view OpenFileForm() {
@@ -76,8 +93,9 @@ pub view OpenFileForm() {
   action open(file: File) {
     restart if running
 
+    was_unreadable = firm.is_unreadable
     if backup.read(await Files.read_text(file) else "") is some(next) {
-      switch_to(next) catch it { return refusals.announce(it) }
+      switch_to(next, was_unreadable) catch it { return refusals.announce(it) }
       toasts.show("Opened a register of {next.companies.size.with_noun("company", "companies")}.")
       desk.close_form()
     } else {
@@ -87,7 +105,7 @@ pub view OpenFileForm() {
 
   <dialog.Dialog aria-label="Open a file" on.close={desk.close_form()}>
     <h2>"Open a file"</h2>
-    <p>{@replace_warning}</p>
+    <ReplaceWarning/>
     <uploads.DropZone class="empty" on.files={open(value.first() else return)}>
       <uploads.FileButton
         accept=".json"

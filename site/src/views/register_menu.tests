@@ -116,16 +116,19 @@ test "no way replaces a readable register on a warning about an unreadable one" 
   expect companies(tab).size == way.companies
 }
 
+// Ash has been replaced 100 changes ago, and Cedar and Damson 99.
 test "Undo reaches a replaced register until the number of changes that the warning gives" {
   set_time_limit(240s)
-  changes = each(99, 100)
   tab = open_on(register_of(["Ash"]))
-  choose(tab, "Start empty…")
-  expect tab.is_visible(warning)
-  tab.click("Replace")
-  for at in 1..=changes { set_control(tab, "1.{at.zero_pad(3)[1..]}") }
+  for way in [Way.open_file, Way.start_empty] {
+    begin(tab, way)
+    expect tab.is_visible(warning)
+    finish(tab, way)
+  }
+
+  for percent in 1..=99 { set_control(tab, "{percent}") }
 
   while tab.is_enabled("Undo") { tab.click("Undo") }
 
-  expect (companies(tab) == ["Ash"]) == (changes < 100)
+  expect companies(tab) == ["Cedar", "Damson"]
 }
