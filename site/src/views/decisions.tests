@@ -156,3 +156,53 @@ test "so does one on a deal whose date is changed, and the day being read stays"
   expect decision_as_of(tab, "2027-07-31", pair: pair) == ""
   expect decision_as_of(tab, "2027-08-01", pair: pair) == decided
 }
+
+const stop_acting = "Stop acting R. Lindqvist, Mar 1, 2027 Letters on file."
+const buying_back = "25% to Northquay Ports Ltd on Sep 1, 2027"
+
+fn move(tab: BrowserTab, deal: Str, day: Str) {
+  tab.click(row(tidewell))
+  tab.click("Change the date of {deal}")
+  tab.type("Completes on", day)
+  tab.click("Save")
+}
+
+// Northquay sells on Jun 1 and buys back on Sep 1, and a lawyer consents to that second tie.
+fn consent_to_buying_back(tab: BrowserTab) {
+  sell(tab, tidewell, "2027-06-01", "Northquay Ports Ltd", "Independent holders", "25")
+  sell(tab, tidewell, "2027-09-01", "Independent holders", "Northquay Ports Ltd", "25")
+  read_on(tab, "2027-09-01")
+  decide(tab, "I. Okafor")
+}
+
+test "a consent follows a purchase that's put off, and doesn't move back to today's tie" {
+  set_time_limit(120s)
+  today = each(stop_acting, awaiting)
+  tab = open_tab("/")
+  if today == stop_acting { decide(tab, "R. Lindqvist", ruling: "Stop acting") }
+  consent_to_buying_back(tab)
+  move(tab, buying_back, "2027-10-01")
+  for _ in 0..2 {
+    expect ["2027-03-01", "2027-05-31", "2027-10-01"].map(day => decision_as_of(tab, day))
+      == [today, today, decided]
+    tab.reload()
+  }
+
+  // Today's tie now takes in the day that the lawyer was reading.
+  move(tab, "25% to Independent holders on Jun 1, 2027", "2027-09-15")
+  expect ["2027-03-01", "2027-09-01", "2027-10-01"].map(day => decision_as_of(tab, day))
+    == [today, today, decided]
+}
+
+test "nor does it move back if the purchase is struck out, or brought forward" {
+  set_time_limit(120s)
+  tab = open_tab("/")
+  decide(tab, "R. Lindqvist", ruling: "Stop acting")
+  consent_to_buying_back(tab)
+  strike(tab, tidewell, buying_back)
+  expect decision_as_of(tab, "2027-03-01") == stop_acting
+  tab.click("Undo")
+  move(tab, buying_back, "2027-08-01")
+  expect decision_as_of(tab, "2027-03-01") == stop_acting
+  expect decision_as_of(tab, "2027-08-01") == decided
+}
