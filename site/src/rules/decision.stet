@@ -37,6 +37,9 @@ pub data Decision {
   day: Date,
   // The day that was being read. A decision that was saved without it goes by its own `day`.
   read_on: Date? = none,
+  // The day on which its own tie begins, which standing.stet keeps up to date. One that was saved
+  // without it may move to an earlier tie.
+  since: Date? = none,
 }
 
 pub Decision is Json

@@ -33,7 +33,11 @@ fn Story.deal(self, at: Int, day: Int) -> Deal {
 }
 
 // As the page makes each change.
-fn Story.change(edit self, make_change: fn(edit Register)) { make_change(edit @register) }
+fn Story.change(edit self, make_change: fn(edit Register)) {
+  before = copy @register
+  make_change(edit @register)
+  standing.follow(edit @register, before, Directory(before))
+}
 
 fn Story.record(edit self, day: Int) {
   deal = @deal(@days.size, day)
@@ -62,7 +66,8 @@ fn Story.decide(edit self, day: Int) {
   read_on = date(day_text(day))
   :clash(clash) =
     findings_on(@register, Directory(@register), read_on)[0].issue else panic("they're tied")
-  @register.decide(Decision {
+  seen = copy @register
+  standing.record(edit @register, seen, Directory(seen), Decision {
     facts: Facts(clash),
     ruling: :consent,
     lawyer: "I. Okafor",

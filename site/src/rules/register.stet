@@ -388,12 +388,27 @@ fn Register.confirm(self, seen: SeenMatter) {
   if matter != seen.matter { fail Refusal.changed }
 }
 
+// So nothing that a verdict follows from has changed.
+pub spec fn Register.differs_only_in_decisions(self, before: Register) -> Bool {
+  identical(self, Register { ..before, decisions: @decisions })
+}
+
 pub fn Register.decide(edit self, decision: Decision) {
-  // So it changes nothing that a verdict follows from.
-  claim identical(self, Register { ..old self, decisions: @decisions })
+  claim @differs_only_in_decisions(old self)
 
   if names.tidy(decision.lawyer).is_empty() { fail Refusal.blank_name }
   @decisions.push(decision)
+}
+
+// A decision's tie now begins on another day.
+pub fn Register.move_decision(edit self, at: Int, since: Date) {
+  require 0 <= at < @decisions.size
+  claim @differs_only_in_decisions(old self)
+  claim @decisions.size == (old @decisions).size and every i, was in old @decisions {
+    @decisions[i] == if i == at { Decision { ..was, since } } else { was }
+  }
+
+  @decisions[at].since = since
 }
 
 // A deal completes on this day, or a matter opens or closes.

@@ -1,7 +1,8 @@
 // Which of the lawyers' decisions stands on each finding.
 //
 // The days on which a decision fits a finding fall into unbroken runs, and it covers just one.
-// That's the latest that had begun by the day that was being read, or else the first.
+// Those that have ended by its `since` are earlier ties. Of the others, it's the latest that had
+// begun by the day that was being read, or else the first.
 import time { Date }
 import ./decision { Decision, Facts }
 import ./directory { Directory }
@@ -11,34 +12,48 @@ import ./links { Links }
 import ./register { Register }
 import ./screening { findings_on }
 
+part following
+
 pub fn with_decisions(
   register: Register,
   directory: Directory,
   found: [Finding],
 ) -> List<(Finding, Decision?)> {
-  var calendar = Calendar { register, directory, neighbors: neighbors_in(register, directory) }
+  var calendar = Calendar(register, directory)
   found.map(finding => (finding, calendar.decision_on(finding)))
 }
 
-// Screening is slow, so a day is only screened once, and only if a decision needs it.
+// Screening is slow, so a day is only screened if a decision needs it, and the answer is kept.
+// `screened` goes by the day, and by whether only conflicts were wanted.
 type Calendar {
   register: read Register,
   directory: read Directory,
   neighbors: Links,
-  screened: Map<Date, List<Facts>> = Map(),
+  screened: Map<(Date, Bool), List<Facts>> = Map(),
+}
+
+fn Calendar.new(register: Register, directory: Directory) -> Calendar {
+  Calendar { register, directory, neighbors: neighbors_in(register, directory) }
 }
 
 // Earlier decisions are kept, but the latest that covers the day is the one that stands.
 fn Calendar.decision_on(edit self, finding: Finding) -> Decision? {
   facts = try facts_in(finding)
   fitting = @register.decisions.filter(it => it.applies_to(facts))
-  fitting.last_where(it => not @comes_back(it, finding.day))
+  fitting.last_where(it => @covers(it, finding.day))
 }
 
-// A run other than the first begins between this day and the one that was being read.
-fn Calendar.comes_back(edit self, decision: Decision, day: Date) -> Bool {
-  read_on = decision.read_on else decision.day
+// The decision fits on this day.
+fn Calendar.covers(edit self, decision: Decision, day: Date) -> Bool {
   days = @turning_days(decision.facts)
+  since = decision.since else return not @comes_back(decision, days, day)
+  days.all(it => it <= day or since < it or @fits(decision, it))
+    and not @comes_back(decision, [since] + days.filter(it => since < it), day)
+}
+
+// Among `days`, a run other than the first begins between this day and the one that was being read.
+fn Calendar.comes_back(edit self, decision: Decision, days: [Date], day: Date) -> Bool {
+  read_on = decision.read_on else decision.day
   for at in 1..days.size {
     if min(day, read_on) < days[at] <= max(day, read_on)
         and @fits(decision, days[at])
@@ -52,11 +67,19 @@ fn Calendar.comes_back(edit self, decision: Decision, day: Date) -> Bool {
 }
 
 fn Calendar.fits(edit self, decision: Decision, day: Date) -> Bool {
-  if not @screened.has(day) {
-    @screened[day] = findings_on(@register, @directory, day).filter_map(facts_in)
+  wanted = (day, decision.facts.is_conflict)
+  if not @screened.has(wanted) {
+    // No guess bears on a conflict, and it's far quicker to screen with a directory that has none.
+    found = if decision.facts.is_conflict {
+      findings_on(@register, Directory(Register()), day)
+    } else {
+      findings_on(@register, @directory, day)
+    }
+
+    @screened[wanted] = found.filter_map(facts_in)
   }
 
-  @screened[day].any(facts => decision.applies_to(facts))
+  @screened[wanted].any(facts => decision.applies_to(facts))
 }
 
 fn facts_in(finding: Finding) -> Facts? {

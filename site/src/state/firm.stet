@@ -8,6 +8,7 @@ import ../rules/directory { Directory }
 import ../rules/register { Refusal, Register }
 import ../rules/screening { screen }
 import ../rules/snapshot { Snapshot }
+import ../rules/standing
 import ./sample { sample_register }
 
 const storage_key = "register"
@@ -74,6 +75,16 @@ fn is_still_readable() -> Bool {
 // Every edit of the register goes through here.
 pub fn change<R: Owned>(make_change: pure fn(edit Register) -> R fails Refusal) -> R fails Refusal {
   if not is_still_readable() { fail Refusal.unreadable }
+  (before, its_directory) = (copy @register, @directory)
+  as_one_step(edited => {
+    answer = make_change(edit edited)
+    standing.follow(edit edited, before, its_directory)
+    answer
+  })
+}
+
+fn as_one_step<R: Owned>(make_change: pure fn(edit Register) -> R fails Refusal) -> R
+    fails Refusal {
   before = copy @register
   answer = @store.change(make_change)
   if @register != before { @history.record(before) }
@@ -83,8 +94,12 @@ pub fn change<R: Owned>(make_change: pure fn(edit Register) -> R fails Refusal) 
 // Only this writes over a register that can't be read. The page warns of that in other words than
 // of replacing a readable one, so it's refused unless the warning that was given is still true.
 pub fn replace_with(next: Register, was_unreadable: Bool) fails Refusal {
-  if not was_unreadable { return change(it => it = copy next) }
-  if is_still_readable() { fail Refusal.repaired }
+  if is_still_readable() {
+    if was_unreadable { fail Refusal.repaired }
+    return as_one_step(it => it = copy next)
+  }
+
+  if not was_unreadable { fail Refusal.unreadable }
 
   // The slot wouldn't save a register that it already holds, such as the sample or a repaired one.
   if not Storage.set(:unsent, storage_key, json.encode(next)) { fail Refusal.unreadable }

@@ -4,6 +4,7 @@ import locale
 import time { Date }
 import ../rules/decision { Decision, Facts, Ruling }
 import ../rules/findings { Clash }
+import ../rules/standing
 import ../state/desk
 import ../state/firm
 import ./form_dialog { FormDialog }
@@ -34,6 +35,8 @@ pub view DecisionLine(clash: Clash, decided: Decision?) {
 }
 
 pub view DecisionForm(pair: Str, facts: Facts, read_on: Date) {
+  var seen = firm.register
+  var directory = firm.directory
   var lawyer = ""
   var ruling: Ruling? = none
   var note = ""
@@ -49,7 +52,10 @@ pub view DecisionForm(pair: Str, facts: Facts, read_on: Date) {
       read_on,
     }
 
-    firm.change(register => register.decide(made)) catch refusal {
+    (shown, its_directory) = (@seen, @directory)
+    firm.change(
+      register => standing.record(edit register, shown, its_directory, made)
+    ) catch refusal {
       @problem = refusals.explain(firm.register, refusal)
       return
     }

@@ -113,7 +113,7 @@ test "a decision that was saved with only its own date stays lapsed" {
   decide(tab, "I. Okafor")
   sell_and_buy_back(tab)
   saved = tab.stored(:unsent, "register") else panic("it's been saved")
-  earlier = saved.replace(`,"read_on":"2027-03-01"`, "")
+  earlier = saved.replace(`,"read_on":"2027-03-01","since":"2026-10-05"`, "")
   expect earlier.contains(`"note":"Letters on file.","day":"2027-03-01"}`)
   tab.store(:unsent, "register", earlier)
   tab.reload()
@@ -205,4 +205,16 @@ test "nor does it move back if the purchase is struck out, or brought forward" {
   move(tab, buying_back, "2027-08-01")
   expect decision_as_of(tab, "2027-03-01") == stop_acting
   expect decision_as_of(tab, "2027-08-01") == decided
+}
+
+test "a consent covers both ties while they're one, and only its own once they part again" {
+  set_time_limit(120s)
+  tab = open_tab("/")
+  decide(tab, "R. Lindqvist", ruling: "Stop acting")
+  consent_to_buying_back(tab)
+  move(tab, buying_back, "2027-06-01")
+  expect decision_as_of(tab, "2027-03-01") == decided
+  move(tab, "25% to Northquay Ports Ltd on Jun 1, 2027", "2027-10-01")
+  expect decision_as_of(tab, "2027-03-01") == stop_acting
+  expect decision_as_of(tab, "2027-10-01") == decided
 }

@@ -19,7 +19,8 @@ pub fn explain(register: Register, refusal: Refusal) -> Text {
     :gone => "Something that this refers to is no longer in the register."
     :changed => "Another tab has changed this since you opened it. Open it again to see the change."
     :unreadable => "The saved register can't be read, and hasn't been changed."
-    :repaired => "Another tab has just saved a register that can be read, so it hasn't been replaced."
+    :repaired =>
+      "Another tab has just saved a register that can be read, so it hasn't been replaced."
     :own_shares => "A company can't buy its own shares."
     :same_holder => "The buyer and the seller are the same."
     :oversold(transfer) => oversold(register, transfer)
