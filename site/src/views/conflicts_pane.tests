@@ -42,3 +42,31 @@ test "a path that rests on a similar name says so" {
   expect tab.texts(css(".role"))
     == ["Client in Warehouse fire claim", "May be “Wexcome Docks”. Opponent in the proposed matter"]
 }
+
+test "a subsidiary's minority stake is drawn with its own name, and not as its parent's" {
+  set_time_limit(120s)
+  tab = open_tab("/")
+  tab.type("As of", "2026-10-04")
+  expect tab.texts(
+    css(".finding:has([aria-label$='Tidewell Cold Storage Ltd']) :is(.node-name, .edge)")
+  )
+    == [
+      "Alderwick Group plc",
+      "100%",
+      "Alderwick Logistics Ltd",
+      "30% without control 30% Alderwick Capital Ltd",
+      "Tidewell Cold Storage Ltd",
+    ]
+}
+
+test "each point that a deal raises names the subsidiary that buys the stake" {
+  set_time_limit(120s)
+  tab = open_tab("/")
+  tab.click(row("Juniper Foods Ltd"))
+  tab.click("Add a stake or deal")
+  tab.type("Buyer", "Hurst Valves Ltd")
+  tab.type("Percent from Independent holders", "25")
+  expect tab.texts(css(".verdict strong")) == ["4 new points for review"]
+  expect tab.texts(css(".edge.minority"))
+    == List.filled(4, "25% without control 25% Hurst Valves Ltd")
+}
