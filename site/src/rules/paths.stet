@@ -32,6 +32,16 @@ pub fn Step.share(self) -> Percent { @stakes.sum(stake => stake.share) }
 // The step from one record to another that may be the same company needs no shares.
 pub fn Step.is_guess(self) -> Bool { @stakes.is_empty() }
 
+// The stakes to list under the step's total, each with its holder's name. `above` is the company
+// that's drawn just above the step, which any other stake would be taken to belong to.
+pub fn Step.itemized(self, above: CompanyId) -> List<Stake> {
+  claim every stake in @stakes { result.has(stake) or stake.holder == :company(above) }
+  claim result.is_empty() or result == @stakes
+
+  // A minority stake hangs straight from the head, so no step above it shows the guess.
+  if @stakes.size > 1 or (not @is_control and not @guessed.is_empty()) { @stakes } else { [] }
+}
+
 fn OwnershipPath.is_control(self) -> Bool {
   @first.all(it => it.is_control) and @second.all(it => it.is_control)
 }

@@ -18,13 +18,13 @@ pub view PathDiagram(clash: Clash, path: OwnershipPath) {
       is_opponent={path.second.is_empty()}
     />
     <div class="legs" class.fork={not path.first.is_empty() and not path.second.is_empty()}>
-      <Leg steps={path.first} guess={path.guess} clash={clash} side={:client}/>
-      <Leg steps={path.second} guess={path.guess} clash={clash} side={:opponent}/>
+      <Leg path={path} steps={path.first} clash={clash} side={:client}/>
+      <Leg path={path} steps={path.second} clash={clash} side={:opponent}/>
     </div>
   </figure>
 }
 
-view Leg(steps: [Step], guess: Guess?, clash: Clash, side: Side) {
+view Leg(path: OwnershipPath, steps: [Step], clash: Clash, side: Side) {
   if steps.is_empty() { return }
   <ol class="leg" aria-label="Down to the {side.name}">
     for at, step in steps key at {
@@ -33,7 +33,7 @@ view Leg(steps: [Step], guess: Guess?, clash: Clash, side: Side) {
         if step.is_guess() {
           <div class="edge guess"><b>"may be the same as"</b></div>
         } else {
-          <Edge step={step} guess={guess}/>
+          <Edge step={step} above={steps[..at].last()?.company else path.head} guess={path.guess}/>
         }
         <Node
           company={step.company}
@@ -46,27 +46,22 @@ view Leg(steps: [Step], guess: Guess?, clash: Clash, side: Side) {
   </ol>
 }
 
-view Edge(step: Step, guess: Guess?) {
-  // A minority stake hangs straight from the head, so no step above it shows the guess.
-  is_itemized = step.stakes.size > 1 or (not step.is_control and not step.guessed.is_empty())
-
+view Edge(step: Step, above: CompanyId, guess: Guess?) {
   <div class="edge" class.minority={not step.is_control}>
     <span>
       <b>{percent.show(step.share())}</b>
       if step.stakes.size > 1 { " combined" }
       if not step.is_control { " without control" }
     </span>
-    if is_itemized {
-      for part, stake in step.stakes key part {
-        <small>
-          if part > 0 { "+ " } {words.stake(firm.register, stake)}
-          if step.guessed.has(stake) and guess is some(it) {
-            <b class="guess">
-              ", if {firm.register.name_of(it.first)} is {firm.register.name_of(it.second)}"
-            </b>
-          }
-        </small>
-      }
+    for part, stake in step.itemized(above) key part {
+      <small>
+        if part > 0 { "+ " } {words.stake(firm.register, stake)}
+        if step.guessed.has(stake) and guess is some(it) {
+          <b class="guess">
+            ", if {firm.register.name_of(it.first)} is {firm.register.name_of(it.second)}"
+          </b>
+        }
+      </small>
     }
   </div>
 }
