@@ -38,8 +38,7 @@ pub fn Step.itemized(self, above: CompanyId) -> List<Stake> {
   claim every stake in @stakes { result.has(stake) or stake.holder == :company(above) }
   claim result.is_empty() or result == @stakes
 
-  // A minority stake hangs straight from the head, so no step above it shows the guess.
-  if @stakes.size > 1 or (not @is_control and not @guessed.is_empty()) { @stakes } else { [] }
+  if @stakes.all(stake => stake.holder == :company(above)) { [] } else { @stakes }
 }
 
 fn OwnershipPath.is_control(self) -> Bool {
