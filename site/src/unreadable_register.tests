@@ -1,6 +1,6 @@
 // What the page does while the saved register can't be read.
 import test_tabs { BrowserTab, css, open_tab, role, wait }
-import ./views/steps { alerts, choose, row, verdict_of }
+import ./views/steps { alerts, choose, open_on, row, sample_and, verdict_of }
 
 with test_tabs
 
@@ -287,4 +287,39 @@ test "a tab whose last save failed keeps its work, but doesn't write over damage
   add_company(tab, "Madder Mills Ltd")
   expect alerts(tab) == ["The saved register can't be read, and hasn't been changed."]
   expect tab.count(css(".company-row")) == 20 and saved(tab) == "damaged"
+}
+
+test "a misspelt field, or no lists at all, makes the saved text unreadable and a file refused" {
+  set_time_limit(120s)
+  tab = open_on(sample_and([]))
+  whole = saved(tab)
+  choose(tab, "Save to a file")
+  slip = each(0..3)
+  tab.add_file("slip.json", "application/json", slips_in(tab.downloads()[0].text())[slip])
+  choose(tab, "Open a file…")
+  tab.drop_files(css(".drop-zone"), ["slip.json"])
+  expect alerts(tab) == ["That file isn't a valid register, so nothing has changed."]
+  expect saved(tab) == whole
+
+  tab.store(:unsent, "register", slips_in(whole)[slip])
+  tab.reload()
+  expect_only_the_warning(tab)
+  expect saved(tab) == slips_in(whole)[slip]
+}
+
+fn slips_in(text: Str) -> List<Text> {
+  (start, some(rest)) = text.cut_text("former_names") else panic("each company has this field")
+  [text.replace(`"matters"`, `"maters"`), "{start}former_nams{rest}", "\{}"]
+}
+
+test "a tab whose last save failed doesn't write over a misspelt field" {
+  set_time_limit(120s)
+  tab = open_on(sample_and([]))
+  misspelt = slips_in(saved(tab))[0]
+  tab.set_storage_full(true)
+  add_company(tab, "Woad Works Ltd")
+  tab.set_storage_full(false)
+  tab.store(:unsent, "register", misspelt)
+  add_company(tab, "Madder Mills Ltd")
+  expect saved(tab) == misspelt
 }
