@@ -321,5 +321,6 @@ test "a tab whose last save failed doesn't write over a misspelt field" {
   tab.set_storage_full(false)
   tab.store(:unsent, "register", misspelt)
   add_company(tab, "Madder Mills Ltd")
+  expect alerts(tab) == ["The saved register can't be read, and hasn't been changed."]
   expect saved(tab) == misspelt
 }

@@ -1,4 +1,4 @@
-// The register as a file.
+// The register as a file, and as the text that the browser keeps.
 import json { Json }
 import ./ledger { CompanyId, Holder }
 import ./names
@@ -9,19 +9,29 @@ Backup is Json { is_saved = true }
 
 pub fn write(register: Register) -> Text { json.encode(Backup { client_families: register }) }
 
-// Each field of a Register has a default, so without this any object would be read as an empty one.
-data Recognized { companies: json.RawJson, matters: json.RawJson }
-Recognized is Json
+// Each field of a Register has a default, so without these a missing list would be an empty one.
+data Lists { companies: List<json.RawJson>, matters: List<json.RawJson> }
+Lists is Json
 
-// The browser keeps a register with no Backup around it, and that text may have been downloaded.
-fn decode(text: Str) -> Register? {
-  if json.try_decode<Recognized>(text) is not none { return json.try_decode<Register>(text) }
-  json.try_decode<Backup>(text)?.client_families
+data ListsInBackup { client_families: Lists }
+ListsInBackup is Json
+
+// People repair this text by hand, so a field that isn't known may be a misspelt one.
+pub fn decode_stored(text: Str) -> Register? {
+  _ = try json.try_decode<Lists>(text)
+  json.decode_saved<Register>(text) catch _ { none }
+}
+
+fn decode_backup(text: Str) -> Register? {
+  _ = try json.try_decode<ListsInBackup>(text)
+  backup = json.decode_saved<Backup>(text) catch _ { return none }
+  backup.client_families
 }
 
 // Reading a Register tests its claims. The rest is tested here, since a file may be edited by hand.
 pub fn read(text: Str) -> Register? {
-  register = try decode(text)
+  // The browser's own text may have been downloaded.
+  register = try (decode_backup(text) else decode_stored(text))
   if has_distinct_names(register) and lists_every_buyer(register) { register } else { none }
 }
 

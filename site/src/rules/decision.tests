@@ -40,6 +40,13 @@ test "an old file keeps its decisions, even on a pair that a guess brings closer
   expect decided(register) == [true, true]
 }
 
+test "the browser's text from then still opens too" {
+  file = old_file.utf8_lossy()
+  stored =
+    file.trim().strip_prefix(`{"client_families":`)?.strip_suffix("}") else panic("it's a file")
+  expect backup.decode_stored(stored) is some(register) and register == backup.read(file)
+}
+
 test "a decision on a stake lapses once a guess may put the two in one family" {
   var register = register_of(["Alder", "Birch", "Alder Inc"])
   register.save_matter(none, dispute(register, "Alder", "Birch"))

@@ -4,6 +4,7 @@ import locale
 import storage
 import time { Date }
 import extra/undo { History }
+import ../rules/backup
 import ../rules/directory { Directory }
 import ../rules/register { Refusal, Register }
 import ../rules/screening { screen }
@@ -22,6 +23,7 @@ var history = History<Register>(max_steps: undo_steps)
 live store = storage.slot(
   storage_key,
   sample_register(@today),
+  from_text: backup.decode_stored,
   area: :unsent,
   on.outside_change: @history.clear(),
 )
@@ -66,7 +68,7 @@ fn is_still_readable() -> Bool {
 
   // The slot stops reading while it holds work that the browser had no room for.
   if @store.has_failed and saved_text() is some(text) {
-    return json.try_decode<Register>(text) is not none
+    return backup.decode_stored(text) is not none
   }
 
   not @is_unreadable
