@@ -229,3 +229,43 @@ test "a row's buttons and the form fit a phone" {
   begin_moving_saltmarsh(tab, "2027-02-01")
   expect not tab.overflows_horizontally(css("dialog"))
 }
+
+fn incomplete(party: Str, day: Str) -> Text {
+  "Review The ownership of {party} is incomplete From {day}"
+}
+
+fn begin_moving_quillon(tab: BrowserTab) {
+  begin_moving(
+    tab,
+    "Quillon Robotics GmbH",
+    "100% to Corvane Industries AG on Jan 1, 2018",
+    "2027-04-01",
+  )
+}
+
+test "a new date lists each party that it leaves incomplete, and can still be saved" {
+  set_time_limit(120s)
+  tab = open_tab("/")
+  begin_moving_quillon(tab)
+  expect listed(tab)
+    == ["1 new point for review", incomplete("Quillon Robotics GmbH", "Mar 3, 2025")]
+  expect tab.texts(css("dialog .reason"))
+    == ["No holder is known for 100% of Quillon Robotics GmbH, so a tie can't be ruled out."]
+  expect tab.texts(css("dialog button")) == ["Save", "Cancel"]
+  tab.click("Cancel")
+
+  begin_moving(
+    tab,
+    "Corvane Industries AG",
+    "100% to Independent holders on Jan 1, 2018",
+    "2027-04-01",
+  )
+  expect listed(tab) == [
+    "3 new points for review",
+    incomplete("Pellam Sprinklers Ltd", "May 13, 2024"),
+    incomplete("Quillon Robotics GmbH", "Mar 3, 2025"),
+    incomplete("Lumen Orchard Ltd", "Feb 16, 2026"),
+  ]
+  tab.click("Save")
+  expect verdict_on(tab, "2027-03-01") == "1 conflict, 5 points for review"
+}
