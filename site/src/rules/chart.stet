@@ -213,6 +213,15 @@ pub spec fn Chart.is_traced(self, company: CompanyId) -> Bool {
   }
 }
 
+pub proof fn Chart.fewer_holders_stay_traced(self, other: Chart, company: CompanyId) {
+  require every id, stakes in @stakes {
+    other.stakes.has(id)
+      and every stake in other.stakes[id] { stakes.any(it => it.holder == stake.holder) }
+  }
+
+  claim if @is_traced(company) { other.is_traced(company) }
+}
+
 // Those in a company's lineage that have untraced shares, each with how many.
 pub fn Chart.incomplete_lineage(self, company: CompanyId) -> List<(CompanyId, Percent)> {
   claim result.is_empty() == @is_traced(company)

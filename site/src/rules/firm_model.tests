@@ -275,8 +275,18 @@ fn model_conflicts(firm: Firm, day: Int) -> List<Text> {
   model_findings(firm.on(day)).filter(it => it.starts_with("conflict"))
 }
 
-// Few moves raise a conflict, so each of the firm's deals is tried.
-test "a deal moves when the model allows it, and lists the conflicts that it raises" (seed: u64) {
+// The parties that are incomplete, and wouldn't otherwise be.
+fn model_left_incomplete(without: Position, now: Position) -> List<Text> {
+  model_gaps(
+    now,
+    (now.clients() + now.opponents()).filter(it => without.untraced_above(it).is_empty()),
+  )
+}
+
+// Few moves raise anything, so each of the firm's deals is tried.
+test "a deal moves when the model allows it, and lists the conflicts and gaps that it raises" (
+  seed: u64,
+) {
   var rng = random.new(seed)
   firm = draw_firm(edit rng)
   before = register_for(firm)
@@ -300,13 +310,17 @@ test "a deal moves when the model allows it, and lists the conflicts that it rai
       for it in model_conflicts(moved, day) {
         if not known[day].has(it) { _ = expected.get_or_insert(it, day) }
       }
+
+      for it in model_left_incomplete(firm.on(day), moved.on(day)) {
+        if not expected.keys().map(subject).has(subject(it)) { expected[it] = day }
+      }
     }
 
     raised = redate_impact.raised(before, directory, deal, date_of(new_day), after)
     expect raised.map(it => (described(it), day_for(it.day))).sorted()
       == expected.map((it, day) => (it, day)).sorted()
     for finding in raised {
-      :clash(clash) = finding.issue else panic("a conflict is a clash")
+      :clash(clash) = finding.issue else continue
       now = moved.on(day_for(finding.day))
       expect follow(now, clash.path, clash.path.first) == clash.client_as.company
       expect follow(now, clash.path, clash.path.second) == clash.opponent_as.company

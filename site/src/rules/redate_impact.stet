@@ -1,11 +1,13 @@
-// The conflicts that moving a deal to another day would raise.
+// The conflicts that moving a deal to another day would raise, and the parties whose ownership it
+// would leave incomplete.
 import time { Date }
 import ./directory { Directory }
+import ./families { Families }
 import ./findings { Finding }
 import ./ledger { CompanyId, Holder, Ledger, Transfer, balance }
 import ./matter { Side }
 import ./meaning { AsOf }
-import ./proofs/holdings { same_holdings_keep_conflicts }
+import ./proofs/holdings { same_holdings_keep_conflicts, same_holdings_keep_tracing }
 import ./proofs/quiet_days { latest, quiet_days_add_nothing }
 import ./register { RecordedDeal, Refusal, Register }
 import ./screening { findings_on }
@@ -14,6 +16,9 @@ part proofs/redate_impact
 
 data Parties { client: CompanyId, opponent: CompanyId }
 
+// What one finding on the list is about.
+type Point = conflict(Parties) | gap(party: CompanyId)
+
 // The register with the deal on its old day, and on its new one.
 spec data Change { before: Register, after: Register }
 
@@ -21,48 +26,61 @@ spec fn Change.has_families(self, day: Date) -> Bool {
   AsOf { register: @before, day }.has_families() and AsOf { register: @after, day }.has_families()
 }
 
-// The two are in conflict on this day, and wouldn't be without the change.
-spec fn Change.raises(self, parties: Parties, day: Date) -> Bool {
+// On this day the two are in conflict, or the party isn't traced, and that's only so with the
+// change.
+spec fn Change.raises(self, point: Point, day: Date) -> Bool {
   opaque
 
-  @has_families(day)
-    and AsOf { register: @after, day }.is_conflict(parties.client, parties.opponent)
-    and not AsOf { register: @before, day }.is_conflict(parties.client, parties.opponent)
+  (was, now) = (AsOf { register: @before, day }, AsOf { register: @after, day })
+  @has_families(day) and match point {
+    :conflict(it) =>
+      now.is_conflict(it.client, it.opponent) and not was.is_conflict(it.client, it.opponent)
+    :gap(party) => (now.is_client(party) or now.is_opponent(party))
+      and was.is_traced(party)
+      and not now.is_traced(party)
+  }
 }
 
 // This is about every day, and not just those that are looked at.
 spec fn Change.is_listed_in(self, listed: [Finding]) -> Bool {
   opaque
 
-  every parties: Parties {
+  every point: Point {
     every day: Date {
-      if @raises(parties, day) {
-        listed.any(it => @is_shown_by(it, parties) and it.day <= day)
-      }
+      if @raises(point, day) { listed.any(it => @is_shown_by(it, point) and it.day <= day) }
     }
   }
 }
 
-// Each is a new conflict, and no two are between the same parties.
+// Each is new, and no two are about the same point.
 spec fn Change.justifies(self, listed: [Finding]) -> Bool {
   (every it in listed {
-    any parties: Parties { @is_shown_by(it, parties) }
+    any point: Point { @is_shown_by(it, point) }
   })
     and every j in 0..listed.size {
-      every i in 0..j { parties_to(listed[i]) != parties_to(listed[j]) }
+      every i in 0..j {
+        every point: Point {
+          not (@is_about(listed[i], point) and @is_about(listed[j], point))
+        }
+      }
     }
 }
 
-// It's a conflict between the two, on a day when that's new.
-spec fn Change.is_shown_by(self, finding: Finding, parties: Parties) -> Bool {
-  opaque
-
-  finding.is_conflict()
-    and finding.is_between(parties.client, parties.opponent)
-    and @raises(parties, finding.day)
+spec fn Change.is_about(self, finding: Finding, point: Point) -> Bool {
+  match point {
+    :conflict(it) => finding.is_conflict() and finding.is_between(it.client, it.opponent)
+    :gap(party) => finding.issue is :gap(it) and @after.is_name_of(party, it.party)
+  }
 }
 
-// `after` has the deal on `new_day`. Each conflict has the first day on which it's new.
+// It's about the point, on a day when that's new.
+spec fn Change.is_shown_by(self, finding: Finding, point: Point) -> Bool {
+  opaque
+
+  @is_about(finding, point) and @raises(point, finding.day)
+}
+
+// `after` has the deal on `new_day`. Each finding has the first day on which it's new.
 pub fn raised(
   before: Register,
   directory: Directory,
@@ -81,14 +99,14 @@ pub fn raised(
   // Before the earlier of the two dates, and from the later one on, the stakes are the same.
   (start, end) = (min(deal.day, new_day), max(deal.day, new_day))
   days = before.days_from(start).filter(it => it < end)
-  var found = Map<Parties, Finding>()
+  var found = Map<Point, Finding>()
   for at, day in days {
     invariant if is_own {
       every earlier in days[..at] { change.is_found_in(found, earlier) }
     }
 
     invariant if is_own {
-      every parties, it in found { change.is_shown_by(it, parties) and days[..at].has(it.day) }
+      every point, it in found { change.is_shown_by(it, point) and days[..at].has(it.day) }
     }
 
     prove every earlier in days[..at] { earlier <= day }
@@ -107,7 +125,7 @@ pub fn raised(
 }
 
 fn add_raised_on(
-  edit found: Map<Parties, Finding>,
+  edit found: Map<Point, Finding>,
   before: Register,
   directory: Directory,
   after: Register,
@@ -115,18 +133,49 @@ fn add_raised_on(
 ) {
   spec change = Change { before, after }
   claim change.has_families(day)
-  claim every parties, it in old found { found.get(parties) == it }
-  claim every parties: Parties { found.has(parties) or not change.raises(parties, day) }
+  claim every point, it in old found { found.get(point) == it }
+  claim every point: Point { found.has(point) or not change.raises(point, day) }
   claim if directory.is_from(after) {
-    every parties, it in found {
-      (old found).has(parties) or (it.day == day and change.is_shown_by(it, parties))
+    every point, it in found {
+      (old found).has(point) or (it.day == day and change.is_shown_by(it, point))
     }
   }
 
-  known = Set.of(conflicts_on(before, day))
-  fresh = conflicts_on(after, day).filter(it => not known.has(it) and not found.has(it))
+  (was, now) = (before.families_on(day), after.families_on(day))
+  add_conflicts(edit found, before, was, after, now, directory, day)
+}
+
+spec fn are_families_of(families: Families, register: Register, day: Date) -> Bool {
+  register.families_on(day) returns _ and identical(families, register.families_on(day))
+}
+
+fn add_conflicts(
+  edit found: Map<Point, Finding>,
+  before: Register,
+  was: Families,
+  after: Register,
+  now: Families,
+  directory: Directory,
+  day: Date,
+) {
+  spec change = Change { before, after }
+  proved require are_families_of(was, before, day) and are_families_of(now, after, day)
+  claim every point, it in old found { found.get(point) == it }
+  claim every it: Parties {
+    found.has(:conflict(it)) or not change.raises(:conflict(it), day)
+  }
+
+  claim if directory.is_from(after) {
+    every point, it in found {
+      (old found).has(point) or (it.day == day and change.is_shown_by(it, point))
+    }
+  }
+
+  known = Set.of(conflicts_on(before, was, day))
+  fresh =
+    conflicts_on(after, now, day).filter(it => not known.has(it) and not found.has(:conflict(it)))
   prove every it: Parties {
-    fresh.has(it) == (change.raises(it, day) and not found.has(it))
+    fresh.has(it) == (change.raises(:conflict(it), day) and not found.has(:conflict(it)))
   }
 
   if fresh.is_empty() { return }
@@ -136,21 +185,20 @@ fn add_raised_on(
     finding = screened.first_where(it => parties_to(it) == parties)
       else panic("screening finds every conflict")
     prove if directory.is_from(after) {
-      finding.day == day and change.is_shown_by(finding, parties)
+      finding.day == day and change.is_shown_by(finding, :conflict(parties))
     }
 
-    found[parties] = finding
+    found[:conflict(parties)] = finding
   }
 }
 
 // Screening tries every guess, which is too slow to do for each day as a date is typed. No guess
 // makes a conflict, so this finds the pairs without them, and only their paths need screening.
-fn conflicts_on(register: Register, day: Date) -> List<Parties> {
+fn conflicts_on(register: Register, families: Families, day: Date) -> List<Parties> {
   spec firm = AsOf { register, day }
-  claim firm.has_families()
+  proved require are_families_of(families, register, day)
   claim every it: Parties { result.has(it) == firm.is_conflict(it.client, it.opponent) }
 
-  families = register.families_on(day)
   opponents = current_parties(register, :opponent, day)
   prove every id: CompanyId { opponents.has(id) == firm.is_opponent(id) }
   var found = List<Parties>()
@@ -195,7 +243,7 @@ fn parties_to(finding: Finding) -> Parties? {
   }
 }
 
-// Moves the deal, unless that raises a conflict which wasn't `shown`. A tab may only hear of
+// Moves the deal, unless that raises something which wasn't `shown`. A tab may only hear of
 // another's work, such as a new matter, as it saves.
 pub fn confirm(
   edit register: Register,

@@ -54,3 +54,19 @@ test "a conflict that ends and comes back is listed once" {
   expect raised_by_moving(register, "Alder", "2030-01-01", "2019-01-01")
     == ["2020-01-01 conflict Alder/Birch"]
 }
+
+test "a party is listed from the first day on which only the new date leaves it incomplete" {
+  var register = firm()
+  register.record(sale(register, "2010-01-01", "independent", "untraced", 10, "Birch"))
+  register.record(sale(register, "2024-01-01", "untraced", "Cedar", 10, "Birch"))
+  expect raised_by_moving(register, "Cedar", "2024-01-01", "2025-01-01")
+    == ["2024-01-01 review Birch untraced in Birch"]
+  expect raised_by_moving(register, "Cedar", "2024-01-01", "2023-01-01") == []
+
+  // Until 2026 it's incomplete either way.
+  register.record(sale(register, "2010-01-01", "independent", "untraced", 5, "Birch"))
+  register.record(sale(register, "2026-01-01", "untraced", "independent", 5, "Birch"))
+  expect raised_by_moving(register, "Cedar", "2024-01-01", "2025-01-01") == []
+  expect raised_by_moving(register, "Cedar", "2024-01-01", "2027-01-01")
+    == ["2026-01-01 review Birch untraced in Birch"]
+}

@@ -1,4 +1,5 @@
-// Conflicts follow from what each company holds on the day, however it came by that.
+// Conflicts, and which parties are traced, follow from what each holder has on the day, however it
+// came by that.
 import ../chart { more_members_hold_more }
 import ../families { Families }
 import ../ledger { CompanyId, Holder, balance }
@@ -41,6 +42,26 @@ pub proof fn same_holdings_keep_conflicts(
   } by {
     control_stays(was, now, head, was.groups[head].members.size)
   }
+}
+
+pub proof fn same_holdings_keep_tracing(ours: AsOf, theirs: AsOf, party: CompanyId) {
+  require ours.day == theirs.day and ours.has_families() and theirs.has_families()
+  require every id, company in ours.register.companies {
+    theirs.register.companies.get(id) is some(other) and every holder: Holder {
+      balance(company.ledger.transfers, holder, ours.day)
+        == balance(other.ledger.transfers, holder, ours.day)
+    }
+  }
+
+  claim if ours.is_traced(party) { theirs.is_traced(party) }
+
+  (was, now) = (ours.register.families_on(ours.day), theirs.register.families_on(ours.day))
+  prove every id, stakes in was.chart.stakes {
+    now.chart.stakes.has(id)
+      and every stake in now.chart.stakes[id] { stakes.any(it => it.holder == stake.holder) }
+  }
+
+  was.chart.fewer_holders_stay_traced(now.chart, party)
 }
 
 // The head still controls the first `count` members of its group.

@@ -1,14 +1,14 @@
-// A conflict that a deal's new date raises begins on an eventful day between its two dates.
+// Whatever a deal's new date raises begins on an eventful day between its two dates.
 part of redate_impact
 
-spec fn Change.is_found_in(self, found: Map<Parties, Finding>, day: Date) -> Bool {
-  @has_families(day) and every parties: Parties {
-    if @raises(parties, day) { found.get(parties) is some(it) and it.day <= day }
+spec fn Change.is_found_in(self, found: Map<Point, Finding>, day: Date) -> Bool {
+  @has_families(day) and every point: Point {
+    if @raises(point, day) { found.get(point) is some(it) and it.day <= day }
   }
 }
 
-proof fn each_is_listed_once(change: Change, found: Map<Parties, Finding>) {
-  require every parties, it in found { change.is_shown_by(it, parties) }
+proof fn each_is_listed_once(change: Change, found: Map<Point, Finding>) {
+  require every point, it in found { change.is_shown_by(it, point) }
   claim change.justifies(found.values())
 }
 
@@ -17,20 +17,20 @@ proof fn checked_days_are_enough(
   deal: RecordedDeal,
   new_day: Date,
   days: [Date],
-  found: Map<Parties, Finding>,
+  found: Map<Point, Finding>,
 ) {
   require change.after.is_redated(change.before, deal, new_day)
   require are_between(days, change.before, min(deal.day, new_day), max(deal.day, new_day))
   require every day in days { change.is_found_in(found, day) }
-  require every parties, it in found { change.is_shown_by(it, parties) }
+  require every point, it in found { change.is_shown_by(it, point) }
   claim change.is_listed_in(found.values())
 
-  prove every parties: Parties {
+  prove every point: Point {
     every day: Date {
-      if change.raises(parties, day) { found.get(parties) is some(it) and it.day <= day }
+      if change.raises(point, day) { found.get(point) is some(it) and it.day <= day }
     }
   } by {
-    begins_on_a_checked_day(change, deal, new_day, days, parties, day)
+    begins_on_a_checked_day(change, deal, new_day, days, point, day)
   }
 }
 
@@ -46,20 +46,20 @@ proof fn begins_on_a_checked_day(
   deal: RecordedDeal,
   new_day: Date,
   days: [Date],
-  parties: Parties,
+  point: Point,
   day: Date,
 ) {
   spec start = min(deal.day, new_day)
   spec end = max(deal.day, new_day)
 
-  require change.after.is_redated(change.before, deal, new_day) and change.raises(parties, day)
+  require change.after.is_redated(change.before, deal, new_day) and change.raises(point, day)
   require are_between(days, change.before, start, end)
   require every it in days { change.has_families(it) }
 
-  claim days.any(it => it <= day and change.raises(parties, it))
+  claim days.any(it => it <= day and change.raises(point, it))
 
   if day < start or end <= day {
-    nothing_is_raised_outside(change, deal, new_day, parties, day)
+    nothing_is_raised_outside(change, deal, new_day, point, day)
     return
   }
 
@@ -70,7 +70,7 @@ proof fn begins_on_a_checked_day(
 
   quiet_days_add_nothing(change.before, from, day)
   quiet_days_add_nothing(change.after, from, day)
-  prove change.raises(parties, from)
+  prove change.raises(point, from)
 }
 
 // By this day the deal has completed on both of its dates, or on neither.
@@ -78,24 +78,24 @@ proof fn nothing_is_raised_outside(
   change: Change,
   deal: RecordedDeal,
   new_day: Date,
-  parties: Parties,
+  point: Point,
   day: Date,
 ) {
   require change.after.is_redated(change.before, deal, new_day) and change.has_families(day)
   require (deal.day <= day) == (new_day <= day)
-  claim not change.raises(parties, day)
+  claim not change.raises(point, day)
 
-  prove every id, was in change.before.companies {
+  prove every id, company in change.before.companies {
     every holder: Holder {
       balance(change.after.companies[id].ledger.transfers, holder, day)
-        == balance(was.ledger.transfers, holder, day)
+        == balance(company.ledger.transfers, holder, day)
     }
   } by {
     if id == deal.company {
       balance_stays(
         deal,
         new_day,
-        was.ledger.transfers,
+        company.ledger.transfers,
         change.after.companies[id].ledger.transfers,
         holder,
         day,
@@ -103,12 +103,11 @@ proof fn nothing_is_raised_outside(
     }
   }
 
-  same_holdings_keep_conflicts(
-    AsOf { register: change.after, day },
-    AsOf { register: change.before, day },
-    parties.client,
-    parties.opponent,
-  )
+  (was, now) = (AsOf { register: change.before, day }, AsOf { register: change.after, day })
+  match point {
+    :conflict(it) => same_holdings_keep_conflicts(now, was, it.client, it.opponent)
+    :gap(party) => same_holdings_keep_tracing(was, now, party)
+  }
 }
 
 proof fn balance_stays(
