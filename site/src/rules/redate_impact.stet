@@ -3,9 +3,9 @@
 import time { Date }
 import ./directory { Directory }
 import ./families { Families }
-import ./findings { Finding }
+import ./findings { Finding, Gap }
 import ./ledger { CompanyId, Holder, Ledger, Transfer, balance }
-import ./matter { Side }
+import ./matter { Side, counts }
 import ./meaning { AsOf }
 import ./proofs/holdings { same_holdings_keep_conflicts, same_holdings_keep_tracing }
 import ./proofs/quiet_days { latest, quiet_days_add_nothing }
@@ -143,6 +143,13 @@ fn add_raised_on(
 
   (was, now) = (before.families_on(day), after.families_on(day))
   add_conflicts(edit found, before, was, after, now, directory, day)
+  add_gaps(edit found, before, was, after, now, day)
+  prove every point: Point {
+    match point {
+      :conflict(it) => found.has(:conflict(it)) or not change.raises(:conflict(it), day)
+      :gap(party) => found.has(:gap(party)) or not change.raises(:gap(party), day)
+    }
+  }
 }
 
 spec fn are_families_of(families: Families, register: Register, day: Date) -> Bool {
@@ -190,6 +197,52 @@ fn add_conflicts(
 
     found[:conflict(parties)] = finding
   }
+}
+
+fn add_gaps(
+  edit found: Map<Point, Finding>,
+  before: Register,
+  was: Families,
+  after: Register,
+  now: Families,
+  day: Date,
+) {
+  spec change = Change { before, after }
+  proved require are_families_of(was, before, day) and are_families_of(now, after, day)
+  claim every point, it in old found { found.get(point) == it }
+  claim every party: CompanyId {
+    found.has(:gap(party)) or not change.raises(:gap(party), day)
+  }
+
+  claim every point, it in found {
+    (old found).has(point) or (it.day == day and change.is_shown_by(it, point))
+  }
+
+  fresh = (parties_on(after, :client, day) + parties_on(after, :opponent, day)).filter(
+    it => not now.chart.incomplete_lineage(it).is_empty()
+      and was.chart.incomplete_lineage(it).is_empty()
+  )
+  prove every party: CompanyId { fresh.has(party) == change.raises(:gap(party), day) }
+
+  for party in fresh {
+    gap = Gap { party: after.name_of(party), untraced: now.chart.incomplete_lineage(party) }
+    finding = Finding { day, issue: :gap(gap) }
+    prove change.is_shown_by(finding, :gap(party))
+    if not found.has(:gap(party)) { found[:gap(party)] = finding }
+  }
+}
+
+// These include a past client, until the look-back ends.
+fn parties_on(register: Register, side: Side, day: Date) -> List<CompanyId> {
+  claim every id: CompanyId { result.has(id) == register.is_party(id, side, day) }
+
+  counted = register.matters.values().filter(it => counts(it.status(day, register.policy), side))
+  listed = counted.flat_map(it => it.companies_on(side))
+  prove every id: CompanyId {
+    listed.has(id) == counted.any(it => it.companies_on(side).has(id))
+  }
+
+  listed
 }
 
 // Screening tries every guess, which is too slow to do for each day as a date is typed. No guess
@@ -261,9 +314,9 @@ pub fn confirm(
 
   var after = copy register
   after.redate(seen, deal, new_day)
-  if raised(register, Directory(register), deal, new_day, after).any(it => not shown.has(it)) {
-    fail Refusal.unseen_conflict
-  }
-
+  unseen =
+    raised(register, Directory(register), deal, new_day, after).filter(it => not shown.has(it))
+  if unseen.any(it => it.is_conflict()) { fail Refusal.unseen_conflict }
+  if not unseen.is_empty() { fail Refusal.unseen_gap }
   register = after
 }

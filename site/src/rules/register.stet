@@ -65,6 +65,7 @@ pub type Refusal =
   | opposed(MatterId)
   | stake_lost(merge: Merge, holder: CompanyId, day: Date)
   | unseen_conflict
+  | unseen_gap
 
 pub type Register {
   pub readonly companies: Map<CompanyId, Company> = Map(),

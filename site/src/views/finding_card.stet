@@ -9,8 +9,9 @@ import ../state/firm
 import ./path_diagram { PathDiagram }
 import ./words
 
-// The finding's date is only shown if it's after `day`, or if there's no `day`.
-pub view FindingCard(finding: Finding, day: Date?, children: view()) {
+// The finding's date is only shown if it's after `day`, or if there's no `day`. A form covers the
+// page, so in one there are no buttons to open companies.
+pub view FindingCard(finding: Finding, day: Date?, is_in_form: Bool = false, children: view()) {
   <article
     class="finding"
     class.conflict={finding.is_conflict()}
@@ -32,6 +33,7 @@ pub view FindingCard(finding: Finding, day: Date?, children: view()) {
           <PathDiagram clash={clash} path={closer}/>
         }
       }
+      :gap(_) if is_in_form => {}
       :gap(gap) => <div class="row">
         for at, (company, _) in gap.untraced key at {
           <button class="small" on.click={desk.show_company(company)}>

@@ -83,11 +83,15 @@ view Rows(deal: RecordedDeal, seen: Ledger) {
   </div>
 }
 
-// This has no verdict, since it doesn't look for points for review.
+// This has no verdict, since it doesn't look for every point for review.
 view Consequences(raised: [Finding]) {
   <div>
     <h3 class="raised" role="status">{words.tally(raised, kind: "new ")}</h3>
-    <small class="muted">"On any day, past days too. Points for review aren't listed here."</small>
+    <small class="muted">
+      "Conflicts and incomplete ownership, on any day, past days too. Other points for review aren't listed here."
+    </small>
   </div>
-  for at, finding in raised key at { <FindingCard finding={finding} day={none}/> }
+  for at, finding in raised.sorted_by(it => not it.is_conflict()) key at {
+    <FindingCard finding={finding} day={none} is_in_form={true}/>
+  }
 }

@@ -269,3 +269,19 @@ test "a new date lists each party that it leaves incomplete, and can still be sa
   tab.click("Save")
   expect verdict_on(tab, "2027-03-01") == "1 conflict, 5 points for review"
 }
+
+test "a party that another tab has added is shown as incomplete before the change is saved" {
+  set_time_limit(120s)
+  var register = sample_and([])
+  tab = open_on(register)
+  begin_moving(tab, fennick, "100% to Independent holders on Jan 1, 2018", "2027-04-01")
+  expect listed(tab) == ["No new conflicts"]
+  register.save_matter(none, dispute(register, fennick, "Oakhaven Hotels Ltd"))
+  tab.store(:unsent, "register", json.encode(register), is_heard: false)
+  tab.click("Save")
+  expect alerts(tab) == [
+    "Another tab has changed whose ownership this would leave incomplete. Read the list, and save again.",
+  ]
+  expect listed(tab) == ["1 new point for review", incomplete(fennick, "Jan 1, 2020")]
+  expect tab.stored(:unsent, "register") == json.encode(register)
+}

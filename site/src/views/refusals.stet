@@ -40,6 +40,7 @@ pub fn explain(register: Register, refusal: Refusal) -> Text {
     :stake_lost(merge, holder, day) => "On {locale.date(day)}, {register.name_of(holder)} holds more of {register.name_of(merge.other)} than of {register.name_of(merge.kept)}, and the merge would lose that stake."
     :unseen_conflict =>
       "Another tab has changed the conflicts that this would raise. Read them, and save again."
+    :unseen_gap => "Another tab has changed whose ownership this would leave incomplete. Read the list, and save again."
   }
 }
 
