@@ -101,6 +101,26 @@ test "names that differ only in punctuation and legal forms, at either end, are 
   expect names.flat_map(a => names.map(b => (a, b))).filter(((a, b)) => not are_alike(a, b)) == []
 }
 
+// No space shows where the name's own words end, and some of those are legal forms too.
+fn run_into_forms(edit rng: Rng, words: [Str]) -> Text {
+  marks: List<Str> = ["-", ".", ",", ".,", "/"]
+  var text = one_of(edit rng, ["", "", "SAS", "S.A."])
+  for at, word in words {
+    text.add(if at > 0 and rng.chance(0.4) { word } else { one_of(edit rng, marks) + word })
+  }
+
+  text + one_of(edit rng, marks) + one_of(edit rng, ["", "Ltd.", "Pty.Ltd", "N.V."])
+}
+
+test "so are names that only punctuation parts from their legal forms" (seed: u64) {
+  var rng = random.new(seed)
+  words = rng.sample(["Tel", "Co", "And", "Spa", "Oak"], 1 + rng.below(3))
+  names = List.filled_by(4, _ => run_into_forms(edit rng, words))
+  expect names.flat_map(a => names.map(b => (a, b))).filter(((a, b)) => not are_alike(a, b)) == []
+}
+
+expect are_alike("Tel-Co.,Ltd.", "Telco Ltd")
+
 test "two names are as alike with a legal form first as with it last" (seed: u64) {
   var rng = random.new(seed)
   owns: List<Str> = [
