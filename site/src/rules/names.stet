@@ -28,7 +28,7 @@ const vague: List<Text> = ["group", "holding", "holdings", "international", "par
 pub type Name { identity: Text, readings: List<Reading> }
 
 // `telling` are the words that aren't vague, and `stem` is those run together. If `keeps_form`, a
-// legal form is read as the first word of a longer name, as in "Co-op Foods".
+// legal form is read as a word of a longer name, as in "Co-op Foods".
 type Reading {
   words: List<List<Char>>,
   telling: List<List<Char>>,
@@ -53,6 +53,8 @@ pub fn Name.new(text: Str) -> Name {
       // One of the forms has to be the name of "AG Ltd", or of "SAS Group".
       is_longer = not own.all(word => vague.has(word))
       for form in forms { readings.add(([form] + own[..], is_longer)) }
+
+      for span in take spans_with_forms(words) { readings.add((span, true)) }
 
       readings.add((own, false))
     }
@@ -110,7 +112,7 @@ pub proof fn resemblance_is_mutual(a: Name, b: Name) {
 // One is a slip away from the other, or has all of its telling words.
 fn Reading.resembles(self, other: Reading) -> Bool {
   // A form in both would only buy another slip, as between "SA Elm" and "SA Elk".
-  if @keeps_form and other.keeps_form { return false }
+  if @keeps_form and other.keeps_form { return @stem == other.stem }
   is_near(@stem, other.stem) or @is_within(other) or other.is_within(self)
 }
 
@@ -206,6 +208,23 @@ fn leading_forms_and_own(words: [Text]) -> (List<Text>, List<Text>) {
   own = named.filter(word => not is_legal_form(word))
   forms = named[..named.find_where(word => not is_legal_form(word)) else named.size]
   if forms is [word] and ordinary.has(word) { ([], [word] + own) } else { (forms, own) }
+}
+
+// The words with only some of the legal forms at their ends, since the rest may be the name's own,
+// as in "Tel-Co.,Ltd.".
+fn spans_with_forms(words: [Text]) -> List<List<Text>> {
+  first_own = words.find_where(word => not is_legal_form(word)) else words.size
+  after_own = (words.find_last_where(word => not is_legal_form(word)) else -1) + 1
+  var found = List<List<Text>>()
+  for start in 0..=first_own {
+    for end in max(after_own, start + 1)..=words.size {
+      if end - start < words.size and words[start..end].any(word => is_legal_form(word)) {
+        found.push(words[start..end])
+      }
+    }
+  }
+
+  found
 }
 
 // A name that has no other words keeps them all.
