@@ -1,6 +1,6 @@
 // What the page does while the saved register can't be read.
 import test_tabs { BrowserTab, css, open_tab, role, wait }
-import ./views/steps { alerts, choose, open_on, row, sample_and, verdict_of }
+import ./views/steps { alerts, choose, headlines, open_on, row, sample_and, verdict_of }
 
 with test_tabs
 
@@ -323,4 +323,24 @@ test "a tab whose last save failed doesn't write over a misspelt field" {
   add_company(tab, "Madder Mills Ltd")
   expect alerts(tab) == ["The saved register can't be read, and hasn't been changed."]
   expect saved(tab) == misspelt
+}
+
+test "the browser's text opens with a buyer that isn't listed, but the same file doesn't" {
+  set_time_limit(120s)
+  tab = open_on(sample_and([]))
+  edited = saved(tab).replace(
+    `"buyer":{"company":6},"share":100.00}]}}`,
+    `"buyer":{"company":99},"share":100.00}]}}`,
+  )
+  tab.add_file("edited.json", "application/json", edited)
+  tab.store(:unsent, "register", edited)
+  tab.reload()
+  expect tab.texts(css(".reason"))
+    .has("No holder is known for 100% of Unlisted company 99, so a tie can't be ruled out.")
+  expect headlines(tab).has("Review The ownership of Quillon Robotics GmbH is incomplete")
+
+  choose(tab, "Open a file…")
+  tab.drop_files(css(".drop-zone"), ["edited.json"])
+  expect alerts(tab) == ["That file isn't a valid register, so nothing has changed."]
+  expect saved(tab) == edited and tab.is_disabled("Undo")
 }

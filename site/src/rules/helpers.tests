@@ -114,6 +114,15 @@ pub fn dispute(register: Register, client: Str, opponent: Str) -> Matter {
   }
 }
 
+// Alder and Cedar are both clients against Birch. Alder's is the earliest matter, which has closed,
+// and Cedar's is the earliest that's open.
+pub fn add_closed_and_open_matters(edit register: Register) {
+  alders = dispute(register, "Alder", "Birch")
+  register.save_matter(none, Matter { ..alders, closed: date("2024-06-01") })
+  register.save_matter(none, dispute(register, "Cedar", "Birch"))
+  register.save_matter(none, alders)
+}
+
 pub fn briefly(register: Register, finding: Finding) -> Text {
   level = if finding.is_conflict() { "conflict" } else { "review" }
   match finding.issue {

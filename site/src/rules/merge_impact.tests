@@ -1,4 +1,6 @@
-import ./helpers { briefly, buy, date, dispute, id_of, merge_into, register_of, sale }
+import ./helpers {
+  add_closed_and_open_matters, briefly, buy, date, dispute, id_of, merge_into, register_of, sale,
+}
 
 fn raised_by_merging_twin(before: Register) -> List<Text> {
   var after = copy before
@@ -23,4 +25,13 @@ test "a client and an opponent in different matters become a conflict" {
   register.save_matter(none, dispute(register, "Alder", "Birch"))
   register.save_matter(none, dispute(register, "Cedar", "Twin"))
   expect raised_by_merging_twin(register) == ["2025-01-01 conflict Alder/Alder"]
+}
+
+test "one day's conflicts are in the order that the Conflicts tab has them" {
+  var register = register_of(["Alder", "Twin", "Birch", "Cedar"])
+  add_closed_and_open_matters(edit register)
+  buy(edit register, "Alder", 60, "Cedar")
+  buy(edit register, "Twin", 60, "Birch")
+  expect raised_by_merging_twin(register)
+    == ["2025-01-01 conflict Alder/Birch", "2025-01-01 conflict Cedar/Birch"]
 }

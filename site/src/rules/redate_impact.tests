@@ -1,4 +1,6 @@
-import ./helpers { briefly, buy, date, dispute, move_deal, purchase, register_of, sale }
+import ./helpers {
+  add_closed_and_open_matters, briefly, buy, date, dispute, move_deal, purchase, register_of, sale,
+}
 import ./matter { Matter }
 
 // The firm has acted for Alder against Birch since 2020.
@@ -69,4 +71,25 @@ test "a party is listed from the first day on which only the new date leaves it 
   expect raised_by_moving(register, "Cedar", "2024-01-01", "2025-01-01") == []
   expect raised_by_moving(register, "Cedar", "2024-01-01", "2027-01-01")
     == ["2026-01-01 review Birch untraced in Birch"]
+}
+
+test "one day's conflicts are in the order of their clients' open matters" {
+  var register = register_of(["Alder", "Birch", "Cedar"])
+  add_closed_and_open_matters(edit register)
+  buy(edit register, "Alder", 60, "Cedar")
+  buy(edit register, "Alder", 60, "Birch", day: "2030-01-01")
+  expect raised_by_moving(register, "Alder", "2030-01-01", "2025-01-01")
+    == ["2025-01-01 conflict Cedar/Birch", "2025-01-01 conflict Alder/Birch"]
+}
+
+test "a conflict whose party has gained a lookalike has to be shown again before it's saved" {
+  var register = firm()
+  buy(edit register, "Alder", 60, "Birch", day: "2030-01-01")
+  (deal, day) = (purchase(register, "Alder", "Birch", "2030-01-01"), date("2025-01-01"))
+  var after = copy register
+  move_deal(edit after, deal, "2025-01-01")
+  shown = raised(register, Directory(register), deal, day, after)
+  seen = copy register.companies[deal.company].ledger
+  _ = register.add_company("Birch Inc")
+  expect confirm(edit register, seen, deal, day, shown) fails Refusal.unseen_conflict
 }

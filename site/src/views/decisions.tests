@@ -218,3 +218,22 @@ test "a consent covers both ties while they're one, and only its own once they p
   expect decision_as_of(tab, "2027-03-01") == stop_acting
   expect decision_as_of(tab, "2027-10-01") == decided
 }
+
+fn set_control(tab: BrowserTab, percent: Str) {
+  tab.click("Thresholds")
+  tab.type("Control is more than (%)", percent)
+  tab.click("Apply")
+  tab.click("Conflicts")
+}
+
+test "a decision lapses while a threshold changes its verdict, and stands again afterward" {
+  set_time_limit(120s)
+  tab = open_tab("/")
+  decide(tab, "R. Lindqvist", ruling: "Stop acting")
+  set_control(tab, "55")
+  expect verdict_of(tab) == "3 points for review"
+  expect tab.texts(css(".decision p")) == [awaiting, awaiting, awaiting]
+  set_control(tab, "50")
+  tab.reload()
+  expect decision_as_of(tab, "2027-03-01") == stop_acting
+}

@@ -1,6 +1,8 @@
 import test_tabs { BrowserTab, css, open_tab, wait }
 import ../rules/helpers { buy, dispute, mark_different, sale }
-import ./steps { alerts, changed_elsewhere, give_former_name, open_on, row, sample_and, verdict_of }
+import ./steps {
+  alerts, changed_elsewhere, give_former_name, headlines, open_on, row, sample_and, verdict_of,
+}
 
 with test_tabs
 
@@ -136,4 +138,19 @@ test "a tab that hasn't heard of the change is refused too" {
     tab.stored(:unsent, "register")?.replace(twin, "Sorrel Lane LP") else panic("it's saved")
   tab.store(:unsent, "register", changed, is_heard: false)
   expect refusal(tab) == changed_elsewhere
+}
+
+test "merging a past client raises no conflict, and its points for review show afterward" {
+  set_time_limit(120s)
+  tab = open_tab("/")
+  before = headlines(tab)
+  begin_merging(tab, "Brightwater Marine Ltd", "Corvane Industries AG")
+  expect tab.texts(css(".raised")) == ["No new conflicts"]
+  tab.click("Merge")
+  tab.click("Conflicts")
+  expect verdict_of(tab) == "1 conflict, 4 points for review"
+  expect headlines(tab).filter(it => not before.has(it)) == [
+    "Review Corvane Industries AG and Pellam Sprinklers Ltd",
+    "Review Corvane Industries AG and Quillon Robotics GmbH",
+  ]
 }

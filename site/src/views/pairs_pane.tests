@@ -41,6 +41,24 @@ test "an empty register has no pairs" {
     and tab.is_visible("No two records have similar names.")
 }
 
+test "two names are a pair, or not, however their legal forms are placed and spelled" {
+  set_time_limit(120s)
+  (first, second, expected) = each(
+    ("N. V. K. L. M. S. A.", "KLM Cargo Ltd", "1 unsettled pair"),
+    ("Co-op Foods Ltd", "Coop Foods Europe SAS", "1 unsettled pair"),
+    ("SAS Group", "SAS Cargo Ltd", "1 unsettled pair"),
+    ("EURL Alder Dairies", "Alder Dairy Farms Ltd", "1 unsettled pair"),
+    ("London Zoo Ltd", "LondonZoo plc", "1 unsettled pair"),
+    ("De Marsh Ltd", "Marsh Foods Ltd", "No unsettled pairs"),
+    ("N.V. Elm", "N.V. Elk", "No unsettled pairs"),
+  )
+  tab = open_on(Register())
+  for name in [first, second] { add_company(tab, name, "Independent holders") }
+
+  tab.click("Similar names")
+  expect counted(tab) == expected
+}
+
 const marrow = "Marrow Lane Partners LP"
 const yarrow = "Yarrow Ltd"
 const narrow = "Narrow Ltd"

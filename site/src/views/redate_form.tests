@@ -1,6 +1,6 @@
 import json
 import test_tabs { BrowserTab, css, open_tab, wait }
-import ../rules/helpers { buy, dispute }
+import ../rules/helpers { buy, dispute, sale }
 import ./steps { alerts, changed_elsewhere, open_on, row, sample_and, verdict_of }
 
 with test_tabs
@@ -284,4 +284,35 @@ test "a party that another tab has added is shown as incomplete before the chang
   ]
   expect listed(tab) == ["1 new point for review", incomplete(fennick, "Jan 1, 2020")]
   expect tab.stored(:unsent, "register") == json.encode(register)
+}
+
+test "new conflicts are listed before a party that's left incomplete" {
+  set_time_limit(120s)
+  var register = sample_and([])
+  register.record(
+    sale(register, "2027-01-01", "independent", "untraced", 10, "Corvane Industries AG")
+  )
+  tab = open_on(register)
+  begin_moving_saltmarsh(tab, "2027-02-01")
+  expect listed(tab) == [
+    "2 new conflicts, 1 new point for review",
+    "Conflict {saltmarsh} and Pellam Sprinklers Ltd From Feb 1, 2027",
+    "Conflict {saltmarsh} and Quillon Robotics GmbH From Feb 1, 2027",
+    incomplete(saltmarsh, "Feb 1, 2027"),
+  ]
+}
+
+test "a past client that's left incomplete is listed, but not its past opponent" {
+  set_time_limit(120s)
+  past_client = "Brightwater Marine Ltd"
+  company = each(past_client, "Oakhaven Hotels Ltd")
+  var register = sample_and([])
+  register.record(sale(register, "2027-02-01", "independent", "untraced", 10, company))
+  tab = open_on(register)
+  begin_moving(tab, company, "10% to Untraced holders on Feb 1, 2027", "2026-07-01")
+  if company == past_client {
+    expect listed(tab) == ["1 new point for review", incomplete(company, "Jul 1, 2026")]
+  } else {
+    expect listed(tab) == ["No new conflicts"]
+  }
 }
