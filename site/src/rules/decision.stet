@@ -44,11 +44,10 @@ pub data Decision {
 
 pub Decision is Json
 
-// A party to one of the firm's matters is its own first candidate.
 pub fn Facts.new(clash: Clash) -> Facts {
   Facts {
-    client: clash.client.candidates[0].company,
-    opponent: clash.opponent.candidates[0].company,
+    client: clash.client.own_record().company,
+    opponent: clash.opponent.own_record().company,
     is_conflict: clash.is_conflict(),
     path: clash.path,
     closer: some(clash.closer),

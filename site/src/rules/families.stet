@@ -316,10 +316,17 @@ pub fn Families.tie(self, a: CompanyId, b: CompanyId) -> Tie? {
   claim (result is some(tie) and tie.is_control()) == @are_family(a, b)
   claim if result is some(tie) { @is_tie(tie, a, b) }
 
-  if a == b { return :same }
-  if @heads_over(a).first_where(head => @controls(head, b)) is some(head) { return :family(head) }
+  if @family_tie(a, b) is some(tie) { return tie }
   if @interest(a, b) is some(interest) { return :holds(interest) }
   :held_by(try @interest(b, a))
+}
+
+pub fn Families.family_tie(self, a: CompanyId, b: CompanyId) -> Tie? {
+  claim (result is not none) == @are_family(a, b)
+  claim if result is some(tie) { tie.is_control() and @is_tie(tie, a, b) }
+
+  if a == b { return :same }
+  :family(try @heads_over(a).first_where(head => @controls(head, b)))
 }
 
 fn Families.interest(self, from: CompanyId, to: CompanyId) -> Interest? {

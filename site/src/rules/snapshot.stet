@@ -24,6 +24,12 @@ pub fn Party.is_company(self, company: CompanyId) -> Bool {
 }
 
 // A party to one of the firm's matters is its own first candidate.
+pub fn Party.own_record(self) -> Candidate {
+  claim @company() == result.company
+
+  @candidates[0]
+}
+
 pub spec fn Party.company(self) -> CompanyId? { @candidates.first()?.company }
 
 pub spec fn Party.is_surely(self, company: CompanyId) -> Bool {
@@ -156,7 +162,7 @@ pub fn Snapshot.new(register: Register, directory: Directory, day: Date) -> Snap
   }
 }
 
-fn parties_on(register: Register, directory: Directory, day: Date, side: Side) -> List<Party> {
+pub fn parties_on(register: Register, directory: Directory, day: Date, side: Side) -> List<Party> {
   claim are_parties(result, register, directory, day, side)
 
   matters_of = matters_by_party(register, day, side)

@@ -9,6 +9,7 @@ import ./directory { Directory }
 import ./findings { Finding }
 import ./ledger { CompanyId }
 import ./links { Links }
+import ./recorded { Recorded }
 import ./register { Register }
 import ./screening { findings_on }
 
@@ -69,9 +70,9 @@ fn Calendar.comes_back(edit self, decision: Decision, days: [Date], day: Date) -
 fn Calendar.fits(edit self, decision: Decision, day: Date) -> Bool {
   wanted = (day, decision.facts.is_conflict)
   if not @screened.has(wanted) {
-    // No guess bears on a conflict, and it's far quicker to screen with a directory that has none.
     found = if decision.facts.is_conflict {
-      findings_on(@register, Directory(Register()), day)
+      now = Recorded(@register, @directory, day)
+      now.conflicts().map(it => now.finding(it))
     } else {
       findings_on(@register, @directory, day)
     }
