@@ -1,10 +1,9 @@
 // Which companies a name might mean.
-import time { Date }
 import ./guess { Guess }
 import ./ledger { CompanyId }
 import ./links { Links }
 import ./names { Name }
-import ./register { Company, Deal, RecordedDeal, Register }
+import ./register { Company, Deal, Register }
 
 part proofs/directory
 
@@ -98,24 +97,6 @@ pub fn Directory.new(register: Register) -> Directory {
 // A deal changes no names or marks, so one directory serves with it and without it.
 pub proof fn Directory.outlasts_deal(self, before: Register, deal: Deal, after: Register) {
   require @is_from(before) and after.is_after(before, deal)
-  claim @is_from(after)
-
-  prove every a: CompanyId {
-    every b: CompanyId {
-      before.are_namesakes(a, b) == after.are_namesakes(a, b)
-        and before.are_marked(a, b) == after.are_marked(a, b)
-    }
-  }
-}
-
-pub proof fn Directory.outlasts_redating(
-  self,
-  before: Register,
-  deal: RecordedDeal,
-  day: Date,
-  after: Register,
-) {
-  require @is_from(before) and after.is_redated(before, deal, day)
   claim @is_from(after)
 
   prove every a: CompanyId {

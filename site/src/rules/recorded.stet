@@ -85,6 +85,9 @@ pub fn Recorded.finding(self, conflict: Conflict) -> Finding {
   (ours, theirs) = (conflict.client, conflict.opponent)
   client = party_for(@clients, ours)
   opponent = party_for(@opponents, theirs)
+  prove client.is_from(@register, @directory, @day, :client) and not client.is_past
+  prove opponent.is_from(@register, @directory, @day, :opponent)
+  prove client.own_record().is_sure() and opponent.own_record().is_sure()
   tie = @families.family_tie(ours, theirs) else panic("a conflict is within one family")
   clash = Clash {
     client,
@@ -99,5 +102,7 @@ pub fn Recorded.finding(self, conflict: Conflict) -> Finding {
 }
 
 fn party_for(parties: [Party], company: CompanyId) -> read Party {
+  claim parties.has(result) and result.company() == company
+
   parties.first_where(it => it.own_record().company == company) else panic("it's a party")
 }

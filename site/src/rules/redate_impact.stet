@@ -2,22 +2,20 @@
 // would leave incomplete.
 import time { Date }
 import ./directory { Directory }
-import ./families { Families }
-import ./findings { Finding, Gap }
+import ./findings { Finding }
 import ./ledger { CompanyId, Holder, Ledger, Transfer, balance }
-import ./matter { Side, counts }
 import ./meaning { AsOf }
 import ./proofs/holdings { same_holdings_keep_conflicts, same_holdings_keep_tracing }
 import ./proofs/quiet_days { latest, quiet_days_add_nothing }
+import ./recorded { Conflict, Recorded }
 import ./register { RecordedDeal, Refusal, Register }
-import ./screening { findings_on }
+import ./screening { gap_of, is_traced }
+import ./snapshot { Party }
 
 part proofs/redate_impact
 
-data Parties { client: CompanyId, opponent: CompanyId }
-
 // What one finding on the list is about.
-type Point = conflict(Parties) | gap(party: CompanyId)
+type Point = conflict(Conflict) | gap(party: CompanyId)
 
 // The register with the deal on its old day, and on its new one.
 spec data Change { before: Register, after: Register }
@@ -89,29 +87,20 @@ pub fn raised(
   after: Register,
 ) -> List<Finding> {
   spec change = Change { before, after }
-  spec is_own = directory.is_from(before) and after.is_redated(before, deal, new_day)
+  spec is_own = after.is_redated(before, deal, new_day)
   claim if is_own { change.is_listed_in(result) and change.justifies(result) }
-
-  prove if is_own { directory.is_from(after) } by {
-    directory.outlasts_redating(before, deal, new_day, after)
-  }
 
   // Before the earlier of the two dates, and from the later one on, the stakes are the same.
   (start, end) = (min(deal.day, new_day), max(deal.day, new_day))
   days = before.days_from(start).filter(it => it < end)
   var found = Map<Point, Finding>()
   for at, day in days {
-    invariant if is_own {
-      every earlier in days[..at] { change.is_found_in(found, earlier) }
-    }
-
-    invariant if is_own {
-      every point, it in found { change.is_shown_by(it, point) and days[..at].has(it.day) }
-    }
+    invariant every earlier in days[..at] { change.is_found_in(found, earlier) }
+    invariant every point, it in found { change.is_shown_by(it, point) and days[..at].has(it.day) }
 
     prove every earlier in days[..at] { earlier <= day }
-    add_raised_on(edit found, before, directory, after, day)
-    prove if is_own { change.is_found_in(found, day) }
+    add_raised(edit found, Recorded(before, directory, day), Recorded(after, directory, day))
+    prove change.is_found_in(found, day)
   }
 
   prove if is_own {
@@ -124,175 +113,101 @@ pub fn raised(
   found.values()
 }
 
-fn add_raised_on(
-  edit found: Map<Point, Finding>,
-  before: Register,
-  directory: Directory,
-  after: Register,
-  day: Date,
-) {
-  spec change = Change { before, after }
-  claim change.has_families(day)
-  claim every point, it in old found { found.get(point) == it }
-  claim every point: Point { found.has(point) or not change.raises(point, day) }
-  claim if directory.is_from(after) {
-    every point, it in found {
-      (old found).has(point) or (it.day == day and change.is_shown_by(it, point))
-    }
-  }
+spec fn change_between(was: Recorded, now: Recorded) -> Change {
+  Change { before: was.register, after: now.register }
+}
 
-  (was, now) = (before.families_on(day), after.families_on(day))
-  add_conflicts(edit found, before, was, after, now, directory, day)
-  add_gaps(edit found, before, was, after, now, day)
+// `found` has all that it had, and anything else is about a point that's new on this day.
+spec fn Change.adds_to(
+  self,
+  had: Map<Point, Finding>,
+  found: Map<Point, Finding>,
+  day: Date,
+) -> Bool {
+  (every point, it in had { found.get(point) == it }) and every point, it in found {
+    had.has(point) or (it.day == day and @is_shown_by(it, point))
+  }
+}
+
+// `was` and `now` are one day, with the deal on its old date and on its new one.
+fn add_raised(edit found: Map<Point, Finding>, was: Recorded, now: Recorded) {
+  spec change = change_between(was, now)
+  proved require was.day == now.day
+  claim change.has_families(now.day) and change.adds_to(old found, found, now.day)
+  claim every point: Point { found.has(point) or not change.raises(point, now.day) }
+
+  add_conflicts(edit found, was, now)
+  add_gaps(edit found, was, now)
   prove every point: Point {
     match point {
-      :conflict(it) => found.has(:conflict(it)) or not change.raises(:conflict(it), day)
-      :gap(party) => found.has(:gap(party)) or not change.raises(:gap(party), day)
+      :conflict(it) => found.has(:conflict(it)) or not change.raises(:conflict(it), now.day)
+      :gap(party) => found.has(:gap(party)) or not change.raises(:gap(party), now.day)
     }
   }
 }
 
-spec fn are_families_of(families: Families, register: Register, day: Date) -> Bool {
-  register.families_on(day) returns _ and identical(families, register.families_on(day))
-}
-
-fn add_conflicts(
-  edit found: Map<Point, Finding>,
-  before: Register,
-  was: Families,
-  after: Register,
-  now: Families,
-  directory: Directory,
-  day: Date,
-) {
-  spec change = Change { before, after }
-  proved require are_families_of(was, before, day) and are_families_of(now, after, day)
-  claim every point, it in old found { found.get(point) == it }
-  claim every it: Parties {
-    found.has(:conflict(it)) or not change.raises(:conflict(it), day)
+fn add_conflicts(edit found: Map<Point, Finding>, was: Recorded, now: Recorded) {
+  spec change = change_between(was, now)
+  proved require was.day == now.day
+  claim change.adds_to(old found, found, now.day)
+  claim every it: Conflict {
+    found.has(:conflict(it)) or not change.raises(:conflict(it), now.day)
   }
 
-  claim if directory.is_from(after) {
-    every point, it in found {
-      (old found).has(point) or (it.day == day and change.is_shown_by(it, point))
-    }
-  }
-
-  known = Set.of(conflicts_on(before, was, day))
-  fresh =
-    conflicts_on(after, now, day).filter(it => not known.has(it) and not found.has(:conflict(it)))
-  prove every it: Parties {
-    fresh.has(it) == (change.raises(:conflict(it), day) and not found.has(:conflict(it)))
+  known = Set.of(was.conflicts())
+  fresh = now.conflicts().filter(it => not known.has(it) and not found.has(:conflict(it)))
+  prove every it: Conflict {
+    fresh.has(it) == (change.raises(:conflict(it), now.day) and not found.has(:conflict(it)))
   }
 
   if fresh.is_empty() { return }
 
-  screened = findings_on(after, directory, day)
-  for parties in fresh {
-    finding = screened.first_where(it => parties_to(it) == parties)
-      else panic("screening finds every conflict")
-    prove if directory.is_from(after) {
-      finding.day == day and change.is_shown_by(finding, :conflict(parties))
-    }
-
-    found[:conflict(parties)] = finding
+  // The form goes by the clients' open matters, where the Conflicts tab also counts closed ones.
+  clients = clients_in_open_matters(now.register, now.day)
+  for conflict in fresh.sorted_by(
+    it => clients.find(it.client) else panic("it's a current client")
+  ) {
+    finding = now.finding(conflict)
+    prove change.is_shown_by(finding, :conflict(conflict))
+    found[:conflict(conflict)] = finding
   }
 }
 
-fn add_gaps(
-  edit found: Map<Point, Finding>,
-  before: Register,
-  was: Families,
-  after: Register,
-  now: Families,
-  day: Date,
-) {
-  spec change = Change { before, after }
-  proved require are_families_of(was, before, day) and are_families_of(now, after, day)
-  claim every point, it in old found { found.get(point) == it }
-  claim every party: CompanyId {
-    found.has(:gap(party)) or not change.raises(:gap(party), day)
-  }
-
-  claim every point, it in found {
-    (old found).has(point) or (it.day == day and change.is_shown_by(it, point))
-  }
-
-  fresh = (parties_on(after, :client, day) + parties_on(after, :opponent, day)).filter(
-    it => not now.chart.incomplete_lineage(it).is_empty()
-      and was.chart.incomplete_lineage(it).is_empty()
-  )
-  prove every party: CompanyId { fresh.has(party) == change.raises(:gap(party), day) }
-
-  for party in fresh {
-    gap = Gap { party: after.name_of(party), untraced: now.chart.incomplete_lineage(party) }
-    finding = Finding { day, issue: :gap(gap) }
-    prove change.is_shown_by(finding, :gap(party))
-    if not found.has(:gap(party)) { found[:gap(party)] = finding }
-  }
-}
-
-// These include a past client, until the look-back ends.
-fn parties_on(register: Register, side: Side, day: Date) -> List<CompanyId> {
-  claim every id: CompanyId { result.has(id) == register.is_party(id, side, day) }
-
-  counted = register.matters.values().filter(it => counts(it.status(day, register.policy), side))
-  listed = counted.flat_map(it => it.companies_on(side))
-  prove every id: CompanyId {
-    listed.has(id) == counted.any(it => it.companies_on(side).has(id))
-  }
-
-  listed
-}
-
-// Screening tries every guess, which is too slow to do for each day as a date is typed. No guess
-// makes a conflict, so this finds the pairs without them, and only their paths need screening.
-fn conflicts_on(register: Register, families: Families, day: Date) -> List<Parties> {
-  spec firm = AsOf { register, day }
-  proved require are_families_of(families, register, day)
-  claim every it: Parties { result.has(it) == firm.is_conflict(it.client, it.opponent) }
-
-  opponents = current_parties(register, :opponent, day)
-  prove every id: CompanyId { opponents.has(id) == firm.is_opponent(id) }
-  var found = List<Parties>()
-  clients = current_parties(register, :client, day)
-  for at, client in clients {
-    for i, opponent in opponents {
-      invariant every it: Parties {
-        found.has(it)
-          == (families.are_family(it.client, it.opponent)
-            and ((clients[..at].has(it.client) and opponents.has(it.opponent))
-              or (it.client == client and opponents[..i].has(it.opponent))))
-      }
-
-      if families.tie(client, opponent) is some(tie) and tie.is_control() {
-        found.push(Parties { client, opponent })
-      }
-    }
-  }
-
-  found
-}
-
-fn current_parties(register: Register, side: Side, day: Date) -> List<CompanyId> {
-  claim every id: CompanyId { result.has(id) == register.is_current(id, side, day) }
-
+fn clients_in_open_matters(register: Register, day: Date) -> List<CompanyId> {
   open = register.matters.values().filter(it => it.status(day, register.policy) == :open)
-  listed = open.flat_map(it => it.companies_on(side))
-  prove every id: CompanyId {
-    listed.has(id) == open.any(it => it.companies_on(side).has(id))
-  }
-
-  prove every id: CompanyId { listed.has(id) == register.is_current(id, side, day) }
-  Set.of(listed).keys()
+  open.flat_map(it => it.clients)
 }
 
-// A party to one of the firm's matters is its own first candidate.
-fn parties_to(finding: Finding) -> Parties? {
-  :clash(it) = finding.issue else return none
-  Parties {
-    client: try it.client.candidates.first()?.company,
-    opponent: try it.opponent.candidates.first()?.company,
+fn add_gaps(edit found: Map<Point, Finding>, was: Recorded, now: Recorded) {
+  spec change = change_between(was, now)
+  proved require was.day == now.day
+  claim change.adds_to(old found, found, now.day)
+  claim every party: CompanyId {
+    found.has(:gap(party)) or not change.raises(:gap(party), now.day)
+  }
+
+  parties = now.clients + now.opponents
+  prove every it in parties { is_party_of(it, now) }
+  prove every id: CompanyId {
+    if change.raises(:gap(id), now.day) { parties.any(it => it.company() == id) }
+  }
+
+  for at, party in parties {
+    invariant change.adds_to(old found, found, now.day)
+    invariant every done in parties[..at] {
+      done.company() is some(id) and (found.has(:gap(id)) or not change.raises(:gap(id), now.day))
+    }
+
+    point = Point.gap(party.own_record().company)
+    prove change.raises(point, now.day)
+      == (is_traced(was.families.chart, party) and not is_traced(now.families.chart, party))
+
+    issue = gap_of(now.families.chart, party) else continue
+    if gap_of(was.families.chart, party) is none and not found.has(point) {
+      finding = Finding { day: now.day, issue }
+      prove change.is_shown_by(finding, point)
+      found[point] = finding
+    }
   }
 }
 

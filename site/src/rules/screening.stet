@@ -472,7 +472,7 @@ pub fn gaps(chart: Chart, parties: [Party]) -> List<Issue> {
 
   var found = List<Issue>()
   for party in parties {
-    gap = Issue.gap(Gap { party: party.name, untraced: untraced_above(chart, party) else continue })
+    gap = gap_of(chart, party) else continue
 
     // A company may be both a client and an opponent.
     if not found.has(gap) { found.push(gap) }
@@ -481,13 +481,14 @@ pub fn gaps(chart: Chart, parties: [Party]) -> List<Issue> {
   found
 }
 
-fn untraced_above(chart: Chart, party: Party) -> List<(CompanyId, Percent)>? {
+pub fn gap_of(chart: Chart, party: Party) -> Issue? {
   claim (result is none) == is_traced(chart, party)
+  claim if result is some(issue) { issue.is_gap_of(party.name) }
 
   var found = List<(CompanyId, Percent)>()
   for candidate in party.candidates {
     if candidate.is_sure() { found.append(chart.incomplete_lineage(candidate.company)) }
   }
 
-  if found.is_empty() { none } else { found }
+  if found.is_empty() { none } else { :gap(Gap { party: party.name, untraced: found }) }
 }

@@ -7,6 +7,16 @@ spec fn Change.is_found_in(self, found: Map<Point, Finding>, day: Date) -> Bool 
   }
 }
 
+// It's a party on that day, under its own name, and its own record is the only one that it surely
+// is.
+spec fn is_party_of(party: Party, now: Recorded) -> Bool {
+  party.company() is some(id)
+    and (now.firm().is_client(id) or now.firm().is_opponent(id))
+    and now.register.is_name_of(id, party.name)
+    and party.candidates[0].is_sure()
+    and every it in party.candidates { it.company == id or not it.is_sure() }
+}
+
 proof fn each_is_listed_once(change: Change, found: Map<Point, Finding>) {
   require every point, it in found { change.is_shown_by(it, point) }
   claim change.justifies(found.values())
