@@ -1,6 +1,7 @@
 // Telling whether two company names are the same, or only look alike.
 import text_search
 import unicode
+import ./slips { is_near, nearness_is_mutual }
 
 // Words that say nothing about which company is meant.
 const filler: List<Text> = [
@@ -105,7 +106,7 @@ pub proof fn resemblance_is_mutual(a: Name, b: Name) {
   prove every ours in a.readings {
     every theirs in b.readings { ours.resembles(theirs) == theirs.resembles(ours) }
   } by {
-    slips_are_mutual(ours.stem, theirs.stem, slips_allowed(max(ours.stem.size, theirs.stem.size)))
+    nearness_is_mutual(ours.stem, theirs.stem)
   }
 }
 
@@ -234,51 +235,3 @@ fn without(words: [Text], dropped: [Text]) -> List<Text> {
 }
 
 fn letters(text: Str) -> List<Char> { text.chars.list() }
-
-table slips_allowed(length: Int) -> Size {
-  0..=3 => 0
-  4..=9 => 1
-  else  => 2
-}
-
-fn is_near(a: [Char], b: [Char]) -> Bool {
-  is_within_slips(a, b, slips_allowed(max(a.size, b.size)))
-}
-
-// A slip is a letter that's added, dropped or changed, or two that are swapped.
-fn is_within_slips(a: [Char], b: [Char], slips: Size) -> Bool {
-  decreases slips
-
-  if (a.size - b.size).abs() > slips { return false }
-  at = first_difference(a, b)
-  if at == a.size or at == b.size { return true }
-  if slips == 0 { return false }
-
-  is_swap = at + 1 < min(a.size, b.size) and a[at] == b[at + 1] and a[at + 1] == b[at]
-  is_within_slips(a[at + 1..], b[at + 1..], slips - 1)
-    or is_within_slips(a[at + 1..], b[at..], slips - 1)
-    or is_within_slips(a[at..], b[at + 1..], slips - 1)
-    or (is_swap and is_within_slips(a[at + 2..], b[at + 2..], slips - 1))
-}
-
-fn first_difference(a: [Char], b: [Char]) -> Size {
-  claim result <= min(a.size, b.size) and every at in 0..result { a[at] == b[at] }
-  claim result == min(a.size, b.size) or a[result] != b[result]
-
-  var at: Size = 0
-  while at < a.size and at < b.size and a[at] == b[at] { at += 1 }
-
-  at
-}
-
-proof fn slips_are_mutual(a: [Char], b: [Char], slips: Size) {
-  decreases slips
-  claim is_within_slips(a, b, slips) == is_within_slips(b, a, slips)
-
-  at = first_difference(a, b)
-  if slips == 0 or at == a.size or at == b.size { return }
-  slips_are_mutual(a[at + 1..], b[at + 1..], slips - 1)
-  slips_are_mutual(a[at + 1..], b[at..], slips - 1)
-  slips_are_mutual(a[at..], b[at + 1..], slips - 1)
-  if at + 1 < min(a.size, b.size) { slips_are_mutual(a[at + 2..], b[at + 2..], slips - 1) }
-}
