@@ -1,4 +1,5 @@
 import random { Rng }
+import ./legal_forms { legal_forms }
 
 test "only case and spacing leave a name the same" {
   expect Name("  pellam   SPRINKLERS ltd ").is_same(Name("Pellam Sprinklers Ltd"))
@@ -74,7 +75,7 @@ fn spelled(edit rng: Rng, word: Str) -> Text {
 // It's any of the listed ones, or several as a registry writes them.
 fn any_legal_form(edit rng: Rng) -> Text {
   if rng.chance(0.3) { return one_of(edit rng, legal_endings) }
-  listed = (filler + rarer_forms).filter(word => not ordinary_words.has(word))
+  listed = legal_forms.keys().filter(word => not ordinary_words.has(word))
   spelled(edit rng, listed[rng.below(listed.size)])
 }
 
@@ -136,7 +137,7 @@ test "two names are as alike with a legal form first as with it last" (seed: u64
 }
 
 test "a legal form allows no more slips at the start of two names than at the end" {
-  form = each((filler + rarer_forms).filter(word => not ordinary_words.has(word)))
+  form = each(legal_forms.keys().filter(word => not ordinary_words.has(word)))
   (a, b) = each(("Elm", "Elk"), ("Corvane", "Corvino"))
   expect are_alike("{form} {a}", "{form} {b}") == are_alike("{a} {form}", "{b} {form}")
 }
