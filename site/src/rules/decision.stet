@@ -7,6 +7,8 @@ import ./ledger { CompanyId }
 import ./matter { MatterId, Side }
 import ./paths { OwnershipPath }
 
+part older_decisions
+
 pub table Ruling | label: Str {
   consent        | "Proceed with informed consent"
   barrier        | "Proceed behind an information barrier"
@@ -22,8 +24,7 @@ pub data Facts {
   opponent: CompanyId,
   is_conflict: Bool,
   path: OwnershipPath,
-  // A decision that was saved before the page looked for closer ties has no value here at all.
-  closer: OwnershipPath?? = none,
+  closer: OwnershipPath?? = none,  // older_decisions.stet says why this is optional twice.
   matters: List<(MatterId, Side)>,
 }
 
@@ -35,10 +36,9 @@ pub data Decision {
   lawyer: Text,
   note: Text,
   day: Date,
-  // The day that was being read. A decision that was saved without it goes by its own `day`.
-  read_on: Date? = none,
-  // The day on which its own tie begins, which standing.stet keeps up to date. One that was saved
-  // without it may move to an earlier tie.
+  // older_decisions.stet says why these two are optional.
+  read_on: Date? = none,  // The day that was being read.
+  // The day on which its own tie begins, which following.stet keeps up to date.
   since: Date? = none,
 }
 
@@ -59,7 +59,7 @@ pub fn Facts.new(clash: Clash) -> Facts {
 // A decision lapses if a path changes, or if either company gets another matter. standing.stet
 // keeps it from coming back.
 pub fn Decision.applies_to(self, now: Facts) -> Bool {
-  closer = if @facts.closer is none { @facts.closer } else { now.closer }
-  Facts { ..now, closer, matters: @facts.matters } == @facts
+  Facts { ..now, closer: @facts.closer, matters: @facts.matters } == @facts
+    and @facts.has_closer_of(now)
     and now.matters.all(it => @facts.matters.has(it))
 }

@@ -9,9 +9,9 @@ pub fn record(edit register: Register, seen: Register, directory: Directory, dec
   claim register.differs_only_in_decisions(old register)
 
   var calendar = Calendar(seen, directory)
-  made = Decision { ..decision, since: calendar.start_of_own_run(decision) }
-  moves = moves_among([made], seen, directory, register)
-  register.decide(Decision { ..made, since: moves.get(0) else made.since })
+  since = calendar.start_of_run(decision, decision.day_read())
+  moves = moves_among([Decision { ..decision, since }], seen, directory, register)
+  register.decide(Decision { ..decision, since: moves.get(0) else since })
 }
 
 // Every edit ends with this. `before` is the register as it was, and the directory is that one's.
@@ -23,16 +23,6 @@ pub fn follow(edit register: Register, before: Register, directory: Directory) {
   }
 }
 
-fn Calendar.start_of_own_run(edit self, decision: Decision) -> Date {
-  var start = decision.read_on else decision.day
-  for day in reverse @turning_days(decision.facts).filter(it => it <= start) {
-    if not @fits(decision, day) { break }
-    start = day
-  }
-
-  start
-}
-
 // The new `since` of each decision that needs one, by its position.
 fn moves_among(
   decisions: [Decision],
@@ -41,15 +31,14 @@ fn moves_among(
   after: Register,
 ) -> Map<Int, Date> {
   var was = Calendar(before, directory), moves = Map<Int, Date>()
-  if not decisions.any(it => was.may_move(it, after)) { return moves }
+  affected = followed_among(decisions).filter(it => was.may_move(it, after))
+  if affected.is_empty() { return moves }
 
   new_directory = Directory(after)
   var now = Calendar(after, new_directory)
-  for at, decision in decisions {
-    since = decision.since else continue
-    if was.may_move(decision, after)
-        and around(since).any(day => was.fits(decision, day) != now.fits(decision, day)) {
-      moves[at] = moved(since, was.runs(decision), now.runs(decision))
+  for it in affected {
+    if around(it.since).any(day => was.fits(it.decision, day) != now.fits(it.decision, day)) {
+      moves[it.at] = moved(it.since, was.runs(it.decision), now.runs(it.decision))
     }
   }
 
@@ -60,9 +49,9 @@ fn moves_among(
 fn around(since: Date) -> [Date; 2] { [since.plus_days(-1) else since, since] }
 
 // This spares most changes any screening.
-fn Calendar.may_move(self, decision: Decision, after: Register) -> Bool {
-  since = decision.since else return false
-  parties = [decision.facts.client, decision.facts.opponent]
+fn Calendar.may_move(self, followed: Followed, after: Register) -> Bool {
+  (facts, since) = (followed.decision.facts, followed.since)
+  parties = [facts.client, facts.opponent]
   after.policy != @register.policy
     or parties.any(id => after.matters_of(id) != @register.matters_of(id))
     or @register.companies.any(
@@ -71,27 +60,6 @@ fn Calendar.may_move(self, decision: Decision, after: Register) -> Bool {
         and around(since).any(day => now.ledger.stakes_on(day) != was.ledger.stakes_on(day))
         and @related_to(parties).has(id)
     )
-}
-
-// `end` is the first day after it.
-type Run { start: Date, end: Date? }
-
-fn Run.lasts_to(self, day: Date) -> Bool { not (@end is some(end) and end <= day) }
-
-fn Run.meets(self, other: Run) -> Bool { @lasts_to(other.start) and other.lasts_to(@start) }
-
-fn Calendar.runs(edit self, decision: Decision) -> List<Run> {
-  var runs = List<Run>(), begun: Date? = none
-  for day in @turning_days(decision.facts) {
-    if @fits(decision, day) {
-      if begun is none { begun = day }
-    } else if begun.take() is some(start) {
-      runs.push(Run { start, end: day })
-    }
-  }
-
-  if begun is some(start) { runs.push(Run { start, end: none }) }
-  runs
 }
 
 // Where `since` goes when a decision's runs change from `was` to `now`.
