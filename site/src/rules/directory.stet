@@ -82,8 +82,7 @@ pub fn Directory.new(register: Register) -> Directory {
   claim result.is_from(register)
 
   entries = entries_of(register)
-  marked =
-    both_ways(register.marked_pairs().map(it => Guess { first: it.first, second: it.second }))
+  marked = Links.both_ways(register.marked_pairs().map(it => (it.first, it.second)))
   guesses = similar_pairs(entries, marked)
   prove every a: CompanyId {
     every b: CompanyId { has_pair(guesses, a, b) == register.are_unsettled(a, b) }
@@ -91,7 +90,8 @@ pub fn Directory.new(register: Register) -> Directory {
     pairs_are_unsettled(register, entries, marked, guesses, a, b)
   }
 
-  Directory { lookalikes: both_ways(guesses), entries, guesses, marked }
+  lookalikes = Links.both_ways(guesses.map(it => (it.first, it.second)))
+  Directory { lookalikes, entries, guesses, marked }
 }
 
 // A deal changes no names or marks, so one directory serves with it and without it.
@@ -130,20 +130,6 @@ fn similar_pairs(entries: [Entry], marked: Links) -> List<Guess> {
   }
 
   found
-}
-
-fn both_ways(guesses: [Guess]) -> Links {
-  claim every a: CompanyId {
-    every b: CompanyId { result.has(a, b) == has_pair(guesses, a, b) }
-  }
-
-  var links = Links()
-  for guess in guesses {
-    links.add([guess.first], guess.second)
-    links.add([guess.second], guess.first)
-  }
-
-  links
 }
 
 fn entry_for(id: CompanyId, company: Company) -> Entry {

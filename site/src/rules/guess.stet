@@ -1,10 +1,16 @@
-// The guess that two records with similar names are one company.
+// What a check may suppose about records with similar names.
 import json { Json }
 import ./ledger { CompanyId }
 import ./links { Links }
+import ./mark { Pair }
 
+// The guess that two different records, whose names are similar, are one company. They're in the
+// register's order, which a saved decision's path relies on.
 pub data Guess { first: CompanyId, second: CompanyId }
 pub Guess is Json
+
+// Marking or merging this pair settles the guess.
+pub fn Guess.pair(self) -> Pair { Pair(@first, @second) }
 
 // If the company is one of the two records, this is the other.
 pub fn Guess.other(self, company: CompanyId) -> CompanyId? {
@@ -17,17 +23,28 @@ pub fn Guess.is_split_by(self, companies: [CompanyId]) -> Bool {
   companies.has(@first) != companies.has(@second)
 }
 
-// All that one tie supposes. Each party's own record comes first, and then the one that it's taken
-// for, which may be the same.
-pub data Guesses { client: Guess, opponent: Guess, other: Guess? }
+// A party's own record, and the one that a tie takes it for. That's a lookalike, or else itself.
+pub data TakenFor { own: CompanyId, record: CompanyId }
+
+// Taking a party for itself supposes nothing, so there's no pair to settle.
+pub fn TakenFor.pair(self) -> Pair? {
+  if @own == @record { none } else { Pair(@own, @record) }
+}
+
+fn TakenFor.joins(self, a: CompanyId, b: CompanyId) -> Bool {
+  (a == @own and b == @record) or (a == @record and b == @own)
+}
+
+// All that one tie supposes.
+pub data Guesses { client: TakenFor, opponent: TakenFor, other: Guess? }
 
 fn Guesses.are_next(self, a: CompanyId, b: CompanyId) -> Bool {
-  a == b or @client.other(a) == b or @opponent.other(a) == b or @other?.other(a) == b
+  a == b or @client.joins(a, b) or @opponent.joins(a, b) or @other?.other(a) == b
 }
 
 fn Guesses.records(self) -> [CompanyId; 6] {
-  other = @other else @client
-  [@client.first, @client.second, @opponent.first, @opponent.second, other.first, other.second]
+  (first, second) = (@other?.first else @client.own, @other?.second else @client.own)
+  [@client.own, @client.record, @opponent.own, @opponent.record, first, second]
 }
 
 // The guesses take two records as one company, maybe by way of others.
@@ -70,8 +87,8 @@ pub fn Guesses.go_against(self, marked: Links) -> Bool {
 }
 
 // A party is taken for the same record in both, and this supposes no more than the other.
-pub spec fn Guess.is_within(self, other: Guess) -> Bool {
-  @second == other.second and (@first == other.first or @first == @second)
+pub spec fn TakenFor.is_within(self, other: TakenFor) -> Bool {
+  @record == other.record and (@own == other.own or @own == @record)
 }
 
 pub proof fn fewer_guesses_join_less(fewer: Guesses, more: Guesses) {

@@ -2,7 +2,7 @@
 import time { Date }
 import ./directory { Directory, are_candidates }
 import ./findings { Finding, Issue, add_new, has_conflict }
-import ./guess { Guess, Guesses, fewer_guesses_join_less }
+import ./guess { Guess, Guesses, TakenFor, fewer_guesses_join_less }
 import ./ledger { CompanyId }
 import ./matter { Side }
 import ./meaning { AsOf }

@@ -5,6 +5,21 @@ pub type Links { targets: Map<Int, List<Int>> = Map() }
 
 pub fn Links.new() -> Links { Links {} }
 
+// Each of a pair's two ids leads to the other.
+pub fn Links.both_ways(pairs: [(Int, Int)]) -> Links {
+  claim every a: Int {
+    every b: Int { result.has(a, b) == (pairs.has((a, b)) or pairs.has((b, a))) }
+  }
+
+  var links = Links()
+  for (a, b) in pairs {
+    links.add([a], b)
+    links.add([b], a)
+  }
+
+  links
+}
+
 // They're in the order that they were added.
 pub fn Links.from(self, source: Int) -> [Int] {
   if @targets.get(source) is some(found) { found } else { [] }

@@ -3,7 +3,8 @@ import json { Json }
 import time { Date }
 import ./ledger { CompanyId }
 
-// Two records, with the one that was entered first in `first`.
+// Two records, with the one that was entered first in `first`. Unlike a Guess, it supposes nothing
+// about them.
 pub data Pair { first: CompanyId, second: CompanyId }
 pub Pair is Json
 

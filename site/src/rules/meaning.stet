@@ -1,7 +1,7 @@
 // What README.md's table of verdicts means, in terms of the register alone. The claims of
 // `screen`, `check_matter` and `Impact.new` are written in these words.
 import time { Date }
-import ./guess { Guess, Guesses }
+import ./guess { Guess, Guesses, TakenFor }
 import ./guessed_ties { IfSame }
 import ./ledger { CompanyId }
 import ./register { Register }
@@ -20,16 +20,16 @@ pub spec fn AsOf.are_family(self, a: CompanyId, b: CompanyId) -> Bool {
 
 // The records that two parties are taken for are tied as things are recorded, or would be if one
 // unsettled pair were the same.
-pub spec fn AsOf.has_tie(self, client: Guess, opponent: Guess) -> Bool {
+pub spec fn AsOf.has_tie(self, client: TakenFor, opponent: TakenFor) -> Bool {
   opaque
 
   if not @has_families() { return false }
   recorded = @register.families_on(@day)
-  (recorded.are_tied(client.second, opponent.second)
+  (recorded.are_tied(client.record, opponent.record)
       and @register.allows(Guesses { client, opponent, other: none }))
     or any guess: Guess {
       @register.are_unsettled(guess.first, guess.second)
-        and IfSame { recorded, guess }.ties(client.second, opponent.second)
+        and IfSame { recorded, guess }.ties(client.record, opponent.record)
         and @register.allows(Guesses { client, opponent, other: guess })
     }
 }
@@ -45,7 +45,7 @@ pub spec fn AsOf.may_be_tied(self, client: CompanyId, opponent: CompanyId) -> Bo
   claim if @are_family(client, opponent) { result }
 
   prove if @are_family(client, opponent) {
-    @has_tie(Guess { first: client, second: client }, Guess { first: opponent, second: opponent })
+    @has_tie(TakenFor { own: client, record: client }, TakenFor { own: opponent, record: opponent })
   }
 
   any ours: CompanyId {
@@ -53,8 +53,8 @@ pub spec fn AsOf.may_be_tied(self, client: CompanyId, opponent: CompanyId) -> Bo
       @may_be(client, ours)
         and @may_be(opponent, theirs)
         and @has_tie(
-          Guess { first: client, second: ours },
-          Guess { first: opponent, second: theirs },
+          TakenFor { own: client, record: ours },
+          TakenFor { own: opponent, record: theirs },
         )
     }
   }

@@ -2,7 +2,7 @@
 import text_search
 import ./directory { Directory }
 import ./findings { Clash, Finding }
-import ./guess { Guess }
+import ./guess { TakenFor }
 import ./mark { Mark, Pair }
 import ./paths { OwnershipPath, Step }
 import ./register { Register }
@@ -14,7 +14,7 @@ pub data ListedPair { pair: Pair, is_settled: Bool, mark: Mark? }
 // The unsettled pairs come first. A marked one is listed even if its names are no longer similar,
 // since its mark may have to be withdrawn.
 pub fn listed(register: Register, directory: Directory) -> List<ListedPair> {
-  unsettled = directory.guesses.map(it => Pair(it.first, it.second))
+  unsettled = directory.guesses.map(it => it.pair())
   in_order(register, unsettled, false) + in_order(register, register.marked_pairs(), true)
 }
 
@@ -27,29 +27,26 @@ fn in_order(register: Register, pairs: [Pair], is_settled: Bool) -> List<ListedP
 
 // The unsettled pairs that a finding rests on.
 pub fn behind(register: Register, finding: Finding) -> List<Pair> {
-  guesses: List<Guess> = match finding.issue {
-    :clash(it) => guesses_on(it, it.path) + guesses_on(it, it.closer else it.path)
+  found: List<Pair> = match finding.issue {
+    :clash(it) => pairs_on(it, it.path) + pairs_on(it, it.closer else it.path)
     :doubtful_name(typed, candidates) => {
-      named = register.find(typed) else return []
-      candidates.map(it => Guess { first: named, second: it.company })
+      own = register.find(typed) else return []
+      candidates.filter_map(it => TakenFor { own, record: it.company }.pair())
     }
     :gap(_) | :unlisted(_) => []
   }
 
-  found = Set.of(guesses.map(it => Pair(it.first, it.second))).keys()
-  found.filter(it => it.first != it.second and not register.is_marked(it))
+  Set.of(found).keys().filter(it => not register.is_marked(it))
 }
 
-fn guesses_on(clash: Clash, path: OwnershipPath) -> List<Guess> {
-  ends = [
-    guess_at_end(clash.client, path, path.first),
-    guess_at_end(clash.opponent, path, path.second),
-  ]
-  if path.guess is some(guess) { ends + [guess] } else { ends }
+fn pairs_on(clash: Clash, path: OwnershipPath) -> List<Pair> {
+  client = taken_at_end(clash.client, path, path.first)
+  opponent = taken_at_end(clash.opponent, path, path.second)
+  [client.pair(), opponent.pair(), path.guess?.pair()].filter_map(it => it)
 }
 
 // A leg may end at a lookalike of its party.
-fn guess_at_end(party: Party, path: OwnershipPath, leg: [Step]) -> Guess {
+fn taken_at_end(party: Party, path: OwnershipPath, leg: [Step]) -> TakenFor {
   end = leg.last()?.company else path.head
   party.taken_for(
     party.candidates.first_where(it => it.company == end) else panic("a leg ends at a candidate")

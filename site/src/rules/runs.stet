@@ -119,11 +119,5 @@ fn neighbors_in(register: Register, directory: Directory) -> Links {
     }
   }
 
-  var links = Links()
-  for (a, b) in pairs {
-    links.add([a], b)
-    links.add([b], a)
-  }
-
-  links
+  Links.both_ways(pairs)
 }

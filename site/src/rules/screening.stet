@@ -179,13 +179,6 @@ pub fn clashes(now: Snapshot, clients: [Party], opponents: [Party]) -> List<Issu
     }
   }
 
-  // A merely similar name never makes a conflict.
-  claim every issue in result {
-    if issue is :clash(it) and it.is_conflict() {
-      are_in_conflict(now.families, it.client, it.opponent)
-    }
-  }
-
   // A client and an opponent in one family are never passed off as a mere point for review.
   claim every client in clients {
     every opponent in opponents {
@@ -195,6 +188,8 @@ pub fn clashes(now: Snapshot, clients: [Party], opponents: [Party]) -> List<Issu
   }
 
   claim result.any(it => it.is_conflict()) == any_conflict(now, clients, opponents)
+
+  // Each is true. So it's only a conflict if the two are in conflict, and never for a similar name.
   claim every issue in result { is_clash_among(issue, now, clients, opponents) }
 
   // Few guesses bear on any one party, so each pair is only tried under those that bear on both.

@@ -2,7 +2,7 @@
 import time { Date }
 import ./directory { Candidate, Directory }
 import ./families { Families }
-import ./guess { Guess, Guesses, fewer_guesses_join_less }
+import ./guess { Guess, Guesses, TakenFor, fewer_guesses_join_less }
 import ./guessed_ties { IfSame }
 import ./ledger { CompanyId }
 import ./links { Links }
@@ -38,14 +38,14 @@ pub spec fn Party.is_surely(self, company: CompanyId) -> Bool {
 
 // The record whose current name the party has, and the lookalike that it's taken for. Any other
 // candidate is only taken for itself.
-pub fn Party.taken_for(self, candidate: Candidate) -> Guess {
+pub fn Party.taken_for(self, candidate: Candidate) -> TakenFor {
   own = if candidate.is_sure() {
     none
   } else {
     @candidates.first_where(it => it.likeness == :exact)
   }
 
-  Guess { first: own?.company else candidate.company, second: candidate.company }
+  TakenFor { own: own?.company else candidate.company, record: candidate.company }
 }
 
 // It's a party by the register, and a past one exactly when none of its matters is open.
@@ -78,14 +78,14 @@ pub type Snapshot {
 
 // These families tie the records that two parties are taken for, and no marked pair is taken as
 // one. That two are the same record needs no guess.
-pub spec fn Snapshot.ties(self, families: Families, client: Guess, opponent: Guess) -> Bool {
-  families.are_tied(client.second, opponent.second)
-    and (families.guess is none or client.second != opponent.second)
+pub spec fn Snapshot.ties(self, families: Families, client: TakenFor, opponent: TakenFor) -> Bool {
+  families.are_tied(client.record, opponent.record)
+    and (families.guess is none or client.record != opponent.record)
     and Guesses { client, opponent, other: families.guess }.heed(@marked)
 }
 
 // There's a tie as things are recorded, or under one of the guesses.
-pub spec fn Snapshot.may_be_tied(self, client: Guess, opponent: Guess) -> Bool {
+pub spec fn Snapshot.may_be_tied(self, client: TakenFor, opponent: TakenFor) -> Bool {
   @ties(@families, client, opponent) or any it in @supposed { @ties(it, client, opponent) }
 }
 
@@ -93,11 +93,11 @@ pub spec fn Snapshot.may_be_tied(self, client: Guess, opponent: Guess) -> Bool {
 pub spec fn Snapshot.has_ties_of(self, guesses: [Guess]) -> Bool {
   opaque
 
-  every client: Guess {
-    every opponent: Guess {
+  every client: TakenFor {
+    every opponent: TakenFor {
       @may_be_tied(client, opponent)
         == (@ties(@families, client, opponent) or any guess in guesses {
-          IfSame { recorded: @families, guess }.ties(client.second, opponent.second)
+          IfSame { recorded: @families, guess }.ties(client.record, opponent.record)
             and Guesses { client, opponent, other: guess }.heed(@marked)
         })
     }

@@ -86,15 +86,15 @@ spec fn is_resolved(firm: AsOf, party: Party) -> Bool {
 
   (any company: CompanyId { party.is_surely(company) })
     and (every it in party.candidates { may_take(firm, party, party.taken_for(it)) })
-    and every guess: Guess {
-      if may_take(firm, party, guess) {
-        party.candidates.any(it => party.taken_for(it).is_within(guess))
+    and every taken: TakenFor {
+      if may_take(firm, party, taken) {
+        party.candidates.any(it => party.taken_for(it).is_within(taken))
       }
     }
 }
 
-spec fn may_take(firm: AsOf, party: Party, guess: Guess) -> Bool {
-  party.is_surely(guess.first) and firm.may_be(guess.first, guess.second)
+spec fn may_take(firm: AsOf, party: Party, taken: TakenFor) -> Bool {
+  party.is_surely(taken.own) and firm.may_be(taken.own, taken.record)
 }
 
 spec fn are_resolved(firm: AsOf, side: [Party]) -> Bool {
@@ -261,8 +261,8 @@ proof fn resolved_pairs_agree(
   require now.shows(firm, directory) and is_resolved(firm, client) and is_resolved(firm, opponent)
   claim is_clear_pair(now, client, opponent) == are_surely_apart(firm, client, opponent)
 
-  prove every a: Guess {
-    every b: Guess { now.may_be_tied(a, b) == firm.has_tie(a, b) }
+  prove every a: TakenFor {
+    every b: TakenFor { now.may_be_tied(a, b) == firm.has_tie(a, b) }
   } by {
     ties_agree(firm, now, directory, a, b)
   }
@@ -276,7 +276,7 @@ proof fn resolved_pairs_agree(
       }
     } by {
       (mine, yours) = (client.taken_for(ours), opponent.taken_for(theirs))
-      prove not firm.may_be_tied(mine.first, yours.first)
+      prove not firm.may_be_tied(mine.own, yours.own)
     }
 
     prove stay_apart(now, client, opponent)
@@ -284,8 +284,8 @@ proof fn resolved_pairs_agree(
   }
 
   if stay_apart(now, client, opponent) {
-    prove every ours: Guess {
-      every theirs: Guess {
+    prove every ours: TakenFor {
+      every theirs: TakenFor {
         if may_take(firm, client, ours) and may_take(firm, opponent, theirs) {
           not firm.has_tie(ours, theirs)
         }
@@ -296,7 +296,13 @@ proof fn resolved_pairs_agree(
   }
 }
 
-proof fn no_guess_ties(firm: AsOf, client: Party, opponent: Party, ours: Guess, theirs: Guess) {
+proof fn no_guess_ties(
+  firm: AsOf,
+  client: Party,
+  opponent: Party,
+  ours: TakenFor,
+  theirs: TakenFor,
+) {
   require is_resolved(firm, client) and may_take(firm, client, ours)
   require is_resolved(firm, opponent) and may_take(firm, opponent, theirs)
   require every a in client.candidates {

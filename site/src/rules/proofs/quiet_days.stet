@@ -1,6 +1,6 @@
 // A check only looks at some days. Any other adds nothing to the latest of those before it.
 import time { Date }
-import ../guess { Guess }
+import ../guess { TakenFor }
 import ../matter { Matter, Side }
 import ../meaning { AsOf }
 import ../policy { Policy }
@@ -39,8 +39,8 @@ pub proof fn quiet_days_add_nothing(register: Register, from: Date, to: Date) {
   claim later.adds_nothing_to(earlier)
 
   families_stay(register, from, to)
-  prove every a: Guess {
-    every b: Guess { later.has_tie(a, b) == earlier.has_tie(a, b) }
+  prove every a: TakenFor {
+    every b: TakenFor { later.has_tie(a, b) == earlier.has_tie(a, b) }
   }
 
   prove later.has_ownership_of(earlier)

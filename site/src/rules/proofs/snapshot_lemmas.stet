@@ -1,6 +1,6 @@
 // A snapshot's ties and gaps are those of the register that it was made from.
 import ../directory { Directory, has_pair }
-import ../guess { Guess, Guesses, fewer_guesses_join_less }
+import ../guess { Guess, Guesses, TakenFor, fewer_guesses_join_less }
 import ../guessed_ties { IfSame, order_is_ignored }
 import ../ledger { CompanyId }
 import ../matter { Side }
@@ -12,8 +12,8 @@ pub proof fn ties_agree(
   firm: AsOf,
   now: Snapshot,
   directory: Directory,
-  client: Guess,
-  opponent: Guess,
+  client: TakenFor,
+  opponent: TakenFor,
 ) {
   require now.shows(firm, directory)
   claim now.may_be_tied(client, opponent) == firm.has_tie(client, opponent)
@@ -21,12 +21,12 @@ pub proof fn ties_agree(
   prove every guesses: Guesses { guesses.heed(now.marked) == firm.register.allows(guesses) }
   prove every guess: Guess {
     if has_pair(directory.guesses, guess.first, guess.second)
-        and IfSame { recorded: now.families, guess }.ties(client.second, opponent.second)
+        and IfSame { recorded: now.families, guess }.ties(client.record, opponent.record)
         and Guesses { client, opponent, other: guess }.heed(now.marked) {
       now.may_be_tied(client, opponent)
     }
   } by {
-    order_is_ignored(now.families, guess, client.second, opponent.second)
+    order_is_ignored(now.families, guess, client.record, opponent.record)
     fewer_guesses_join_less(
       Guesses { client, opponent, other: Guess { first: guess.second, second: guess.first } },
       Guesses { client, opponent, other: guess },
@@ -54,8 +54,8 @@ pub proof fn pairs_agree(
 
   candidates_agree(firm, directory, client, ours)
   candidates_agree(firm, directory, opponent, theirs)
-  prove every a: Guess {
-    every b: Guess { now.may_be_tied(a, b) == firm.has_tie(a, b) }
+  prove every a: TakenFor {
+    every b: TakenFor { now.may_be_tied(a, b) == firm.has_tie(a, b) }
   } by {
     ties_agree(firm, now, directory, a, b)
   }
