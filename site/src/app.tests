@@ -1,11 +1,11 @@
-import json
 import test_tabs { css, open_tab, wait }
-import ./rules/decision { Decision, Facts }
 import ./rules/directory { Directory }
-import ./rules/helpers { buy, date, dispute, register_of }
+import ./rules/helpers { buy, clashes_among, consent_to, date, dispute, register_of }
 import ./rules/register { Register }
 import ./rules/screening { findings_on }
-import ./views/steps { alerts, changed_elsewhere, open_on, pick, propose_matter, row, verdict_of }
+import ./views/steps {
+  alerts, begin_moving, changed_elsewhere, open_on, pick, propose_matter, row, verdict_of,
+}
 
 with test_tabs
 
@@ -192,9 +192,7 @@ fn large_register(names: [Text]) -> Register {
 
 test "a register of 300 companies can be worked on" {
   set_time_limit(120s)
-  tab = open_tab("/")
-  tab.store(:unsent, "register", json.encode(large_register(List.filled_by(300, made_up_name))))
-  tab.reload()
+  tab = open_on(large_register(List.filled_by(300, made_up_name)))
   expect verdict_of(tab) == "No conflicts"
   tab.drag(row(made_up_name(6)), row(made_up_name(0)))
   expect verdict_of(tab) == "4 new conflicts"
@@ -212,9 +210,7 @@ test "a large register can be worked on when each subsidiary is named after its 
     at => "{made_up_name(at - at % 5)} {if at % 5 == 0 { "plc" } else { made_up_name(at) }}",
   )
   names[5] = "{made_up_name(0)} Inc"
-  tab = open_tab("/")
-  tab.store(:unsent, "register", json.encode(large_register(names)))
-  tab.reload()
+  tab = open_on(large_register(names))
   expect verdict_of(tab) == "4 points for review"
   tab.drag(row(names[6]), row(names[0]))
   expect verdict_of(tab) == "4 new conflicts"
@@ -256,9 +252,7 @@ test "a deal in a large register can be moved past every other" {
   var register = large_register(names)
   buy(edit register, names[0], 60, names[5], day: "2030-01-01")
   tab = open_on(register)
-  tab.click(row(names[5]))
-  tab.click("Change the date of 60% to {names[0]} on Jan 1, 2030")
-  tab.type("Completes on", "2001-01-01")
+  begin_moving(tab, names[5], "60% to {names[0]} on Jan 1, 2030", "2001-01-01")
   expect tab.texts(css(".from")) == List.filled(4, "From Jan 1, 2020")
   tab.click("Save")
   tab.click("Conflicts")
@@ -276,21 +270,11 @@ test "a large register can be read years away from its decisions" {
   }
 
   day = date("2025-01-01")
-  for finding in findings_on(register, Directory(register), day) {
-    :clash(clash) = finding.issue else continue
-    facts = Facts(clash)
-    register.decide(Decision {
-      facts,
-      ruling: :consent,
-      lawyer: "I. Okafor",
-      note: "",
-      day: date("2010-01-01"),
-    })
+  for clash in clashes_among(findings_on(register, Directory(register), day)) {
+    register.decide(consent_to(clash, date("2010-01-01")))
   }
 
-  tab = open_tab("/")
-  tab.store(:unsent, "register", json.encode(register))
-  tab.reload()
+  tab = open_on(register)
   expect verdict_of(tab) == "120 conflicts" and tab.count(css(".decision b")) == 120
 }
 
@@ -306,9 +290,7 @@ test "a group of numbered subsidiaries can be opened once some have been sold" {
     register.save_matter(none, dispute(register, numbered[at], numbered[55]))
   }
 
-  tab = open_tab("/")
-  tab.store(:unsent, "register", json.encode(register))
-  tab.reload()
+  tab = open_on(register)
   expect verdict_of(tab) == "5 points for review"
 }
 

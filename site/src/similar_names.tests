@@ -3,7 +3,6 @@ import test_tabs { BrowserTab, css, open_tab }
 import ./rules/helpers { buy, date, register_of, sale }
 import ./rules/percent { Share }
 import ./rules/register { Register }
-import ./state/sample { sample_register }
 import ./views/steps {
   add_company, headlines, open_on, propose_matter, row, sample_and, verdict_of,
 }
@@ -12,18 +11,8 @@ with test_tabs
 
 const second_record = "Marrow Lane Partners L.P."
 const tansy = "Tansy Dyes Ltd"
+const long_ago = "2000-01-01"
 const both_records = "Marrow Lane Partners LP and Marrow Lane Partners L.P. may be the same company"
-
-// Independent holders have all of the second record, and of each company that's added here.
-fn sample_with(added: [Str]) -> Register {
-  var register = sample_register(date("2027-03-01"))
-  for name in [second_record] + added {
-    _ = register.add_company(name)
-    register.record(sale(register, "2000-01-01", "untraced", "independent", 100, name))
-  }
-
-  register
-}
 
 fn check_tansy(register: Register) -> BrowserTab {
   tab = open_on(register)
@@ -45,8 +34,8 @@ fn marrow_clients_and(opponent: Str) -> List<Text> {
 test "a company under a second record of our clients' owner isn't clear" {
   set_time_limit(120s)
   tab = open_tab("/")
-  add_company(tab, second_record, "Independent holders")
-  add_company(tab, tansy, second_record)
+  add_company(tab, second_record, owner: "Independent holders")
+  add_company(tab, tansy, owner: second_record)
   propose_matter(tab, "Fennick Textiles Ltd", tansy)
   expect verdict_of(tab) == "3 points for review"
   expect headlines(tab) == marrow_clients_and(tansy)
@@ -67,7 +56,7 @@ test "a company under a second record of our clients' owner isn't clear" {
 
 test "a sale to the second record is for review, in the deal, the outline and the timeline" {
   tidewell = "Tidewell Cold Storage Ltd"
-  tab = open_on(sample_with([]))
+  tab = open_on(sample_and([second_record], since: long_ago))
   tab.drag(row(tidewell), row(second_record))
   expect verdict_of(tab) == "3 new points for review"
   expect headlines(tab) == marrow_clients_and(tidewell)
@@ -94,7 +83,7 @@ test "a sale to the second record is for review, in the deal, the outline and th
 }
 
 test "an owner with a name like a subsidiary's former one is for review" {
-  var register = sample_with([tansy, "Wexcombe Docks Limited"])
+  var register = sample_and([second_record, tansy, "Wexcombe Docks Limited"], since: long_ago)
   buy(edit register, "Wexcombe Docks Limited", 100, tansy)
   tab = check_tansy(register)
   expect verdict_of(tab) == "1 point for review"
@@ -106,7 +95,7 @@ test "an owner with a name like a subsidiary's former one is for review" {
 }
 
 fn tansy_held(by_first: Share?, by_second: Share?) -> Register {
-  var register = sample_with([tansy])
+  var register = sample_and([second_record, tansy], since: long_ago)
   if by_first is some(share) { buy(edit register, "Marrow Lane Partners LP", share, tansy) }
   if by_second is some(share) { buy(edit register, second_record, share, tansy) }
   register
@@ -134,7 +123,7 @@ test "a conflict that needs no guess gets no point for review" {
 }
 
 test "a lawyer can decide a point that rests on a guess" {
-  tab = open_on(sample_with([]))
+  tab = open_on(sample_and([second_record], since: long_ago))
   tab.drag(row("Tidewell Cold Storage Ltd"), row(second_record))
   tab.click("Record deal")
   tab.click("Record a decision on Juniper Foods Ltd and Tidewell Cold Storage Ltd")

@@ -1,6 +1,8 @@
 // What the page does while the saved register can't be read.
 import test_tabs { BrowserTab, css, open_tab, role, wait }
-import ./views/steps { alerts, choose, headlines, open_on, row, sample_and, verdict_of }
+import ./views/steps {
+  add_company, alerts, choose, headlines, open_on, row, sample_and, verdict_of,
+}
 
 with test_tabs
 
@@ -8,12 +10,6 @@ const warning = "The saved register can't be read, so nothing can be checked or 
 
 fn saved(tab: BrowserTab) -> Text {
   tab.stored(:unsent, "register") else panic("nothing is saved")
-}
-
-fn add_company(tab: BrowserTab, name: Str) {
-  tab.click("Add company")
-  tab.type("Name", name)
-  tab.click("Add")
 }
 
 // Saves the sample with one more company, and opens the page with the last character cut off.

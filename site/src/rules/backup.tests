@@ -1,6 +1,7 @@
-import ./decision { Decision, Facts }
 import ./directory { Directory }
-import ./helpers { add_former_name, buy, date, dispute, mark_different, register_of }
+import ./helpers {
+  add_former_name, buy, clashes_among, consent_to, date, dispute, mark_different, register_of,
+}
 import ./matter { Matter }
 import ./screening { findings_on }
 import ./standing
@@ -43,16 +44,7 @@ fn full_firm() -> Register {
   })
 
   (seen, directory, day) = (copy register, Directory(register), date("2025-01-01"))
-  :clash(clash) = findings_on(seen, directory, day)[0].issue else panic("they're tied")
-  made = Decision {
-    facts: Facts(clash),
-    ruling: :consent,
-    lawyer: "I. Okafor",
-    note: "",
-    day,
-    read_on: day,
-  }
-
+  made = consent_to(clashes_among(findings_on(seen, directory, day))[0], day, read_on: day)
   standing.record(edit register, seen, directory, made)
   register
 }

@@ -1,6 +1,6 @@
 import ./backup
 import ./directory { Directory }
-import ./helpers { buy, date, dispute, merge_into, register_of }
+import ./helpers { buy, clashes_among, consent_to, date, dispute, merge_into, register_of }
 import ./register { Register }
 import ./screening { findings_on, screen }
 import ./snapshot { Snapshot }
@@ -11,8 +11,7 @@ import ./standing
 const old_file: [u8] = embed "saved_before_guesses.json"
 
 fn clashes(register: Register) -> List<Clash> {
-  found = screen(Snapshot(register, Directory(register), date("2025-01-01")))
-  found.filter_map(it => if it.issue is :clash(clash) { some(clash) } else { none })
+  clashes_among(screen(Snapshot(register, Directory(register), date("2025-01-01"))))
 }
 
 fn decided(register: Register) -> List<Bool> {
@@ -20,16 +19,9 @@ fn decided(register: Register) -> List<Bool> {
   standing.with_decisions(register, Directory(register), found).map(it => it.1 is not none)
 }
 
-fn with_decisions(take register: Register) -> Register {
-  for clash in clashes(register) {
-    register.decide(Decision {
-      facts: Facts(clash),
-      ruling: :consent,
-      lawyer: "I. Okafor",
-      note: "",
-      day: date("2025-01-01"),
-    })
-  }
+// Consents to each clash, and then saves the register to a file and opens it again.
+fn saved_with_consents(take register: Register) -> Register {
+  for clash in clashes(register) { register.decide(consent_to(clash, date("2025-01-01"))) }
 
   backup.read(backup.write(register)) else panic("a file reads back")
 }
@@ -51,12 +43,12 @@ test "a decision on a stake lapses once a guess may put the two in one family" {
   var register = register_of(["Alder", "Birch", "Alder Inc"])
   register.save_matter(none, dispute(register, "Alder", "Birch"))
   buy(edit register, "Alder", 25, "Birch")
-  register = with_decisions(register)
+  register = saved_with_consents(register)
   buy(edit register, "Alder Inc", 25, "Birch")
   expect decided(register) == [true]
   buy(edit register, "Alder Inc", 0.01, "Birch")
   expect decided(register) == [false]
-  expect decided(with_decisions(register)) == [true]
+  expect decided(saved_with_consents(register)) == [true]
 }
 
 test "a merge lapses a decision that names the other record, as a party or on its path" {
@@ -71,7 +63,7 @@ test "a merge lapses a decision that names the other record, as a party or on it
   buy(edit register, "Alder", 60, "Damson")
   buy(edit register, "Damson", 60, "Birch")
   if other == "Damson" { buy(edit register, "Alder", 60, "Elm") }
-  register = with_decisions(register)
+  register = saved_with_consents(register)
   merge_into(edit register, other, kept)
   expect decided(register) == [stands]
 }

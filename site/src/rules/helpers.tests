@@ -1,6 +1,7 @@
 import time { Date }
 import ./chart { Chart }
-import ./findings { Finding }
+import ./decision { Decision, Facts }
+import ./findings { Clash, Finding }
 import ./ledger { CompanyId, Holder, Stake, Transfer }
 import ./mark { Pair }
 import ./matter { Matter }
@@ -33,12 +34,15 @@ pub fn id_of(register: Register, name: Str) -> CompanyId {
 // Independent holders have had all of each company since 2000.
 pub fn register_of(names: [Str]) -> Register {
   var register = Register()
+  add_independent(edit register, names, "2000-01-01")
+  register
+}
+
+pub fn add_independent(edit register: Register, names: [Str], since: Str) {
   for name in names {
     _ = register.add_company(name)
-    register.record(sale(register, "2000-01-01", "untraced", "independent", 100, name))
+    register.record(sale(register, since, "untraced", "independent", 100, name))
   }
-
-  register
 }
 
 pub fn add_former_name(edit register: Register, id: CompanyId, name: Str) {
@@ -112,6 +116,15 @@ pub fn dispute(register: Register, client: Str, opponent: Str) -> Matter {
     opponents: [id_of(register, opponent)],
     opened: date("2020-01-01"),
   }
+}
+
+pub fn clashes_among(found: [Finding]) -> List<Clash> {
+  found.filter_map(it => if it.issue is :clash(clash) { some(clash) } else { none })
+}
+
+// Without `read_on`, it's as the first version of the page saved one.
+pub fn consent_to(clash: Clash, day: Date, read_on: Date? = none) -> Decision {
+  Decision { facts: Facts(clash), ruling: :consent, lawyer: "I. Okafor", note: "", day, read_on }
 }
 
 // Alder and Cedar are both clients against Birch. Alder's is the earliest matter, which has closed,

@@ -2,9 +2,10 @@
 // by its own two deals, and has no runs.
 import random { Rng }
 import time { Date }
-import ./decision { Decision, Facts }
 import ./directory { Directory }
-import ./helpers { date, dispute, id_of, move_deal, purchase, register_of, sale }
+import ./helpers {
+  clashes_among, consent_to, date, dispute, id_of, move_deal, purchase, register_of, sale,
+}
 import ./percent { Share }
 import ./register { Deal, Register }
 import ./screening { findings_on }
@@ -64,17 +65,14 @@ fn Story.strike_last(edit self) {
 
 fn Story.decide(edit self, day: Int) {
   read_on = date(day_text(day))
-  :clash(clash) =
-    findings_on(@register, Directory(@register), read_on)[0].issue else panic("they're tied")
-  seen = copy @register
-  standing.record(edit @register, seen, Directory(seen), Decision {
-    facts: Facts(clash),
-    ruling: :consent,
-    lawyer: "I. Okafor",
-    note: "",
-    day: date("2025-01-01"),
-    read_on,
-  })
+  (seen, directory) = (copy @register, Directory(@register))
+  clash = clashes_among(findings_on(seen, directory, read_on))[0]
+  standing.record(
+    edit @register,
+    seen,
+    directory,
+    consent_to(clash, date("2025-01-01"), read_on: read_on),
+  )
 }
 
 fn Story.decided_days(self) -> List<Int> {

@@ -1,7 +1,9 @@
 // Compares the decisions that stand with a plain model, which screens every day and lists the runs.
 import random { Rng }
 import ./drawn_firm { date_of, day_for, deal_for, draw_firm, draw_sale, register_for }
-import ./helpers { buy, date, dispute, move_deal, purchase, register_of, sale }
+import ./helpers {
+  buy, clashes_among, consent_to, date, dispute, move_deal, purchase, register_of, sale,
+}
 import ./matter { Matter }
 import ./plain_firm { Firm, Sale, last_day }
 import ./register { RecordedDeal, SeenMatter }
@@ -12,9 +14,7 @@ fn calendar_of(register: Register) -> List<List<Finding>> {
   List.filled_by(last_day + 1, day => findings_on(register, directory, date_of(day)))
 }
 
-fn facts_of(found: [Finding]) -> List<Facts> {
-  found.filter_map(it => if it.issue is :clash(clash) { some(Facts(clash)) } else { none })
-}
+fn facts_of(found: [Finding]) -> List<Facts> { clashes_among(found).map(clash => Facts(clash)) }
 
 fn fits(decision: Decision, finding: Finding) -> Bool {
   facts_of([finding]).any(it => decision.applies_to(it))
@@ -141,8 +141,7 @@ test "no one change of a deal puts a decision on days of an earlier, separate ru
 }
 
 fn consent_on(register: Register, day: Str) -> Decision {
-  facts = facts_of(findings_on(register, Directory(register), date(day)))[0]
-  Decision { facts, ruling: :consent, lawyer: "I. Okafor", note: "", day: date(day) }
+  consent_to(clashes_among(findings_on(register, Directory(register), date(day)))[0], date(day))
 }
 
 // As a decision was saved before it kept the start of its tie.

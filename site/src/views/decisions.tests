@@ -1,5 +1,5 @@
 import test_tabs { BrowserTab, css, open_tab }
-import ./steps { alerts, pick, row, verdict_of }
+import ./steps { alerts, control, move, pick, read_on, row, set_threshold, verdict_of }
 
 with test_tabs
 
@@ -49,11 +49,6 @@ test "a decision lapses when the opponent joins another matter" {
   tab.click("Save")
   tab.click("Conflicts")
   expect tab.texts(css(".conflict .decision p")) == [awaiting]
-}
-
-fn read_on(tab: BrowserTab, day: Str) {
-  tab.type("As of", day)
-  tab.click("Conflicts")
 }
 
 fn decision_as_of(tab: BrowserTab, day: Str, pair: Str = the_pair) -> Text {
@@ -148,10 +143,7 @@ test "so does one on a deal whose date is changed, and the day being read stays"
   tab = open_tab("/")
   read_on(tab, "2027-07-01")
   decide(tab, "I. Okafor", pair: pair)
-  tab.click(row("Saltmarsh Dairies Ltd"))
-  tab.click("Change the date of 100% to Corvane Industries AG on Jul 1, 2027")
-  tab.type("Completes on", "2027-08-01")
-  tab.click("Save")
+  move(tab, "Saltmarsh Dairies Ltd", "100% to Corvane Industries AG on Jul 1, 2027", "2027-08-01")
   expect tab.value("As of") == "2027-07-01"
   expect decision_as_of(tab, "2027-07-31", pair: pair) == ""
   expect decision_as_of(tab, "2027-08-01", pair: pair) == decided
@@ -159,13 +151,6 @@ test "so does one on a deal whose date is changed, and the day being read stays"
 
 const stop_acting = "Stop acting R. Lindqvist, Mar 1, 2027 Letters on file."
 const buying_back = "25% to Northquay Ports Ltd on Sep 1, 2027"
-
-fn move(tab: BrowserTab, deal: Str, day: Str) {
-  tab.click(row(tidewell))
-  tab.click("Change the date of {deal}")
-  tab.type("Completes on", day)
-  tab.click("Save")
-}
 
 // Northquay sells on Jun 1 and buys back on Sep 1, and a lawyer consents to that second tie.
 fn consent_to_buying_back(tab: BrowserTab) {
@@ -181,7 +166,7 @@ test "a consent follows a purchase that's put off, and doesn't move back to toda
   tab = open_tab("/")
   if today == stop_acting { decide(tab, "R. Lindqvist", ruling: "Stop acting") }
   consent_to_buying_back(tab)
-  move(tab, buying_back, "2027-10-01")
+  move(tab, tidewell, buying_back, "2027-10-01")
   for _ in 0..2 {
     expect ["2027-03-01", "2027-05-31", "2027-10-01"].map(day => decision_as_of(tab, day))
       == [today, today, decided]
@@ -189,7 +174,7 @@ test "a consent follows a purchase that's put off, and doesn't move back to toda
   }
 
   // Today's tie now takes in the day that the lawyer was reading.
-  move(tab, "25% to Independent holders on Jun 1, 2027", "2027-09-15")
+  move(tab, tidewell, "25% to Independent holders on Jun 1, 2027", "2027-09-15")
   expect ["2027-03-01", "2027-09-01", "2027-10-01"].map(day => decision_as_of(tab, day))
     == [today, today, decided]
 }
@@ -202,7 +187,7 @@ test "nor does it move back if the purchase is struck out, or brought forward" {
   strike(tab, tidewell, buying_back)
   expect decision_as_of(tab, "2027-03-01") == stop_acting
   tab.click("Undo")
-  move(tab, buying_back, "2027-08-01")
+  move(tab, tidewell, buying_back, "2027-08-01")
   expect decision_as_of(tab, "2027-03-01") == stop_acting
   expect decision_as_of(tab, "2027-08-01") == decided
 }
@@ -212,28 +197,21 @@ test "a consent covers both ties while they're one, and only its own once they p
   tab = open_tab("/")
   decide(tab, "R. Lindqvist", ruling: "Stop acting")
   consent_to_buying_back(tab)
-  move(tab, buying_back, "2027-06-01")
+  move(tab, tidewell, buying_back, "2027-06-01")
   expect decision_as_of(tab, "2027-03-01") == decided
-  move(tab, "25% to Northquay Ports Ltd on Jun 1, 2027", "2027-10-01")
+  move(tab, tidewell, "25% to Northquay Ports Ltd on Jun 1, 2027", "2027-10-01")
   expect decision_as_of(tab, "2027-03-01") == stop_acting
   expect decision_as_of(tab, "2027-10-01") == decided
-}
-
-fn set_control(tab: BrowserTab, percent: Str) {
-  tab.click("Thresholds")
-  tab.type("Control is more than (%)", percent)
-  tab.click("Apply")
-  tab.click("Conflicts")
 }
 
 test "a decision lapses while a threshold changes its verdict, and stands again afterward" {
   set_time_limit(120s)
   tab = open_tab("/")
   decide(tab, "R. Lindqvist", ruling: "Stop acting")
-  set_control(tab, "55")
+  set_threshold(tab, control, "55")
   expect verdict_of(tab) == "3 points for review"
   expect tab.texts(css(".decision p")) == [awaiting, awaiting, awaiting]
-  set_control(tab, "50")
+  set_threshold(tab, control, "50")
   tab.reload()
   expect decision_as_of(tab, "2027-03-01") == stop_acting
 }

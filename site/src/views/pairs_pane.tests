@@ -23,8 +23,8 @@ test "the list has each similar pair once, with its holders" {
     "Alderwick Logistics Ltd 100% Alderwick Group plc",
   ]
 
-  add_company(tab, "Saltmarsh Dairy Ltd", "Independent holders")
-  add_company(tab, "Juniper Holdings Ltd", "Independent holders")
+  add_company(tab, "Saltmarsh Dairy Ltd", owner: "Independent holders")
+  add_company(tab, "Juniper Holdings Ltd", owner: "Independent holders")
   expect counted(tab) == "4 unsettled pairs"
   expect tab.texts(css(".record"))[4..] == [
     "Juniper Foods Ltd 65% Marrow Lane Partners LP, 35% Independent holders",
@@ -53,7 +53,7 @@ test "two names are a pair, or not, however their legal forms are placed and spe
     ("N.V. Elm", "N.V. Elk", "No unsettled pairs"),
   )
   tab = open_on(Register())
-  for name in [first, second] { add_company(tab, name, "Independent holders") }
+  for name in [first, second] { add_company(tab, name, owner: "Independent holders") }
 
   tab.click("Similar names")
   expect counted(tab) == expected

@@ -1,19 +1,15 @@
 import json
 import test_tabs { BrowserTab, css, open_tab, wait }
 import ../rules/helpers { buy, dispute, sale }
-import ./steps { alerts, changed_elsewhere, open_on, row, sample_and, verdict_of }
+import ./steps {
+  alerts, begin_moving, changed_elsewhere, open_on, read_on, row, sample_and, verdict_of,
+}
 
 with test_tabs
 
 const saltmarsh = "Saltmarsh Dairies Ltd"
 const tidewell = "Tidewell Cold Storage Ltd"
 const fennick = "Fennick Textiles Ltd"
-
-fn begin_moving(tab: BrowserTab, company: Str, deal: Str, day: Str) {
-  tab.click(row(company))
-  tab.click("Change the date of {deal}")
-  tab.type("Completes on", day)
-}
 
 fn begin_moving_saltmarsh(tab: BrowserTab, day: Str) {
   begin_moving(tab, saltmarsh, "100% to Corvane Industries AG on Jul 1, 2027", day)
@@ -23,8 +19,7 @@ fn begin_moving_saltmarsh(tab: BrowserTab, day: Str) {
 fn listed(tab: BrowserTab) -> List<Text> { tab.texts(css(".raised, dialog .finding header")) }
 
 fn verdict_on(tab: BrowserTab, day: Str) -> Text {
-  tab.type("As of", day)
-  tab.click("Conflicts")
+  read_on(tab, day)
   verdict_of(tab)
 }
 

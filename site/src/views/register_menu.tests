@@ -1,7 +1,7 @@
 import json
 import test_tabs { BrowserTab, css, open_tab, wait }
 import ../rules/helpers { register_of }
-import ./steps { add_company, alerts, choose, open_on, row, verdict_of }
+import ./steps { add_company, alerts, choose, control, open_on, row, set_threshold, verdict_of }
 
 with test_tabs
 
@@ -40,23 +40,17 @@ const warning = "This replaces the register in this browser. Undo brings it back
 
 fn companies(tab: BrowserTab) -> List<Text> { tab.texts(css(".company-row .name")) }
 
-fn set_control(tab: BrowserTab, percent: Str) {
-  tab.click("Thresholds")
-  tab.type("Control is more than (%)", percent)
-  tab.click("Apply")
-}
-
 test "a replaced register that Undo can't reach comes back from the file that was offered" {
   set_time_limit(120s)
   tab = open_on(Register())
-  add_company(tab, "Ash Ltd", "Independent holders")
+  add_company(tab, "Ash Ltd", owner: "Independent holders")
   choose(tab, "Load the sample…")
   expect tab.is_visible(warning)
   tab.click("Save to a file")
   tab.add_file("ours.json", "application/json", tab.downloads()[0].body)
   tab.click("Replace")
 
-  set_control(open_tab("/"), "40")
+  set_threshold(open_tab("/"), control, "40")
   wait(1s)
   expect companies(tab).size == 18 and tab.is_disabled("Undo")
   choose(tab, "Open a file…")
@@ -126,7 +120,7 @@ test "Undo reaches a replaced register until the number of changes that the warn
     finish(tab, way)
   }
 
-  for percent in 1..=99 { set_control(tab, "{percent}") }
+  for percent in 1..=99 { set_threshold(tab, control, "{percent}") }
 
   while tab.is_enabled("Undo") { tab.click("Undo") }
 

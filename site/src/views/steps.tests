@@ -1,21 +1,17 @@
 // Steps and readings that several page tests share.
 import json
 import test_tabs { BrowserTab, css, open_tab, role }
-import ../rules/helpers { date, sale }
+import ../rules/helpers { add_independent, date }
 import ../rules/register { Register }
 import ../state/sample { sample_register }
 
 pub const changed_elsewhere =
   "Another tab has changed this since you opened it. Open it again to see the change."
 
-// Independent holders have had all of each added company since 2018.
-pub fn sample_and(added: [Str]) -> Register {
+// Independent holders have had all of each added company since that day.
+pub fn sample_and(added: [Str], since: Str = "2018-01-01") -> Register {
   var register = sample_register(date("2027-03-01"))
-  for name in added {
-    _ = register.add_company(name)
-    register.record(sale(register, "2018-01-01", "untraced", "independent", 100, name))
-  }
-
+  add_independent(edit register, added, since)
   register
 }
 
@@ -39,10 +35,11 @@ pub fn choose(tab: BrowserTab, item: Str) {
   tab.click(item)
 }
 
-pub fn add_company(tab: BrowserTab, name: Str, owner: Str) {
+// Without an owner, the form leaves its shares untraced.
+pub fn add_company(tab: BrowserTab, name: Str, owner: Str? = none) {
   tab.click("Add company")
   tab.type("Name", name)
-  tab.type("Held by", owner)
+  if owner is some(holder) { tab.type("Held by", holder) }
   tab.click("Add")
 }
 
@@ -64,4 +61,30 @@ pub fn propose_matter(tab: BrowserTab, client: Str, opponent: Str) {
   tab.type("Client 1", client)
   tab.type("Opponent 1", opponent)
   tab.press("escape")
+}
+
+pub fn read_on(tab: BrowserTab, day: Str) {
+  tab.type("As of", day)
+  tab.click("Conflicts")
+}
+
+// `deal` is as its row's button names it, such as "25% to Northquay Ports Ltd on Oct 5, 2026".
+pub fn begin_moving(tab: BrowserTab, company: Str, deal: Str, day: Str) {
+  tab.click(row(company))
+  tab.click("Change the date of {deal}")
+  tab.type("Completes on", day)
+}
+
+pub fn move(tab: BrowserTab, company: Str, deal: Str, day: Str) {
+  begin_moving(tab, company, deal, day)
+  tab.click("Save")
+}
+
+pub const control = "Control is more than (%)"
+
+pub fn set_threshold(tab: BrowserTab, field: Str, text: Str) {
+  tab.click("Thresholds")
+  tab.type(field, text)
+  tab.click("Apply")
+  tab.click("Conflicts")
 }
