@@ -1,5 +1,5 @@
-// Compares the findings with a slow and plain model, in registers where any two companies may have
-// similar names: parties, owners or companies in between.
+// Compares the findings with a slow and plain model of its own. What it adds to every_check_model
+// is that any two companies may have similar names: parties, owners or companies in between.
 import ./directory { Directory }
 import ./findings { Finding }
 import ./helpers { add_former_name, briefly, date, dispute, register_of, sale }

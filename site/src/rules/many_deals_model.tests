@@ -1,4 +1,5 @@
-// Compares the whole chain of rules, from the deals to the findings, with a slow and plain model.
+// Compares the conflicts with a slow and plain model of its own. What it adds to every_check_model
+// is long lists of deals among a few companies.
 import ./directory { Directory }
 import ./findings { Finding }
 import ./helpers { briefly, date, dispute, register_of, sale }
