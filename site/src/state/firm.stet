@@ -75,22 +75,19 @@ fn is_still_readable() -> Bool {
 }
 
 // Every edit of the register goes through here.
-pub fn change<R: Owned>(make_change: pure fn(edit Register) -> R fails Refusal) -> R fails Refusal {
+pub fn change(make_change: pure fn(edit Register) fails Refusal) fails Refusal {
   if not is_still_readable() { fail Refusal.unreadable }
   (before, its_directory) = (copy @register, @directory)
   as_one_step(edited => {
-    answer = make_change(edit edited)
+    make_change(edit edited)
     standing.follow(edit edited, before, its_directory)
-    answer
   })
 }
 
-fn as_one_step<R: Owned>(make_change: pure fn(edit Register) -> R fails Refusal) -> R
-    fails Refusal {
+fn as_one_step(make_change: pure fn(edit Register) fails Refusal) fails Refusal {
   before = copy @register
-  answer = @store.change(make_change)
+  @store.change(make_change)
   if @register != before { @history.record(before) }
-  answer
 }
 
 // Only this writes over a register that can't be read. The page warns of that in other words than

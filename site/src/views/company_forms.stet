@@ -7,9 +7,8 @@ import ../rules/percent { Share }
 import ../rules/register { Deal, FormerName, Names }
 import ../state/desk
 import ../state/firm
-import ./form_dialog { FormDialog }
+import ./form_dialog { FormDialog, submit }
 import ./holder_select { HolderSelect }
-import ./refusals
 
 pub view NewCompanyForm(first_name: Str, first_owner: Holder) {
   var name: Text = first_name
@@ -28,17 +27,12 @@ pub view NewCompanyForm(first_name: Str, first_owner: Holder) {
       first_holders(@owner, @share else return, @since else return, @is_rest_independent)
     }
 
-    added = firm.change(register => {
+    @problem = submit(register => {
       company = register.add_company(typed)
       register.record(Deal { company, transfers })
-      company
-    }) catch refusal {
-      @problem = refusals.explain(firm.register, refusal)
-      return
-    }
+    })
 
-    desk.select(added)
-    desk.close_form()
+    if @problem is none { desk.select(firm.register.find(typed)) }
   }
 
   <FormDialog title="New company" accept="Add" problem={@problem} on.save={save()}>
@@ -88,12 +82,7 @@ pub view NamesForm(company: CompanyId) {
       wanted.former.push(FormerName { name: row.name, until: row.until else return })
     }
 
-    firm.change(register => register.rename(id, before, wanted)) catch refusal {
-      @problem = refusals.explain(firm.register, refusal)
-      return
-    }
-
-    desk.close_form()
+    @problem = submit(register => register.rename(id, before, wanted))
   }
 
   <FormDialog title="Names" accept="Save" problem={@problem} on.save={save()}>

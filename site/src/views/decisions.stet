@@ -7,8 +7,7 @@ import ../rules/findings { Clash }
 import ../rules/standing
 import ../state/desk
 import ../state/firm
-import ./form_dialog { FormDialog }
-import ./refusals
+import ./form_dialog { FormDialog, submit }
 
 pub view DecisionLine(clash: Clash, decided: Decision?) {
   pair = "{clash.client.name} and {clash.opponent.name}"
@@ -53,14 +52,7 @@ pub view DecisionForm(pair: Str, facts: Facts, read_on: Date) {
     }
 
     (shown, its_directory) = (@seen, @directory)
-    firm.change(
-      register => standing.record(edit register, shown, its_directory, made)
-    ) catch refusal {
-      @problem = refusals.explain(firm.register, refusal)
-      return
-    }
-
-    desk.close_form()
+    @problem = submit(register => standing.record(edit register, shown, its_directory, made))
   }
 
   <FormDialog title={pair} accept="Save" problem={@problem} on.save={save()}>

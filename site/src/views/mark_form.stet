@@ -1,9 +1,7 @@
 // The form that marks some pairs of records as different companies.
 import ../rules/mark { Pair }
-import ../state/desk
 import ../state/firm
-import ./form_dialog { FormDialog }
-import ./refusals
+import ./form_dialog { FormDialog, submit }
 import ./words
 
 pub view MarkForm(pairs: [Pair]) {
@@ -14,12 +12,7 @@ pub view MarkForm(pairs: [Pair]) {
 
   fn save() {
     (before, chosen, name, why, today) = (@seen, pairs, @marked_by, @reason, firm.today)
-    firm.change(register => register.mark(before, chosen, name, why, today)) catch refusal {
-      @problem = refusals.explain(firm.register, refusal)
-      return
-    }
-
-    desk.close_form()
+    @problem = submit(register => register.mark(before, chosen, name, why, today))
   }
 
   <FormDialog

@@ -4,10 +4,8 @@ import widgets/combobox { MultiSelect, Option }
 import ../rules/ledger { CompanyId }
 import ../rules/matter { Matter, MatterId }
 import ../rules/register { SeenMatter }
-import ../state/desk
 import ../state/firm
-import ./form_dialog { FormDialog }
-import ./refusals
+import ./form_dialog { FormDialog, submit }
 
 pub view MatterForm(id: MatterId?, start: Matter, on.saved) {
   var title = start.title
@@ -35,13 +33,8 @@ pub view MatterForm(id: MatterId?, start: Matter, on.saved) {
       closed: @closed,
     }
 
-    firm.change(register => register.save_matter(seen, matter)) catch refusal {
-      @problem = refusals.explain(firm.register, refusal)
-      return
-    }
-
-    on.saved()
-    desk.close_form()
+    @problem = submit(register => register.save_matter(seen, matter))
+    if @problem is none { on.saved() }
   }
 
   <FormDialog title="Matter details" accept="Save" problem={@problem} on.save={save()}>

@@ -8,7 +8,7 @@ import ../rules/register { Merge, Refusal, Register }
 import ../state/desk
 import ../state/firm
 import ./finding_card { FindingCard }
-import ./form_dialog { FormDialog }
+import ./form_dialog { FormDialog, submit }
 import ./refusals
 import ./words
 
@@ -44,14 +44,11 @@ pub view MergeForm(first_kept: CompanyId, first_other: CompanyId?) {
   fn save() {
     (before, today) = (@seen, firm.today)
     merge = @chosen else return
-    firm.change(register => register.merge(before, merge, today)) catch refusal {
-      @problem = refusals.explain(firm.register, refusal)
-      return
-    }
+    @problem = submit(register => register.merge(before, merge, today))
+    if @problem is not none { return }
 
     toasts.show("{before.name_of(merge.other)} is merged into {before.name_of(merge.kept)}.")
     if desk.selected == merge.other { desk.select(merge.kept) }
-    desk.close_form()
   }
 
   <FormDialog

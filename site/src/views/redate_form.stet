@@ -10,7 +10,7 @@ import ../rules/register { RecordedDeal, Refusal }
 import ../state/desk
 import ../state/firm
 import ./finding_card { FindingCard }
-import ./form_dialog { FormDialog }
+import ./form_dialog { FormDialog, submit }
 import ./refusals
 import ./words
 
@@ -34,15 +34,11 @@ pub view RedateForm(deal: RecordedDeal) {
     :ready(day, raised) = @outcome else return
     if day == deal.day { return desk.close_form() }
     (before, chosen, new_day, shown) = (@seen, deal, day, raised)
-    firm.change(
-      register => redate_impact.confirm(edit register, before, chosen, new_day, shown)
-    ) catch refusal {
-      @problem = refusals.explain(firm.register, refusal)
-      return
+    @problem =
+      submit(register => redate_impact.confirm(edit register, before, chosen, new_day, shown))
+    if @problem is none {
+      toasts.show("The deal's date is now {locale.date(new_day)}.")
     }
-
-    toasts.show("The deal's date is now {locale.date(new_day)}.")
-    desk.close_form()
   }
 
   <FormDialog
