@@ -4,13 +4,12 @@ import icons { Icon }
 import locale
 import time { Date }
 import extra/data_table
-import widgets/dialog
 import ../rules/ledger { CompanyId, Transfer }
 import ../rules/percent { Percent }
 import ../rules/register { RecordedDeal }
 import ../state/desk
 import ../state/firm
-import ./refusals
+import ./removals
 import ./words
 
 data DealRow { position: Int, day: Date, seller: Text, buyer: Text, share: Percent }
@@ -58,7 +57,7 @@ view Actions(company: CompanyId, transfer: Transfer) {
       class="ghost icon small"
       data-tip="Strike out"
       aria-label="Strike out {label}"
-      on.click={strike(company, transfer)}
+      on.click={removals.ask(:deal(company, transfer))}
     >
       <Icon name={icons.trash_2}/>
     </button>
@@ -73,26 +72,4 @@ fn deal_row(position: Int, transfer: Transfer) -> DealRow {
     buyer: words.holder(firm.register, transfer.buyer),
     share: transfer.share,
   }
-}
-
-task drop_question {
-  run while firm.is_unreadable
-
-  strike.stop()
-}
-
-action strike(company: CompanyId, transfer: Transfer) {
-  skip if running
-
-  detail = "It will be as if it never happened. If the shares were sold on, add a deal instead."
-  if not await dialog.confirm(
-    "Strike out this deal?",
-    detail: detail,
-    accept: "Strike it out",
-    is_destructive: true,
-  ) {
-    return
-  }
-
-  firm.change(register => register.strike(company, transfer)) catch it { refusals.announce(it) }
 }

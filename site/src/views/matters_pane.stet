@@ -3,13 +3,12 @@ import fields
 import icons { Icon }
 import locale
 import extra/data_table
-import widgets/dialog
 import ../rules/ledger { CompanyId }
 import ../rules/matter { Matter, MatterId }
 import ../rules/register { SeenMatter }
 import ../state/desk
 import ../state/firm
-import ./refusals
+import ./removals
 
 data MatterRow { id: MatterId, title: Text, clients: Text, opponents: Text, status: Text }
 MatterRow is fields.Fields
@@ -93,23 +92,6 @@ fn open(id: MatterId) {
   desk.open_form(:matter(id, firm.register.matters.get(id) else return))
 }
 
-task drop_question {
-  run while firm.is_unreadable
-
-  delete.stop()
-}
-
-action delete(id: MatterId) {
-  skip if running
-
-  seen = SeenMatter { id, matter: firm.register.matters.get(id) else return }
-  detail = "Its parties will be left out of every check. If the work has ended, close it instead."
-  if await dialog.confirm(
-    "Delete “{seen.matter.title}”?",
-    detail: detail,
-    accept: "Delete",
-    is_destructive: true,
-  ) {
-    firm.change(register => register.remove_matter(seen)) catch it { refusals.announce(it) }
-  }
+fn delete(id: MatterId) {
+  removals.ask(:matter(SeenMatter { id, matter: firm.register.matters.get(id) else return }))
 }
