@@ -16,7 +16,8 @@ Lists is Json
 data ListsInBackup { client_families: Lists }
 ListsInBackup is Json
 
-// People repair this text by hand, so a field that isn't known may be a misspelt one.
+// The browser's own text. People repair it by hand, so a field that isn't known may be a misspelt
+// one. Decoding a Register also tests its claims.
 pub fn decode_stored(text: Str) -> Register? {
   _ = try json.try_decode<Lists>(text)
   json.decode_saved<Register>(text) catch _ { none }
@@ -28,7 +29,10 @@ fn decode_backup(text: Str) -> Register? {
   backup.client_families
 }
 
-// Reading a Register tests its claims. The rest is tested here, since a file may be edited by hand.
+// A file has to pass more than the browser's own text does. Refusing a file costs nothing, since
+// the register stays as it was. The browser's text may be the only copy, and refusing it stops all
+// work, so it opens with these lesser faults. An unlisted buyer then counts as untraced, and two
+// names that differ only in case or spacing as similar, so neither is passed as clear.
 pub fn read(text: Str) -> Register? {
   // The browser's own text may have been downloaded.
   register = try (decode_backup(text) else decode_stored(text))

@@ -130,13 +130,13 @@ view Holdings(company: CompanyId) {
 
 // A combined holding, with its parts unless the head has it all directly.
 view Holding(name: CompanyId, head: CompanyId, step: Step) {
+  parts = step.itemized(head)
+
   <li>
     <span>
       <HolderName holder={:company(name)}/>
-      if step.stakes.any(it => it.holder != :company(head)) {
-        <small class="muted">
-          {step.stakes.map(it => words.stake(firm.register, it)).join(" + ")}
-        </small>
+      if not parts.is_empty() {
+        <small class="muted">{parts.map(it => words.stake(firm.register, it)).join(" + ")}</small>
       }
     </span>
     if not step.is_control { <span class="badge">"No control"</span> }

@@ -18,3 +18,4 @@
 .verdict > :global(svg) { flex: none; width: 1.5rem; height: 1.5rem; color: var(--tone) }
 .verdict strong { color: var(--tone); font-family: var(--font-heading); font-size: 1.2rem; line-height: 1.25 }
 .verdict p { margin: 0.1rem 0 0 }
+.raised { margin: 0 }

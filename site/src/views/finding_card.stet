@@ -53,6 +53,18 @@ pub view FindingCard(finding: Finding, day: Date?, is_in_form: Bool = false, chi
   </article>
 }
 
+// What a form's change would raise, with the conflicts first. It has no verdict, since no form
+// looks for every point for review, and `scope` says what it did look for.
+pub view RaisedInForm(raised: [Finding], day: Date?, scope: Str) {
+  <div>
+    <h3 class="raised" role="status">{words.tally(raised, kind: "new ")}</h3>
+    <small class="muted">{scope}</small>
+  </div>
+  for at, finding in raised.sorted_by(it => not it.is_conflict()) key at {
+    <FindingCard finding={finding} day={day} is_in_form={true}/>
+  }
+}
+
 view PairLinks(finding: Finding) {
   for at, pair in pairs.behind(firm.register, finding) key at {
     <div>

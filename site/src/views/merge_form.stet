@@ -7,7 +7,7 @@ import ../rules/merge_impact
 import ../rules/register { Merge, Refusal, Register }
 import ../state/desk
 import ../state/firm
-import ./finding_card { FindingCard }
+import ./finding_card { RaisedInForm }
 import ./form_dialog { FormDialog, submit }
 import ./refusals
 import ./words
@@ -110,16 +110,15 @@ view Record(label: Str, register: Register, chosen: CompanyId?, on.choose: Compa
   </div>
 }
 
-// This has no verdict, since it doesn't look for points for review.
 view Consequences(merge: Merge, after: Register) {
   live raised = merge_impact.raised(firm.register, firm.directory, merge, after, firm.today)
 
   <p class="muted">
     "The record that stays gains the other's names, matters and stakes. The deals in the other's own shares go, as do its marks."
   </p>
-  <div>
-    <h3 class="raised" role="status">{words.tally(@raised, kind: "new ")}</h3>
-    <small class="muted">"From today on. Points for review aren't listed here."</small>
-  </div>
-  for at, finding in @raised key at { <FindingCard finding={finding} day={firm.today}/> }
+  <RaisedInForm
+    raised={@raised}
+    day={firm.today}
+    scope="From today on. Points for review aren't listed here."
+  />
 }

@@ -131,7 +131,7 @@ view Record(id: CompanyId) {
   <div class="record">
     <button class="link" on.click={desk.show_company(id)}>{company.name}</button>
     if not company.former_names.is_empty() {
-      <small class="muted">"Formerly {company.former_names.map(it => it.name).join(", ")}"</small>
+      <small class="muted">"Formerly {words.former_names(company)}"</small>
     }
     <small class="holders">{words.holders(firm.register, id, firm.day)}</small>
   </div>

@@ -1,4 +1,3 @@
 .redating { overflow-wrap: anywhere }
 .redating > * { margin: 0 }
 .redating ul { margin-top: 0.35rem }
-.raised { margin: 0 }

@@ -9,7 +9,7 @@ import ../rules/redate_impact
 import ../rules/register { RecordedDeal, Refusal }
 import ../state/desk
 import ../state/firm
-import ./finding_card { FindingCard }
+import ./finding_card { RaisedInForm }
 import ./form_dialog { FormDialog, submit }
 import ./refusals
 import ./words
@@ -59,7 +59,11 @@ pub view RedateForm(deal: RecordedDeal) {
           "This buyer has another deal in this company on that date, and the two will be one."
         </p>
       }
-      <Consequences raised={raised}/>
+      <RaisedInForm
+        raised={raised}
+        day={none}
+        scope="Conflicts and incomplete ownership, on any day, past days too. Other points for review aren't listed here."
+      />
     }
   </FormDialog>
 }
@@ -77,17 +81,4 @@ view Rows(deal: RecordedDeal, seen: Ledger) {
       }
     </ul>
   </div>
-}
-
-// This has no verdict, since it doesn't look for every point for review.
-view Consequences(raised: [Finding]) {
-  <div>
-    <h3 class="raised" role="status">{words.tally(raised, kind: "new ")}</h3>
-    <small class="muted">
-      "Conflicts and incomplete ownership, on any day, past days too. Other points for review aren't listed here."
-    </small>
-  </div>
-  for at, finding in raised.sorted_by(it => not it.is_conflict()) key at {
-    <FindingCard finding={finding} day={none} is_in_form={true}/>
-  }
 }

@@ -7,7 +7,7 @@ import ../rules/ledger { CompanyId, Holder, Stake, Transfer }
 import ../rules/mark { Pair }
 import ../rules/percent { Percent }
 import ../rules/policy { Policy }
-import ../rules/register { Register }
+import ../rules/register { Company, Register }
 import ../rules/snapshot { Party }
 
 pub fn holder(register: Register, who: Holder) -> Text {
@@ -111,8 +111,10 @@ pub fn records(register: Register, a: CompanyId, b: CompanyId) -> Text {
   "{with_former_names(register, a)} and {with_former_names(register, b)}"
 }
 
+pub fn former_names(company: Company) -> Text { company.former_names.map(it => it.name).join(", ") }
+
 fn with_former_names(register: Register, company: CompanyId) -> Text {
-  former = (register.companies.get(company)?.former_names else []).map(it => it.name).join(", ")
+  former = register.companies.get(company).map(it => former_names(it)) else ""
   register.name_of(company) + if former.is_empty() { "" } else { " (formerly {former})" }
 }
 
@@ -135,7 +137,7 @@ fn tie(register: Register, clash: Clash) -> Text {
 
 fn likeness(register: Register, name: Str, candidate: Candidate) -> Text? {
   company = try register.companies.get(candidate.company)
-  former = company.former_names.map(it => it.name).join(", ")
+  former = former_names(company)
   match candidate.likeness {
     :exact => none
     :former => "“{name}” is a former name of {company.name}."
