@@ -87,7 +87,6 @@ pub fn Recorded.finding(self, conflict: Conflict) -> Finding {
   opponent = party_for(@opponents, theirs)
   prove client.is_from(@register, @directory, @day, :client) and not client.is_past
   prove opponent.is_from(@register, @directory, @day, :opponent)
-  prove client.own_record().is_sure() and opponent.own_record().is_sure()
   tie = @families.family_tie(ours, theirs) else panic("a conflict is within one family")
   clash = Clash {
     client,

@@ -100,6 +100,8 @@ pub fn raised(
 
     prove every earlier in days[..at] { earlier <= day }
     add_raised(edit found, Recorded(before, directory, day), Recorded(after, directory, day))
+    prove every point: Point { found.has(point) or not change.raises(point, day) }
+    prove every _, it in found { it.day <= day }
     prove change.is_found_in(found, day)
   }
 
@@ -164,13 +166,8 @@ fn add_conflicts(edit found: Map<Point, Finding>, was: Recorded, now: Recorded) 
 
   // The form goes by the clients' open matters, where the Conflicts tab also counts closed ones.
   clients = clients_in_open_matters(now.register, now.day)
-  for conflict in fresh.sorted_by(
-    it => clients.find(it.client) else panic("it's a current client")
-  ) {
-    finding = now.finding(conflict)
-    prove change.is_shown_by(finding, :conflict(conflict))
-    found[:conflict(conflict)] = finding
-  }
+  in_order = fresh.sorted_by(it => clients.find(it.client) else panic("it's a current client"))
+  for conflict in in_order { found[:conflict(conflict)] = now.finding(conflict) }
 }
 
 fn clients_in_open_matters(register: Register, day: Date) -> List<CompanyId> {

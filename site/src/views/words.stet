@@ -114,7 +114,7 @@ pub fn records(register: Register, a: CompanyId, b: CompanyId) -> Text {
 pub fn former_names(company: Company) -> Text { company.former_names.map(it => it.name).join(", ") }
 
 fn with_former_names(register: Register, company: CompanyId) -> Text {
-  former = register.companies.get(company).map(it => former_names(it)) else ""
+  former = if register.companies.get(company) is some(it) { former_names(it) } else { "" }
   register.name_of(company) + if former.is_empty() { "" } else { " (formerly {former})" }
 }
 
