@@ -49,7 +49,7 @@ pub fn Recorded.conflicts(self) -> List<Conflict> {
     result.has(it) == @firm().is_conflict(it.client, it.opponent)
   }
 
-  clients = @clients.filter(it => not it.is_past).map(it => it.own_record().company)
+  clients = @clients.filter_map(it => if it.is_past { none } else { some(it.own_record().company) })
   opponents = @opponents.map(it => it.own_record().company)
   prove every id: CompanyId { clients.has(id) == @firm().is_current_client(id) }
   prove every id: CompanyId { opponents.has(id) == @firm().is_opponent(id) }

@@ -156,13 +156,14 @@ fn add_conflicts(edit found: Map<Point, Finding>, was: Recorded, now: Recorded) 
     found.has(:conflict(it)) or not change.raises(:conflict(it), now.day)
   }
 
+  unlisted = now.conflicts().filter(it => not found.has(:conflict(it)))
+  if unlisted.is_empty() { return }
+
   known = Set.of(was.conflicts())
-  fresh = now.conflicts().filter(it => not known.has(it) and not found.has(:conflict(it)))
+  fresh = unlisted.filter(it => not known.has(it))
   prove every it: Conflict {
     fresh.has(it) == (change.raises(:conflict(it), now.day) and not found.has(:conflict(it)))
   }
-
-  if fresh.is_empty() { return }
 
   // The form goes by the clients' open matters, where the Conflicts tab also counts closed ones.
   clients = clients_in_open_matters(now.register, now.day)
